@@ -1,0 +1,40 @@
+// Starts the daemon, and runs it until SIGTERM.
+import error
+import net
+import server/config
+import server/listener
+import server/rules
+import server/saved_state
+import server/saved_state_disk
+import ./sessions
+import ./shards { Pool }
+import ./state { database }
+
+pub data Settings { pool: Pool, quota: Int }
+
+pub fn run(socket: Path, folder: Path, settings: Settings) {
+  with saved_state.Store = saved_state_disk.open_in(database, folder) {
+    database.upkeep().run(() => {
+      check_pool(settings.pool)
+      has_listened = listener.serve(
+        net.socket_at(socket),
+        0,
+        sessions.options,
+        _ => Log.line("listening on {socket.display()}"),
+        connection => sessions.handle_connection(edit connection, settings.quota),
+        sessions.send_goodbye,
+      )
+      if not has_listened { fail error.other("couldn't listen on {socket.display()}") }
+    })
+  }
+}
+
+fn check_pool(wanted: Pool) {
+  pool = database.change(rules.no_caller(), (saved, _) => saved.settle_pool(wanted))
+  if pool != wanted {
+    fail config.exit_error(
+      2,
+      "this data folder needs --workers {pool.workers} --per-source {pool.per_source}",
+    )
+  }
+}
