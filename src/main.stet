@@ -3,6 +3,7 @@ import cli
 import io
 import settings
 import system
+import ./builtin_parser
 import ./client
 import ./complaints { SourceName }
 import ./daemon
@@ -19,6 +20,7 @@ type Command =
   // send files, or standard input, as complaints
   | submit(source: SourceName, files: List<cli.File>)
   | status  // list the sources and their workers
+  | parse   // be a parser process, as the daemon's workers are
 
 data Serve {
   data: cli.File?,          // the folder for all that's saved (data by default)
@@ -40,6 +42,7 @@ fn main() {
       if files.is_empty() { submit(socket, source, io.stdin()) }
       for file in files { submit(socket, source, io.reader(file.path())) }
     }
+    :parse => builtin_parser.run()
     :status => io.write_stdout(client.call(socket, :status))
   }
 }

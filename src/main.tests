@@ -1,6 +1,8 @@
 // These run the real daemon and its commands on a simulated machine.
 import tasks
 import server/scenarios { CommandResult, kill, power_loss, run_command, set_disk_fault, start }
+import ./arf
+import ./parser_protocol
 
 fn with_daemon(options: Str, scene: fn()) {
   scenarios.run(main, autostart: false, () => {
@@ -78,5 +80,17 @@ test "a complaint that can't be saved isn't accepted" with scenarios {
     expect refusal_of("submit a", "mail").contains("nothing was done")
     set_disk_fault(:ok)
     expect column("WORKERS").is_empty()
+  })
+}
+
+const sample_report = `{"feedback_type":"abuse","user_agent":"contain/1","source_ip":"192.0.2.1",`
+  + `"reported_domains":[],"reported_uris":[]}`
+
+test "the built-in parser answers each question in turn" with scenarios {
+  scenarios.run(main, autostart: false, () => {
+    questions = parser_protocol.question(1, "To: x\n\n") + parser_protocol.question(2, arf.sample)
+    expect output_of("parse", questions.utf8_lossy())
+      == "1 rejected the mail has no feedback report\n2 parsed {sample_report}\n"
+    expect refusal_of("parse", "1 5\njunk").contains("cut short")
   })
 }

@@ -1,0 +1,43 @@
+fn with_fields(fields: Str) -> Text { sample.replace("Source-IP: 192.0.2.1", fields) }
+
+expect parse(sample).source_ip == "192.0.2.1"
+expect parse(sample.replace("\n", "\r\n")) == parse(sample)
+
+expect parse("Subject: hello\n\nStop it!") fails NotAReport {
+  reason: "the mail has no feedback report",
+}
+
+expect parse(sample.replace("Feedback-Type: abuse", "Feedback-Type:")) fails NotAReport { .. }
+expect parse(sample.replace("boundary=part", "boundary=other")) fails NotAReport { .. }
+expect parse(with_fields("Received-Date: today")).arrival_date == "today"
+
+test "every field is read, in any case, folded or repeated" {
+  fields = """
+    source-ip: 2001:db8::1
+    Arrival-Date: Thu, 8 Mar 2005
+     14:00:00 EDT
+    Original-Mail-From: <spammer@example.net>
+    Reported-Domain: example.net
+    Reported-Domain: example.org
+    Reported-URI: http://example.net/earn_money.html
+    """
+  expect parse(with_fields(fields)) == Report {
+    feedback_type: "abuse",
+    user_agent: "contain/1",
+    source_ip: "2001:db8::1",
+    arrival_date: "Thu, 8 Mar 2005 14:00:00 EDT",
+    original_mail_from: "<spammer@example.net>",
+    reported_domains: ["example.net", "example.org"],
+    reported_uris: ["http://example.net/earn_money.html"],
+  }
+}
+
+test "mail that's cut short gives the whole report or none" {
+  report = parse(sample[..each(0..sample.size)]) catch NotAReport(_) { return }
+  expect report == parse(sample)
+}
+
+test "damaged mail never crashes the parser" (at: u16, damage: [u8]) {
+  cut = Int(at) % sample.size
+  _ = parse(concat([sample[..cut], damage, sample[cut..]])) catch NotAReport(_) {}
+}

@@ -1,0 +1,33 @@
+// What the daemon and a parser process say to each other. The daemon writes `ID SIZE` on a line,
+// and then the mail. The parser answers on one line, with `ID parsed JSON` or `ID rejected REASON`.
+import json
+import ./complaints { MailSize }
+
+pub const max_answer_bytes = 1 << 20
+
+pub type Answer = parsed(report: Text) | rejected(reason: Text)
+
+pub fn question(id: Int, mail: [u8]) -> List<u8> { concat(["{id} {mail.size}\n", mail]) }
+
+// Reads the first line of a question.
+pub fn parse_question(line: [u8]) -> (Int, MailSize)? {
+  (id, size) = line.cut(' ')
+  (try id.to_int(), try MailSize.of(try (try size).to_int()))
+}
+
+pub fn Answer.line(self, id: Int) -> Text {
+  match self {
+    :parsed(report) => "{id} parsed {report}\n"
+    :rejected(reason) => "{id} rejected {reason}\n"
+  }
+}
+
+// Returns none unless the line answers this very complaint, so a stray line from an earlier one is
+// never saved as its result.
+pub fn Answer.parse(line: [u8], id: Int) -> Answer? {
+  match (try (try line.utf8()).strip_prefix("{id} ")).cut(' ') {
+    ("parsed", some(report)) => :parsed((try json.RawJson.read_json(report)).text())
+    ("rejected", some(reason)) => :rejected(reason)
+    else => none
+  }
+}
