@@ -1,0 +1,102 @@
+// One running parser process.
+import cli
+import error
+import exec
+import net
+import streams
+import tasks
+import ./arf
+import ./parser_protocol { Answer }
+
+pub data Settings {
+  program: cli.Setting?,  // none for the built-in parser
+  timeout: Duration,      // for each complaint
+  memory: Int,            // in bytes
+}
+
+pub type Failure = timed_out | exited(Int) | killed(Int) | garbled
+
+pub fn Failure.describe(self) -> LogLine {
+  match self {
+    :timed_out => "timed out"
+    :exited(code) => "exited with code {code}"
+    :killed(signal) => "was killed by signal {signal}"
+    :garbled => "gave an invalid answer"
+  }
+}
+
+// Dropping one kills the process and everything that it started.
+pub type Parser {
+  child: exec.Child,
+  input: net.Conn,
+  output: net.Conn,
+  lines: streams.LineReader,
+  timeout: Duration,
+}
+
+// Starts a process, and tries it on a sample. So a parser that's broken for everyone is never given
+// a complaint, and no source is blamed for it.
+pub fn Parser.start(settings: Settings) -> Parser fails error.Error {
+  child = match exec.start(settings.command(), settings.start_options()) {
+    :started(started) => started
+    :not_runnable => fail error.other("it isn't a program")
+    :failed(cause) => fail error.other("{cause}")
+  }
+
+  input = (Exec.stream(child, :input) else panic("the input is a pipe")).into_owner()
+  output = (Exec.stream(child, :output) else panic("the output is a pipe")).into_owner()
+  lines = streams.LineReader.new_fail_fast(parser_protocol.max_answer_bytes)
+  var parser = Parser { child, input, output, lines, timeout: settings.timeout }
+  _ = parser.ask(0, arf.sample) catch failure {
+    fail error.other("it {failure.describe()} on a sample report")
+  }
+
+  parser
+}
+
+fn Settings.command(self) -> Command {
+  if @program is some(program) { "{program.setting()}" } else { "/proc/self/exe parse" }
+}
+
+fn Settings.start_options(self) -> exec.Start {
+  exec.Start {
+    input: :pipe,
+    output: :pipe,
+    error: :inherit,
+    input_permit: exec.any_input(),
+    // If the parser is a script, what hangs is usually a process below it.
+    group: :tree(0s),
+    inherits: false,
+    limits: [
+      exec.ResourceLimit { resource: :heap, soft: @memory, hard: @memory },
+      // A flood of crashes would fill the disk with core files.
+      exec.ResourceLimit { resource: :core, soft: 0, hard: 0 },
+    ],
+  }
+}
+
+// Returns false if the process has died or spoken since its last answer. Neither can be the fault
+// of a complaint that it hasn't seen yet.
+pub fn Parser.is_ready(self) -> Bool { net.read_would_block(@output) }
+
+// After a failure the process is of no more use. A cancel looks like a timeout.
+pub fn Parser.ask(edit self, id: Int, mail: [u8]) -> Answer fails Failure {
+  tasks.limit_waits(@timeout, () => {
+    @input.add(parser_protocol.question(id, mail)) catch _ { fail @how_it_ended() }
+    has_line = @output.next_line(edit @lines) catch e {
+      fail if e.cause is :long_line(..) { Failure.garbled } else { @how_it_ended() }
+    }
+
+    if not has_line { fail @how_it_ended() }
+    Answer.parse(@lines.line(), id) else fail Failure.garbled
+  })
+}
+
+fn Parser.how_it_ended(self) -> Failure {
+  match exec.wait_for_end(@child) {
+    :exited(code) => :exited(code)
+    :killed(signal) => :killed(signal)
+    :timed_out => :timed_out
+    :gone => panic("a parser isn't asked again after it has failed")
+  }
+}

@@ -1,0 +1,45 @@
+import exec { FakeExec, FakeStreams, Script, ScriptStep, Scripts }
+
+with Exec, Scripts = FakeExec.new(), Net = FakeStreams.new()
+
+const settings = Settings { program: none, timeout: 5s, memory: 1 << 30 }
+
+// Starts a parser that answers the sample, and then takes these steps.
+fn parser_that(steps: [ScriptStep], code: Int = 0) -> Parser {
+  greeting: List<ScriptStep> = [:read_until("--part--\n"), :stdout("0 parsed 1\n")]
+  Exec.register("/proc/self/exe", Script { steps: greeting + steps, code })
+  Parser.start(settings)
+}
+
+test "a parser's answer is returned" {
+  var parser =
+    parser_that([:read_until("mail"), :sleep(4s), :stdout("7 parsed [1]\n"), :read_to_end])
+  expect parser.is_ready() and parser.ask(7, "mail") == :parsed("[1]")
+}
+
+test "a parser that's too slow times out" {
+  var parser = parser_that([:read_until("mail"), :sleep(6s), :stdout("7 parsed [1]\n")])
+  expect parser.ask(7, "mail") fails :timed_out
+}
+
+test "a parser that exits has crashed, even halfway through its answer" {
+  var parser = parser_that([:read_until("mail"), :stdout(each("", "7 parsed [1"))], code: 3)
+  expect parser.ask(7, "mail") fails :exited(3)
+}
+
+test "an answer about another complaint, or an endless one, is invalid" {
+  answer = each("6 parsed 1\n", "x".repeat(2 << 20))
+  var parser = parser_that([:read_until("mail"), :stdout(answer), :read_to_end])
+  expect parser.ask(7, "mail") fails :garbled
+}
+
+test "a parser that dies while it's idle isn't ready" {
+  parser = parser_that([:sleep(1s)])
+  _ = tasks.sleep(2s)
+  expect not parser.is_ready()
+}
+
+test "a parser that fails the sample doesn't start" {
+  Exec.register("/proc/self/exe", Script { steps: [:sleep(1h)] })
+  expect Parser.start(settings) fails e and "{e}" == "it timed out on a sample report"
+}
