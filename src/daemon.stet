@@ -6,11 +6,13 @@ import server/listener
 import server/rules
 import server/saved_state
 import server/saved_state_disk
+import ./parser
 import ./sessions
 import ./shards { Pool }
 import ./state { database }
+import ./workers
 
-pub data Settings { pool: Pool, quota: Int }
+pub data Settings { pool: Pool, quota: Int, parser: parser.Settings }
 
 pub fn run(socket: Path, folder: Path, settings: Settings) {
   with saved_state.Store = saved_state_disk.open_in(database, folder) {
@@ -23,6 +25,7 @@ pub fn run(socket: Path, folder: Path, settings: Settings) {
         _ => Log.line("listening on {socket.display()}"),
         connection => sessions.handle_connection(edit connection, settings.quota),
         sessions.send_goodbye,
+        background: () => workers.run(settings.pool, settings.parser),
       )
       if not has_listened { fail error.other("couldn't listen on {socket.display()}") }
     })

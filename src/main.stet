@@ -7,6 +7,7 @@ import ./builtin_parser
 import ./client
 import ./complaints { SourceName }
 import ./daemon
+import ./parser
 import ./shards { Pool, PoolSize, SetSize }
 
 // Parses abuse reports, and keeps one source's broken mail from stalling the others.
@@ -27,10 +28,22 @@ data Serve {
   workers: PoolSize = 20,   // how many workers the sources share
   per_source: SetSize = 3,  // how many of them each source gets
   quota: Text = "1G",       // how much unparsed mail one source may have
+  parser: cli.Setting?,     // a parser to run in place of the built-in one
+  timeout: Timeout = 10s,   // how long a parser gets for each complaint
+  memory: Text = "512M",    // how much memory each parser gets
 }
 
+type Timeout = Duration where it > 0s
+
 Contain is cli.Cli { socket as "--socket PATH", command as "COMMAND" }
-Serve is cli.Cli { data as "--data FOLDER", quota as "--quota SIZE" }
+
+Serve is cli.Cli {
+  data as "--data FOLDER"
+  quota as "--quota SIZE"
+  parser as "--parser PROGRAM"
+  timeout as "--timeout DURATION"
+  memory as "--memory SIZE"
+}
 
 fn main() {
   system.private_file_modes()
@@ -50,9 +63,20 @@ fn main() {
 fn Serve.settings(self) -> daemon.Settings {
   pool = Pool.of(@workers, @per_source)
     else fail cli.invalid("contain", "--workers and --per-source have to give 1 to 50,000 sets")
-  quota = settings.SizeBase.binary.parse_size(@quota)
-    else fail cli.invalid("contain", "--quota has to be a size, such as 500M")
-  daemon.Settings { pool, quota }
+  daemon.Settings {
+    pool,
+    quota: parse_size("--quota", @quota),
+    parser: parser.Settings {
+      program: @parser,
+      timeout: @timeout,
+      memory: parse_size("--memory", @memory),
+    },
+  }
+}
+
+fn parse_size(option: LogLine, text: Str) -> Int {
+  settings.SizeBase.binary.parse_size(text)
+    else fail cli.invalid("contain", "{option} has to be a size, such as 500M")
 }
 
 fn submit(socket: Path, source: SourceName, take input: io.Reader) {

@@ -1,11 +1,31 @@
 // These run the real daemon and its commands on a simulated machine.
+import error
 import tasks
-import server/scenarios { CommandResult, kill, power_loss, run_command, set_disk_fault, start }
+import server/scenarios {
+  CommandResult, checkpoint, kill, main_host, power_loss, run_command, set_disk_fault, start, wait,
+}
 import ./arf
+import ./complaints { MailSize }
 import ./parser_protocol
 
+const hang = "please hang"
+const crash = "please crash"
+
+// This stands in for the built-in parser, and can be made to fail.
+fn fragile_parser() -> u8 {
+  builtin_parser.answer_each(mail => {
+    if mail == hang { _ = tasks.sleep(forever) }
+    if mail == crash { fail error.other("crashed") }
+    builtin_parser.answer(mail)
+  }) catch _ {
+    return 3
+  }
+
+  0
+}
+
 fn with_daemon(options: Str, scene: fn()) {
-  scenarios.run(main, autostart: false, () => {
+  scenarios.run(main, autostart: false, other_programs: _ => fragile_parser(), () => {
     start("serve {options}".words().map(word => copy word))
     scene()
   })
@@ -92,5 +112,73 @@ test "the built-in parser answers each question in turn" with scenarios {
     expect output_of("parse", questions.utf8_lossy())
       == "1 rejected the mail has no feedback report\n2 parsed {sample_report}\n"
     expect refusal_of("parse", "1 5\njunk").contains("cut short")
+  })
+}
+
+// Returns how many of a source's complaints are waiting, parsed and set aside.
+fn counts(source: Str) -> Text {
+  ["WAITING", "PARSED", "ASIDE"].map(title => copy column(title)[source]).join(" ")
+}
+
+test "a complaint is parsed, or else set aside after a rejection or two failures" with scenarios {
+  with_daemon("--workers 2 --per-source 2", () => {
+    since = checkpoint()
+    for mail in [arf.sample, "junk"] { send("a", mail) }
+    send("b", crash)
+    send("c", hang)
+    wait(15s)
+    expect counts("a") == "0 1 1" and counts("b") == "0 0 1" and counts("c") == "1 0 0"
+    wait(10s)
+    expect counts("c") == "0 0 1"
+    expect since.log_lines().count(line => line.contains("parser exited with code 3")) == 2
+    expect since.log_lines().count(line => line.contains("parser timed out")) == 2
+  })
+}
+
+test "a complaint that's cut off by a stop is run again, and hasn't failed" with scenarios {
+  with_daemon("--workers 1 --per-source 1", () => {
+    send("a", hang)
+    for _ in 0..3 {
+      wait(5s)
+      start([])
+    }
+
+    expect counts("a") == "1 0 0"
+  })
+}
+
+test "parsed mail doesn't count toward the quota" with scenarios {
+  with_daemon("--workers 1 --per-source 1 --quota 4K", () => {
+    for _ in 0..3 {
+      send("a", arf.sample)
+      wait(1s)
+    }
+  })
+}
+
+// Returns whether the complaint was accepted. This calls the socket itself, because a simulation
+// may cut the power after a command, and then leaves the daemon stopped.
+fn try_to_send(source: SourceName, mail: Str) -> Bool {
+  size = MailSize.of(mail.size) else panic("the test's mail is small")
+  main_host().run_function(() => {
+    _ = client.call("contain.sock", :submit(source, size), mail) catch _ { return false }
+    true
+  })
+}
+
+test "whatever fails, each accepted complaint is parsed" with scenarios {
+  with_daemon("--workers 2 --per-source 2", () => {
+    send("a", arf.sample)
+    wait(1s)
+    results = simulate(() => {
+      sent = tasks.map_index(2, _ => try_to_send("a", arf.sample))
+      wait(1s)
+      sent
+    })
+
+    // A complaint may have been saved though its sender wasn't told.
+    accepted = 1 + results.count(was_accepted => was_accepted)
+    wait(1m)
+    expect any parsed in accepted..=3 { counts("a") == "0 {parsed} 0" }
   })
 }

@@ -32,6 +32,7 @@ pub type Parser {
   output: net.Conn,
   lines: streams.LineReader,
   timeout: Duration,
+  pub readonly is_used: Bool = false,  // whether it has seen any complaint
 }
 
 // Starts a process, and tries it on a sample. So a parser that's broken for everyone is never given
@@ -39,16 +40,16 @@ pub type Parser {
 pub fn Parser.start(settings: Settings) -> Parser fails error.Error {
   child = match exec.start(settings.command(), settings.start_options()) {
     :started(started) => started
-    :not_runnable => fail error.other("it isn't a program")
-    :failed(cause) => fail error.other("{cause}")
+    :not_runnable => fail error.other("the parser isn't a program")
+    :failed(cause) => fail error.other("the parser didn't start: {cause}")
   }
 
   input = (Exec.stream(child, :input) else panic("the input is a pipe")).into_owner()
   output = (Exec.stream(child, :output) else panic("the output is a pipe")).into_owner()
   lines = streams.LineReader.new_fail_fast(parser_protocol.max_answer_bytes)
   var parser = Parser { child, input, output, lines, timeout: settings.timeout }
-  _ = parser.ask(0, arf.sample) catch failure {
-    fail error.other("it {failure.describe()} on a sample report")
+  _ = parser.exchange(0, arf.sample) catch failure {
+    fail error.other("the parser {failure.describe()} on a sample report")
   }
 
   parser
@@ -81,6 +82,11 @@ pub fn Parser.is_ready(self) -> Bool { net.read_would_block(@output) }
 
 // After a failure the process is of no more use. A cancel looks like a timeout.
 pub fn Parser.ask(edit self, id: Int, mail: [u8]) -> Answer fails Failure {
+  @is_used = true
+  @exchange(id, mail)
+}
+
+fn Parser.exchange(edit self, id: Int, mail: [u8]) -> Answer fails Failure {
   tasks.limit_waits(@timeout, () => {
     @input.add(parser_protocol.question(id, mail)) catch _ { fail @how_it_ended() }
     has_line = @output.next_line(edit @lines) catch e {

@@ -41,5 +41,5 @@ test "a parser that dies while it's idle isn't ready" {
 
 test "a parser that fails the sample doesn't start" {
   Exec.register("/proc/self/exe", Script { steps: [:sleep(1h)] })
-  expect Parser.start(settings) fails e and "{e}" == "it timed out on a sample report"
+  expect Parser.start(settings) fails e and "{e}" == "the parser timed out on a sample report"
 }

@@ -8,6 +8,7 @@ import ./complaints { SourceName }
 import ./protocol { Reply, Request }
 import ./reports
 import ./state { Refusal, State, database }
+import ./workers
 
 pub const options: listener.Options = listener.Options {
   files_per_connection: 0,
@@ -42,6 +43,7 @@ fn answer(request: Request, mail: [u8], quota: Int) -> List<u8> {
 
 fn submit(source: SourceName, mail: [u8], quota: Int) -> Text {
   id = database.change(rules.no_caller(), (saved, tx) => saved.accept(source, mail, quota, tx.now))
+  workers.wake()
   "accepted {id}\n"
 }
 

@@ -2,6 +2,8 @@
 import server/saved_state
 import server/store
 import ./complaints { Id, MailSize, SourceName }
+import ./parser { Failure }
+import ./parser_protocol { Answer }
 import ./shards { Pool, WorkerSet }
 
 pub const max_sources = 5000
@@ -9,12 +11,20 @@ pub const max_sources = 5000
 // Each complaint counts for at least this much of a quota, which then limits their number too.
 const min_charge = 4096
 
+// A complaint is set aside once it has made this many parsers fail.
+const max_failures = 2
+
 pub data Source {
   workers: WorkerSet,
   unparsed_bytes: Int = 0,  // what its unparsed complaints use of its quota
 }
 
-pub data Waiting { source: Text, since: Moment, charge: Int }
+pub data Waiting { source: Text, since: Moment, charge: Int, failures: Size = 0 }
+
+// `position` counts the parsed complaints from 1, in the order that they were finished.
+pub data Parsed { source: Text, position: Int, report: Text }
+
+pub data SetAside { source: Text, charge: Int, reason: Text }
 
 pub data WaitingIndexes { source: store.Index<Text> }
 
@@ -22,13 +32,33 @@ pub WaitingIndexes is store.Indexes<Int, Waiting> {
   fn add_keys(edit self, _id: Int, waiting: Waiting) { @source.add(waiting.source) }
 }
 
+pub data ParsedIndexes { source: store.Index<Text>, position: store.Index<Int> }
+
+pub ParsedIndexes is store.Indexes<Int, Parsed> {
+  fn add_keys(edit self, _id: Int, parsed: Parsed) {
+    @source.add(parsed.source)
+    @position.add(parsed.position)
+  }
+}
+
+pub data SetAsideIndexes { source: store.Index<Text> }
+
+pub SetAsideIndexes is store.Indexes<Int, SetAside> {
+  fn add_keys(edit self, _id: Int, set_aside: SetAside) { @source.add(set_aside.source) }
+}
+
+// `mail` has every accepted complaint, and each is also in one of the three tables that follow it.
 pub type State {
   pub readonly pool: Pool? = none,  // The first start sets it.
   pub readonly accepted: Size = 0,
   pub readonly sources: store.Table<Text, Source> = store.Table(),
   pub readonly mail: store.Table<Int, List<u8>, store.OnDisk> = store.Table(),
   pub readonly waiting: store.Table<Int, Waiting, store.InMemory, WaitingIndexes> = store.Table(),
+  pub readonly parsed: store.Table<Int, Parsed, store.OnDisk, ParsedIndexes> = store.Table(),
+  pub readonly set_aside: store.Table<Int, SetAside, store.OnDisk, SetAsideIndexes> = store.Table(),
 }
+
+pub fn State.new() -> State { State {} }
 
 pub State is store.Tables
 pub const database = saved_state.Database<State>.new()
@@ -77,4 +107,42 @@ fn State.new_source(self) -> Source {
   if @sources.size() >= max_sources { fail Refusal.too_many_sources }
   pool = @pool else panic("the pool is settled before any complaint is accepted")
   Source { workers: pool.choose(@sources.all().values().map(source => source.workers)) }
+}
+
+pub fn State.source(self, name: Str) -> Source {
+  @sources.get(name) else panic("a complaint's source is never removed")
+}
+
+// Returns the first source after `name` that has a complaint waiting.
+pub fn State.next_waiting_source(self, name: Str) -> Text? {
+  @waiting.all_by(it => it.source).after(name).limit(1).values().first()?.source
+}
+
+pub type Outcome = answered(Answer) | failed(Failure)
+
+// Saves what came of giving a complaint to a parser.
+pub fn State.record(edit self, id: Int, outcome: Outcome) {
+  // A complaint is run again if saving its outcome seemed to fail, but that may have been saved.
+  waiting = @waiting.get(id) else return
+
+  match outcome {
+    :answered(:parsed(report)) => {
+      @waiting.remove(id)
+      @parsed.insert(id, Parsed { source: waiting.source, position: @parsed.size() + 1, report })
+
+      var source = @source(waiting.source)
+      source.unparsed_bytes -= waiting.charge
+      @sources.put(waiting.source, source)
+    }
+    :answered(:rejected(reason)) => @put_aside(id, waiting, reason)
+    :failed(_) if waiting.failures + 1 < max_failures => {
+      @waiting.put(id, Waiting { ..waiting, failures: waiting.failures + 1 })
+    }
+    :failed(failure) => @put_aside(id, waiting, "the parser {failure.describe()}")
+  }
+}
+
+fn State.put_aside(edit self, id: Int, waiting: Waiting, reason: Str) {
+  @waiting.remove(id)
+  @set_aside.insert(id, SetAside { source: waiting.source, charge: waiting.charge, reason })
 }

@@ -1,0 +1,98 @@
+// The workers. Each is a task that keeps one parser process, and feeds it one complaint at a time.
+import backoff
+import tasks
+import server/listener
+import server/rules
+import server/store
+import ./parser { Parser }
+import ./schedule { Job, Schedule }
+import ./shards { Pool, Worker }
+import ./state { Outcome, database }
+
+shared port Jobs = Schedule { start_next, finish }
+
+const work_added = tasks.Notify.new()
+
+// A change whose outcome was unknown may be saved after its wake, so idle workers also look this
+// often.
+const idle_check = 10s
+
+// Call this after any change that may have given an idle worker something to do.
+pub fn wake() { work_added.wake_all() }
+
+// Runs all the workers until the task is canceled.
+pub fn run(pool: Pool, settings: parser.Settings) {
+  with Jobs = Schedule.new() {
+    tasks.each_index(pool.workers, worker => keep_working(worker, settings))
+  }
+}
+
+fn keep_working(worker: Worker, settings: parser.Settings) {
+  var retries = backoff.Backoff.new(max_attempts: Int.max_value(), first_delay: 1s, max_delay: 30s)
+  while not is_stopping() {
+    work(worker, settings, edit retries) catch e {
+      if is_stopping() { return }
+      Log.line("worker {worker} is paused: {e}")
+      if not retries.wait() { return }
+    }
+  }
+}
+
+// A service manager signals the parsers along with the daemon, so one that dies now isn't a
+// failure.
+fn is_stopping() -> Bool { tasks.is_canceled() or listener.is_stopping() }
+
+// Starts a parser, and works until it fails. Fails only for trouble that's no complaint's fault.
+fn work(worker: Worker, settings: parser.Settings, edit retries: backoff.Backoff) {
+  var process = Parser.start(settings)
+  while next_job(worker) is some(job) {
+    _turn = Turn { worker }
+
+    // A second try gets a new process, so that nothing but this complaint can make it fail.
+    if not process.is_ready() or (job.failures > 0 and process.is_used) {
+      process = Parser.start(settings)
+    }
+
+    mail = mail_of(job.id)
+    outcome: Outcome = (:answered(process.ask(job.id, mail))) catch failure { :failed(failure) }
+    if outcome is :failed(failure) {
+      if is_stopping() { return }
+      Log.line(
+        "complaint {job.id} from {job.source}: worker {worker}'s parser {failure.describe()}"
+      )
+    }
+
+    save(job, outcome)
+    retries.reset()
+    if outcome is :failed(_) { return }
+  }
+}
+
+// However a worker's turn at a complaint ends, others may then take it if it's still waiting.
+unique type Turn { worker: Worker } cleanup end_turn(worker)
+
+fn end_turn(worker: Worker) {
+  Jobs.finish(worker)
+  wake()
+}
+
+fn next_job(worker: Worker) -> Job? {
+  while not is_stopping() {
+    if Jobs.start_next(database.state(), worker) is some(job) { return job }
+    _ = work_added.wait(idle_check)
+  }
+
+  none
+}
+
+fn mail_of(id: Int) -> List<u8> {
+  store.read_state(database.state(), saved => saved.mail.get(id))
+    else panic("mail is never removed")
+}
+
+fn save(job: Job, outcome: Outcome) {
+  database.change(rules.no_caller(), (saved, tx) => {
+    tx.allow_when_full()  // Finishing complaints is what frees the memory that waiting ones take.
+    saved.record(job.id, outcome)
+  })
+}
