@@ -1,5 +1,7 @@
 // Calls the daemon for the other commands.
 import error
+import io
+import json
 import net
 import system
 import server/listener
@@ -25,5 +27,17 @@ fn exchange(edit connection: listener.Connection, request: Request, mail: [u8]) 
     }
     ("error", some(message)) => fail error.other("{system.unquoted_line(message)}")
     else => fail error.other("that socket isn't the daemon's")
+  }
+}
+
+// Prints a list that comes in pages of JSON lines. Each page is asked for by the value that
+// `field` had in the last line before it.
+pub fn print_pages(socket: Path, field: Str, start: Int, request_after: fn(Int) -> Request) {
+  var after = start
+  loop {
+    page = call(socket, request_after(after))
+    last_line = page.utf8_lossy().lines().last() else return
+    io.write_stdout(page)
+    after = json.parse(last_line).at(field).int()
   }
 }

@@ -20,8 +20,13 @@ type Command =
   | serve(Serve)  // run the daemon
   // send files, or standard input, as complaints
   | submit(source: SourceName, files: List<cli.File>)
-  | status  // list the sources and their workers
-  | parse   // be a parser process, as the daemon's workers are
+  | status                     // list the sources and their workers
+  | show(id: Int)              // say where a complaint stands
+  | mail(id: Int)              // print a complaint as it arrived
+  | results(Results)           // list the parsed complaints, in the order that they were finished
+  | aside(source: SourceName)  // list a source's complaints that were set aside
+  | retry(source: SourceName)  // have those wait again
+  | parse                      // be a parser process, as the daemon's workers are
 
 data Serve {
   data: cli.File?,          // the folder for all that's saved (data by default)
@@ -31,6 +36,10 @@ data Serve {
   parser: cli.Setting?,     // a parser to run in place of the built-in one
   timeout: Timeout = 10s,   // how long a parser gets for each complaint
   memory: Text = "512M",    // how much memory each parser gets
+}
+
+data Results {
+  after: Size = 0,  // the position of the last result that you have
 }
 
 type Timeout = Duration where it > 0s
@@ -57,6 +66,11 @@ fn main() {
     }
     :parse => builtin_parser.run()
     :status => io.write_stdout(client.call(socket, :status))
+    :show(id) => io.write_stdout(client.call(socket, :show(id)))
+    :mail(id) => io.write_stdout(client.call(socket, :mail(id)))
+    :results(results) => client.print_pages(socket, "position", results.after, at => :results(at))
+    :aside(source) => client.print_pages(socket, "id", 0, id => :aside(source, id))
+    :retry(source) => io.write_stdout(client.call(socket, :retry(source)))
   }
 }
 

@@ -182,3 +182,39 @@ test "whatever fails, each accepted complaint is parsed" with scenarios {
     expect any parsed in accepted..=3 { counts("a") == "0 {parsed} 0" }
   })
 }
+
+test "each complaint can be looked up, and results are listed from a position" with scenarios {
+  with_daemon("--workers 3 --per-source 1", () => {
+    for (source, mail) in [("a", hang), ("a", arf.sample), ("b", arf.sample), ("c", crash)] {
+      send(source, mail)
+    }
+
+    wait(1s)
+    first = `{"id":3,"source":"b","state":"parsed","position":1,"report":` + "{sample_report}}\n"
+    expect output_of("show 2") == `{"id":2,"source":"a","state":"waiting"}` + "\n"
+    expect output_of("show 3") == first
+    expect output_of("mail 4") == crash
+    expect output_of("aside c")
+      == `{"id":4,"source":"c","state":"set_aside","reason":"the parser exited with code 3"}` + "\n"
+    expect output_of("show 4") == output_of("aside c")
+
+    wait(30s)
+    second = `{"id":2,"source":"a","state":"parsed","position":2,"report":` + "{sample_report}}\n"
+    expect output_of("results") == first + second and output_of("results --after 1") == second
+    for command in ["show 5", "mail 0", "aside d", "retry d"] {
+      expect refusal_of(command).contains("no such")
+    }
+  })
+}
+
+test "what was set aside can be tried again" with scenarios {
+  with_daemon("--workers 2 --per-source 1", () => {
+    for source in ["a", "b"] { send(source, hang) }
+    wait(30s)
+    expect output_of("retry a") == "1 waiting again\n"
+    wait(15s)
+    expect counts("a") == "1 0 0" and counts("b") == "0 0 1"
+    wait(10s)
+    expect counts("a") == "0 0 1"
+  })
+}

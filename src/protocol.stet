@@ -4,7 +4,14 @@ import ./complaints { MailSize, SourceName, source_name }
 
 pub const max_line_bytes = 1024
 
-pub type Request = submit(source: SourceName, size: MailSize) | status
+pub type Request =
+  | submit(source: SourceName, size: MailSize)
+  | status
+  | show(id: Int)
+  | mail(id: Int)
+  | results(after_position: Int)
+  | aside(source: SourceName, after_id: Int)
+  | retry(source: SourceName)
 
 pub type Reply = ok(List<u8>) | error(Text)
 
@@ -12,6 +19,11 @@ pub fn Request.line(self) -> Text {
   match self {
     :submit(source, size) => "submit {source} {size}\n"
     :status => "status\n"
+    :show(id) => "show {id}\n"
+    :mail(id) => "mail {id}\n"
+    :results(after) => "results {after}\n"
+    :aside(source, after) => "aside {source} {after}\n"
+    :retry(source) => "retry {source}\n"
   }
 }
 
@@ -19,6 +31,11 @@ pub fn Request.parse(line: [u8]) -> Request? {
   match (try line.utf8()).words().list() {
     ["submit", source, size] => :submit(try source_name(source), try MailSize.of(try size.to_int()))
     ["status"] => :status
+    ["show", id] => :show(try id.to_int())
+    ["mail", id] => :mail(try id.to_int())
+    ["results", after] => :results(try after.to_int())
+    ["aside", source, after] => :aside(try source_name(source), try after.to_int())
+    ["retry", source] => :retry(try source_name(source))
     else => none
   }
 }

@@ -35,16 +35,47 @@ pub fn handle_connection(edit connection: listener.Connection, quota: Int) {
 }
 
 fn answer(request: Request, mail: [u8], quota: Int) -> List<u8> {
-  match request {
-    :submit(source, _) => submit(source, mail, quota).into_bytes()
-    :status => store.read_state(database.state(), saved => reports.status(saved)).into_bytes()
+  latest = database.state()
+  text = match request {
+    :submit(source, _) => submit(source, mail, quota)
+    :status => store.read_state(latest, saved => reports.status(saved))
+    :show(id) => store.read_state(latest, saved => reports.complaint(saved, id))
+    :mail(id) => {
+      return store.read_state(latest, saved => saved.mail.get(id))
+        else fail Refusal.unknown_complaint
+    }
+    :results(after) => store.read_state(latest, saved => reports.results(saved, after))
+    :aside(source, after) =>
+      store.read_state(latest, saved => reports.set_aside(saved, source, after))
+    :retry(source) => retry(source)
   }
+
+  text.into_bytes()
 }
 
 fn submit(source: SourceName, mail: [u8], quota: Int) -> Text {
   id = database.change(rules.no_caller(), (saved, tx) => saved.accept(source, mail, quota, tx.now))
   workers.wake()
   "accepted {id}\n"
+}
+
+// Other writers wait for a change, so this makes one for each batch.
+fn retry(source: Str) -> Text {
+  var count = 0, last_id = 0
+  loop {
+    batch = database.change(rules.no_caller(), (saved, tx) => {
+      if not saved.sources.has(source) { fail Refusal.unknown_source }
+      ids = saved.set_aside.all_with_key(it => it.source, source).after(last_id).limit(500).keys()
+      for id in ids { saved.retry(id, tx.now) }
+      ids
+    }) catch error.Error(trouble) {
+      fail if count > 0 { trouble.as_partly_done() } else { trouble }
+    }
+
+    workers.wake()
+    last_id = batch.last() else return "{count} waiting again\n"
+    count += batch.size
+  }
 }
 
 fn describe(trouble: error.Error) -> Text {

@@ -73,9 +73,11 @@ pub State is saved_state.Stored {
   }
 }
 
-pub table Refusal  | message: Str {
-  too_many_sources | "there are too many sources to add another"
-  over_quota       | "this source has too much unparsed mail"
+pub table Refusal   | message: Str {
+  too_many_sources  | "there are too many sources to add another"
+  over_quota        | "this source has too much unparsed mail"
+  unknown_source    | "there's no such source"
+  unknown_complaint | "there's no such complaint"
 }
 
 // Returns the pool that the sources' sets come from, which is `wanted` only at the first start.
@@ -145,4 +147,11 @@ pub fn State.record(edit self, id: Int, outcome: Outcome) {
 fn State.put_aside(edit self, id: Int, waiting: Waiting, reason: Str) {
   @waiting.remove(id)
   @set_aside.insert(id, SetAside { source: waiting.source, charge: waiting.charge, reason })
+}
+
+// Has a complaint that was set aside wait again, as if it had just arrived.
+pub fn State.retry(edit self, id: Int, now: Moment) {
+  row = @set_aside.get(id) else return
+  @set_aside.remove(id)
+  @waiting.insert(id, Waiting { source: row.source, since: now, charge: row.charge })
 }
