@@ -1,12 +1,12 @@
 // Gives each source its own small set of workers, which is known as shuffle sharding.
 
 // The pool's workers are numbered from 0.
-pub type Worker = Int where 0 <= it < 64
+pub type WorkerNumber = Int where 0 <= it < 64
 
 // Bit n is set if worker n is in the set.
 pub data WorkerSet { bits: u64 }
 
-pub fn WorkerSet.has(self, worker: Worker) -> Bool { ((@bits >> worker) & 1) == 1 }
+pub fn WorkerSet.has(self, worker: WorkerNumber) -> Bool { ((@bits >> worker) & 1) == 1 }
 
 pub fn WorkerSet.size(self) -> Int { @bits.count_ones() }
 
@@ -14,8 +14,8 @@ pub fn WorkerSet.shared_with(self, other: WorkerSet) -> WorkerSet {
   WorkerSet { bits: @bits & other.bits }
 }
 
-pub fn WorkerSet.members(self) -> List<Worker> {
-  var members = List<Worker>()
+pub fn WorkerSet.members(self) -> List<WorkerNumber> {
+  var members = List<WorkerNumber>()
   for worker in 0..64 {
     if @has(worker) { members.push(worker) }
   }

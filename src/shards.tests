@@ -5,7 +5,7 @@ fn assign(workers: PoolSize, per_source: SetSize, sources: Size) -> List<WorkerS
   taken
 }
 
-fn largest_overlap(workers: [Worker], others: [WorkerSet]) -> Int {
+fn largest_overlap(workers: [WorkerNumber], others: [WorkerSet]) -> Int {
   others.map(other => workers.count(worker => other.has(worker))).max() else 0
 }
 

@@ -6,7 +6,7 @@ import server/rules
 import server/store
 import ./parser { Parser }
 import ./schedule { Job, Schedule }
-import ./shards { Pool, Worker }
+import ./shards { Pool, WorkerNumber }
 import ./state { Outcome, database }
 
 shared port Jobs = Schedule { start_next, finish }
@@ -27,7 +27,7 @@ pub fn run(pool: Pool, settings: parser.Settings) {
   }
 }
 
-fn keep_working(worker: Worker, settings: parser.Settings) {
+fn keep_working(worker: WorkerNumber, settings: parser.Settings) {
   var retries = backoff.Backoff.new(max_attempts: Int.max_value(), first_delay: 1s, max_delay: 30s)
   while not is_stopping() {
     work(worker, settings, edit retries) catch e {
@@ -43,7 +43,7 @@ fn keep_working(worker: Worker, settings: parser.Settings) {
 fn is_stopping() -> Bool { tasks.is_canceled() or listener.is_stopping() }
 
 // Starts a parser, and works until it fails. Fails only for trouble that's no complaint's fault.
-fn work(worker: Worker, settings: parser.Settings, edit retries: backoff.Backoff) {
+fn work(worker: WorkerNumber, settings: parser.Settings, edit retries: backoff.Backoff) {
   var process = Parser.start(settings)
   while next_job(worker) is some(job) {
     _turn = Turn { worker }
@@ -69,14 +69,14 @@ fn work(worker: Worker, settings: parser.Settings, edit retries: backoff.Backoff
 }
 
 // However a worker's turn at a complaint ends, others may then take it if it's still waiting.
-unique type Turn { worker: Worker } cleanup end_turn(worker)
+unique type Turn { worker: WorkerNumber } cleanup end_turn(worker)
 
-fn end_turn(worker: Worker) {
+fn end_turn(worker: WorkerNumber) {
   Jobs.finish(worker)
   wake()
 }
 
-fn next_job(worker: Worker) -> Job? {
+fn next_job(worker: WorkerNumber) -> Job? {
   while not is_stopping() {
     if Jobs.start_next(database.state(), worker) is some(job) { return job }
     _ = work_added.wait(idle_check)

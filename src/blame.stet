@@ -1,0 +1,48 @@
+// Decides whether a source is the likely cause of the failures on its workers.
+import ./parser { Failure }
+import ./shards { WorkerNumber, WorkerSet }
+
+// A source is judged by this many of its latest attempts, so rare failures never add up.
+const attempts_kept = 20
+
+// One bad message isn't enough to isolate its source, however often it fails.
+pub const min_failed_complaints = 3
+
+// One try at parsing one complaint. `order` counts the attempts of all sources. A failure is kept
+// only if its process had seen no other source's mail, which might have been what broke it.
+pub data Attempt { order: Int, id: Int, worker: WorkerNumber, failure: Failure? }
+
+// Returns a source's history with one more attempt.
+pub fn extended(history: [Attempt], attempt: Attempt) -> List<Attempt> {
+  history.last_items(attempts_kept - 1) + [attempt]
+}
+
+// Returns the failures in a source's history, if they're enough to suspect it. They have to follow
+// it across its workers, or one sick worker could explain them.
+pub fn suspicious_failures(history: [Attempt], workers: WorkerSet) -> List<Attempt>? {
+  failures = history.filter(attempt => attempt.failure is not none)
+  complaints = Set.of(failures.map(attempt => attempt.id))
+  failed_workers = Set.of(failures.map(attempt => attempt.worker))
+  if complaints.size < min_failed_complaints { return none }
+  if failed_workers.size < min(2, workers.size()) { return none }
+  failures
+}
+
+// Returns true if the suspect is no worse than its neighbors: others have used the same workers
+// since its failures began, and all of them failed at least half of the time. One healthy neighbor
+// is enough to show that the workers are fine, so bad sources can't cover for each other.
+pub fn is_widespread(failures: [Attempt], other_histories: [List<Attempt>]) -> Bool {
+  first = failures.first() else return false
+  var has_neighbor = false
+  for history in other_histories {
+    alongside = history.filter(attempt => {
+      attempt.order > first.order and failures.any(failed => failed.worker == attempt.worker)
+    })
+
+    if alongside.is_empty() { continue }
+    if 2 * alongside.count(attempt => attempt.failure is not none) < alongside.size { return false }
+    has_neighbor = true
+  }
+
+  has_neighbor
+}
