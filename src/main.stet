@@ -20,13 +20,14 @@ type Command =
   | serve(Serve)  // run the daemon
   // send files, or standard input, as complaints
   | submit(source: SourceName, files: List<cli.File>)
-  | status                     // list the sources and their workers
-  | show(id: Int)              // say where a complaint stands
-  | mail(id: Int)              // print a complaint as it arrived
-  | results(Results)           // list the parsed complaints, in the order that they were finished
-  | aside(source: SourceName)  // list a source's complaints that were set aside
-  | retry(source: SourceName)  // have those wait again
-  | parse                      // be a parser process, as the daemon's workers are
+  | status                       // list the sources and their workers
+  | show(id: Int)                // say where a complaint stands
+  | mail(id: Int)                // print a complaint as it arrived
+  | results(Results)             // list the parsed complaints, in the order that they were finished
+  | aside(source: SourceName)    // list a source's complaints that were set aside
+  | retry(source: SourceName)    // have those wait again
+  | release(source: SourceName)  // move an isolated source back to its workers
+  | parse                        // be a parser process, as the daemon's workers are
 
 data Serve {
   data: cli.File?,          // the folder for all that's saved (data by default)
@@ -71,6 +72,7 @@ fn main() {
     :results(results) => client.print_pages(socket, "position", results.after, at => :results(at))
     :aside(source) => client.print_pages(socket, "id", 0, id => :aside(source, id))
     :retry(source) => io.write_stdout(client.call(socket, :retry(source)))
+    :release(source) => io.write_stdout(client.call(socket, :release(source)))
   }
 }
 

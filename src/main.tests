@@ -1,5 +1,6 @@
 // These run the real daemon and its commands on a simulated machine.
 import error
+import exec
 import tasks
 import server/scenarios {
   CommandResult, checkpoint, kill, main_host, power_loss, run_command, set_disk_fault, start, wait,
@@ -10,12 +11,15 @@ import ./parser_protocol
 
 const hang = "please hang"
 const crash = "please crash"
+const poison = "please crash on the next one"
 
 // This stands in for the built-in parser, and can be made to fail.
 fn fragile_parser() -> u8 {
+  var is_poisoned = false
   builtin_parser.answer_each(mail => {
     if mail == hang { _ = tasks.sleep(forever) }
-    if mail == crash { fail error.other("crashed") }
+    if mail == crash or is_poisoned { fail error.other("crashed") }
+    is_poisoned = mail == poison
     builtin_parser.answer(mail)
   }) catch _ {
     return 3
@@ -216,5 +220,75 @@ test "what was set aside can be tried again" with scenarios {
     expect counts("a") == "1 0 0" and counts("b") == "0 0 1"
     wait(10s)
     expect counts("a") == "0 0 1"
+  })
+}
+
+fn isolated_sources() -> List<Text> {
+  column("ISOLATED").filter_map((name, answer) => if answer == "yes" { copy name } else { none })
+}
+
+test "a flood is isolated, and stays so through a restart, until it's released" with scenarios {
+  with_daemon("--workers 2 --per-source 2", () => {
+    for _ in 0..10 { send("flood", hang) }
+    send("calm", arf.sample)
+    expect counts("calm") == "1 0 0"
+    wait(45s)
+    expect isolated_sources() == ["flood"] and counts("calm") == "0 1 0"
+
+    power_loss()
+    start([])
+    since = checkpoint()
+    send("calm", arf.sample)
+    wait(1s)
+    expect counts("calm") == "0 2 0"
+
+    send("flood", arf.sample)
+    wait(4m)
+    expect counts("flood") == "0 1 10"
+    expect since.was_logged("the separate worker's parser") and not since.was_logged(": worker")
+
+    expect output_of("release flood") == "released\n" and isolated_sources().is_empty()
+    expect refusal_of("release flood").contains("isn't isolated")
+    send("flood", crash)
+    wait(1s)
+    expect since.was_logged(": worker") and isolated_sources().is_empty()
+  })
+}
+
+test "a source isn't isolated for crashes that another's mail set up" with scenarios {
+  with_daemon("--workers 1 --per-source 1", () => {
+    since = checkpoint()
+    for _ in 0..5 {
+      send("sly", poison)
+      wait(1s)
+      send("victim", arf.sample)
+      wait(1s)
+    }
+
+    expect since.log_lines().count(line => line.contains("from victim")) == 5
+    expect isolated_sources().is_empty() and counts("victim") == "0 5 0"
+  })
+}
+
+test "nobody is isolated while everybody fails, but bad sources can't cover for each other"
+    with scenarios {
+  with_daemon("--workers 1 --per-source 1", () => {
+    for source in ["a", "b", "a", "b", "a", "b", "a", "b"] { send(source, hang) }
+    wait(3m)
+    expect isolated_sources().is_empty()
+
+    for (source, mail) in [("calm", arf.sample), ("a", crash), ("b", crash)] { send(source, mail) }
+    wait(1s)
+    expect isolated_sources() == ["a", "b"]
+  })
+}
+
+test "while the parser is broken, complaints wait and nobody is blamed" with scenarios {
+  with_daemon("--workers 2 --per-source 2", () => {
+    Exec.register("/opt/parser", exec.Script { code: 1 })
+    start(["serve", "--workers", "2", "--per-source", "2", "--parser", "/opt/parser"])
+    for _ in 0..4 { send("a", arf.sample) }
+    wait(1m)
+    expect counts("a") == "4 0 0" and isolated_sources().is_empty()
   })
 }

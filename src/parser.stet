@@ -32,7 +32,7 @@ pub type Parser {
   output: net.Conn,
   lines: streams.LineReader,
   timeout: Duration,
-  pub readonly is_used: Bool = false,  // whether it has seen any complaint
+  pub readonly sources_seen: Set<Text> = Set(),
 }
 
 // Starts a process, and tries it on a sample. So a parser that's broken for everyone is never given
@@ -81,8 +81,8 @@ fn Settings.start_options(self) -> exec.Start {
 pub fn Parser.is_ready(self) -> Bool { net.read_would_block(@output) }
 
 // After a failure the process is of no more use. A cancel looks like a timeout.
-pub fn Parser.ask(edit self, id: Int, mail: [u8]) -> Answer fails Failure {
-  @is_used = true
+pub fn Parser.ask(edit self, id: Int, source: Str, mail: [u8]) -> Answer fails Failure {
+  @sources_seen.add(source)
   @exchange(id, mail)
 }
 

@@ -12,6 +12,7 @@ pub type Request =
   | results(after_position: Int)
   | aside(source: SourceName, after_id: Int)
   | retry(source: SourceName)
+  | release(source: SourceName)
 
 pub type Reply = ok(List<u8>) | error(Text)
 
@@ -24,6 +25,7 @@ pub fn Request.line(self) -> Text {
     :results(after) => "results {after}\n"
     :aside(source, after) => "aside {source} {after}\n"
     :retry(source) => "retry {source}\n"
+    :release(source) => "release {source}\n"
   }
 }
 
@@ -36,6 +38,7 @@ pub fn Request.parse(line: [u8]) -> Request? {
     ["results", after] => :results(try after.to_int())
     ["aside", source, after] => :aside(try source_name(source), try after.to_int())
     ["retry", source] => :retry(try source_name(source))
+    ["release", source] => :release(try source_name(source))
     else => none
   }
 }

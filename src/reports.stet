@@ -8,15 +8,16 @@ import ./state { Parsed, Refusal, SetAside, State }
 const page_bytes = 256 << 10
 
 pub fn status(saved: State) -> Text {
-  var rows: List<List<Text>> = [["SOURCE", "WORKERS", "WAITING", "PARSED", "ASIDE"]]
+  var rows: List<List<Text>> = [["SOURCE", "WORKERS", "ISOLATED", "WAITING", "PARSED", "ASIDE"]]
   for (name, source) in saved.sources.all().to_list() {
     waiting = saved.waiting.count_by(it => it.source, name)
     parsed = saved.parsed.count_by(it => it.source, name)
     aside = saved.set_aside.count_by(it => it.source, name)
-    rows.push([name, worker_list(source.workers), "{waiting}", "{parsed}", "{aside}"])
+    isolated = if source.isolation is none { "no" } else { "yes" }
+    rows.push([name, worker_list(source.workers), isolated, "{waiting}", "{parsed}", "{aside}"])
   }
 
-  unicode.format_table(rows, [:left, :left, :right, :right, :right])
+  unicode.format_table(rows, [:left, :left, :left, :right, :right, :right])
 }
 
 fn worker_list(workers: WorkerSet) -> Text { workers.members().map(worker => "{worker}").join(",") }

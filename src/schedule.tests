@@ -12,10 +12,10 @@ fn with_complaints(pool: Pool, sources: [SourceName]) -> State {
 test "a worker's sources take turns, each with its oldest complaint" {
   var saved = with_complaints(Pool { workers: 1, per_source: 1 }, ["b", "b", "b", "a", "c", "a"])
   var schedule = Schedule.new(), order = List<Int>()
-  while schedule.start_next(saved, 0) is some(job) {
+  while schedule.start_next(saved, :pooled(0)) is some(job) {
     order.push(job.id)
-    saved.record(job.id, :answered(:parsed("1")))
-    schedule.finish(0)
+    _ = saved.record(job.id, :pooled(0), :answered(:parsed("1")), Moment.epoch())
+    schedule.finish(:pooled(0))
   }
 
   expect order == [4, 1, 5, 6, 2, 3]
@@ -24,8 +24,9 @@ test "a worker's sources take turns, each with its oldest complaint" {
 test "a complaint runs on one worker at a time, and only on its source's" {
   saved = with_complaints(Pool { workers: 3, per_source: 2 }, ["a"])
   var schedule = Schedule.new()
-  expect schedule.start_next(saved, 2) is none
-  expect schedule.start_next(saved, 1)?.id == 1 and schedule.start_next(saved, 0) is none
-  schedule.finish(1)
-  expect schedule.start_next(saved, 0)?.id == 1
+  expect schedule.start_next(saved, each(:pooled(2), :separate)) is none
+  expect schedule.start_next(saved, :pooled(1))?.id == 1
+    and schedule.start_next(saved, :pooled(0)) is none
+  schedule.finish(:pooled(1))
+  expect schedule.start_next(saved, :pooled(0))?.id == 1
 }

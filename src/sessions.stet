@@ -48,6 +48,7 @@ fn answer(request: Request, mail: [u8], quota: Int) -> List<u8> {
     :aside(source, after) =>
       store.read_state(latest, saved => reports.set_aside(saved, source, after))
     :retry(source) => retry(source)
+    :release(source) => release(source)
   }
 
   text.into_bytes()
@@ -76,6 +77,13 @@ fn retry(source: Str) -> Text {
     last_id = batch.last() else return "{count} waiting again\n"
     count += batch.size
   }
+}
+
+fn release(source: Str) -> Text {
+  database.change(rules.no_caller(), (saved, _) => saved.release(source))
+  Log.line("{source} is released")
+  workers.wake()
+  "released\n"
 }
 
 fn describe(trouble: error.Error) -> Text {

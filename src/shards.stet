@@ -3,6 +3,18 @@
 // The pool's workers are numbered from 0.
 pub type WorkerNumber = Int where 0 <= it < 64
 
+// Isolated sources all use the separate worker, which isn't in the pool.
+pub type Worker = pooled(WorkerNumber) | separate
+
+pub Worker is Shown {
+  fn text(self) -> LogLine {
+    match self {
+      :pooled(number) => "worker {number}"
+      :separate => "the separate worker"
+    }
+  }
+}
+
 // Bit n is set if worker n is in the set.
 pub data WorkerSet { bits: u64 }
 

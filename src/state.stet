@@ -1,10 +1,11 @@
 // All that the daemon saves, and every way that it changes.
 import server/saved_state
 import server/store
+import ./blame { Attempt }
 import ./complaints { Id, MailSize, SourceName }
 import ./parser { Failure }
 import ./parser_protocol { Answer }
-import ./shards { Pool, WorkerSet }
+import ./shards { Pool, Worker, WorkerNumber, WorkerSet }
 
 pub const max_sources = 5000
 
@@ -17,6 +18,17 @@ const max_failures = 2
 pub data Source {
   workers: WorkerSet,
   unparsed_bytes: Int = 0,  // what its unparsed complaints use of its quota
+  isolation: Isolation? = none,
+}
+
+// `evidence` is the failures that a source was isolated for.
+pub data Isolation { since: Moment, evidence: List<Attempt> }
+
+pub fn Source.uses(self, worker: Worker) -> Bool {
+  match worker {
+    :pooled(number) => @isolation is none and @workers.has(number)
+    :separate => @isolation is not none
+  }
 }
 
 pub data Waiting { source: Text, since: Moment, charge: Int, failures: Size = 0 }
@@ -51,7 +63,9 @@ pub SetAsideIndexes is store.Indexes<Int, SetAside> {
 pub type State {
   pub readonly pool: Pool? = none,  // The first start sets it.
   pub readonly accepted: Size = 0,
+  pub readonly attempts: Size = 0,
   pub readonly sources: store.Table<Text, Source> = store.Table(),
+  pub readonly histories: store.Table<Text, List<Attempt>> = store.Table(),  // of pooled sources
   pub readonly mail: store.Table<Int, List<u8>, store.OnDisk> = store.Table(),
   pub readonly waiting: store.Table<Int, Waiting, store.InMemory, WaitingIndexes> = store.Table(),
   pub readonly parsed: store.Table<Int, Parsed, store.OnDisk, ParsedIndexes> = store.Table(),
@@ -78,6 +92,7 @@ pub table Refusal   | message: Str {
   over_quota        | "this source has too much unparsed mail"
   unknown_source    | "there's no such source"
   unknown_complaint | "there's no such complaint"
+  not_isolated      | "that source isn't isolated"
 }
 
 // Returns the pool that the sources' sets come from, which is `wanted` only at the first start.
@@ -120,13 +135,27 @@ pub fn State.next_waiting_source(self, name: Str) -> Text? {
   @waiting.all_by(it => it.source).after(name).limit(1).values().first()?.source
 }
 
-pub type Outcome = answered(Answer) | failed(Failure)
+// A failure is the source's own if its process had seen no other source's mail.
+pub type Outcome = answered(Answer) | failed(Failure, is_own: Bool)
 
-// Saves what came of giving a complaint to a parser.
-pub fn State.record(edit self, id: Int, outcome: Outcome) {
+// Saves what came of giving a complaint to a parser. Returns true if that isolates its source.
+pub fn State.record(edit self, id: Int, worker: Worker, outcome: Outcome, now: Moment) -> Bool {
   // A complaint is run again if saving its outcome seemed to fail, but that may have been saved.
-  waiting = @waiting.get(id) else return
+  waiting = @waiting.get(id) else return false
+  @advance(id, waiting, outcome)
 
+  :pooled(number) = worker else return false
+  failure: Failure? = match outcome {
+    :answered(_) => none
+    :failed(failure, true) => failure
+    :failed(_, false) => return false  // It says nothing about any one source.
+  }
+
+  @attempts += 1
+  @judge(waiting.source, Attempt { order: @attempts, id, worker: number, failure }, now)
+}
+
+fn State.advance(edit self, id: Int, waiting: Waiting, outcome: Outcome) {
   match outcome {
     :answered(:parsed(report)) => {
       @waiting.remove(id)
@@ -137,16 +166,44 @@ pub fn State.record(edit self, id: Int, outcome: Outcome) {
       @sources.put(waiting.source, source)
     }
     :answered(:rejected(reason)) => @put_aside(id, waiting, reason)
-    :failed(_) if waiting.failures + 1 < max_failures => {
+    :failed(..) if waiting.failures + 1 < max_failures => {
       @waiting.put(id, Waiting { ..waiting, failures: waiting.failures + 1 })
     }
-    :failed(failure) => @put_aside(id, waiting, "the parser {failure.describe()}")
+    :failed(failure, _) => @put_aside(id, waiting, "the parser {failure.describe()}")
   }
 }
 
 fn State.put_aside(edit self, id: Int, waiting: Waiting, reason: Str) {
   @waiting.remove(id)
   @set_aside.insert(id, SetAside { source: waiting.source, charge: waiting.charge, reason })
+}
+
+// Adds an attempt to its source's history. Returns true if that isolates the source.
+fn State.judge(edit self, name: Str, attempt: Attempt, now: Moment) -> Bool {
+  source = @source(name)
+  if source.isolation is not none { return false }
+
+  history = blame.extended(@histories.get(name) else [], attempt)
+  @histories.put(name, history)
+  if attempt.failure is none { return false }
+
+  evidence = blame.suspicious_failures(history, source.workers) else return false
+  if blame.is_widespread(evidence, @histories_except(name)) { return false }
+
+  @histories.remove(name)  // It starts afresh when it's released.
+  @sources.put(name, Source { ..source, isolation: Isolation { since: now, evidence } })
+  true
+}
+
+fn State.histories_except(self, name: Str) -> List<List<Attempt>> {
+  @histories.all().before(name).values() + @histories.all().after(name).values()
+}
+
+// Moves an isolated source back to its own workers.
+pub fn State.release(edit self, name: Str) {
+  source = @sources.get(name) else fail Refusal.unknown_source
+  if source.isolation is none { fail Refusal.not_isolated }
+  @sources.put(name, Source { ..source, isolation: none })
 }
 
 // Has a complaint that was set aside wait again, as if it had just arrived.

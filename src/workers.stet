@@ -6,7 +6,7 @@ import server/rules
 import server/store
 import ./parser { Parser }
 import ./schedule { Job, Schedule }
-import ./shards { Pool, WorkerNumber }
+import ./shards { Pool, Worker }
 import ./state { Outcome, database }
 
 shared port Jobs = Schedule { start_next, finish }
@@ -22,17 +22,19 @@ pub fn wake() { work_added.wake_all() }
 
 // Runs all the workers until the task is canceled.
 pub fn run(pool: Pool, settings: parser.Settings) {
+  var all: List<Worker> = [:separate]
+  for number in 0..pool.workers { all.push(:pooled(number)) }
   with Jobs = Schedule.new() {
-    tasks.each_index(pool.workers, worker => keep_working(worker, settings))
+    tasks.each_index(all.size, at => keep_working(all[at], settings))
   }
 }
 
-fn keep_working(worker: WorkerNumber, settings: parser.Settings) {
+fn keep_working(worker: Worker, settings: parser.Settings) {
   var retries = backoff.Backoff.new(max_attempts: Int.max_value(), first_delay: 1s, max_delay: 30s)
   while not is_stopping() {
     work(worker, settings, edit retries) catch e {
       if is_stopping() { return }
-      Log.line("worker {worker} is paused: {e}")
+      Log.line("{worker} is paused: {e}")
       if not retries.wait() { return }
     }
   }
@@ -43,40 +45,41 @@ fn keep_working(worker: WorkerNumber, settings: parser.Settings) {
 fn is_stopping() -> Bool { tasks.is_canceled() or listener.is_stopping() }
 
 // Starts a parser, and works until it fails. Fails only for trouble that's no complaint's fault.
-fn work(worker: WorkerNumber, settings: parser.Settings, edit retries: backoff.Backoff) {
+fn work(worker: Worker, settings: parser.Settings, edit retries: backoff.Backoff) {
   var process = Parser.start(settings)
   while next_job(worker) is some(job) {
     _turn = Turn { worker }
 
     // A second try gets a new process, so that nothing but this complaint can make it fail.
-    if not process.is_ready() or (job.failures > 0 and process.is_used) {
+    if not process.is_ready() or (job.failures > 0 and process.sources_seen.size > 0) {
       process = Parser.start(settings)
     }
 
     mail = mail_of(job.id)
-    outcome: Outcome = (:answered(process.ask(job.id, mail))) catch failure { :failed(failure) }
-    if outcome is :failed(failure) {
-      if is_stopping() { return }
-      Log.line(
-        "complaint {job.id} from {job.source}: worker {worker}'s parser {failure.describe()}"
-      )
+    outcome: Outcome = (:answered(process.ask(job.id, job.source, mail))) catch failure {
+      :failed(failure, is_own: process.sources_seen.size == 1)
     }
 
-    save(job, outcome)
+    if outcome is :failed(failure, _) {
+      if is_stopping() { return }
+      Log.line("complaint {job.id} from {job.source}: {worker}'s parser {failure.describe()}")
+    }
+
+    save(job, worker, outcome)
     retries.reset()
-    if outcome is :failed(_) { return }
+    if outcome is :failed(..) { return }
   }
 }
 
 // However a worker's turn at a complaint ends, others may then take it if it's still waiting.
-unique type Turn { worker: WorkerNumber } cleanup end_turn(worker)
+unique type Turn { worker: Worker } cleanup end_turn(worker)
 
-fn end_turn(worker: WorkerNumber) {
+fn end_turn(worker: Worker) {
   Jobs.finish(worker)
   wake()
 }
 
-fn next_job(worker: WorkerNumber) -> Job? {
+fn next_job(worker: Worker) -> Job? {
   while not is_stopping() {
     if Jobs.start_next(database.state(), worker) is some(job) { return job }
     _ = work_added.wait(idle_check)
@@ -90,9 +93,11 @@ fn mail_of(id: Int) -> List<u8> {
     else panic("mail is never removed")
 }
 
-fn save(job: Job, outcome: Outcome) {
-  database.change(rules.no_caller(), (saved, tx) => {
+fn save(job: Job, worker: Worker, outcome: Outcome) {
+  is_now_isolated = database.change(rules.no_caller(), (saved, tx) => {
     tx.allow_when_full()  // Finishing complaints is what frees the memory that waiting ones take.
-    saved.record(job.id, outcome)
+    saved.record(job.id, worker, outcome, tx.now)
   })
+
+  if is_now_isolated { Log.line("{job.source} is isolated") }
 }
