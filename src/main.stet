@@ -21,6 +21,7 @@ type Command =
   // send files, or standard input, as complaints
   | submit(source: SourceName, files: List<cli.File>)
   | status                       // list the sources and their workers
+  | report                       // say why each isolated source was isolated, and who it slowed
   | show(id: Int)                // say where a complaint stands
   | mail(id: Int)                // print a complaint as it arrived
   | results(Results)             // list the parsed complaints, in the order that they were finished
@@ -67,6 +68,7 @@ fn main() {
     }
     :parse => builtin_parser.run()
     :status => io.write_stdout(client.call(socket, :status))
+    :report => io.write_stdout(client.call(socket, :report))
     :show(id) => io.write_stdout(client.call(socket, :show(id)))
     :mail(id) => io.write_stdout(client.call(socket, :mail(id)))
     :results(results) => client.print_pages(socket, "position", results.after, at => :results(at))

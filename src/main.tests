@@ -292,3 +292,42 @@ test "while the parser is broken, complaints wait and nobody is blamed" with sce
     expect counts("a") == "4 0 0" and isolated_sources().is_empty()
   })
 }
+
+// Returns the first word of each line that follows a report's "It slowed:" and its titles.
+fn slowed_in(report: Str) -> List<Text> {
+  (_, some(rows)) = report.cut_text("It slowed:\n") else return []
+  rows.lines()[1..].map(row => copy row.words().list()[0])
+}
+
+test "the report names who waited behind the flood, and not who had a free worker" with scenarios {
+  with_daemon("--workers 3 --per-source 2", () => {
+    // There are only three sets, so "twin" gets the same one as the flood.
+    for source in ["flood", "near", "idle", "twin"] { send(source, arf.sample) }
+    expect output_of("report") == "No source is isolated.\n"
+
+    since = checkpoint()
+    for _ in 0..6 { send("flood", hang) }
+    wait(4s)
+    for source in ["near", "twin"] { send(source, arf.sample) }
+    wait(1s)
+    expect counts("near") == "0 2 0" and counts("twin") == "1 1 0"
+
+    wait(1m)
+    start([])
+    report = output_of("report")
+    expect report.starts_with("flood was isolated at 2027-") and report.contains("timed out")
+    expect slowed_in(report) == ["twin"] and report.contains("twin    0,1")
+    expect since.was_logged("flood slowed twin by up to ")
+  })
+}
+
+test "a report leaves out stalls from long before" with scenarios {
+  with_daemon("--workers 1 --per-source 1", () => {
+    for (source, mail) in [("flood", hang), ("early", arf.sample)] { send(source, mail) }
+    wait(30s)
+    for _ in 0..20 { send("flood", arf.sample) }
+    for _ in 0..3 { send("flood", crash) }
+    wait(1s)
+    expect output_of("report").ends_with("Nobody else was slowed.\n")
+  })
+}

@@ -7,6 +7,7 @@ pub const max_line_bytes = 1024
 pub type Request =
   | submit(source: SourceName, size: MailSize)
   | status
+  | report
   | show(id: Int)
   | mail(id: Int)
   | results(after_position: Int)
@@ -20,6 +21,7 @@ pub fn Request.line(self) -> Text {
   match self {
     :submit(source, size) => "submit {source} {size}\n"
     :status => "status\n"
+    :report => "report\n"
     :show(id) => "show {id}\n"
     :mail(id) => "mail {id}\n"
     :results(after) => "results {after}\n"
@@ -33,6 +35,7 @@ pub fn Request.parse(line: [u8]) -> Request? {
   match (try line.utf8()).words().list() {
     ["submit", source, size] => :submit(try source_name(source), try MailSize.of(try size.to_int()))
     ["status"] => :status
+    ["report"] => :report
     ["show", id] => :show(try id.to_int())
     ["mail", id] => :mail(try id.to_int())
     ["results", after] => :results(try after.to_int())

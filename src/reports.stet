@@ -2,7 +2,7 @@
 import json
 import unicode
 import ./shards { WorkerSet }
-import ./state { Parsed, Refusal, SetAside, State }
+import ./state { Isolation, Parsed, Refusal, SetAside, State }
 
 // A list ends once it's this long, and the client asks for the rest.
 const page_bytes = 256 << 10
@@ -60,4 +60,60 @@ fn parsed_line(id: Int, parsed: Parsed) -> Text {
 fn set_aside_line(id: Int, row: SetAside) -> Text {
   line = json.object().put("id", id).put("source", row.source).put("state", "set_aside")
   line.put("reason", row.reason).finish() + "\n"
+}
+
+// `stalls` is how many failures a source waited behind, and `longest` the most that one cost it.
+pub data Slowdown { stalls: Int = 0, longest: Duration = 0s }
+
+// Returns the sources that an isolated one slowed, from the first complaint that counted against
+// it.
+pub fn slowed_by(saved: State, name: Str) -> Map<Text, Slowdown> {
+  var slowed = Map<Text, Slowdown>()
+  isolation = saved.source(name).isolation else return slowed
+  for stall in saved.stalls.get(name) else [] {
+    if isolation.evidence.all(attempt => stall.id < attempt.id) { continue }
+    for victim, delay in stall.delays {
+      edit slowdown = slowed.get_or_insert(victim, Slowdown {})
+      slowdown.stalls += 1
+      slowdown.longest = max(slowdown.longest, delay)
+    }
+  }
+
+  slowed
+}
+
+// Says why each isolated source was isolated, and who else it slowed.
+pub fn isolations(saved: State) -> Text {
+  var sections = List<Text>()
+  for (name, source) in saved.sources.all().to_list() {
+    isolation = source.isolation else continue
+    heading =
+      "{name} was isolated at {isolation.since}, from workers {worker_list(source.workers)}."
+    sections.push("{heading}\n{evidence_table(isolation)}{slowed_table(saved, name)}")
+  }
+
+  if sections.is_empty() { "No source is isolated.\n" } else { sections.join("\n") }
+}
+
+fn evidence_table(isolation: Isolation) -> Text {
+  var rows: List<List<Text>> = [["  COMPLAINT", "WORKER", "THE PARSER"]]
+  for attempt in isolation.evidence {
+    failure = attempt.failure else panic("only failures are evidence")
+    rows.push(["  {attempt.id}", "{attempt.worker}", "{failure.describe()}"])
+  }
+
+  unicode.format_table(rows, [])
+}
+
+fn slowed_table(saved: State, name: Str) -> Text {
+  slowed = slowed_by(saved, name)
+  if slowed.is_empty() { return "Nobody else was slowed.\n" }
+
+  var rows: List<List<Text>> = [["  SOURCE", "SHARED WORKERS", "TIMES", "LONGEST WAIT"]]
+  for victim in slowed.keys().sorted() {
+    shared = worker_list(saved.source(victim).workers.shared_with(saved.source(name).workers))
+    rows.push(["  {victim}", shared, "{slowed[victim].stalls}", "{slowed[victim].longest}"])
+  }
+
+  "It slowed:\n{unicode.format_table(rows, [])}"
 }

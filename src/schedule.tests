@@ -1,21 +1,23 @@
 import ./complaints { SourceName }
 import ./shards { Pool }
 
+fn at(time: Duration) -> Moment { Moment.epoch() + time }
+
 // Returns a state with a waiting complaint from each of these sources, in order.
 fn with_complaints(pool: Pool, sources: [SourceName]) -> State {
   var saved = State.new()
   _ = saved.settle_pool(pool)
-  for source in sources { _ = saved.accept(source, [], 1 << 30, Moment.epoch()) }
+  for source in sources { _ = saved.accept(source, [], 1 << 30, at(0s)) }
   saved
 }
 
 test "a worker's sources take turns, each with its oldest complaint" {
   var saved = with_complaints(Pool { workers: 1, per_source: 1 }, ["b", "b", "b", "a", "c", "a"])
   var schedule = Schedule.new(), order = List<Int>()
-  while schedule.start_next(saved, :pooled(0)) is some(job) {
+  while schedule.start_next(saved, :pooled(0), at(0s)) is some(job) {
     order.push(job.id)
-    _ = saved.record(job.id, :pooled(0), :answered(:parsed("1")), Moment.epoch())
-    schedule.finish(:pooled(0))
+    _ = saved.record(job.id, :pooled(0), :answered(:parsed("1")), at(0s))
+    schedule.finish(:pooled(0), at(0s))
   }
 
   expect order == [4, 1, 5, 6, 2, 3]
@@ -24,9 +26,31 @@ test "a worker's sources take turns, each with its oldest complaint" {
 test "a complaint runs on one worker at a time, and only on its source's" {
   saved = with_complaints(Pool { workers: 3, per_source: 2 }, ["a"])
   var schedule = Schedule.new()
-  expect schedule.start_next(saved, each(:pooled(2), :separate)) is none
-  expect schedule.start_next(saved, :pooled(1))?.id == 1
-    and schedule.start_next(saved, :pooled(0)) is none
-  schedule.finish(:pooled(1))
-  expect schedule.start_next(saved, :pooled(0))?.id == 1
+  expect schedule.start_next(saved, each(:pooled(2), :separate), at(0s)) is none
+  expect schedule.start_next(saved, :pooled(1), at(0s))?.id == 1
+    and schedule.start_next(saved, :pooled(0), at(0s)) is none
+  schedule.finish(:pooled(1), at(0s))
+  expect schedule.start_next(saved, :pooled(0), at(0s))?.id == 1
+}
+
+test "a source is delayed only while none of its workers is free" {
+  // The flood has workers 0 and 1, "far" has 2 and 3, and "near" has 0 and 2.
+  var saved = with_complaints(Pool { workers: 4, per_source: 2 }, ["flood", "flood", "far"])
+  var schedule = Schedule.new()
+  _ = schedule.start_next(saved, :pooled(0), at(0s))
+  _ = schedule.start_next(saved, :pooled(3), at(0s))
+  schedule.finish(:pooled(2), at(1s))
+
+  first = saved.accept("near", [], 1 << 30, at(2s))
+  expect schedule.start_next(saved, :pooled(2), at(2.1s))?.id == first
+  expect schedule.delays(saved, :pooled(0), at(3s)).is_empty()
+
+  second = saved.accept("near", [], 1 << 30, at(3s))
+  expect schedule.delays(saved, :pooled(0), at(4s)) == Map.of_pairs([("near", 1s)])
+
+  _ = saved.record(first, :pooled(2), :answered(:parsed("1")), at(5s))
+  schedule.finish(:pooled(2), at(5s))
+  expect schedule.start_next(saved, :pooled(2), at(5s))?.id == second
+  expect schedule.delays(saved, :pooled(0), at(9s)) == Map.of_pairs([("near", 2s)])
+  expect schedule.delays(saved, :pooled(3), at(9s)).is_empty()
 }

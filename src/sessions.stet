@@ -39,6 +39,7 @@ fn answer(request: Request, mail: [u8], quota: Int) -> List<u8> {
   text = match request {
     :submit(source, _) => submit(source, mail, quota)
     :status => store.read_state(latest, saved => reports.status(saved))
+    :report => store.read_state(latest, saved => reports.isolations(saved))
     :show(id) => store.read_state(latest, saved => reports.complaint(saved, id))
     :mail(id) => {
       return store.read_state(latest, saved => saved.mail.get(id))
@@ -81,7 +82,7 @@ fn retry(source: Str) -> Text {
 
 fn release(source: Str) -> Text {
   database.change(rules.no_caller(), (saved, _) => saved.release(source))
-  Log.line("{source} is released")
+  Log.line("source {source} is released")
   workers.wake()
   "released\n"
 }

@@ -31,6 +31,15 @@ pub fn Source.uses(self, worker: Worker) -> Bool {
   }
 }
 
+// The longest that each of some sources had to wait.
+pub type Delays = Map<Text, Duration>
+
+// A complaint that held up other sources on a pooled worker, and then failed.
+pub data Stall { id: Int, delays: Delays }
+
+// This many of each source's latest stalls are kept: two tries at each complaint in its history.
+const stalls_kept = 40
+
 pub data Waiting { source: Text, since: Moment, charge: Int, failures: Size = 0 }
 
 // `position` counts the parsed complaints from 1, in the order that they were finished.
@@ -66,6 +75,7 @@ pub type State {
   pub readonly attempts: Size = 0,
   pub readonly sources: store.Table<Text, Source> = store.Table(),
   pub readonly histories: store.Table<Text, List<Attempt>> = store.Table(),  // of pooled sources
+  pub readonly stalls: store.Table<Text, List<Stall>, store.OnDisk> = store.Table(),
   pub readonly mail: store.Table<Int, List<u8>, store.OnDisk> = store.Table(),
   pub readonly waiting: store.Table<Int, Waiting, store.InMemory, WaitingIndexes> = store.Table(),
   pub readonly parsed: store.Table<Int, Parsed, store.OnDisk, ParsedIndexes> = store.Table(),
@@ -199,11 +209,17 @@ fn State.histories_except(self, name: Str) -> List<List<Attempt>> {
   @histories.all().before(name).values() + @histories.all().after(name).values()
 }
 
+pub fn State.record_stall(edit self, name: Str, stall: Stall) {
+  earlier = @stalls.get(name) else []
+  @stalls.put(name, earlier.last_items(stalls_kept - 1) + [stall])
+}
+
 // Moves an isolated source back to its own workers.
 pub fn State.release(edit self, name: Str) {
   source = @sources.get(name) else fail Refusal.unknown_source
   if source.isolation is none { fail Refusal.not_isolated }
   @sources.put(name, Source { ..source, isolation: none })
+  @stalls.remove(name)
 }
 
 // Has a complaint that was set aside wait again, as if it had just arrived.

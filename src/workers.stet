@@ -5,11 +5,12 @@ import server/listener
 import server/rules
 import server/store
 import ./parser { Parser }
+import ./reports
 import ./schedule { Job, Schedule }
 import ./shards { Pool, Worker }
-import ./state { Outcome, database }
+import ./state { Delays, Outcome, Stall, database }
 
-shared port Jobs = Schedule { start_next, finish }
+shared port Jobs = Schedule { start_next, finish, delays }
 
 const work_added = tasks.Notify.new()
 
@@ -75,13 +76,13 @@ fn work(worker: Worker, settings: parser.Settings, edit retries: backoff.Backoff
 unique type Turn { worker: Worker } cleanup end_turn(worker)
 
 fn end_turn(worker: Worker) {
-  Jobs.finish(worker)
+  Jobs.finish(worker, Clock.now())
   wake()
 }
 
 fn next_job(worker: Worker) -> Job? {
   while not is_stopping() {
-    if Jobs.start_next(database.state(), worker) is some(job) { return job }
+    if Jobs.start_next(database.state(), worker, Clock.now()) is some(job) { return job }
     _ = work_added.wait(idle_check)
   }
 
@@ -94,10 +95,27 @@ fn mail_of(id: Int) -> List<u8> {
 }
 
 fn save(job: Job, worker: Worker, outcome: Outcome) {
+  delays: Delays = if outcome is :failed(..) and worker is :pooled(_) {
+    Jobs.delays(database.state(), worker, Clock.now())
+  } else {
+    Map()
+  }
+
   is_now_isolated = database.change(rules.no_caller(), (saved, tx) => {
     tx.allow_when_full()  // Finishing complaints is what frees the memory that waiting ones take.
+    if not delays.is_empty() { saved.record_stall(job.source, Stall { id: job.id, delays }) }
     saved.record(job.id, worker, outcome, tx.now)
   })
 
-  if is_now_isolated { Log.line("{job.source} is isolated") }
+  if is_now_isolated { log_isolation(job.source) }
+}
+
+fn log_isolation(name: Str) {
+  Log.line("source {name} is isolated")
+  for victim, slowdown in store.read_state(
+    database.state(),
+    saved => reports.slowed_by(saved, name),
+  ) {
+    Log.line("source {name} slowed {victim} by up to {slowdown.longest}")
+  }
 }
