@@ -42,7 +42,7 @@ fn answer(request: Request, mail: [u8], quota: Int) -> List<u8> {
     :report => store.read_state(latest, saved => reports.isolations(saved))
     :show(id) => store.read_state(latest, saved => reports.complaint(saved, id))
     :mail(id) => {
-      return store.read_state(latest, saved => saved.mail.get(id))
+      return store.read_state(latest, saved => saved.mail_of(id))
         else fail Refusal.unknown_complaint
     }
     :results(after) => store.read_state(latest, saved => reports.results(saved, after))

@@ -12,6 +12,9 @@ pub const max_sources = 5000
 // Each complaint counts for at least this much of a quota, which then limits their number too.
 const min_charge = 4096
 
+// Mail is saved in pieces, since a large row holds up everything else while it's written or merged.
+const piece_bytes = 64 << 10
+
 // A complaint is set aside once it has made this many parsers fail.
 const max_failures = 2
 
@@ -76,7 +79,7 @@ pub type State {
   pub readonly sources: store.Table<Text, Source> = store.Table(),
   pub readonly histories: store.Table<Text, List<Attempt>> = store.Table(),  // of pooled sources
   pub readonly stalls: store.Table<Text, List<Stall>, store.OnDisk> = store.Table(),
-  pub readonly mail: store.Table<Int, List<u8>, store.OnDisk> = store.Table(),
+  pub readonly mail: store.Table<(Int, Int), List<u8>, store.OnDisk> = store.Table(),
   pub readonly waiting: store.Table<Int, Waiting, store.InMemory, WaitingIndexes> = store.Table(),
   pub readonly parsed: store.Table<Int, Parsed, store.OnDisk, ParsedIndexes> = store.Table(),
   pub readonly set_aside: store.Table<Int, SetAside, store.OnDisk, SetAsideIndexes> = store.Table(),
@@ -125,7 +128,7 @@ pub fn State.accept(edit self, name: SourceName, mail: [u8], quota: Int, now: Mo
   source.unparsed_bytes += charge
   @accepted = id
   @sources.put(name, source)
-  @mail.insert(id, mail)
+  for at in 0..mail.size by piece_bytes { @mail.put((id, at), mail[at..].first_items(piece_bytes)) }
   @waiting.insert(id, Waiting { source: name, since: now, charge })
   id
 }
@@ -138,6 +141,13 @@ fn State.new_source(self) -> Source {
 
 pub fn State.source(self, name: Str) -> Source {
   @sources.get(name) else panic("a complaint's source is never removed")
+}
+
+pub fn State.mail_of(self, id: Int) -> List<u8>? {
+  if not (1 <= id <= @accepted) { return none }
+  var mail = List<u8>()
+  for piece in @mail.all().under(id) { mail.extend(piece.value()) }
+  mail
 }
 
 // Returns the first source after `name` that has a complaint waiting.

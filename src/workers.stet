@@ -90,8 +90,7 @@ fn next_job(worker: Worker) -> Job? {
 }
 
 fn mail_of(id: Int) -> List<u8> {
-  store.read_state(database.state(), saved => saved.mail.get(id))
-    else panic("mail is never removed")
+  store.read_state(database.state(), saved => saved.mail_of(id)) else panic("mail is never removed")
 }
 
 fn save(job: Job, worker: Worker, outcome: Outcome) {
