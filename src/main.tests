@@ -331,3 +331,11 @@ test "a report leaves out stalls from long before" with scenarios {
     expect output_of("report").ends_with("Nobody else was slowed.\n")
   })
 }
+
+test "empty mail is kept too" with scenarios {
+  with_daemon("--workers 1 --per-source 1", () => {
+    send("a", "")
+    wait(1s)
+    expect counts("a") == "0 0 1" and output_of("mail 1") == ""
+  })
+}

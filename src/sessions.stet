@@ -1,10 +1,12 @@
 // Answers the requests that arrive on one connection to the daemon's socket.
 import error
 import net
+import tasks
 import server/listener
+import server/rate
 import server/rules
 import server/store
-import ./complaints { SourceName }
+import ./complaints { MailSize, SourceName }
 import ./protocol { Reply, Request }
 import ./reports
 import ./state { Refusal, State, database }
@@ -15,6 +17,15 @@ pub const options: listener.Options = listener.Options {
   shutdown_timeout: 4s,
 }
 
+// A source's mail is taken in no faster than this. Otherwise a flood of large messages outruns the
+// store, which then holds back everyone's writes for seconds.
+const intake = rate.Rate {
+  name: "bytes from a source",
+  n: 16 << 20,
+  per: 1s,
+  burst: 2 * complaints.max_mail_bytes,
+}
+
 pub fn handle_connection(edit connection: listener.Connection, quota: Int) {
   loop {
     connection.mark_idle()
@@ -22,7 +33,12 @@ pub fn handle_connection(edit connection: listener.Connection, quota: Int) {
 
     // What follows a bad line may be mail, which mustn't be read as requests.
     request = Request.parse(line) else return connection.send(Reply.error("bad request").bytes())
-    mail = if request is :submit(_, size) { connection.read_exact(size) } else { List<u8>() }
+    mail = if request is :submit(source, size) {
+      read_mail(edit connection, source, size)
+    } else {
+      List<u8>()
+    }
+
     reply: Reply = (:ok(answer(request, mail, quota))) catch e {
       match e {
         Refusal(refusal) => :error(refusal.message)
@@ -32,6 +48,15 @@ pub fn handle_connection(edit connection: listener.Connection, quota: Int) {
 
     connection.send(reply.bytes())
   }
+}
+
+fn read_mail(edit connection: listener.Connection, source: Str, size: MailSize) -> List<u8> {
+  connection.flush()
+  while not rate.spend(intake, source, size) {
+    if tasks.sleep(100ms) is not :woke { fail listener.EndReason.draining }
+  }
+
+  connection.read_exact(size)
 }
 
 fn answer(request: Request, mail: [u8], quota: Int) -> List<u8> {

@@ -92,6 +92,11 @@ try:
         assert shown["state"] == state and "the parser" not in shown.get("reason", ""), shown
         assert run("mail", id) == mail
 
+    # After the first two, a source's largest messages are taken in at one a second.
+    began = time.monotonic()
+    submit_all([("large", bytes(MAX_MAIL))] * 5)
+    assert time.monotonic() - began > 2.9
+
     with connect() as stream:
         stream.write(f"submit junk {MAX_MAIL + 1}\nstatus\n".encode())
         stream.flush()
