@@ -57,33 +57,115 @@ pub fn Pool.set_count(self) -> Int {
 
 // Returns the set for a new source, given the set of each source that's already known.
 pub fn Pool.choose(self, taken: [WorkerSet]) -> WorkerSet {
+  claim is_set_of(result, @workers, @per_source)
+
+  // No set is given out twice while an unused one remains.
+  claim every set: WorkerSet {
+    if is_set_of(set, @workers, @per_source) and not taken.has(set) { not taken.has(result) }
+  }
+
+  // Every unused set overlaps some source at least as much as the chosen one overlaps any.
+  claim every set: WorkerSet {
+    if is_set_of(set, @workers, @per_source) and not taken.has(set) {
+      largest_overlap(result, taken) <= largest_overlap(set, taken)
+    }
+  }
+
   sets = all_sets(@workers, @per_source)
   sets.min_by(set => crowding(set, taken)) else panic("a pool has at least one set")
 }
 
+// Whether a set has `size` workers, all among the first `workers`.
+spec fn is_set_of(set: WorkerSet, workers: Int, size: Int) -> Bool {
+  set.bits.count_ones() == size and (workers >= 64 or (workers >= 0 and (set.bits >> workers) == 0))
+}
+
+spec fn largest_overlap(set: WorkerSet, others: [WorkerSet]) -> Int {
+  last = others.last() else return 0
+  max(largest_overlap(set, others[..others.size - 1]), (set.bits & last.bits).count_ones())
+}
+
 // Lists every set of `size` workers among the first `workers`.
+// allow(deep-input): It goes one level deeper for each worker.
 fn all_sets(workers: Int, size: Int) -> List<WorkerSet> {
   require 0 <= workers <= 64, size >= 0
+  claim terminates
+  claim every set: WorkerSet { result.has(set) == is_set_of(set, workers, size) }
+
+  prove every set: WorkerSet { (set.bits.count_ones() == 0) == (set.bits == 0) } by {
+    no_bits(set.bits)
+  }
 
   if size == 0 { return [WorkerSet { bits: 0 }] }
   if workers == 0 { return [] }
 
-  last = u64(1) << (workers - 1)
-  with_last = all_sets(workers - 1, size - 1).map(set => WorkerSet { bits: set.bits | last })
-  all_sets(workers - 1, size) + with_last
+  last: WorkerNumber = workers - 1
+  without_last = all_sets(last, size)
+  smaller = all_sets(last, size - 1)
+  with_last = smaller.map(set => set.toggled(last))
+  prove every set: WorkerSet { set.toggled(last).toggled(last) == set } by {
+    toggles_back(set.bits, last)
+  }
+
+  prove every set: WorkerSet { with_last.has(set) == smaller.has(set.toggled(last)) }
+  prove every set: WorkerSet {
+    is_set_of(set, workers, size) == (without_last.has(set) or with_last.has(set))
+  } by {
+    has_last_or_not(set, last, size)
+  }
+
+  without_last + with_last
 }
 
-// Ranks a set, and lower is better. What counts most is its largest overlap with any source, which
-// is greatest for a set that's taken. Then it's how many sources overlap it that much, and last the
+fn WorkerSet.toggled(self, worker: WorkerNumber) -> WorkerSet {
+  WorkerSet { bits: @bits ^ (u64(1) << worker) }
+}
+
+// A set either lacks the last worker, or is a smaller set with that worker added.
+proof fn has_last_or_not(set: WorkerSet, last: WorkerNumber, size: Int) {
+  claim is_set_of(set, last + 1, size)
+    == (is_set_of(set, last, size) or is_set_of(set.toggled(last), last, size - 1))
+
+  toggles_back(set.bits, last)
+  one_more_bit(set.toggled(last).bits, last)
+  top_bit(set.bits, last)
+}
+
+proof fn no_bits(word: u64) { claim (word.count_ones() == 0) == (word == 0) by bits }
+
+proof fn toggles_back(word: u64, at: WorkerNumber) {
+  claim ((word ^ (u64(1) << at)) ^ (u64(1) << at)) == word by bits
+}
+
+proof fn one_more_bit(word: u64, at: WorkerNumber) {
+  claim if (word >> at) == 0 {
+    (word ^ (u64(1) << at)).count_ones() == word.count_ones() + 1
+  } by bits
+}
+
+proof fn top_bit(word: u64, at: WorkerNumber) {
+  claim (at == 63 or (word >> (at + 1)) == 0)
+    == ((word >> at) == 0 or ((word ^ (u64(1) << at)) >> at) == 0) by bits
+}
+
+// Ranks a set, and lower is better. What counts most is how many sources have it already, and then
+// its largest overlap with any. Ties go by how many sources overlap it that much, and last by the
 // sum of the overlaps, which spreads the load.
-fn crowding(set: WorkerSet, taken: [WorkerSet]) -> (Int, Int, Int) {
-  var largest = 0, at_largest = 0, total = 0
-  for other in taken {
+fn crowding(set: WorkerSet, taken: [WorkerSet]) -> (Int, Int, Int, Int) {
+  claim result.0 >= 0 and (result.0 > 0) == taken.has(set)
+  claim result.1 == largest_overlap(set, taken)
+
+  var holders = 0, largest = 0, at_largest = 0, total = 0
+  for at, other in taken {
+    invariant holders >= 0 and (holders > 0) == taken[..at].has(set)
+    invariant largest == largest_overlap(set, taken[..at])
+
+    if other == set { holders += 1 }
     overlap = set.shared_with(other).size()
     if overlap > largest { (largest, at_largest) = (overlap, 0) }
     if overlap == largest { at_largest += 1 }
     total += overlap
   }
 
-  (largest, at_largest, total)
+  (holders, largest, at_largest, total)
 }

@@ -5,7 +5,7 @@ fn assign(workers: PoolSize, per_source: SetSize, sources: Size) -> List<WorkerS
   taken
 }
 
-fn largest_overlap(workers: [WorkerNumber], others: [WorkerSet]) -> Int {
+fn most_shared(workers: [WorkerNumber], others: [WorkerSet]) -> Int {
   others.map(other => workers.count(worker => other.has(worker))).max() else 0
 }
 
@@ -29,10 +29,10 @@ test "the first sources share no worker" {
 test "no three workers would have overlapped the earlier sources less" {
   sets = assign(12, 3, 40)
   for at, chosen in sets {
-    least = largest_overlap(chosen.members(), sets[..at])
+    least = most_shared(chosen.members(), sets[..at])
     for a in 0..12 {
       for b in 0..a {
-        for c in 0..b { expect least <= largest_overlap([a, b, c], sets[..at]) }
+        for c in 0..b { expect least <= most_shared([a, b, c], sets[..at]) }
       }
     }
   }
