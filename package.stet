@@ -6,4 +6,5 @@ limits src/main.stet
   may connect to $--socket, ./contain.sock
   may listen on $--socket, ./contain.sock
   may read $--socket, $BACKUP_SENT, args
+  nobody may use saved_state.Tx.skip_proof
   may edit $--data, data

@@ -6,7 +6,7 @@ import ./shards { WorkerNumber, WorkerSet }
 const attempts_kept = 20
 
 // One bad message isn't enough to isolate its source, however often it fails.
-pub const min_failed_complaints = 3
+const min_failed_complaints = 3
 
 // One try at parsing one complaint. `order` counts the attempts of all sources. A failure is kept
 // only if its process had seen no other source's mail, which might have been what broke it.
@@ -14,18 +14,42 @@ pub data Attempt { order: Int, id: Int, worker: WorkerNumber, failure: Failure? 
 
 // Returns a source's history with one more attempt.
 pub fn extended(history: [Attempt], attempt: Attempt) -> List<Attempt> {
+  claim every kept in result { kept == attempt or history.has(kept) }
+
   history.last_items(attempts_kept - 1) + [attempt]
 }
 
 // Returns the failures in a source's history, if they're enough to suspect it. They have to follow
 // it across its workers, or one sick worker could explain them.
 pub fn suspicious_failures(history: [Attempt], workers: WorkerSet) -> List<Attempt>? {
+  claim if result is some(found) {
+    has_three_failed_complaints(found) and every attempt in found { history.has(attempt) }
+  }
+
   failures = history.filter(attempt => attempt.failure is not none)
   complaints = Set.of(failures.map(attempt => attempt.id))
   failed_workers = Set.of(failures.map(attempt => attempt.worker))
   if complaints.size < min_failed_complaints { return none }
   if failed_workers.size < min(2, workers.size()) { return none }
+
+  spec ids = complaints.keys()
+  prove ids[0] != ids[1] and ids[1] != ids[2] and ids[0] != ids[2]
+  prove every i in 0..3 {
+    any attempt in failures { attempt.id == ids[i] }
+  }
+
+  prove any attempt in failures { attempt.id == ids[0] }
+  prove any attempt in failures { attempt.id == ids[1] }
+  prove any attempt in failures { attempt.id == ids[2] }
   failures
+}
+
+pub spec fn has_three_failed_complaints(attempts: [Attempt]) -> Bool {
+  (every attempt in attempts { attempt.failure is not none }) and any a in attempts {
+    any b in attempts {
+      any c in attempts { a.id != b.id and b.id != c.id and a.id != c.id }
+    }
+  }
 }
 
 // Returns true if the suspect is no worse than its neighbors: others have used the same workers

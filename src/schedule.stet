@@ -20,6 +20,18 @@ pub fn Schedule.new() -> Schedule { Schedule {} }
 // A worker's sources take turns, in the order of their names, so a long backlog doesn't put one
 // ahead of the rest. Each source's oldest complaint goes first.
 pub fn Schedule.start_next(edit self, saved: State, worker: Worker, now: Moment) -> Job? {
+  // A worker only gets waiting mail, from a source that's in its care.
+  claim if result is some(job) {
+    saved.waiting.row(job.id) is some(waiting)
+      and waiting.source == job.source
+      and saved.sources.row(job.source) is some(source)
+      and if source.isolation is none {
+        worker is :pooled(number) and source.workers.has(number)
+      } else {
+        worker is :separate
+      }
+  }
+
   last = @last_served.get(worker) else ""
   job = try (@first_job_after(saved, worker, last) else @first_job_after(saved, worker, ""))
 

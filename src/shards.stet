@@ -76,7 +76,7 @@ pub fn Pool.choose(self, taken: [WorkerSet]) -> WorkerSet {
 }
 
 // Whether a set has `size` workers, all among the first `workers`.
-spec fn is_set_of(set: WorkerSet, workers: Int, size: Int) -> Bool {
+pub spec fn is_set_of(set: WorkerSet, workers: Int, size: Int) -> Bool {
   set.bits.count_ones() == size and (workers >= 64 or (workers >= 0 and (set.bits >> workers) == 0))
 }
 

@@ -71,7 +71,8 @@ pub SetAsideIndexes is store.Indexes<Int, SetAside> {
   fn add_keys(edit self, _id: Int, set_aside: SetAside) { @source.add(set_aside.source) }
 }
 
-// `mail` has every accepted complaint, and each is also in one of the three tables that follow it.
+// Each accepted complaint is in one of `waiting`, `parsed` and `set_aside`. `mail` has its bytes,
+// by its id and their offset.
 pub type State {
   pub readonly pool: Pool? = none,  // The first start sets it.
   pub readonly accepted: Size = 0,
@@ -96,8 +97,69 @@ pub State is saved_state.Stored {
       was is none or was?.workers == now?.workers
     })
 
-    tx.guard_rule("a source keeps its workers", keeps_workers)
+    kept_workers = tx.keeps_rule("a source keeps its workers", keeps_workers)
+    proved require kept_workers
+
+    kept_accepted =
+      tx.keeps_rule("what's accepted stays accepted", after.accepted >= before.accepted)
+    proved require kept_accepted
+
+    if not tx.skips_proof {
+      proved require if before.is_valid() { after.is_valid() }
+    }
   }
+}
+
+spec fn State.is_valid(self) -> Bool { @accounts_for_all() and @blames_fairly() }
+
+pub proof fn new_state_is_valid() { claim State.new().is_valid() }
+
+// Every accepted complaint is parsed, waiting or set aside, and only one of those.
+spec fn State.accounts_for_all(self) -> Bool {
+  every id: Int {
+    Int(@parsed.row(id) is not none)
+        + Int(@waiting.row(id) is not none)
+        + Int(@set_aside.row(id) is not none)
+      == Int(1 <= id <= @accepted)
+  }
+}
+
+// A source is judged only by its own complaints, and an isolated one has had at least three fail.
+spec fn State.blames_fairly(self) -> Bool {
+  (every name: Text {
+    if @histories.row(name) is some(history) {
+      every attempt in history { @is_from(attempt.id, name) }
+    }
+  })
+    and every name: Text {
+      if @sources.row(name) is some(source) and source.isolation is some(isolation) {
+        blame.has_three_failed_complaints(isolation.evidence)
+          and every attempt in isolation.evidence { @is_from(attempt.id, name) }
+      }
+    }
+}
+
+spec fn State.is_from(self, id: Int, name: Text) -> Bool {
+  (@parsed.row(id) is some(row) and row.source == name)
+    or (@waiting.row(id) is some(row) and row.source == name)
+    or (@set_aside.row(id) is some(row) and row.source == name)
+}
+
+spec fn State.is_isolated(self, name: Text) -> Bool {
+  @sources.row(name) is some(source) and source.isolation is not none
+}
+
+// No two sources get the same set while an unused one remains.
+spec fn State.is_fair_to_give(self, chosen: WorkerSet) -> Bool {
+  @pool is some(pool) and every set: WorkerSet {
+    if shards.is_set_of(set, pool.workers, pool.per_source) and not @has_given_out(set) {
+      not @has_given_out(chosen)
+    }
+  }
+}
+
+spec fn State.has_given_out(self, set: WorkerSet) -> Bool {
+  any name: Text { @sources.row(name) is some(source) and source.workers == set }
 }
 
 pub table Refusal   | message: Str {
@@ -119,6 +181,10 @@ pub fn State.settle_pool(edit self, wanted: Pool) -> Pool {
 // source's unparsed mail, so that one flood can't fill the disk for everyone.
 pub fn State.accept(edit self, name: SourceName, mail: [u8], quota: Int, now: Moment) -> Id {
   require mail.size <= complaints.max_mail_bytes
+  claim if succeeds { result == @accepted and @waiting.row(result)?.source == name }
+  claim if succeeds and (old @sources).row(name) is none {
+    @sources.row(name) is some(added) and (old self).is_fair_to_give(added.workers)
+  }
 
   var source = @sources.get(name) else @new_source()
   charge = max(mail.size, min_charge)
@@ -134,9 +200,24 @@ pub fn State.accept(edit self, name: SourceName, mail: [u8], quota: Int, now: Mo
 }
 
 fn State.new_source(self) -> Source {
+  claim if succeeds {
+    result.isolation is none and @is_fair_to_give(result.workers)
+  }
+
   if @sources.size() >= max_sources { fail Refusal.too_many_sources }
   pool = @pool else panic("the pool is settled before any complaint is accepted")
-  Source { workers: pool.choose(@sources.all().values().map(source => source.workers)) }
+  known = @sources.all().values()
+  taken = known.map(source => source.workers)
+  prove every name: Text {
+    if @sources.row(name) is some(source) { known.has(source) }
+  }
+
+  prove every source in known {
+    any name: Text { @sources.row(name) == source }
+  }
+
+  prove every set: WorkerSet { taken.has(set) == @has_given_out(set) }
+  Source { workers: pool.choose(taken) }
 }
 
 pub fn State.source(self, name: Str) -> Source {
@@ -160,6 +241,13 @@ pub type Outcome = answered(Answer) | failed(Failure, is_own: Bool)
 
 // Saves what came of giving a complaint to a parser. Returns true if that isolates its source.
 pub fn State.record(edit self, id: Int, worker: Worker, outcome: Outcome, now: Moment) -> Bool {
+  // Only a complaint's own source can be isolated, and only if the failure was its own.
+  claim every name: Text {
+    if @is_isolated(name) and not (old self).is_isolated(name) {
+      outcome is :failed(_, true) and (old @waiting).row(id)?.source == name
+    }
+  }
+
   // A complaint is run again if saving its outcome seemed to fail, but that may have been saved.
   waiting = @waiting.get(id) else return false
   @advance(id, waiting, outcome)
