@@ -38,9 +38,6 @@ pub fn suspicious_failures(history: [Attempt], workers: WorkerSet) -> List<Attem
     any attempt in failures { attempt.id == ids[i] }
   }
 
-  prove any attempt in failures { attempt.id == ids[0] }
-  prove any attempt in failures { attempt.id == ids[1] }
-  prove any attempt in failures { attempt.id == ids[2] }
   failures
 }
 

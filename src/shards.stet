@@ -92,10 +92,6 @@ fn all_sets(workers: Int, size: Int) -> List<WorkerSet> {
   claim terminates
   claim every set: WorkerSet { result.has(set) == is_set_of(set, workers, size) }
 
-  prove every set: WorkerSet { (set.bits.count_ones() == 0) == (set.bits == 0) } by {
-    no_bits(set.bits)
-  }
-
   if size == 0 { return [WorkerSet { bits: 0 }] }
   if workers == 0 { return [] }
 
@@ -131,8 +127,6 @@ proof fn has_last_or_not(set: WorkerSet, last: WorkerNumber, size: Int) {
   top_bit(set.bits, last)
 }
 
-proof fn no_bits(word: u64) { claim (word.count_ones() == 0) == (word == 0) by bits }
-
 proof fn toggles_back(word: u64, at: WorkerNumber) {
   claim ((word ^ (u64(1) << at)) ^ (u64(1) << at)) == word by bits
 }
@@ -156,10 +150,7 @@ fn crowding(set: WorkerSet, taken: [WorkerSet]) -> (Int, Int, Int, Int) {
   claim result.1 == largest_overlap(set, taken)
 
   var holders = 0, largest = 0, at_largest = 0, total = 0
-  for at, other in taken {
-    invariant holders >= 0 and (holders > 0) == taken[..at].has(set)
-    invariant largest == largest_overlap(set, taken[..at])
-
+  for other in taken {
     if other == set { holders += 1 }
     overlap = set.shared_with(other).size()
     if overlap > largest { (largest, at_largest) = (overlap, 0) }

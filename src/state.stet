@@ -206,16 +206,7 @@ fn State.new_source(self) -> Source {
 
   if @sources.size() >= max_sources { fail Refusal.too_many_sources }
   pool = @pool else panic("the pool is settled before any complaint is accepted")
-  known = @sources.all().values()
-  taken = known.map(source => source.workers)
-  prove every name: Text {
-    if @sources.row(name) is some(source) { known.has(source) }
-  }
-
-  prove every source in known {
-    any name: Text { @sources.row(name) == source }
-  }
-
+  taken = @sources.all().values().map(source => source.workers)
   prove every set: WorkerSet { taken.has(set) == @has_given_out(set) }
   Source { workers: pool.choose(taken) }
 }
