@@ -13,3 +13,27 @@
 4. A source is isolated only for failures on its own messages.
 5. Every accepted complaint is parsed, waiting or set aside, and only one of those.
 6. A source's mail only reaches its own workers, or the separate worker once it's isolated, so it can't stall everybody.
+
+## Other rules
+**Complaints**
+- A source's name is 1 to 255 letters, digits or `. _ - + @`, and case is ignored. There may be 5,000 sources.
+- A complaint may be 16 MiB. A source's mail is taken in at up to 16 MiB a second, and a faster sender waits.
+- A source's waiting and set-aside mail counts toward its `--quota`, at 4 KiB or more for each complaint. Past that, its new complaints are refused.
+- A complaint that's sent twice is two complaints. So one whose reply was lost may be parsed twice.
+- A worker's sources take turns, each with its oldest complaint first.
+- A complaint that the parser rejects is set aside at once, and isn't a failure. The built-in parser rejects mail with no ARF feedback report.
+- A failure is a crash, a timeout, or an answer that's invalid or over 1 MiB. The complaint is tried once more in a new process, and set aside if that fails too.
+- A try that's cut off by a stop or a restart doesn't count.
+- A worker whose parser fails the sample takes no complaints, and tries again within 30 s.
+
+**Sets**
+- A pool has up to 64 workers, up to 4 for each source, and up to 50,000 possible sets.
+- Once every set is in use, a new source shares one of those with the fewest sources.
+
+**Isolation**
+- A failure counts against a source only if that process had seen no other source's mail.
+- A source is a suspect when three different complaints have failed in its last 20 tries, on at least two of its workers (or on its only one).
+- A suspect is isolated, unless other sources have used those workers since the first of its failures and each of them failed at least half of the time. It's judged again at each failure.
+- An isolated source's complaints are still accepted and parsed. Tries that were already running on its own workers finish there.
+- A source was slowed if its complaint had to wait, with none of its workers free, while one of them was on a complaint of the culprit's that then failed. The report covers the culprit's last 40 such failures, from the first complaint that counted against it.
+- A release clears the source's record of failures and its report.

@@ -48,8 +48,12 @@ pub fn Parser.start(settings: Settings) -> Parser fails error.Error {
   output = (Exec.stream(child, :output) else panic("the output is a pipe")).into_owner()
   lines = streams.LineReader.new_fail_fast(parser_protocol.max_answer_bytes)
   var parser = Parser { child, input, output, lines, timeout: settings.timeout }
-  _ = parser.exchange(0, arf.sample) catch failure {
-    fail error.other("the parser {failure.describe()} on a sample report")
+
+  // The second try catches a parser that exits after each answer.
+  for _ in 0..2 {
+    _ = parser.exchange(0, arf.sample) catch failure {
+      fail error.other("the parser {failure.describe()} on a sample report")
+    }
   }
 
   parser

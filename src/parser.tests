@@ -4,10 +4,11 @@ with Exec, Scripts = FakeExec.new(), Net = FakeStreams.new()
 
 const settings = Settings { program: none, timeout: 5s, memory: 1 << 30 }
 
-// Starts a parser that answers the sample, and then takes these steps.
+const answer_sample: List<ScriptStep> = [:read_until("--part--\n"), :stdout("0 parsed 1\n")]
+
+// Starts a parser that answers the samples, and then takes these steps.
 fn parser_that(steps: [ScriptStep], code: Int = 0) -> Parser {
-  greeting: List<ScriptStep> = [:read_until("--part--\n"), :stdout("0 parsed 1\n")]
-  Exec.register("/proc/self/exe", Script { steps: greeting + steps, code })
+  Exec.register("/proc/self/exe", Script { steps: answer_sample + answer_sample + steps, code })
   Parser.start(settings)
 }
 
@@ -42,4 +43,9 @@ test "a parser that dies while it's idle isn't ready" {
 test "a parser that fails the sample doesn't start" {
   Exec.register("/proc/self/exe", Script { steps: [:sleep(1h)] })
   expect Parser.start(settings) fails e and "{e}" == "the parser timed out on a sample report"
+}
+
+test "a parser that only ever answers once doesn't start" {
+  Exec.register("/proc/self/exe", Script { steps: answer_sample })
+  expect Parser.start(settings) fails e and "{e}".contains("exited with code 0 on a sample")
 }
