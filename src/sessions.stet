@@ -116,7 +116,7 @@ fn describe(trouble: error.Error) -> Text {
   if trouble.had_no_effect() {
     "nothing was done, so try again later: {trouble}"
   } else {
-    "it may or may not have been saved: {trouble}"
+    "some or all of it may have been saved"
   }
 }
 
