@@ -33,7 +33,9 @@ pub fn run(socket: Path, folder: Path, settings: Settings) {
 }
 
 fn check_pool(wanted: Pool) {
-  pool = database.change(rules.no_caller(), (saved, _) => saved.settle_pool(wanted))
+  // Only the first start writes, so later ones can still answer questions when the disk is full.
+  pool = database.state().pool
+    else database.change(rules.no_caller(), (saved, _) => saved.settle_pool(wanted))
   if pool != wanted {
     fail config.exit_error(
       2,

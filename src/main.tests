@@ -3,7 +3,8 @@ import error
 import exec
 import tasks
 import server/scenarios {
-  CommandResult, checkpoint, kill, main_host, power_loss, run_command, set_disk_fault, start, wait,
+  CommandResult, checkpoint, current_failure, kill, main_host, power_loss, run_command,
+  send_sigterm, set_disk_fault, start, wait,
 }
 import ./arf
 import ./complaints { MailSize }
@@ -174,11 +175,24 @@ test "whatever fails, each accepted complaint is parsed" with scenarios {
   with_daemon("--workers 2 --per-source 2", () => {
     send("a", arf.sample)
     wait(1s)
+    since = checkpoint()
     results = simulate(() => {
       sent = tasks.map_index(2, _ => try_to_send("a", arf.sample))
       wait(1s)
       sent
     })
+
+    // The daemon only ends badly if the simulation kills it, or if syncs fail as its store opens.
+    store_did_not_open = since.log_lines().any(line => {
+      line.starts_with("error: ")
+        and (line.contains("it can't be saved now") or line.contains("the journal can't be opened"))
+    })
+
+    for code in since.exit_codes() {
+      expect code == 0
+        or (code == 137 and current_failure() is some(:process_crash(_)))
+        or (code == 1 and store_did_not_open)
+    }
 
     // A complaint may have been saved though its sender wasn't told.
     accepted = 1 + results.count(was_accepted => was_accepted)
@@ -337,5 +351,23 @@ test "empty mail is kept too" with scenarios {
     send("a", "")
     wait(1s)
     expect counts("a") == "0 0 1" and output_of("mail 1") == ""
+  })
+}
+
+test "the daemon restarts on a full disk, and still reports" with scenarios {
+  with_daemon("--workers 1 --per-source 1", () => {
+    send("a", arf.sample)
+    wait(1s)
+    set_disk_fault(:full)
+    _ = refusal_of("submit a", arf.sample)
+    match each(0..3) {
+      0 => kill()
+      1 => power_loss()
+      else => send_sigterm()
+    }
+
+    start([])
+    expect counts("a") == "0 1 0"
+    set_disk_fault(:ok)
   })
 }
