@@ -1,4 +1,6 @@
 // All that the daemon saves, and every way that it changes.
+part state_rules
+
 import server/saved_state
 import server/store
 import ./blame { Attempt }
@@ -90,77 +92,6 @@ pub fn State.new() -> State { State {} }
 
 pub State is store.Tables
 pub const database = saved_state.Database<State>.new()
-
-pub State is saved_state.Stored {
-  fn rules(before: State, after: State, edit tx: saved_state.Tx) {
-    keeps_workers = after.sources.all_changes(before.sources, (_, was, now) => {
-      was is none or was?.workers == now?.workers
-    })
-
-    kept_workers = tx.keeps_rule("a source keeps its workers", keeps_workers)
-    proved require kept_workers
-
-    kept_accepted =
-      tx.keeps_rule("what's accepted stays accepted", after.accepted >= before.accepted)
-    proved require kept_accepted
-
-    if not tx.skips_proof {
-      proved require if before.is_valid() { after.is_valid() }
-    }
-  }
-}
-
-spec fn State.is_valid(self) -> Bool { @accounts_for_all() and @blames_fairly() }
-
-pub proof fn new_state_is_valid() { claim State.new().is_valid() }
-
-// Every accepted complaint is parsed, waiting or set aside, and only one of those.
-spec fn State.accounts_for_all(self) -> Bool {
-  every id: Int {
-    Int(@parsed.row(id) is not none)
-        + Int(@waiting.row(id) is not none)
-        + Int(@set_aside.row(id) is not none)
-      == Int(1 <= id <= @accepted)
-  }
-}
-
-// A source is judged only by its own complaints, and an isolated one has had at least three fail.
-spec fn State.blames_fairly(self) -> Bool {
-  (every name: Text {
-    if @histories.row(name) is some(history) {
-      every attempt in history { @is_from(attempt.id, name) }
-    }
-  })
-    and every name: Text {
-      if @sources.row(name) is some(source) and source.isolation is some(isolation) {
-        blame.has_three_failed_complaints(isolation.evidence)
-          and every attempt in isolation.evidence { @is_from(attempt.id, name) }
-      }
-    }
-}
-
-spec fn State.is_from(self, id: Int, name: Text) -> Bool {
-  (@parsed.row(id) is some(row) and row.source == name)
-    or (@waiting.row(id) is some(row) and row.source == name)
-    or (@set_aside.row(id) is some(row) and row.source == name)
-}
-
-spec fn State.is_isolated(self, name: Text) -> Bool {
-  @sources.row(name) is some(source) and source.isolation is not none
-}
-
-// No two sources get the same set while an unused one remains.
-spec fn State.is_fair_to_give(self, chosen: WorkerSet) -> Bool {
-  @pool is some(pool) and every set: WorkerSet {
-    if shards.is_set_of(set, pool.workers, pool.per_source) and not @has_given_out(set) {
-      not @has_given_out(chosen)
-    }
-  }
-}
-
-spec fn State.has_given_out(self, set: WorkerSet) -> Bool {
-  any name: Text { @sources.row(name) is some(source) and source.workers == set }
-}
 
 pub table Refusal   | message: Str {
   too_many_sources  | "there are too many sources to add another"
