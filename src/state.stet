@@ -112,7 +112,29 @@ pub fn State.settle_pool(edit self, wanted: Pool) -> Pool {
 // source's unparsed mail, so that one flood can't fill the disk for everyone.
 pub fn State.accept(edit self, name: SourceName, mail: [u8], quota: Int, now: Moment) -> Id {
   require mail.size <= complaints.max_mail_bytes
-  claim if succeeds { result == @accepted and @waiting.row(result)?.source == name }
+
+  // A complaint is refused only for one of these two reasons, and a refusal changes nothing.
+  claim if not (old self).has_room_for_source(name) {
+    fails :too_many_sources
+  } else if (old self).quota_used(name) + charge_for(mail) > quota {
+    fails :over_quota
+  } else {
+    succeeds
+  }
+
+  claim if fails { identical(self, old self) }
+
+  // It waits under the next id, and is charged to its source.
+  claim if succeeds {
+    result == old @accepted + 1
+      and result == @accepted
+      and @waiting.row(result) is some(row)
+      and row.source == name
+      and row.charge == charge_for(mail)
+      and row.failures == 0
+      and row.since == now
+  }
+
   claim if succeeds and (old @sources).row(name) is none {
     @sources.row(name) is some(added) and (old self).is_fair_to_give(added.workers)
   }

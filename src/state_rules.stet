@@ -20,7 +20,9 @@ pub State is saved_state.Stored {
   }
 }
 
-spec fn State.is_valid(self) -> Bool { @accounts_for_all() and @blames_fairly() }
+spec fn State.is_valid(self) -> Bool {
+  @accounts_for_all() and @blames_fairly() and @charges_add_up()
+}
 
 pub proof fn new_state_is_valid() { claim State.new().is_valid() }
 
@@ -32,6 +34,18 @@ spec fn State.accounts_for_all(self) -> Bool {
         + Int(@set_aside.row(id) is not none)
       == Int(1 <= id <= @accepted)
   }
+}
+
+// What a source has used of its quota is what its waiting and set-aside complaints add up to.
+spec fn State.charges_add_up(self) -> Bool {
+  every name: Text { @quota_used(name) == @charged_to(name) }
+}
+
+spec fn State.quota_used(self, name: Text) -> Int { @sources.row(name)?.unparsed_bytes else 0 }
+
+spec fn State.charged_to(self, name: Text) -> Int {
+  @waiting.sum(row => if row.source == name { row.charge } else { 0 })
+    + @set_aside.sum(row => if row.source == name { row.charge } else { 0 })
 }
 
 // A source is judged only by its own complaints, and an isolated one has had at least three fail.
@@ -70,4 +84,11 @@ spec fn State.is_fair_to_give(self, chosen: WorkerSet) -> Bool {
 
 spec fn State.has_given_out(self, set: WorkerSet) -> Bool {
   any name: Text { @sources.row(name) is some(source) and source.workers == set }
+}
+
+// These limits are NOTES.md's, written out so that a slip in the code's constants is noticed.
+spec fn charge_for(mail: [u8]) -> Int { max(mail.size, 4096) }
+
+spec fn State.has_room_for_source(self, name: Text) -> Bool {
+  @sources.row(name) is not none or @sources.size() < 5000
 }

@@ -1,0 +1,39 @@
+const one_worker = Pool { workers: 1, per_source: 1 }
+const no_quota = 1 << 40
+const start = Moment.epoch()
+
+fn with_pool(pool: Pool) -> State {
+  var saved = State.new()
+  _ = saved.settle_pool(pool)
+  saved
+}
+
+fn mail_of_size(size: MailSize) -> List<u8> { List.filled_by(size, at => u8(at % 251)) }
+
+fn State.answer(edit self, id: Int, answer: Answer) {
+  _ = @record(id, :pooled(0), :answered(answer), start)
+}
+
+test "a complaint uses its source's quota until it's parsed, even if it's set aside and retried" {
+  var saved = with_pool(one_worker)
+  id = saved.accept("a", mail_of_size(5000), 9096, start)
+  saved.answer(id, :rejected("junk"))
+  expect saved.accept("a", mail_of_size(4097), 9096, start) fails :over_quota
+  saved.retry(id, start)
+  expect saved.accept("a", mail_of_size(4097), 9096, start) fails :over_quota
+  expect saved.accept("a", [], 9096, start) == 2
+  saved.answer(id, :parsed("1"))
+  expect saved.accept("a", mail_of_size(5001), 9096, start) fails :over_quota
+  expect saved.accept("a", mail_of_size(5000), 9096, start) == 3
+}
+
+test "there may be 5,000 sources, and those can still send" {
+  var saved = with_pool(one_worker)
+  for n in 1..5000 {
+    saved.sources.put("source-{n}", Source { workers: WorkerSet { bits: 1 } })
+  }
+
+  expect saved.accept("last", [], no_quota, start) == 1
+  expect saved.accept("one-more", [], no_quota, start) fails :too_many_sources
+  expect saved.accept("last", [], no_quota, start) == 2
+}
