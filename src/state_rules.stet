@@ -16,12 +16,15 @@ pub State is saved_state.Stored {
 
     if not tx.skips_proof {
       proved require if before.is_valid() { after.is_valid() }
+      proved require if before.is_valid() { after.keeps_complaints_of(before) }
+      proved require if before.is_valid() { after.keeps_mail_of(before) }
+      proved require if before.is_valid() { after.keeps_results_of(before) }
     }
   }
 }
 
 spec fn State.is_valid(self) -> Bool {
-  @accounts_for_all() and @blames_fairly() and @charges_add_up()
+  @accounts_for_all() and @blames_fairly() and @charges_add_up() and @numbers_results()
 }
 
 pub proof fn new_state_is_valid() { claim State.new().is_valid() }
@@ -33,6 +36,59 @@ spec fn State.accounts_for_all(self) -> Bool {
         + Int(@waiting.row(id) is not none)
         + Int(@set_aside.row(id) is not none)
       == Int(1 <= id <= @accepted)
+  }
+}
+
+// A complaint keeps its source for good, and its charge until it's parsed.
+spec fn State.keeps_complaints_of(self, before: State) -> Bool {
+  every id: Int {
+    if before.source_of(id) is some(name) {
+      @source_of(id) == name
+        and (@parsed.row(id) is not none or @charge_of(id) == before.charge_of(id))
+    }
+  }
+}
+
+spec fn State.source_of(self, id: Int) -> Text? {
+  @parsed.row(id)?.source else @waiting.row(id)?.source else @set_aside.row(id)?.source
+}
+
+spec fn State.charge_of(self, id: Int) -> Int? {
+  @waiting.row(id)?.charge else @set_aside.row(id)?.charge
+}
+
+// A change only touches the mail of complaints that it accepts.
+spec fn State.keeps_mail_of(self, before: State) -> Bool {
+  every id: Int {
+    every at: Int {
+      if not (before.accepted < id <= @accepted) {
+        @mail.row((id, at)) == before.mail.row((id, at))
+      }
+    }
+  }
+}
+
+// A result is never altered or taken back, and a new one comes after all the earlier ones. So
+// whoever asks for those after the last position that they saw misses none.
+spec fn State.keeps_results_of(self, before: State) -> Bool {
+  every id: Int {
+    if before.parsed.row(id) is some(earlier) {
+      @parsed.row(id) == earlier
+    } else if @parsed.row(id) is some(added) {
+      added.position > before.parsed.count_in(:all)
+    } else {
+      true
+    }
+  }
+}
+
+// The results' positions run from 1 to their count, and no two have the same one.
+spec fn State.numbers_results(self) -> Bool {
+  every id: Int {
+    if @parsed.row(id) is some(row) {
+      1 <= row.position <= @parsed.count_in(:all)
+        and every other: Int { other == id or @parsed.row(other)?.position != row.position }
+    }
   }
 }
 
