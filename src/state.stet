@@ -135,6 +135,8 @@ pub fn State.accept(edit self, name: SourceName, mail: [u8], quota: Int, now: Mo
       and row.since == now
   }
 
+  claim if succeeds and (old self).has_no_stray_mail() { @holds_mail(result, mail) }
+
   claim if succeeds and (old @sources).row(name) is none {
     @sources.row(name) is some(added) and (old self).is_fair_to_give(added.workers)
   }
@@ -147,7 +149,13 @@ pub fn State.accept(edit self, name: SourceName, mail: [u8], quota: Int, now: Mo
   source.unparsed_bytes += charge
   @accepted = id
   @sources.put(name, source)
-  for at in 0..mail.size by piece_bytes { @mail.put((id, at), mail[at..].first_items(piece_bytes)) }
+  for number in 0..mail.size.ceil_div(piece_bytes) {
+    invariant if (old self).has_no_stray_mail() { @holds_pieces(id, mail, number) }
+
+    at = number * piece_bytes
+    @mail.put((id, at), mail[at..].first_items(piece_bytes))
+  }
+
   @waiting.insert(id, Waiting { source: name, since: now, charge })
   id
 }
@@ -169,9 +177,27 @@ pub fn State.source(self, name: Str) -> Source {
 }
 
 pub fn State.mail_of(self, id: Int) -> List<u8>? {
+  // What `accept` saved is read back byte for byte.
+  claim every sent: List<u8> {
+    if 1 <= id <= @accepted and @holds_mail(id, sent) { result == sent }
+  }
+
   if not (1 <= id <= @accepted) { return none }
   var mail = List<u8>()
-  for piece in @mail.all().under(id) { mail.extend(piece.value()) }
+  for piece in @mail.all().under(id) {
+    invariant every sent: List<u8> {
+      if @holds_mail(id, sent) {
+        mail.is_prefix_of(sent)
+          and (mail.size % piece_bytes == 0 or mail.size == sent.size)
+          and every at: Int {
+            _rest.rows_left().has((id, at)) == (at >= mail.size and @mail.row((id, at)) is not none)
+          }
+      }
+    }
+
+    mail.extend(piece.value())
+  }
+
   mail
 }
 

@@ -37,3 +37,11 @@ test "there may be 5,000 sources, and those can still send" {
   expect saved.accept("one-more", [], no_quota, start) fails :too_many_sources
   expect saved.accept("last", [], no_quota, start) == 2
 }
+
+test "mail is read back as it was sent, on either side of a piece's end" {
+  var saved = with_pool(one_worker)
+  sizes: List<MailSize> = [0, 1, 65_535, 65_536, 65_537, 131_072, 140_000]
+  for size in sizes { _ = saved.accept("a", mail_of_size(size), no_quota, start) }
+  for at, size in sizes { expect saved.mail_of(at + 1) == mail_of_size(size) }
+  expect saved.mail_of(each(0, sizes.size + 1)) is none
+}

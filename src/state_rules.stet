@@ -24,7 +24,11 @@ pub State is saved_state.Stored {
 }
 
 spec fn State.is_valid(self) -> Bool {
-  @accounts_for_all() and @blames_fairly() and @charges_add_up() and @numbers_results()
+  @accounts_for_all()
+    and @blames_fairly()
+    and @charges_add_up()
+    and @numbers_results()
+    and @has_no_stray_mail()
 }
 
 pub proof fn new_state_is_valid() { claim State.new().is_valid() }
@@ -64,6 +68,26 @@ spec fn State.keeps_mail_of(self, before: State) -> Bool {
       if not (before.accepted < id <= @accepted) {
         @mail.row((id, at)) == before.mail.row((id, at))
       }
+    }
+  }
+}
+
+spec fn State.has_no_stray_mail(self) -> Bool {
+  every id: Int {
+    every at: Int { id <= @accepted or @mail.row((id, at)) is none }
+  }
+}
+
+// Whether the rows under `id` are the pieces of `mail`, and no others.
+spec fn State.holds_mail(self, id: Int, mail: [u8]) -> Bool { @holds_pieces(id, mail, mail.size) }
+
+// The same, but for just its first `count` pieces.
+spec fn State.holds_pieces(self, id: Int, mail: [u8], count: Int) -> Bool {
+  every at: Int {
+    if 0 <= at < mail.size and at % piece_bytes == 0 and at / piece_bytes < count {
+      @mail.row((id, at)) is some(piece) and piece == mail[at..min(at + piece_bytes, mail.size)]
+    } else {
+      @mail.row((id, at)) is none
     }
   }
 }
