@@ -64,15 +64,23 @@ pub fn Pool.choose(self, taken: [WorkerSet]) -> WorkerSet {
     if is_set_of(set, @workers, @per_source) and not taken.has(set) { not taken.has(result) }
   }
 
-  // Every unused set overlaps some source at least as much as the chosen one overlaps any.
+  // Every set overlaps some source at least as much as the chosen one overlaps any.
   claim every set: WorkerSet {
-    if is_set_of(set, @workers, @per_source) and not taken.has(set) {
+    if is_set_of(set, @workers, @per_source) {
       largest_overlap(result, taken) <= largest_overlap(set, taken)
     }
   }
 
   sets = all_sets(@workers, @per_source)
-  sets.min_by(set => crowding(set, taken)) else panic("a pool has at least one set")
+  chosen = sets.min_by(set => crowding(set, taken)) else panic("a pool has at least one set")
+
+  // A set that's taken overlaps its holder completely, and no overlap is larger than that.
+  prove every other in taken { overlap_of(chosen, other) <= @per_source } by {
+    shares_no_more(chosen.bits, other.bits)
+  }
+
+  prove every set in taken { overlap_of(set, set) == set.bits.count_ones() }
+  chosen
 }
 
 // Whether a set has `size` workers, all among the first `workers`.
@@ -80,9 +88,20 @@ pub spec fn is_set_of(set: WorkerSet, workers: Int, size: Int) -> Bool {
   set.bits.count_ones() == size and (workers >= 64 or (workers >= 0 and (set.bits >> workers) == 0))
 }
 
-spec fn largest_overlap(set: WorkerSet, others: [WorkerSet]) -> Int {
+pub spec fn overlap_of(set: WorkerSet, other: WorkerSet) -> Int {
+  (set.bits & other.bits).count_ones()
+}
+
+pub spec fn largest_overlap(set: WorkerSet, others: [WorkerSet]) -> Int {
+  claim every other in others { overlap_of(set, other) <= result }
+  claim if others.is_empty() {
+    result == 0
+  } else {
+    any other in others { overlap_of(set, other) == result }
+  }
+
   last = others.last() else return 0
-  max(largest_overlap(set, others[..others.size - 1]), (set.bits & last.bits).count_ones())
+  max(largest_overlap(set, others[..others.size - 1]), overlap_of(set, last))
 }
 
 // Lists every set of `size` workers among the first `workers`.
@@ -125,6 +144,10 @@ proof fn has_last_or_not(set: WorkerSet, last: WorkerNumber, size: Int) {
   toggles_back(set.bits, last)
   one_more_bit(set.toggled(last).bits, last)
   top_bit(set.bits, last)
+}
+
+proof fn shares_no_more(word: u64, other: u64) {
+  claim (word & other).count_ones() <= word.count_ones() by bits
 }
 
 proof fn toggles_back(word: u64, at: WorkerNumber) {

@@ -138,7 +138,9 @@ pub fn State.accept(edit self, name: SourceName, mail: [u8], quota: Int, now: Mo
   claim if succeeds and (old self).has_no_stray_mail() { @holds_mail(result, mail) }
 
   claim if succeeds and (old @sources).row(name) is none {
-    @sources.row(name) is some(added) and (old self).is_fair_to_give(added.workers)
+    @sources.row(name) is some(added)
+      and (old self).is_fair_to_give(added.workers)
+      and (old self).overlaps_least(added.workers)
   }
 
   var source = @sources.get(name) else @new_source()
@@ -162,7 +164,9 @@ pub fn State.accept(edit self, name: SourceName, mail: [u8], quota: Int, now: Mo
 
 fn State.new_source(self) -> Source {
   claim if succeeds {
-    result.isolation is none and @is_fair_to_give(result.workers)
+    result.isolation is none
+      and @is_fair_to_give(result.workers)
+      and @overlaps_least(result.workers)
   }
 
   if @sources.size() >= max_sources { fail Refusal.too_many_sources }

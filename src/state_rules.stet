@@ -16,6 +16,7 @@ pub State is saved_state.Stored {
 
     if not tx.skips_proof {
       proved require if before.is_valid() { after.is_valid() }
+      proved require if before.is_valid() { after.assigns_fairly_since(before) }
       proved require if before.is_valid() { after.keeps_complaints_of(before) }
       proved require if before.is_valid() { after.keeps_mail_of(before) }
       proved require if before.is_valid() { after.keeps_results_of(before) }
@@ -24,7 +25,8 @@ pub State is saved_state.Stored {
 }
 
 spec fn State.is_valid(self) -> Bool {
-  @accounts_for_all()
+  @has_sets_of_pool()
+    and @accounts_for_all()
     and @blames_fairly()
     and @charges_add_up()
     and @numbers_results()
@@ -32,6 +34,54 @@ spec fn State.is_valid(self) -> Bool {
 }
 
 pub proof fn new_state_is_valid() { claim State.new().is_valid() }
+
+// Each source has as many workers as the pool gives, and all of them are in the pool.
+spec fn State.has_sets_of_pool(self) -> Bool {
+  every name: Text {
+    if @sources.row(name) is some(source) {
+      @pool is some(pool) and shards.is_set_of(source.workers, pool.workers, pool.per_source)
+    }
+  }
+}
+
+// The pool is never changed. Sources are added one at a time, so each is compared with all the
+// earlier ones.
+spec fn State.assigns_fairly_since(self, before: State) -> Bool {
+  (before.pool is none or @pool == before.pool)
+    and @sources.size() <= before.sources.size() + 1
+    and every name: Text {
+      if before.sources.row(name) is none and @sources.row(name) is some(added) {
+        before.is_fair_to_give(added.workers) and before.overlaps_least(added.workers)
+      }
+    }
+}
+
+// No two sources get the same set while an unused one remains.
+spec fn State.is_fair_to_give(self, chosen: WorkerSet) -> Bool {
+  @pool is some(pool) and every set: WorkerSet {
+    if shards.is_set_of(set, pool.workers, pool.per_source) and not @has_given_out(set) {
+      not @has_given_out(chosen)
+    }
+  }
+}
+
+spec fn State.has_given_out(self, set: WorkerSet) -> Bool {
+  any name: Text { @sources.row(name) is some(source) and source.workers == set }
+}
+
+// However much `chosen` overlaps a source, each of the pool's sets overlaps some source as much.
+spec fn State.overlaps_least(self, chosen: WorkerSet) -> Bool {
+  @pool is some(pool) and every set: WorkerSet {
+    every taken: WorkerSet {
+      if shards.is_set_of(set, pool.workers, pool.per_source) and @has_given_out(taken) {
+        any other: WorkerSet {
+          @has_given_out(other)
+            and shards.overlap_of(set, other) >= shards.overlap_of(chosen, taken)
+        }
+      }
+    }
+  }
+}
 
 // Every accepted complaint is parsed, waiting or set aside, and only one of those.
 spec fn State.accounts_for_all(self) -> Bool {
@@ -151,19 +201,6 @@ spec fn State.is_from(self, id: Int, name: Text) -> Bool {
 
 spec fn State.is_isolated(self, name: Text) -> Bool {
   @sources.row(name) is some(source) and source.isolation is not none
-}
-
-// No two sources get the same set while an unused one remains.
-spec fn State.is_fair_to_give(self, chosen: WorkerSet) -> Bool {
-  @pool is some(pool) and every set: WorkerSet {
-    if shards.is_set_of(set, pool.workers, pool.per_source) and not @has_given_out(set) {
-      not @has_given_out(chosen)
-    }
-  }
-}
-
-spec fn State.has_given_out(self, set: WorkerSet) -> Bool {
-  any name: Text { @sources.row(name) is some(source) and source.workers == set }
 }
 
 // These limits are NOTES.md's, written out so that a slip in the code's constants is noticed.
