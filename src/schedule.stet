@@ -20,17 +20,22 @@ pub fn Schedule.new() -> Schedule { Schedule {} }
 // A worker's sources take turns, in the order of their names, so a long backlog doesn't put one
 // ahead of the rest. Each source's oldest complaint goes first.
 pub fn Schedule.start_next(edit self, saved: State, worker: Worker, now: Moment) -> Job? {
-  // A worker only gets waiting mail, from a source that's in its care.
+  // A worker only gets mail from a source that's in its care, and the oldest that no worker has.
   claim if result is some(job) {
-    saved.waiting.row(job.id) is some(waiting)
-      and waiting.source == job.source
-      and saved.sources.row(job.source) is some(source)
-      and if source.isolation is none {
-        worker is :pooled(number) and source.workers.has(number)
-      } else {
-        worker is :separate
-      }
+    is_in_care(saved, job.source, worker) and (old self).is_oldest(saved, job)
   }
+
+  // It's never left idle while it could take a complaint.
+  claim if result is none { not (old self).has_work_between(saved, worker, "", none) }
+
+  // No source is passed over.
+  claim if result is some(job) {
+    (old self).is_turn_of(saved, worker, job.source) and @last_served.get(worker) == job.source
+  }
+
+  // The job is now this worker's, and the others keep theirs.
+  claim if result is some(job) { @running.get(worker)?.job == job }
+  claim @keeps_other_jobs(old self, worker)
 
   last = @last_served.get(worker) else ""
   job = try (@first_job_after(saved, worker, last) else @first_job_after(saved, worker, ""))
@@ -49,6 +54,8 @@ pub fn Schedule.start_next(edit self, saved: State, worker: Worker, now: Moment)
 }
 
 pub fn Schedule.finish(edit self, worker: Worker, now: Moment) {
+  claim not @running.has(worker) and @keeps_other_jobs(old self, worker)
+
   @running.swap_remove(worker)
   @last_finished[worker] = now
 }
@@ -74,15 +81,37 @@ fn Run.note_wait(edit self, waiter: Job, until: Moment) {
 }
 
 fn Schedule.first_job_after(self, saved: State, worker: Worker, start: Str) -> Job? {
+  claim not @has_work_between(saved, worker, start, result?.source)
+  claim if result is some(job) {
+    job.source > start and is_in_care(saved, job.source, worker) and @is_oldest(saved, job)
+  }
+
   var name = copy start
   loop {
+    invariant name >= start
+    invariant every id: Int {
+      if saved.waiting.row(id) is some(waiting) and start < waiting.source <= name {
+        @is_running(id) or not is_in_care(saved, waiting.source, worker)
+      }
+    }
+
     name = try saved.next_waiting_source(name)
     if saved.source(name).uses(worker) and @oldest_job(saved, name) is some(job) { return job }
   }
 }
 
 fn Schedule.oldest_job(self, saved: State, name: Str) -> Job? {
+  claim if result is some(job) {
+    job.source == name and @is_oldest(saved, job)
+  } else {
+    every id: Int { saved.waiting.row(id)?.source != name or @is_running(id) }
+  }
+
   for row in saved.waiting.all_with_key(it => it.source, name) {
+    invariant every id: Int {
+      saved.waiting.row(id)?.source != name or _rest.rows_left().has(id) or @is_running(id)
+    }
+
     id = row.key()
     if not @running.any((_, run) => run.job.id == id) {
       waiting = row.value()
@@ -91,4 +120,67 @@ fn Schedule.oldest_job(self, saved: State, name: Str) -> Job? {
   }
 
   none
+}
+
+// ## The terms that the claims use
+
+spec fn Schedule.is_running(self, id: Int) -> Bool {
+  any _, run in @running { run.job.id == id }
+}
+
+spec fn is_in_care(saved: State, name: Str, worker: Worker) -> Bool {
+  saved.sources.row(name) is some(source)
+    and if source.isolation is none {
+      worker is :pooled(number) and source.workers.has(number)
+    } else {
+      worker is :separate
+    }
+}
+
+// Whether the worker could take a complaint from a source whose name is between these two. With
+// no `high`, there's no upper end.
+spec fn Schedule.has_work_between(
+  self,
+  saved: State,
+  worker: Worker,
+  low: Str,
+  high: Text?,
+) -> Bool {
+  any id: Int {
+    saved.waiting.row(id) is some(waiting)
+      and low < waiting.source
+      and (if high is some(end) { waiting.source < end })
+      and is_in_care(saved, waiting.source, worker)
+      and not @is_running(id)
+  }
+}
+
+// Whether the worker has nothing to take from the sources that come before `name`, going round
+// from the one that it served last.
+spec fn Schedule.is_turn_of(self, saved: State, worker: Worker, name: Text) -> Bool {
+  last = @last_served.get(worker) else ""
+  if last < name {
+    not @has_work_between(saved, worker, last, name)
+  } else {
+    not @has_work_between(saved, worker, last, none)
+      and not @has_work_between(saved, worker, "", name)
+  }
+}
+
+spec fn Schedule.keeps_other_jobs(self, before: Schedule, worker: Worker) -> Bool {
+  every other: Worker {
+    other == worker or @running.get(other)?.job == before.running.get(other)?.job
+  }
+}
+
+// Whether a job is the oldest of its source's waiting complaints that no worker has.
+spec fn Schedule.is_oldest(self, saved: State, job: Job) -> Bool {
+  saved.waiting.row(job.id) is some(waiting)
+    and waiting.source == job.source
+    and waiting.since == job.since
+    and waiting.failures == job.failures
+    and not @is_running(job.id)
+    and every id: Int {
+      if id < job.id and saved.waiting.row(id)?.source == job.source { @is_running(id) }
+    }
 }

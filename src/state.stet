@@ -143,6 +143,9 @@ pub fn State.accept(edit self, name: SourceName, mail: [u8], quota: Int, now: Mo
       and (old self).overlaps_least(added.workers)
   }
 
+  // `State.rules` asks this of every change, but its proof is only quick here.
+  claim if (old self).is_valid() { @is_valid() }
+
   var source = @sources.get(name) else @new_source()
   charge = max(mail.size, min_charge)
   if source.unparsed_bytes + charge > quota { fail Refusal.over_quota }
@@ -207,6 +210,13 @@ pub fn State.mail_of(self, id: Int) -> List<u8>? {
 
 // Returns the first source after `name` that has a complaint waiting.
 pub fn State.next_waiting_source(self, name: Str) -> Text? {
+  claim if result is some(next) { next > name }
+  claim every id: Int {
+    if @waiting.row(id) is some(row) and row.source > name {
+      result is some(next) and next <= row.source
+    }
+  }
+
   @waiting.all_by(it => it.source).after(name).limit(1).values().first()?.source
 }
 

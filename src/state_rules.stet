@@ -27,6 +27,7 @@ pub State is saved_state.Stored {
 spec fn State.is_valid(self) -> Bool {
   @has_sets_of_pool()
     and @accounts_for_all()
+    and @knows_each_source()
     and @blames_fairly()
     and @charges_add_up()
     and @numbers_results()
@@ -90,6 +91,14 @@ spec fn State.accounts_for_all(self) -> Bool {
         + Int(@waiting.row(id) is not none)
         + Int(@set_aside.row(id) is not none)
       == Int(1 <= id <= @accepted)
+  }
+}
+
+// The scheduler looks for sources after "", and then at their workers, so it can find any
+// complaint.
+spec fn State.knows_each_source(self) -> Bool {
+  every id: Int {
+    if @source_of(id) is some(name) { name != "" and @sources.row(name) is not none }
   }
 }
 
