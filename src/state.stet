@@ -292,12 +292,20 @@ fn State.histories_except(self, name: Str) -> List<List<Attempt>> {
 }
 
 pub fn State.record_stall(edit self, name: Str, stall: Stall) {
+  // The report covers a source's last 40.
+  spec all = ((old @stalls).row(name) else []) + [stall]
+  claim @stalls.row(name) is some(kept) and identical(kept, all[max(all.size - 40, 0)..])
+  claim @stalls.differs_only_at(old @stalls, name)
+
   earlier = @stalls.get(name) else []
   @stalls.put(name, earlier.last_items(stalls_kept - 1) + [stall])
 }
 
 // Moves an isolated source back to its own workers.
 pub fn State.release(edit self, name: Str) {
+  claim succeeds == (old self).is_isolated(name)
+  claim not @is_isolated(name) and @sources.differs_only_at(old @sources, name)
+
   source = @sources.get(name) else fail Refusal.unknown_source
   if source.isolation is none { fail Refusal.not_isolated }
   @sources.put(name, Source { ..source, isolation: none })

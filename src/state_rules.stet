@@ -20,6 +20,7 @@ pub State is saved_state.Stored {
       proved require if before.is_valid() { after.keeps_complaints_of(before) }
       proved require if before.is_valid() { after.keeps_mail_of(before) }
       proved require if before.is_valid() { after.keeps_results_of(before) }
+      proved require if before.is_valid() { after.clears_released_since(before) }
     }
   }
 }
@@ -29,6 +30,7 @@ spec fn State.is_valid(self) -> Bool {
     and @accounts_for_all()
     and @knows_each_source()
     and @blames_fairly()
+    and @keeps_no_history_of_isolated()
     and @charges_add_up()
     and @numbers_results()
     and @has_no_stray_mail()
@@ -206,6 +208,19 @@ spec fn State.is_from(self, id: Int, name: Text) -> Bool {
   (@parsed.row(id) is some(row) and row.source == name)
     or (@waiting.row(id) is some(row) and row.source == name)
     or (@set_aside.row(id) is some(row) and row.source == name)
+}
+
+spec fn State.keeps_no_history_of_isolated(self) -> Bool {
+  every name: Text { not @is_isolated(name) or @histories.row(name) is none }
+}
+
+// A release clears the source's record of failures and its report.
+spec fn State.clears_released_since(self, before: State) -> Bool {
+  every name: Text {
+    if before.is_isolated(name) and not @is_isolated(name) {
+      @histories.row(name) is none and @stalls.row(name) is none
+    }
+  }
 }
 
 spec fn State.is_isolated(self, name: Text) -> Bool {

@@ -1,0 +1,80 @@
+import ./complaints { SourceName }
+import ./shards { Pool }
+import ./state { Stall }
+
+const start = Moment.epoch()
+
+// Returns a state in which these sources have sent one complaint each, and share the only worker.
+fn with_sources(names: [SourceName]) -> State {
+  var saved = State.new()
+  _ = saved.settle_pool(Pool { workers: 1, per_source: 1 })
+  for name in names { _ = saved.accept(name, [], 1 << 30, start) }
+  saved
+}
+
+// Has three new complaints of the flood's fail, and returns the first one's id.
+fn isolate_flood(edit saved: State) -> Int {
+  first = saved.accepted + 1
+  for _ in 0..3 {
+    id = saved.accept("flood", [], 1 << 30, start)
+    _ = saved.record(id, :pooled(0), :failed(:timed_out, is_own: true), start)
+  }
+
+  first
+}
+
+fn stall(edit saved: State, id: Int, victim: Text, delay: Duration) {
+  saved.record_stall("flood", Stall { id, delays: Map.of_pairs([(victim, delay)]) })
+}
+
+test "a report covers the culprit's last 40 stalls" {
+  var saved = with_sources(["early", "late"])
+  id = isolate_flood(edit saved)
+  stall(edit saved, id, "early", 1s)
+  for n in 0..39 {
+    stall(edit saved, id, "late", if n == 20 { 7s } else { 2s })
+  }
+
+  expect slowed_by(saved, "flood") == Map.of_pairs([
+    ("early", Slowdown { stalls: 1, longest: 1s }),
+    ("late", Slowdown { stalls: 39, longest: 7s }),
+  ])
+
+  stall(edit saved, id, "late", 2s)
+  expect slowed_by(saved, "flood") == Map.of_pairs([("late", Slowdown { stalls: 40, longest: 7s })])
+}
+
+test "a report begins at the first complaint that counted against the culprit" {
+  var saved = with_sources(["early", "late", "flood"])
+  id = isolate_flood(edit saved)
+  stall(edit saved, id - 1, "early", 1s)
+  stall(edit saved, id, "late", 2s)
+  expect isolations(saved) == """
+    flood was isolated at 1970-01-01T00:00:00.000Z, from workers 0.
+      COMPLAINT  WORKER  THE PARSER
+      4          0       timed out
+      5          0       timed out
+      6          0       timed out
+    It slowed:
+      SOURCE  SHARED WORKERS  TIMES  LONGEST WAIT
+      late    0               1      2s
+
+    """
+}
+
+test "a source that's isolated again has a new report" {
+  var saved = with_sources(["early"])
+  id = isolate_flood(edit saved)
+  stall(edit saved, id, "early", 1s)
+  saved.release("flood")
+  expect isolations(saved) == "No source is isolated.\n"
+
+  // The same three complaints fail again, and it takes all three.
+  for at in 0..3 {
+    expect saved.record(id + at, :pooled(0), :failed(:garbled, is_own: true), start) == (at == 2)
+  }
+
+  report = isolations(saved)
+  expect report.count("gave an invalid answer") == 3 and not report.contains("timed out")
+  expect report.ends_with("Nobody else was slowed.\n")
+}
