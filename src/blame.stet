@@ -15,9 +15,12 @@ pub data Attempt { order: Int, id: Int, worker: WorkerNumber, failure: Failure? 
 // Returns a source's history with one more attempt.
 pub fn extended(history: [Attempt], attempt: Attempt) -> List<Attempt> {
   claim every kept in result { kept == attempt or history.has(kept) }
+  claim result == last_twenty(history + [attempt])
 
   history.last_items(attempts_kept - 1) + [attempt]
 }
+
+pub spec fn last_twenty(attempts: [Attempt]) -> [Attempt] { attempts[max(attempts.size - 20, 0)..] }
 
 // Returns the failures in a source's history, if they're enough to suspect it. They have to follow
 // it across its workers, or one sick worker could explain them.
@@ -25,6 +28,9 @@ pub fn suspicious_failures(history: [Attempt], workers: WorkerSet) -> List<Attem
   claim if result is some(found) {
     has_three_failed_complaints(found) and every attempt in found { history.has(attempt) }
   }
+
+  claim (result is not none) == is_suspect(failures_in(history), workers)
+  claim if result is some(found) { found == failures_in(history) }
 
   failures = history.filter(attempt => attempt.failure is not none)
   complaints = Set.of(failures.map(attempt => attempt.id))
@@ -41,6 +47,18 @@ pub fn suspicious_failures(history: [Attempt], workers: WorkerSet) -> List<Attem
   failures
 }
 
+pub spec fn failures_in(history: [Attempt]) -> [Attempt] {
+  history.filter(attempt => attempt.failure is not none)
+}
+
+// Three different complaints have failed, on two of the source's workers or on its only one.
+pub spec fn is_suspect(failures: [Attempt], workers: WorkerSet) -> Bool {
+  has_three_failed_complaints(failures)
+    and (workers.bits.count_ones() < 2 or any a in failures {
+      any b in failures { a.worker != b.worker }
+    })
+}
+
 pub spec fn has_three_failed_complaints(attempts: [Attempt]) -> Bool {
   (every attempt in attempts { attempt.failure is not none }) and any a in attempts {
     any b in attempts {
@@ -53,6 +71,10 @@ pub spec fn has_three_failed_complaints(attempts: [Attempt]) -> Bool {
 // since its failures began, and all of them failed at least half of the time. One healthy neighbor
 // is enough to show that the workers are fine, so bad sources can't cover for each other.
 pub fn is_widespread(failures: [Attempt], other_histories: [List<Attempt>]) -> Bool {
+  claim result
+    == ((any history in other_histories { is_neighbor(history, failures) })
+      and every history in other_histories { not is_healthy(history, failures) })
+
   first = failures.first() else return false
   var has_neighbor = false
   for history in other_histories {
@@ -66,4 +88,22 @@ pub fn is_widespread(failures: [Attempt], other_histories: [List<Attempt>]) -> B
   }
 
   has_neighbor
+}
+
+// Whether a source has used the suspect's failing workers since the first of its failures.
+pub spec fn is_neighbor(history: [Attempt], failures: [Attempt]) -> Bool {
+  attempts_beside(history, failures).size > 0
+}
+
+// Whether fewer than half of those attempts failed.
+pub spec fn is_healthy(history: [Attempt], failures: [Attempt]) -> Bool {
+  beside = attempts_beside(history, failures)
+  2 * beside.count(attempt => attempt.failure is not none) < beside.size
+}
+
+spec fn attempts_beside(history: [Attempt], failures: [Attempt]) -> [Attempt] {
+  first = failures.first() else return []
+  history.filter(attempt => {
+    attempt.order > first.order and failures.any(failed => failed.worker == attempt.worker)
+  })
 }
