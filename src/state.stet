@@ -232,6 +232,30 @@ pub fn State.record(edit self, id: Int, worker: Worker, outcome: Outcome, now: M
     }
   }
 
+  // The complaint moves on as its outcome says, and no other does.
+  claim if (old @waiting).row(id) is some(was) {
+    @has_outcome(id, was, outcome)
+  } else {
+    identical(self, old self)
+  }
+
+  claim @moves_only(old self, id)
+
+  // Each try that counts is judged, and no other leaves a trace in any source's history.
+  claim if (old @waiting).row(id) is some(was)
+      and not (old self).is_isolated(was.source)
+      and counts(worker, outcome) {
+    any attempt: Attempt {
+      attempt.order == @attempts
+        and attempt.order > old @attempts
+        and describes(attempt, id, worker, outcome)
+        and @has_judged(old self, was.source, attempt)
+        and result == @is_isolated(was.source)
+    }
+  } else {
+    not result and identical(@histories, old @histories)
+  }
+
   // A complaint is run again if saving its outcome seemed to fail, but that may have been saved.
   waiting = @waiting.get(id) else return false
   @advance(id, waiting, outcome)
@@ -272,6 +296,10 @@ fn State.put_aside(edit self, id: Int, waiting: Waiting, reason: Str) {
 
 // Adds an attempt to its source's history. Returns true if that isolates the source.
 fn State.judge(edit self, name: Str, attempt: Attempt, now: Moment) -> Bool {
+  claim if not (old self).is_isolated(name) {
+    @has_judged(old self, name, attempt) and result == @is_isolated(name)
+  }
+
   source = @source(name)
   if source.isolation is not none { return false }
 
@@ -280,14 +308,24 @@ fn State.judge(edit self, name: Str, attempt: Attempt, now: Moment) -> Bool {
   if attempt.failure is none { return false }
 
   evidence = blame.suspicious_failures(history, source.workers) else return false
-  if blame.is_widespread(evidence, @histories_except(name)) { return false }
+  if @are_neighbors_failing(name, evidence) { return false }
 
   @histories.remove(name)  // It starts afresh when it's released.
   @sources.put(name, Source { ..source, isolation: Isolation { since: now, evidence } })
   true
 }
 
+fn State.are_neighbors_failing(self, name: Str, failures: [Attempt]) -> Bool {
+  claim result == (@has_neighbor(name, failures) and not @has_healthy_neighbor(name, failures))
+
+  blame.is_widespread(failures, @histories_except(name))
+}
+
 fn State.histories_except(self, name: Str) -> List<List<Attempt>> {
+  claim every history: List<Attempt> {
+    result.has(history) == any other: Text { other != name and @histories.row(other) == history }
+  }
+
   @histories.all().before(name).values() + @histories.all().after(name).values()
 }
 
@@ -314,6 +352,14 @@ pub fn State.release(edit self, name: Str) {
 
 // Has a complaint that was set aside wait again, as if it had just arrived.
 pub fn State.retry(edit self, id: Int, now: Moment) {
+  claim if (old @set_aside).row(id) is none {
+    identical(self, old self)
+  } else {
+    @waiting.row(id) is some(again) and again.failures == 0 and again.since == now
+  }
+
+  claim @moves_only(old self, id)
+
   row = @set_aside.get(id) else return
   @set_aside.remove(id)
   @waiting.insert(id, Waiting { source: row.source, since: now, charge: row.charge })

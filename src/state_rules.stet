@@ -233,3 +233,65 @@ spec fn charge_for(mail: [u8]) -> Int { max(mail.size, 4096) }
 spec fn State.has_room_for_source(self, name: Text) -> Bool {
   @sources.row(name) is not none or @sources.size() < 5000
 }
+
+// A rejection sets a complaint aside at once, and a failure does at the second try.
+spec fn State.has_outcome(self, id: Int, was: Waiting, outcome: Outcome) -> Bool {
+  match outcome {
+    :answered(:parsed(report)) => @parsed.row(id)?.report == report
+    :answered(:rejected(reason)) => @set_aside.row(id)?.reason == reason
+    :failed(..) if was.failures == 0 => @waiting.row(id)?.failures == 1
+    :failed(..) => @set_aside.row(id) is not none
+  }
+}
+
+spec fn State.moves_only(self, before: State, id: Int) -> Bool {
+  @waiting.differs_only_at(before.waiting, id)
+    and @parsed.differs_only_at(before.parsed, id)
+    and @set_aside.differs_only_at(before.set_aside, id)
+}
+
+// Tries on the separate worker don't count, nor do failures that other mail may have caused.
+spec fn counts(worker: Worker, outcome: Outcome) -> Bool {
+  worker is :pooled(_) and outcome is not :failed(_, false)
+}
+
+spec fn describes(attempt: Attempt, id: Int, worker: Worker, outcome: Outcome) -> Bool {
+  attempt.id == id and worker == :pooled(attempt.worker) and match outcome {
+    :answered(_) => attempt.failure is none
+    :failed(failure, _) => attempt.failure == failure
+  }
+}
+
+// If the attempt is a failure that makes its source the culprit, the source is isolated for the
+// failures in its last 20 attempts. Otherwise it isn't isolated, and those 20 are kept.
+spec fn State.has_judged(self, before: State, name: Text, attempt: Attempt) -> Bool {
+  history = blame.last_twenty((before.histories.row(name) else []) + [attempt])
+  failures = blame.failures_in(history)
+  @histories.differs_only_at(before.histories, name)
+    and if attempt.failure is not none and before.is_culprit(name, failures) {
+      @sources.row(name)?.isolation is some(isolation) and isolation.evidence == failures
+    } else {
+      not @is_isolated(name) and @histories.row(name) is some(kept) and kept == history
+    }
+}
+
+// A suspect is the culprit if it has a healthy neighbor, or no neighbor at all.
+spec fn State.is_culprit(self, name: Text, failures: [Attempt]) -> Bool {
+  @sources.row(name) is some(source)
+    and blame.is_suspect(failures, source.workers)
+    and (@has_healthy_neighbor(name, failures) or not @has_neighbor(name, failures))
+}
+
+spec fn State.has_neighbor(self, name: Text, failures: [Attempt]) -> Bool {
+  any other: Text {
+    other != name
+      and @histories.row(other) is some(history)
+      and blame.is_neighbor(history, failures)
+  }
+}
+
+spec fn State.has_healthy_neighbor(self, name: Text, failures: [Attempt]) -> Bool {
+  any other: Text {
+    other != name and @histories.row(other) is some(history) and blame.is_healthy(history, failures)
+  }
+}
