@@ -38,6 +38,8 @@ pub type Parser {
 // Starts a process, and tries it on a sample. So a parser that's broken for everyone is never given
 // a complaint, and no source is blamed for it.
 pub fn Parser.start(settings: Settings) -> Parser fails error.Error {
+  claim if succeeds { result.sources_seen.is_empty() }
+
   child = match exec.start(settings.command(), settings.start_options()) {
     :started(started) => started
     :not_runnable => fail error.other("the parser isn't a program")
@@ -86,6 +88,10 @@ pub fn Parser.is_ready(self) -> Bool { net.read_would_block(@output) }
 
 // After a failure the process is of no more use. A cancel looks like a timeout.
 pub fn Parser.ask(edit self, id: Int, source: Str, mail: [u8]) -> Answer fails Failure {
+  claim every name: Text {
+    @sources_seen.has(name) == (name == source or (old @sources_seen).has(name))
+  }
+
   @sources_seen.add(source)
   @exchange(id, mail)
 }

@@ -8,7 +8,7 @@ import ./parser { Parser }
 import ./reports
 import ./schedule { Job, Schedule }
 import ./shards { Pool, Worker }
-import ./state { Delays, Outcome, Stall, database }
+import ./state { Delays, Outcome, Stall, State, database }
 
 shared port Jobs = Schedule { start_next, finish, delays }
 
@@ -47,6 +47,23 @@ fn is_stopping() -> Bool { tasks.is_canceled() or listener.is_stopping() }
 
 // Starts a parser, and works until it fails. Fails only for trouble that's no complaint's fault.
 fn work(worker: Worker, settings: parser.Settings, edit retries: backoff.Backoff) {
+  // Its parser only gets the job that the scheduler has just given this worker. A second try is the
+  // first that its process sees.
+  claim before try_job(asked, tried) {
+    (last next_job(taker) returned some(given) and taker == worker and given == tried)
+      and (tried.failures == 0 or asked.sources_seen.is_empty())
+  }
+
+  // What's saved is what came of that try.
+  claim before save(saved_job, saved_worker, saved_outcome) {
+    saved_worker == worker
+      and last try_job(_, tried) returned came
+      and tried == saved_job
+      and came == saved_outcome
+  }
+
+  claim never uses Parser.ask except [try_job]
+
   var process = Parser.start(settings)
   while next_job(worker) is some(job) {
     _turn = Turn { worker }
@@ -56,11 +73,7 @@ fn work(worker: Worker, settings: parser.Settings, edit retries: backoff.Backoff
       process = Parser.start(settings)
     }
 
-    mail = mail_of(job.id)
-    outcome: Outcome = (:answered(process.ask(job.id, job.source, mail))) catch failure {
-      :failed(failure, is_own: process.sources_seen.size == 1)
-    }
-
+    outcome = try_job(edit process, job)
     if outcome is :failed(failure, _) {
       if is_stopping() { return }
       Log.line("complaint {job.id} from {job.source}: {worker}'s parser {failure.describe()}")
@@ -69,6 +82,31 @@ fn work(worker: Worker, settings: parser.Settings, edit retries: backoff.Backoff
     save(job, worker, outcome)
     retries.reset()
     if outcome is :failed(..) { return }
+  }
+}
+
+fn try_job(edit process: Parser, job: Job) -> Outcome {
+  claim before Parser.ask(_, id, source, sent) {
+    id == job.id
+      and source == job.source
+      and last mail_of(read_id) returned saved
+      and read_id == id
+      and saved == sent
+  }
+
+  // A failure is the source's own just when the process had seen nobody else's mail.
+  claim if succeeds and result is :failed(_, is_own) {
+    Parser.ask failed _
+      and is_own == every name in (old process).sources_seen { name == job.source }
+  }
+
+  claim if succeeds and result is :answered(answer) {
+    last Parser.ask returned given and given == answer
+  }
+
+  mail = mail_of(job.id)
+  (:answered(process.ask(job.id, job.source, mail))) catch failure {
+    :failed(failure, is_own: process.sources_seen.size == 1)
   }
 }
 
@@ -81,6 +119,10 @@ fn end_turn(worker: Worker) {
 }
 
 fn next_job(worker: Worker) -> Job? {
+  claim if result is some(job) {
+    last Jobs.start_next(_, taker, _) returned some(given) and taker == worker and given == job
+  }
+
   while not is_stopping() {
     if Jobs.start_next(database.state(), worker, Clock.now()) is some(job) { return job }
     _ = work_added.wait(idle_check)
@@ -94,6 +136,10 @@ fn mail_of(id: Int) -> List<u8> {
 }
 
 fn save(job: Job, worker: Worker, outcome: Outcome) {
+  claim before State.record(_, id, on, came, _) {
+    id == job.id and on == worker and came == outcome
+  }
+
   delays: Delays = if outcome is :failed(..) and worker is :pooled(_) {
     Jobs.delays(database.state(), worker, Clock.now())
   } else {
