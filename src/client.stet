@@ -9,6 +9,9 @@ import ./protocol { Request }
 
 const timeout = 60s
 
+// A result holds a parser's report, which may repeat a name or be nested to any depth.
+const any_json = json.Options { allow_duplicates: true, keep_deeper_raw: true }
+
 // Returns the body of the daemon's reply, or fails with its message.
 pub fn call(socket: Path, request: Request, mail: [u8] = []) -> List<u8> {
   opened = net.connect_at(socket)
@@ -38,6 +41,6 @@ pub fn print_pages(socket: Path, field: Str, start: Int, request_after: fn(Int) 
     page = call(socket, request_after(after))
     last_line = page.utf8_lossy().lines().last() else return
     io.write_stdout(page)
-    after = json.parse(last_line).at(field).int()
+    after = json.parse_with(last_line, any_json).at(field).int()
   }
 }

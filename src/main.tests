@@ -13,6 +13,7 @@ import ./parser_protocol
 const hang = "please hang"
 const crash = "please crash"
 const poison = "please crash on the next one"
+const echo = "please answer "
 
 // This stands in for the built-in parser, and can be made to fail.
 fn fragile_parser() -> u8 {
@@ -21,6 +22,7 @@ fn fragile_parser() -> u8 {
     if mail == hang { _ = tasks.sleep(forever) }
     if mail == crash or is_poisoned { fail error.other("crashed") }
     is_poisoned = mail == poison
+    if mail.strip_prefix(echo) is some(report) { return :parsed(report.utf8_lossy()) }
     builtin_parser.answer(mail)
   }) catch _ {
     return 3
@@ -222,6 +224,16 @@ test "each complaint can be looked up, and results are listed from a position" w
     for command in ["show 5", "mail 0", "aside d", "retry d"] {
       expect refusal_of(command).contains("no such")
     }
+  })
+}
+
+test "results are listed to the end, whatever JSON a report holds" with scenarios {
+  with_daemon("--workers 1 --per-source 1", () => {
+    report = each(`{"to":"a","to":"b"}`, `{"position":9}`, "[".repeat(200) + "]".repeat(200))
+    for _ in 0..2 { send("a", "{echo}{report}") }
+    wait(1s)
+    expect output_of("results") == output_of("show 1") + output_of("show 2")
+    expect output_of("show 2").ends_with("\"report\":{report}}\n")
   })
 }
 
