@@ -13,6 +13,7 @@ import ./parser_protocol
 const hang = "please hang"
 const crash = "please crash"
 const poison = "please crash on the next one"
+const slow = "please take a while"
 const echo = "please answer "
 
 // This stands in for the built-in parser, and can be made to fail.
@@ -20,6 +21,7 @@ fn fragile_parser() -> u8 {
   var is_poisoned = false
   builtin_parser.answer_each(mail => {
     if mail == hang { _ = tasks.sleep(forever) }
+    if mail == slow { _ = tasks.sleep(5s) }
     if mail == crash or is_poisoned { fail error.other("crashed") }
     is_poisoned = mail == poison
     if mail.strip_prefix(echo) is some(report) { return :parsed(report.utf8_lossy()) }
@@ -355,6 +357,50 @@ test "a report leaves out stalls from long before" with scenarios {
     for _ in 0..3 { send("flood", crash) }
     wait(1s)
     expect output_of("report").ends_with("Nobody else was slowed.\n")
+  })
+}
+
+test "a wait behind a complaint that doesn't fail isn't reported" with scenarios {
+  with_daemon("--workers 1 --per-source 1", () => {
+    send("flood", crash)
+    wait(1s)
+    for (source, mail) in [("flood", slow), ("patient", arf.sample)] { send(source, mail) }
+    wait(1s)
+    expect counts("patient") == "1 0 0"
+    for _ in 0..2 { send("flood", crash) }
+    wait(10s)
+    expect output_of("report").ends_with("Nobody else was slowed.\n")
+  })
+}
+
+test "isolated sources take turns, and their waits there aren't reported" with scenarios {
+  with_daemon("--workers 2 --per-source 1", () => {
+    for source in ["a", "a", "a", "b", "b", "b"] { send(source, crash) }
+    wait(1s)
+    report = output_of("report")
+    expect report.count("Nobody else was slowed.") == 2
+
+    for _ in 0..3 { send("a", hang) }
+    send("b", arf.sample)
+    wait(5s)
+    expect counts("b") == "1 0 3"
+    wait(10s)
+    expect counts("b") == "0 1 3" and counts("a") == "3 0 3"
+    expect output_of("report") == report
+  })
+}
+
+test "the report gives the workers that a slowed source shares with the flood" with scenarios {
+  with_daemon("--workers 3 --per-source 2", () => {
+    // The flood has workers 0 and 1, and "near" has 0 and 2, which "other" then keeps busy.
+    for source in ["flood", "near", "other"] { send(source, arf.sample) }
+    for _ in 0..6 { send("flood", hang) }
+    send("other", hang)
+    send("near", arf.sample)
+    wait(1m)
+    report = output_of("report")
+    expect isolated_sources() == ["flood"]
+    expect report.lines().any(line => line.words().list() is ["near", "0", ..])
   })
 }
 

@@ -54,3 +54,19 @@ test "a source is delayed only while none of its workers is free" {
   expect schedule.delays(saved, :pooled(0), at(9s)) == Map.of_pairs([("near", 2s)])
   expect schedule.delays(saved, :pooled(3), at(9s)).is_empty()
 }
+
+test "each source's longest wait counts, but only from the start of the run" {
+  var saved = with_complaints(Pool { workers: 2, per_source: 2 }, ["a", "ab"])
+  var schedule = Schedule.new()
+  expect schedule.start_next(saved, :pooled(0), at(10s))?.source == "a"
+  for name in ["b", "b.example"] { _ = saved.accept(name, [], 1 << 30, at(11s)) }
+  expect schedule.delays(saved, :pooled(0), at(11s)) == Map.of_pairs([("ab", 1s)])
+  expect schedule.delays(saved, :pooled(0), at(13s))
+    == Map.of_pairs([("ab", 3s), ("b", 2s), ("b.example", 2s)])
+
+  // The other worker takes the complaint from "ab", whose next one waits for less time.
+  schedule.finish(:pooled(1), at(14s))
+  expect schedule.start_next(saved, :pooled(1), at(14s))?.source == "ab"
+  _ = saved.accept("ab", [], 1 << 30, at(14s))
+  expect schedule.delays(saved, :pooled(0), at(15s))["ab"] == 4s
+}
