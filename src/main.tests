@@ -3,8 +3,8 @@ import error
 import exec
 import tasks
 import server/scenarios {
-  CommandResult, checkpoint, current_failure, kill, main_host, power_loss, run_command,
-  send_sigterm, set_disk_fault, start, wait,
+  CommandResult, checkpoint, current_failure, kill, main_host, power_loss, remove_file, run_command,
+  send_sigterm, set_disk_fault, start, wait, write_file,
 }
 import ./arf
 import ./complaints { MailSize }
@@ -16,8 +16,10 @@ const poison = "please crash on the next one"
 const slow = "please take a while"
 const echo = "please answer "
 
-// This stands in for the built-in parser, and can be made to fail.
+// This stands in for the built-in parser, and can be made to fail. It doesn't start while there's a
+// file named "broken".
 fn fragile_parser() -> u8 {
+  if (io.exists("broken") catch _ { panic("the file can't be looked up") }) { return 1 }
   var is_poisoned = false
   builtin_parser.answer_each(mail => {
     if mail == hang { _ = tasks.sleep(forever) }
@@ -318,6 +320,55 @@ test "while the parser is broken, complaints wait and nobody is blamed" with sce
     for _ in 0..4 { send("a", arf.sample) }
     wait(1m)
     expect counts("a") == "4 0 0" and isolated_sources().is_empty()
+  })
+}
+
+test "however long the parser was broken, workers are back within 30 s" with scenarios {
+  with_daemon("--workers 1 --per-source 1", () => {
+    write_file("broken", "")
+    start([])
+    send("a", arf.sample)
+    wait(9m)
+    expect counts("a") == "1 0 0"
+    remove_file("broken")
+    wait(31s)
+    expect counts("a") == "0 1 0"
+
+    // Once it has worked, a new fault begins with short pauses again.
+    write_file("broken", "")
+    send("a", crash)
+    wait(500ms)
+    remove_file("broken")
+    wait(2s)
+    expect counts("a") == "0 1 1"
+  })
+}
+
+test "an idle worker starts at once on a second try, a retry or a released source" with scenarios {
+  with_daemon("--workers 2 --per-source 2", () => {
+    // The worker that has the first try can't start another parser.
+    wait(1s)
+    write_file("broken", "")
+    send("a", crash)
+    wait(1s)
+    expect counts("a") == "0 0 1"
+    remove_file("broken")
+
+    send("b", "junk")
+    wait(5s)
+    since = checkpoint()
+    _ = output_of("retry a")
+    wait(500ms)
+    expect counts("a") == "0 0 1" and since.was_logged("complaint 1 from a")
+
+    for _ in 0..3 { send("b", crash) }
+    wait(1s)
+    for mail in [hang, arf.sample] { send("b", mail) }
+    wait(500ms)
+    expect counts("b") == "2 0 4"
+    _ = output_of("release b")
+    wait(500ms)
+    expect counts("b") == "1 1 4"
   })
 }
 

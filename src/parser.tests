@@ -34,6 +34,24 @@ test "an answer about another complaint, or an endless one, is invalid" {
   expect parser.ask(7, "a", "mail") fails :garbled
 }
 
+test "an answer may be 1 MiB with its line ending, and no more" {
+  reason = "x".repeat((1 << 20) - "7 rejected \n".size)
+  var parser = parser_that([
+    :read_until("mail"),
+    :stdout("7 rejected {reason}\n"),
+    :read_until("mail"),
+    :stdout("8 rejected {reason}x\n"),
+    :read_to_end,
+  ])
+  expect parser.ask(7, "a", "mail") == :rejected(reason)
+  expect parser.ask(8, "a", "mail") fails :garbled
+}
+
+test "a parser that exits while it's being sent the mail has crashed" {
+  var parser = parser_that([:read_until("7 ")], code: 3)
+  expect parser.ask(7, "a", "x".repeat(4 << 20)) fails :exited(3)
+}
+
 test "a parser that dies while it's idle isn't ready" {
   parser = parser_that([:sleep(1s)])
   _ = tasks.sleep(2s)
