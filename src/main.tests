@@ -1,6 +1,7 @@
 // These run the real daemon and its commands on a simulated machine.
 import error
 import exec
+import net
 import tasks
 import server/scenarios {
   CommandResult, checkpoint, current_failure, kill, main_host, power_loss, remove_file, run_command,
@@ -92,8 +93,16 @@ test "sources that arrive together get different sets" with scenarios {
 test "a data folder keeps its pool" with scenarios {
   with_daemon("--workers 4 --per-source 2", () => {
     kill()
-    result = run_command("serve --workers 5 --per-source 2")
+    pool = each("--workers 5 --per-source 2", "--workers 4 --per-source 3")
+    result = run_command("serve {pool}")
     expect result.exit_code == 2 and result.stderr.contains("needs --workers 4 --per-source 2")
+  })
+}
+
+test "by default, a source gets 3 of 20 workers" with scenarios {
+  with_daemon("", () => {
+    kill()
+    expect run_command("serve --workers 4").stderr.contains("needs --workers 20 --per-source 3")
   })
 }
 
@@ -478,5 +487,59 @@ test "the daemon restarts on a full disk, and still reports" with scenarios {
     start([])
     expect counts("a") == "0 1 0"
     set_disk_fault(:ok)
+  })
+}
+
+// Sends these bytes on one connection, and returns all that comes back within a second.
+fn replies_to(requests: Str) -> Text {
+  main_host().run_function(() => {
+    var replies = List<u8>()
+    connection = net.connect_at("contain.sock") catch _ { panic("the daemon is listening") }
+    connection.add(requests) catch _ { panic("the daemon is reading") }
+    while tasks.limit_waits(1s, () => Net.read(connection, edit replies, 4096)) is :ok(_) {}
+    replies.utf8_lossy()
+  })
+}
+
+test "mail is never read as requests, even after a bad line" with scenarios {
+  with_daemon("--workers 1 --per-source 1", () => {
+    expect replies_to("submit a 7\nstatus\nmail 1\n") == "ok 11\naccepted 1\nok 7\nstatus\n"
+    bad_line = each("submit a/b 11", "submit {"a".repeat(2000)} 11")
+    expect replies_to("{bad_line}\nsubmit b 0\n") == "error bad request\n"
+    expect column("WORKERS").keys() == ["a"]
+  })
+}
+
+test "a sender isn't told that nothing was done if it may have been saved" with scenarios {
+  with_daemon("--workers 1 --per-source 1", () => {
+    set_disk_fault(:error)
+    expect refusal_of("submit a", "mail").contains("may have been saved")
+    set_disk_fault(:ok)
+  })
+}
+
+test "a source's list and its retry cover all that it has set aside, and nobody else's"
+    with scenarios {
+  with_daemon("--workers 2 --per-source 1", () => {
+    send("b", "junk")
+    _ = replies_to("submit a 0\n".repeat(501))
+    wait(10s)
+    expect counts("a") == "0 0 501" and output_of("aside b") == output_of("show 1")
+
+    // These are set aside again while the next batch is retried, and mustn't be counted twice.
+    expect output_of("retry a") == "501 waiting again\n"
+  })
+}
+
+test "a data folder and a socket can be named, and each file is a complaint" with scenarios {
+  scenarios.run(main, autostart: false, other_programs: _ => fragile_parser(), () => {
+    for name in ["one", "two"] { write_file(name, "mail {name}") }
+    start(["serve", "--socket", "other.sock", "--data", "first", "--workers", "3"])
+    expect output_of("submit --socket other.sock a one two") == "accepted 1\naccepted 2\n"
+    expect output_of("mail --socket other.sock 2") == "mail two"
+    _ = refusal_of("status")
+
+    start(["serve", "--data", "second", "--workers", "3"])
+    expect column("WORKERS").is_empty()
   })
 }

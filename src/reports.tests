@@ -78,3 +78,17 @@ test "a source that's isolated again has a new report" {
   expect report.count("gave an invalid answer") == 3 and not report.contains("timed out")
   expect report.ends_with("Nobody else was slowed.\n")
 }
+
+test "a long list comes in pages, which leave nothing out" {
+  var saved = with_sources(["a", "a", "a", "a", "a", "a"])
+  long = "1".repeat(200_000)
+  for id in 1..=3 {
+    _ = saved.record(id, :separate, :answered(:parsed(long)), start)
+    _ = saved.record(id + 3, :separate, :answered(:rejected(long)), start)
+  }
+
+  expect results(saved, 0) == complaint(saved, 1) + complaint(saved, 2)
+  expect results(saved, 2) == complaint(saved, 3) and results(saved, 3) == ""
+  expect set_aside(saved, "a", 0) == complaint(saved, 4) + complaint(saved, 5)
+  expect set_aside(saved, "a", 5) == complaint(saved, 6) and set_aside(saved, "a", 6) == ""
+}

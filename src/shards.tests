@@ -11,6 +11,7 @@ fn most_shared(workers: [WorkerNumber], others: [WorkerSet]) -> Int {
 
 expect Pool.of(2, 3) is none
 expect Pool.of(64, 4) is none
+expect Pool.of(34, 4)?.set_count() == 46_376 and Pool.of(35, 4) is none  // That has 52,360.
 expect Pool.of(20, 3)?.set_count() == 1140
 expect WorkerSet { bits: (u64(1) << 63) | 5 }.members() == [0, 2, 63]
 
@@ -44,6 +45,14 @@ test "every set is used once before any is used twice, and twice before any thir
   for round in sets.chunks(pool.set_count()) {
     expect Set.of(round.map(set => set.bits)).size == pool.set_count()
   }
+}
+
+test "once every set is in use, one with the fewest sources is shared" {
+  pool = Pool { workers: 4, per_source: 2 }
+  sets = all_sets(4, 2)
+  rarest = sets[each(0..6)]
+  crowded = sets.filter(set => set != rarest)
+  expect pool.choose(crowded + sets + sets) == rarest
 }
 
 test "the load is spread evenly" {
