@@ -216,6 +216,49 @@ test "whatever fails, each accepted complaint is parsed" with scenarios {
   })
 }
 
+test "whatever fails, a source that was told of its complaint keeps a set of its own"
+    with scenarios {
+  with_daemon("--workers 3 --per-source 2", () => {
+    send("old", "junk")
+    names: List<SourceName> = ["a", "b"]
+    accepted = simulate(() => tasks.map_index(2, i => try_to_send(names[i], "junk")))
+    sets = column("WORKERS")
+    expect sets["old"] == "0,1" and Set.of(sets.values()).size == sets.size
+    for i, name in names { expect sets.has(name) or not accepted[i] }
+
+    // In the other order, they'd get each other's sets if those had been forgotten.
+    for name in names.reversed() { send(name, "junk") }
+    power_loss()
+    start([])
+    later = column("WORKERS")
+    expect later.values().sorted() == ["0,1", "0,2", "1,2"]
+    expect sets.all((name, set) => later[name] == set)
+  })
+}
+
+test "a submit, a retry and a release at the same time lose and repeat nothing" with scenarios {
+  with_daemon("--workers 2 --per-source 2", () => {
+    for _ in 0..3 { send("flood", crash) }
+    send("calm", "junk")
+    wait(1s)
+    expect isolated_sources() == ["flood"]
+
+    mail = "{arf.sample.size}\n{arf.sample}"
+    requests: List<Text> = [
+      "retry calm\n",
+      "release flood\n",
+      "submit flood {mail}",
+      "submit calm {mail}",
+    ]
+    replies = simulate(only: [], () => tasks.map(requests, request => replies_to(request)))
+    expect replies[..2] == ["ok 16\n1 waiting again\n", "ok 9\nreleased\n"]
+    expect replies[2..].sorted() == ["ok 11\naccepted 5\n", "ok 11\naccepted 6\n"]
+
+    expect counts("flood") == "0 1 3" and counts("calm") == "0 1 1"
+    expect isolated_sources().is_empty() and output_of("results").lines().size == 2
+  })
+}
+
 test "each complaint can be looked up, and results are listed from a position" with scenarios {
   with_daemon("--workers 3 --per-source 1", () => {
     for (source, mail) in [("a", hang), ("a", arf.sample), ("b", arf.sample), ("c", crash)] {
@@ -507,6 +550,24 @@ test "mail is never read as requests, even after a bad line" with scenarios {
     bad_line = each("submit a/b 11", "submit {"a".repeat(2000)} 11")
     expect replies_to("{bad_line}\nsubmit b 0\n") == "error bad request\n"
     expect column("WORKERS").keys() == ["a"]
+  })
+}
+
+test "a source that has sent too fast has to wait, and others don't" with scenarios {
+  with_daemon("--workers 1 --per-source 1", () => {
+    source: SourceName = each("flood", "calm")
+    (_, took) = tasks.all(
+      // A source is charged as soon as it gives the size, and these use up all that it may send.
+      () => tasks.each_index(2, _ => { _ = replies_to("submit flood 16777216\n") }),
+      () => {
+        wait(10ms)
+        began = checkpoint().at
+        expect try_to_send(source, "x".repeat(4 << 20))
+        Duration.from_ms(checkpoint().at - began)
+      },
+    )
+
+    expect if source == "flood" { 200ms <= took <= 400ms } else { took < 100ms }
   })
 }
 

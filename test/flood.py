@@ -5,7 +5,8 @@ import json, os, signal, socket, subprocess, sys, time
 PROGRAM = os.environ["PROGRAM"]
 
 PARSER = f"""#!{sys.executable}
-import os, signal, subprocess, sys
+import os, resource, signal, subprocess, sys
+assert "DAEMON_SECRET" not in os.environ and resource.getrlimit(resource.RLIMIT_CORE) == (0, 0)
 open("pids", "a").write(f"{{os.getpid()}}\\n")
 while line := sys.stdin.buffer.readline():
     id, size = map(int, line.split())
@@ -66,7 +67,8 @@ def living_parsers():
 
 def start():
     options = "--workers 3 --per-source 2 --timeout 2s --memory 200M --parser ./parser"
-    return subprocess.Popen([PROGRAM, "serve", *options.split()])
+    environment = {**os.environ, "DAEMON_SECRET": "not for parsers"}
+    return subprocess.Popen([PROGRAM, "serve", *options.split()], env=environment)
 
 
 with open("parser", "w") as file:
@@ -77,6 +79,7 @@ daemon = start()
 try:
     wait_for(is_listening)
     assert subprocess.run([PROGRAM, "serve", "--socket", "other.sock"]).returncode != 0
+    assert os.stat("data").st_mode & 0o077 == 0, "others can read the mail"
 
     # There are only three sets, so "twin" gets the same one as the flood.
     for source in ["flood", "crashy", "hog", "twin"]:
