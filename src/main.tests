@@ -24,7 +24,11 @@ fn fragile_parser() -> u8 {
   var is_poisoned = false
   builtin_parser.answer_each(mail => {
     if mail == hang { _ = tasks.sleep(forever) }
-    if mail == slow { _ = tasks.sleep(5s) }
+    if mail == slow {
+      _ = tasks.sleep(5s)
+      return :parsed("1")
+    }
+
     if mail == crash or is_poisoned { fail error.other("crashed") }
     is_poisoned = mail == poison
     if mail.strip_prefix(echo) is some(report) { return :parsed(report.utf8_lossy()) }
@@ -602,5 +606,17 @@ test "a data folder and a socket can be named, and each file is a complaint" wit
 
     start(["serve", "--data", "second", "--workers", "3"])
     expect column("WORKERS").is_empty()
+  })
+}
+
+test "a complaint whose outcome can't be saved waits, and is parsed once it can be" with scenarios {
+  with_daemon("--workers 1 --per-source 1", () => {
+    send("a", slow)
+    set_disk_fault(:full)
+    wait(1m)
+    expect counts("a") == "1 0 0"
+    set_disk_fault(:ok)
+    wait(40s)
+    expect counts("a") == "0 1 0"
   })
 }
