@@ -118,9 +118,7 @@ fn all_sets(workers: Int, size: Int) -> List<WorkerSet> {
   without_last = all_sets(last, size)
   smaller = all_sets(last, size - 1)
   with_last = smaller.map(set => set.toggled(last))
-  prove every set: WorkerSet { set.toggled(last).toggled(last) == set } by {
-    toggles_back(set.bits, last)
-  }
+  prove every set: WorkerSet { set.toggled(last).toggled(last) == set }
 
   prove every set: WorkerSet { with_last.has(set) == smaller.has(set.toggled(last)) }
   prove every set: WorkerSet {
