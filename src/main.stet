@@ -8,7 +8,14 @@ import ./client
 import ./complaints { SourceName }
 import ./daemon
 import ./parser
+import ./sessions
 import ./shards { Pool, PoolSize, SetSize }
+import ./state { State }
+import ./workers
+
+// Only a worker records a try, and only the operator's command releases a source.
+claim never uses State.record except [workers.save]
+claim never uses State.release except [sessions.release]
 
 // Parses abuse reports, and keeps one source's broken mail from stalling the others.
 data Contain {

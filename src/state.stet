@@ -232,6 +232,9 @@ pub fn State.record(edit self, id: Int, worker: Worker, outcome: Outcome, now: M
     }
   }
 
+  // No outcome ends an isolation.
+  claim every name: Text { @is_isolated(name) or not (old self).is_isolated(name) }
+
   // The complaint moves on as its outcome says, and no other does.
   claim if (old @waiting).row(id) is some(was) {
     @has_outcome(id, was, outcome)
@@ -342,7 +345,8 @@ pub fn State.record_stall(edit self, name: Str, stall: Stall) {
 // Moves an isolated source back to its own workers.
 pub fn State.release(edit self, name: Str) {
   claim succeeds == (old self).is_isolated(name)
-  claim not @is_isolated(name) and @sources.differs_only_at(old @sources, name)
+  claim not @is_isolated(name)
+  claim @sources.differs_only_at(old @sources, name) and @stalls.differs_only_at(old @stalls, name)
 
   source = @sources.get(name) else fail Refusal.unknown_source
   if source.isolation is none { fail Refusal.not_isolated }

@@ -14,6 +14,7 @@ pub State is saved_state.Stored {
       tx.keeps_rule("what's accepted stays accepted", after.accepted >= before.accepted)
     proved require kept_accepted
 
+    // These are only proved, so they cost nothing as the daemon runs.
     if not tx.skips_proof {
       proved require if before.is_valid() { after.is_valid() }
       proved require if before.is_valid() { after.assigns_fairly_since(before) }
@@ -226,6 +227,8 @@ spec fn State.clears_released_since(self, before: State) -> Bool {
 spec fn State.is_isolated(self, name: Text) -> Bool {
   @sources.row(name) is some(source) and source.isolation is not none
 }
+
+// ## The terms that State's methods use in their claims
 
 // These limits are NOTES.md's, written out so that a slip in the code's constants is noticed.
 spec fn charge_for(mail: [u8]) -> Int { max(mail.size, 4096) }
