@@ -41,19 +41,34 @@ This one hangs on demand, to show a flood. Stop the first daemon before you try 
     sleep 6; contain report
 
 ## What's proved
-- A new source gets a set that nobody else has, while any such set remains.
-- Of the unused sets, the one that's chosen has the smallest worst overlap with the sets that it's compared against. That those are all the earlier sources' is only tested.
-- No change to the saved data alters or removes a source's set.
+**Of every change to the saved data,** including any that's added later (src/state_rules.stet):
+- A new source gets one of the pool's sets. It's one that nobody else has, while any such set remains, and no set would have had a smaller worst overlap with the earlier sources.
+- The pool and each source's set never change.
 - Every accepted complaint is parsed, waiting or set aside, and only one of those.
-- An isolated source has three different complaints of its own on record as failures, and recording a failure never isolates another source. Telling that a parser failed, and that it had seen nobody else's mail, is only tested.
-- The scheduler gives a worker only waiting complaints: a pooled worker those of its own sources that aren't isolated, and the separate worker those of isolated ones.
+- A complaint keeps its source and its mail. Once it's parsed, it stays parsed, with the same result.
+- No two results have the same position, and a new one comes after all the earlier ones.
+- What a source has used of its quota is what its waiting and set-aside complaints add up to, and a complaint's share never changes until it's parsed.
+- An isolated source has three different complaints of its own on record as failures.
+- A release clears the source's record of failures, and of whom it slowed.
 
-These take the store's word that its tables work as documented.
+**Of the functions that make today's decisions:**
+- `State.accept` refuses a complaint only if its source is over its quota or would be the 5,001st. Otherwise the complaint waits, and `State.mail_of` gives back its mail byte for byte.
+- The scheduler gives a pooled worker only the mail of its own sources that aren't isolated, and the separate worker only that of isolated ones. A worker that asks gets a complaint if it could take any. Its sources take turns, each with its oldest complaint that no other worker has.
+- A worker sends its parser only the complaint that the scheduler gave it, and a second try goes to a process that has had no other. A failure is marked as the source's own just when that process hadn't been asked about another source's mail.
+- Recording a try parses the complaint, sets it aside or leaves it for a second try, as NOTES.md says, and moves no other. A retry has it wait again.
+- Recording a try isolates the complaint's source exactly when NOTES.md's rule says so, including the comparison with its neighbors. It never isolates another source, or releases one.
+- The last 40 failures that held up others are kept for each source's report.
+
+**Where the proofs stop.** They take the store's word that its tables and indexes work as documented, and that a change is saved whole or not at all. They're about calls that return, so they don't rule out a panic or a hang, or show that a worker ever asks for a job or saves its outcome. The first list holds for a data folder that has only been changed by code that keeps it, and the daemon doesn't check a folder for it.
+
+Two rules are also checked on every change as the daemon runs: a source keeps its set, and the count of accepted complaints never falls.
 
 ## What's only tested
-- That all of this survives kills, power cuts and a failing disk, and that waiting complaints do get parsed. src/main.tests runs the real daemon on a simulated machine.
-- That a flood does get isolated, the comparison with its neighbors, the turns that sources take, and the report of who was slowed.
-- The ARF parser, both protocols, the quotas, and that mail is kept byte for byte.
-- Real parsers that hang, crash or run out of memory, and that none outlives the daemon (test/flood.py). Hundreds of sources and the largest mail (test/load.py).
+- That all of this survives kills, power cuts, a failing disk and callers that act at the same time, and that waiting complaints do get parsed. src/main.tests runs the real daemon on a simulated machine.
+- Telling that a parser has failed, that a try which a stop cuts off doesn't count, and that a paused worker comes back. So that a flood does get isolated is only tested from end to end.
+- Who was slowed and for how long, and all that the commands print.
+- Which set is shared once all are in use, and that the load is spread evenly.
+- The ARF parser, both protocols, the options, the limits on names and sizes, and the pace of a source's mail. That includes mail's way from the socket to `State.accept`, and from the store to a parser or to `mail`.
+- Real parsers that hang, crash or run out of memory, and that none outlives the daemon or gets its environment (test/flood.py). Hundreds of sources and the largest mail (test/load.py).
 
 NOTES.md has the open questions, and the exact rules for retrying and isolating.
