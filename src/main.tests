@@ -2,6 +2,7 @@
 import error
 import exec
 import net
+import sim
 import tasks
 import server/scenarios {
   CommandResult, checkpoint, current_failure, kill, main_host, power_loss, remove_file, run_command,
@@ -254,6 +255,9 @@ test "a submit, a retry and a release at the same time lose and repeat nothing" 
       "submit flood {mail}",
       "submit calm {mail}",
     ]
+
+    // All of it then fits in the second that `replies_to` waits, unless a worker misses its wake.
+    sim.set_max_delay(10ms)
     replies = simulate(only: [], () => tasks.map(requests, request => replies_to(request)))
     expect replies[..2] == ["ok 16\n1 waiting again\n", "ok 9\nreleased\n"]
     expect replies[2..].sorted() == ["ok 11\naccepted 5\n", "ok 11\naccepted 6\n"]
