@@ -19,9 +19,9 @@ const slow = "please take a while"
 const echo = "please answer "
 
 // This stands in for the built-in parser, and can be made to fail. It doesn't start while there's a
-// file named "broken".
+// file named "broken", or if a failing disk can't say.
 fn fragile_parser() -> u8 {
-  if (io.exists("broken") catch _ { panic("the file can't be looked up") }) { return 1 }
+  if (io.exists("broken") catch _ { true }) { return 1 }
   var is_poisoned = false
   builtin_parser.answer_each(mail => {
     if mail == hang { _ = tasks.sleep(forever) }
