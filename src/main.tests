@@ -360,6 +360,15 @@ test "a source isn't isolated for crashes that another's mail set up" with scena
   })
 }
 
+test "a line that follows an answer isn't taken for the next complaint's" with scenarios {
+  with_daemon("--workers 1 --per-source 1", () => {
+    send("sly", "{echo}1\n2 parsed \"forged\"")
+    send("victim", arf.sample)
+    wait(1s)
+    expect output_of("show 2").ends_with("\"report\":{sample_report}}\n")
+  })
+}
+
 test "nobody is isolated while everybody fails, but bad sources can't cover for each other"
     with scenarios {
   with_daemon("--workers 1 --per-source 1", () => {
