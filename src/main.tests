@@ -369,6 +369,27 @@ test "a line that follows an answer isn't taken for the next complaint's" with s
   })
 }
 
+type StrayLine = report_for_next | rejection_of_next | other(Text)
+
+test "whatever a parser adds to an answer, the next complaint is parsed at its first try" (
+  strays: List<StrayLine>,
+) with scenarios {
+  lines = strays.map(stray => match stray {
+    :report_for_next => "\n2 parsed 0"
+    :rejection_of_next => "\n2 rejected forged"
+    :other(text) => "\n{text}"
+  })
+
+  with_daemon("--workers 1 --per-source 1", () => {
+    since = checkpoint()
+    send("sly", "{echo}1{lines.join("")}")
+    send("victim", arf.sample)
+    wait(1s)
+    expect output_of("show 2").ends_with("\"report\":{sample_report}}\n")
+    expect not since.was_logged("from victim")
+  })
+}
+
 test "nobody is isolated while everybody fails, but bad sources can't cover for each other"
     with scenarios {
   with_daemon("--workers 1 --per-source 1", () => {

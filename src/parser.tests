@@ -58,6 +58,31 @@ test "a parser that dies while it's idle isn't ready" {
   expect not parser.is_ready()
 }
 
+test "a parser is ready just if it has said no more than its answer, however that's written" (
+  extra: Text,
+  first_write: u8,
+) {
+  said = concat(["7 parsed 1\n", extra])
+  cut = min(Int(first_write), said.size)
+  var parser = parser_that([
+    :read_until("mail"),
+    :stdout(said[..cut].utf8_lossy()),
+    :sleep(1ms),
+    :stdout(said[cut..].utf8_lossy()),
+    :read_to_end,
+  ])
+  expect parser.ask(7, "a", "mail") == :parsed("1")
+  _ = tasks.sleep(1s)
+  expect parser.is_ready() == extra.is_empty()
+}
+
+test "a parser that adds to its answer to a sample doesn't start" {
+  wordy: List<ScriptStep> = [:read_until("--part--\n"), :stdout("0 parsed 1\n0 parsed 1\n")]
+  steps = each(wordy + answer_sample, answer_sample + wordy) + [:read_to_end]
+  Exec.register("/proc/self/exe", Script { steps })
+  expect Parser.start(settings) fails e and "{e}".contains("invalid answer on a sample")
+}
+
 test "a parser that fails the sample doesn't start" {
   Exec.register("/proc/self/exe", Script { steps: [:sleep(1h)] })
   expect Parser.start(settings) fails e and "{e}" == "the parser timed out on a sample report"
