@@ -30,8 +30,8 @@ pub type Parser {
   child: exec.Child,
   input: net.Conn,
   output: net.Conn,
-  lines: streams.LineReader,
   timeout: Duration,
+  has_said_too_much: Bool = false,  // whether more was read along with an answer
   pub readonly sources_seen: Set<Text> = Set(),
 }
 
@@ -48,17 +48,21 @@ pub fn Parser.start(settings: Settings) -> Parser fails error.Error {
 
   input = (Exec.stream(child, :input) else panic("the input is a pipe")).into_owner()
   output = (Exec.stream(child, :output) else panic("the output is a pipe")).into_owner()
-  lines = streams.LineReader.new_fail_fast(parser_protocol.max_answer_bytes)
-  var parser = Parser { child, input, output, lines, timeout: settings.timeout }
+  var parser = Parser { child, input, output, timeout: settings.timeout }
 
   // The second try catches a parser that exits after each answer.
   for _ in 0..2 {
-    _ = parser.exchange(0, arf.sample) catch failure {
+    parser.try_sample() catch failure {
       fail error.other("the parser {failure.describe()} on a sample report")
     }
   }
 
   parser
+}
+
+fn Parser.try_sample(edit self) fails Failure {
+  _ = @exchange(0, arf.sample)
+  if @has_said_too_much { fail Failure.garbled }
 }
 
 fn Settings.command(self) -> Command {
@@ -84,7 +88,7 @@ fn Settings.start_options(self) -> exec.Start {
 
 // Returns false if the process has died or spoken since its last answer. Neither can be the fault
 // of a complaint that it hasn't seen yet.
-pub fn Parser.is_ready(self) -> Bool { net.read_would_block(@output) }
+pub fn Parser.is_ready(self) -> Bool { not @has_said_too_much and net.read_would_block(@output) }
 
 // After a failure the process is of no more use. A cancel looks like a timeout.
 pub fn Parser.ask(edit self, id: Int, source: Str, mail: [u8]) -> Answer fails Failure {
@@ -99,12 +103,17 @@ pub fn Parser.ask(edit self, id: Int, source: Str, mail: [u8]) -> Answer fails F
 fn Parser.exchange(edit self, id: Int, mail: [u8]) -> Answer fails Failure {
   tasks.limit_waits(@timeout, () => {
     @input.add(parser_protocol.question(id, mail)) catch _ { fail @how_it_ended() }
-    has_line = @output.next_line(edit @lines) catch e {
+
+    // Each answer gets a new reader, so what was read with one can't be taken for the next.
+    var lines = streams.LineReader.new_fail_fast(parser_protocol.max_answer_bytes)
+    has_line = @output.next_line(edit lines) catch e {
       fail if e.cause is :long_line(..) { Failure.garbled } else { @how_it_ended() }
     }
 
     if not has_line { fail @how_it_ended() }
-    Answer.parse(@lines.line(), id) else fail Failure.garbled
+    answer = Answer.parse(lines.line(), id) else fail Failure.garbled
+    @has_said_too_much = lines.next(() => none) catch streams.LineTooLong(_) { true }
+    answer
   })
 }
 

@@ -22,8 +22,7 @@ pub fn Answer.line(self, id: Int) -> Text {
   }
 }
 
-// Returns none unless the line answers this very complaint, so a stray line from an earlier one is
-// never saved as its result.
+// Returns none unless the line is an answer, and has this id.
 pub fn Answer.parse(line: [u8], id: Int) -> Answer? {
   match (try (try line.utf8()).strip_prefix("{id} ")).cut(' ') {
     ("parsed", some(report)) => :parsed((try json.RawJson.read_json(report)).text())
