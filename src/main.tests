@@ -345,6 +345,20 @@ test "a flood is isolated, and stays so through a restart, until it's released" 
   })
 }
 
+test "a source whose mail always hangs is isolated, though it comes between a neighbor's"
+    with scenarios {
+  with_daemon("--workers 2 --per-source 2", () => {
+    for _ in 0..6 {
+      send("calm", arf.sample)
+      wait(1s)
+      send("bad", hang)
+      wait(25s)
+    }
+
+    expect isolated_sources() == ["bad"]
+  })
+}
+
 test "a source isn't isolated for crashes that another's mail set up" with scenarios {
   with_daemon("--workers 1 --per-source 1", () => {
     since = checkpoint()
