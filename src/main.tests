@@ -359,6 +359,24 @@ test "a source whose mail always hangs is isolated, though it comes between a ne
   })
 }
 
+test "three complaints that always fail isolate their source, whatever good mail is around them"
+    with scenarios {
+  (workers, per_source) = each((1, 1), (2, 2), (3, 2), (3, 3))
+  (good, good_count) = each((arf.sample, 0), (arf.sample, 1), (arf.sample, 3), (slow, 1))
+  (bad, gap) = each((crash, 1s), (hang, 1s), (hang, 25s))
+  with_daemon("--workers {workers} --per-source {per_source}", () => {
+    for _ in 0..3 {
+      for _ in 0..good_count { send("calm", good) }
+      wait(1s)
+      send("bad", bad)
+      wait(gap)
+    }
+
+    wait(1m)
+    expect isolated_sources() == ["bad"]
+  })
+}
+
 test "a source isn't isolated for crashes that another's mail set up" with scenarios {
   with_daemon("--workers 1 --per-source 1", () => {
     since = checkpoint()
