@@ -33,8 +33,8 @@
 
 **Isolation**
 - A failure counts against a source only if that process had seen no other source's mail.
-- A source is a suspect when three different complaints have failed in its last 20 tries, on at least two of its workers (or on its only one).
-- A suspect is isolated, unless other sources have used those workers since the first of its failures and each of them failed at least half of the time. Only their last 20 tries are compared, and isolated sources are left out. It's judged again at each failure.
+- A source is a suspect when three different complaints have failed in its last 20 tries, on any of its workers.
+- A suspect is isolated, unless other sources have used the workers that it failed on since the first of its failures and each of them failed at least half of the time. Only their last 20 tries are compared, and isolated sources are left out. It's judged again at each failure.
 - An isolated source's complaints are still accepted and parsed. Tries that were already running on its own workers finish there.
 - A source was slowed if its complaint had to wait, with none of its workers free, while one of them was on a complaint of the culprit's that then failed. The report covers the culprit's last 40 such failures, from the first complaint that counted against it.
 - A release clears the source's record of failures and its report.

@@ -1,6 +1,6 @@
 // Decides whether a source is the likely cause of the failures on its workers.
 import ./parser { Failure }
-import ./shards { WorkerNumber, WorkerSet }
+import ./shards { WorkerNumber }
 
 // A source is judged by this many of its latest attempts, so rare failures never add up.
 const attempts_kept = 20
@@ -22,21 +22,19 @@ pub fn extended(history: [Attempt], attempt: Attempt) -> List<Attempt> {
 
 pub spec fn last_twenty(attempts: [Attempt]) -> [Attempt] { attempts[max(attempts.size - 20, 0)..] }
 
-// Returns the failures in a source's history, if they're enough to suspect it. They have to follow
-// it across its workers, or one sick worker could explain them.
-pub fn suspicious_failures(history: [Attempt], workers: WorkerSet) -> List<Attempt>? {
+// Returns the failures in a source's history, if they're enough to suspect it. They may all be on
+// one worker, since a worker gets a new process after each failure.
+pub fn suspicious_failures(history: [Attempt]) -> List<Attempt>? {
   claim if result is some(found) {
     has_three_failed_complaints(found) and every attempt in found { history.has(attempt) }
   }
 
-  claim (result is not none) == is_suspect(failures_in(history), workers)
+  claim (result is not none) == has_three_failed_complaints(failures_in(history))
   claim if result is some(found) { found == failures_in(history) }
 
   failures = history.filter(attempt => attempt.failure is not none)
   complaints = Set.of(failures.map(attempt => attempt.id))
-  failed_workers = Set.of(failures.map(attempt => attempt.worker))
   if complaints.size < min_failed_complaints { return none }
-  if failed_workers.size < min(2, workers.size()) { return none }
 
   spec ids = complaints.keys()
   prove ids[0] != ids[1] and ids[1] != ids[2] and ids[0] != ids[2]
@@ -49,14 +47,6 @@ pub fn suspicious_failures(history: [Attempt], workers: WorkerSet) -> List<Attem
 
 pub spec fn failures_in(history: [Attempt]) -> [Attempt] {
   history.filter(attempt => attempt.failure is not none)
-}
-
-// Three different complaints have failed, on two of the source's workers or on its only one.
-pub spec fn is_suspect(failures: [Attempt], workers: WorkerSet) -> Bool {
-  has_three_failed_complaints(failures)
-    and (workers.bits.count_ones() < 2 or any a in failures {
-      any b in failures { a.worker != b.worker }
-    })
 }
 
 pub spec fn has_three_failed_complaints(attempts: [Attempt]) -> Bool {

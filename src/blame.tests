@@ -1,5 +1,3 @@
-const first_two = WorkerSet { bits: 0b11 }
-
 fn failed(order: Int, id: Int, worker: WorkerNumber) -> Attempt {
   Attempt { order, id, worker, failure: :timed_out }
 }
@@ -12,18 +10,17 @@ fn three_failures() -> List<Attempt> { [failed(10, 1, 0), failed(12, 2, 1), fail
 
 test "three complaints that fail across a source's workers are suspicious" {
   history = extended(three_failures(), answered(15, 4, 0))
-  expect suspicious_failures(history, first_two) == three_failures()
+  expect suspicious_failures(history) == three_failures()
 }
 
 test "two complaints aren't, however often they fail" {
   history = [failed(1, 1, 0), failed(2, 1, 1), failed(3, 2, 0), failed(4, 2, 1)]
-  expect suspicious_failures(history, first_two) is none
+  expect suspicious_failures(history) is none
 }
 
-test "failures on one worker aren't, unless the source has no other" {
+test "three that fail on the same worker are" {
   history = [failed(1, 1, 0), failed(2, 2, 0), failed(3, 3, 0), answered(4, 3, 1)]
-  expect suspicious_failures(history, first_two) is none
-  expect suspicious_failures(history, WorkerSet { bits: 1 }) is not none
+  expect suspicious_failures(history) == history[..3]
 }
 
 test "one failure in nine adds up, and one in ten never does" {
@@ -33,7 +30,7 @@ test "one failure in nine adds up, and one in ten never does" {
     worker = id / gap % 2
     attempt = if id % gap == 0 { failed(id, id, worker) } else { answered(id, id, worker) }
     history = extended(history, attempt)
-    if suspicious_failures(history, first_two) is not none { was_suspected = true }
+    if suspicious_failures(history) is not none { was_suspected = true }
   }
 
   expect was_suspected == (gap == 9)

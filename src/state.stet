@@ -310,7 +310,7 @@ fn State.judge(edit self, name: Str, attempt: Attempt, now: Moment) -> Bool {
   @histories.put(name, history)
   if attempt.failure is none { return false }
 
-  evidence = blame.suspicious_failures(history, source.workers) else return false
+  evidence = blame.suspicious_failures(history) else return false
   if @are_neighbors_failing(name, evidence) { return false }
 
   @histories.remove(name)  // It starts afresh when it's released.

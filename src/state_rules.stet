@@ -280,8 +280,7 @@ spec fn State.has_judged(self, before: State, name: Text, attempt: Attempt) -> B
 
 // A suspect is the culprit if it has a healthy neighbor, or no neighbor at all.
 spec fn State.is_culprit(self, name: Text, failures: [Attempt]) -> Bool {
-  @sources.row(name) is some(source)
-    and blame.is_suspect(failures, source.workers)
+  blame.has_three_failed_complaints(failures)
     and (@has_healthy_neighbor(name, failures) or not @has_neighbor(name, failures))
 }
 
