@@ -41,3 +41,10 @@ test "damaged mail never crashes the parser" (at: u16, damage: [u8]) {
   cut = Int(at) % sample.size
   _ = parse(concat([sample[..cut], damage, sample[cut..]])) catch NotAReport(_) {}
 }
+
+test "a report whose fields are broken up is rejected" {
+  fields = each("", "Arrival-Date: Thu, 8 Mar\n2005 14:00:00 EDT") + "\nSource-IP: 192.0.2.1"
+  expect parse(with_fields(fields)) fails NotAReport {
+    reason: "the feedback report has a blank or stray line among its fields",
+  }
+}
