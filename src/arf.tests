@@ -48,3 +48,14 @@ test "a report whose fields are broken up is rejected" {
     reason: "the feedback report has a blank or stray line among its fields",
   }
 }
+
+test "whatever comes between a report's fields, it's rejected or none of them is lost" (
+  between: List<Text>,
+) {
+  // A boundary would end the report, and the last field wouldn't be part of it.
+  lines = between.filter(line => not line.contains("--part"))
+  fields = ["Reported-Domain: first.example"] + lines + ["Reported-URI: last:field"]
+  report = parse(with_fields(fields.join("\n"))) catch NotAReport(_) { return }
+  expect report.reported_domains[0].starts_with("first.example")
+  expect report.reported_uris.has("last:field")
+}
