@@ -21,7 +21,8 @@
 - A source's waiting and set-aside mail counts toward its `--quota`, at 4 KiB or more for each complaint. Past that, its new complaints are refused.
 - A complaint that's sent twice is two complaints. So one whose reply was lost may be parsed twice.
 - A worker's sources take turns, each with its oldest complaint first.
-- A complaint that the parser rejects is set aside at once, and isn't a failure. The built-in parser rejects mail with no ARF feedback report.
+- A complaint that the parser rejects is set aside at once, and isn't a failure.
+- The built-in parser rejects mail with no ARF feedback report among its top-level parts, or whose report is cut short or has more text after its fields end. If a mail has two reports, or repeats a field that should be there once, it takes the first.
 - A failure is a crash, a timeout, or an answer that's invalid or over 1 MiB with its line ending. The complaint is tried once more in a new process, and set aside if that fails too.
 - A parser that writes more after its answer is replaced before its next complaint. The answer stands, and the rest is dropped. After a sample, that fails the sample.
 - A try that's cut off by a stop or a restart doesn't count.

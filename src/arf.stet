@@ -29,7 +29,13 @@ pub fn parse(mail: [u8]) -> Report {
     fail NotAReport { reason: "the feedback report can't be decoded: {e}" }
   }
 
+  // What follows the fields may be more of them, or the quoted spam's own header. So it can't be
+  // left out, and it can't be believed.
   fields = mime.Headers.parse(body)
+  if not body[fields.raw.size..].trim().is_empty() {
+    fail NotAReport { reason: "the feedback report has a blank or stray line among its fields" }
+  }
+
   feedback_type = values(fields, "feedback-type").first()
     else fail NotAReport { reason: "the feedback report has no Feedback-Type" }
 

@@ -59,3 +59,5 @@ test "whatever comes between a report's fields, it's rejected or none of them is
   expect report.reported_domains[0].starts_with("first.example")
   expect report.reported_uris.has("last:field")
 }
+
+expect parse(with_fields("Source-IP: 192.0.2.1\n\n \r\n")) == parse(sample)
