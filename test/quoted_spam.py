@@ -1,0 +1,38 @@
+#!/usr/bin/env python3
+# A spammer writes the mail that a report quotes. That mustn't be able to slow the built-in parser,
+# or the report would time out and its source be isolated.
+import json, os, subprocess
+
+MAX_MAIL = 16 << 20
+
+REPORT = b"""Content-Type: multipart/report; report-type=feedback-report; boundary=b
+
+--b
+Content-Type: message/feedback-report
+
+Feedback-Type: abuse
+Source-IP: 192.0.2.1
+
+--b
+Content-Type: message/rfc822
+
+"""
+
+
+def digest(level):
+    return b"Content-Type: multipart/digest; boundary=q%02d\n\n--q%02d\n\n" % (level, level)
+
+
+def check(layer, depth, line):
+    start = REPORT + b"".join(map(layer, range(depth))) + b"\n"
+    mail = (start + line * (MAX_MAIL // len(line)))[: MAX_MAIL - 7] + b"\n--b--\n"
+    before = os.times().children_user
+    answer = subprocess.check_output([os.environ["PROGRAM"], "parse"], input=b"1 %d\n%b" % (len(mail), mail))
+    seconds = os.times().children_user - before
+
+    case = f"{depth} of {layer.__name__} around {line}"
+    assert json.loads(answer.removeprefix(b"1 parsed "))["source_ip"] == "192.0.2.1", case
+    assert seconds < 1, f"{case} took {seconds:.1f} s of the processor"
+
+
+check(digest, 49, b"--\n")
