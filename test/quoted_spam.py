@@ -1,7 +1,7 @@
 #!/usr/bin/env python3
 # A spammer writes the mail that a report quotes. That mustn't be able to slow the built-in parser,
 # or the report would time out and its source be isolated.
-import json, os, subprocess
+import itertools, json, os, subprocess
 
 MAX_MAIL = 16 << 20
 
@@ -23,11 +23,24 @@ def digest(level):
     return b"Content-Type: multipart/digest; boundary=q%02d\n\n--q%02d\n\n" % (level, level)
 
 
+def multipart(level):
+    return b"Content-Type: multipart/mixed; boundary=q%02d\n\n--q%02d\n" % (level, level)
+
+
+def attachment(_):
+    return b"Content-Type: message/rfc822\n\n"
+
+
+def forward(level):
+    return multipart(level) + attachment(level)
+
+
 def check(layer, depth, line):
     start = REPORT + b"".join(map(layer, range(depth))) + b"\n"
     mail = (start + line * (MAX_MAIL // len(line)))[: MAX_MAIL - 7] + b"\n--b--\n"
+    question = b"1 %d\n%b" % (len(mail), mail)
     before = os.times().children_user
-    answer = subprocess.check_output([os.environ["PROGRAM"], "parse"], input=b"1 %d\n%b" % (len(mail), mail))
+    answer = subprocess.check_output([os.environ["PROGRAM"], "parse"], input=question)
     seconds = os.times().children_user - before
 
     case = f"{depth} of {layer.__name__} around {line}"
@@ -35,4 +48,8 @@ def check(layer, depth, line):
     assert seconds < 1, f"{case} took {seconds:.1f} s of the processor"
 
 
-check(digest, 49, b"--\n")
+# Each way to nest mail, around text, near boundaries, empty parts and header fields.
+layers = [digest, multipart, attachment, forward]
+lines = [b"spam\n", b"--\n", b"--q\n", b"--q00\n", b"a:\n"]
+for layer, depth, line in itertools.product(layers, [1, 49, 200], lines):
+    check(layer, depth, line)
