@@ -15,7 +15,9 @@ pub data Report is Json {
 pub data NotAReport { reason: Text }
 
 pub fn parse(mail: [u8]) -> Report {
-  (message, problems) = mime.parse(mail, mime.Limits {})
+  // The report is a top-level part. Reading below those would let the spam that it quotes choose
+  // how long this takes.
+  (message, problems) = mime.parse(mail, mime.Limits { max_depth: 1 })
   part = message.parts.first_where(part => part.headers.content_type() == "message/feedback-report")
     else fail NotAReport { reason: why_missing(problems) }
 
@@ -52,7 +54,8 @@ pub fn parse(mail: [u8]) -> Report {
 }
 
 fn why_missing(problems: [mime.RecoverableError]) -> Text {
-  problem = problems.first() else return "the mail has no feedback report"
+  problem = problems.first_where(problem => problem is not :too_deep)
+    else return "the mail has no feedback report"
   "the mail is malformed: {problem}"
 }
 

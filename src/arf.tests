@@ -61,3 +61,15 @@ test "whatever comes between a report's fields, it's rejected or none of them is
 }
 
 expect parse(with_fields("Source-IP: 192.0.2.1\n\n \r\n")) == parse(sample)
+
+test "a report may follow a part that has parts of its own" {
+  text = "Content-Type: multipart/alternative; boundary=in\n\n--in\n\nOne\n--in\n\nTwo\n--in--"
+  expect parse(sample.replace("Content-Type: text/plain", text)) == parse(sample)
+}
+
+test "a report that's only quoted isn't the mail's own" {
+  start = "Content-Type: multipart/mixed; boundary=out\n\n--out\nContent-Type: message/rfc822\n\n"
+  expect parse("{start}{sample}--out--\n") fails NotAReport {
+    reason: "the mail has no feedback report",
+  }
+}
