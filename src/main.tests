@@ -686,3 +686,25 @@ test "a complaint whose outcome can't be saved waits, and is parsed once it can 
     expect counts("a") == "0 1 0"
   })
 }
+
+test "a retry that fails after its first batch doesn't say that nothing was done" with scenarios {
+  with_daemon("--workers 1 --per-source 1", () => {
+    _ = replies_to("submit a 0\n".repeat(501))
+    wait(10s)
+
+    // With no parser, what's retried stays waiting. The disk fills as the first batch is synced.
+    write_file("broken", "")
+    start([])
+    set_disk_fault(:slow(1s))
+    (refusal, _) = tasks.all(
+      () => refusal_of("retry a"),
+      () => {
+        wait(500ms)
+        set_disk_fault(:full)
+      },
+    )
+
+    set_disk_fault(:ok)
+    expect refusal.contains("may have been saved") and counts("a") == "500 0 1"
+  })
+}
