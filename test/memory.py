@@ -1,0 +1,86 @@
+#!/usr/bin/env python3
+# Runs the built daemon with too little memory for all of its work at once, as in a small container.
+import concurrent.futures, contextlib, os, socket, subprocess, sys, time
+
+PROGRAM = os.environ["PROGRAM"]
+
+# It holds on to its first complaint until there's a file named "go".
+PARSER = f"""#!{sys.executable} -S
+import os, sys, time
+while line := sys.stdin.buffer.readline():
+    id, size = map(int, line.split())
+    while id and not os.path.exists("go"):
+        time.sleep(0.1)
+    print(id, "parsed", len(sys.stdin.buffer.read(size)), flush=True)
+"""
+
+
+def connect():
+    connection = socket.socket(socket.AF_UNIX)
+    connection.connect("contain.sock")
+    return connection.makefile("rwb")
+
+
+def call(stream, line, mail=b""):
+    stream.write(f"{line}\n".encode() + mail)
+    stream.flush()
+    reply = stream.readline()
+    return stream.read(int(reply[3:])) if reply.startswith(b"ok ") else reply
+
+
+def wait_for(daemon, test):
+    deadline = time.monotonic() + 180
+    while True:
+        assert daemon.poll() is None, f"the daemon ended with {daemon.returncode}"
+        assert time.monotonic() < deadline, "gave up waiting"
+        with contextlib.suppress(ConnectionError, FileNotFoundError):
+            if test():
+                return
+        time.sleep(0.2)
+
+
+def total(title):
+    with connect() as stream:
+        rows = [line.split() for line in call(stream, "status").decode().splitlines()]
+    return sum(int(row[rows[0].index(title)]) for row in rows[1:])
+
+
+@contextlib.contextmanager
+def serving(data, **environment):
+    options = f"--data {data} --timeout 10m --parser ./parser".split()
+    daemon = subprocess.Popen([PROGRAM, "serve", *options], env={**os.environ, **environment})
+    try:
+        wait_for(daemon, connect)
+        yield daemon
+        daemon.terminate()
+        assert daemon.wait(30) == 0
+    finally:
+        daemon.kill()
+
+
+# The workers start together on a backlog that doesn't fit in memory.
+def check_backlog(limit, size):
+    def submit_three(source):
+        with connect() as stream:
+            for _ in range(3):
+                assert call(stream, f"submit {source} {size}", bytes(size)).startswith(b"accepted")
+
+    with serving(f"backlog-{limit}"), concurrent.futures.ThreadPoolExecutor(7) as threads:
+        list(threads.map(submit_three, range(7)))
+
+    with serving(f"backlog-{limit}", STET_MEMORY=limit) as daemon:
+        time.sleep(2)
+        work_off(daemon, 21)
+
+
+def work_off(daemon, count):
+    open("go", "w").close()
+    wait_for(daemon, lambda: total("PARSED") == count)
+    os.remove("go")
+
+
+with open("parser", "w") as file:
+    file.write(PARSER)
+os.chmod("parser", 0o755)
+
+check_backlog("256M", 16 << 20)
