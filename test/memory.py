@@ -73,6 +73,22 @@ def check_backlog(limit, size):
         work_off(daemon, 21)
 
 
+# So many complaints wait that no more are accepted, and their results still have to be saved.
+def check_full(limit):
+    def submit_until_refused(source):
+        count = 0
+        with connect() as stream:
+            while (reply := call(stream, f"submit {source:a>255} 0")).startswith(b"accepted"):
+                count += 1
+        assert b"memory is full" in reply, reply
+        return count
+
+    with serving(f"full-{limit}", STET_MEMORY=limit) as daemon:
+        with concurrent.futures.ThreadPoolExecutor(16) as threads:
+            accepted = sum(threads.map(submit_until_refused, range(16)))
+        work_off(daemon, accepted)
+
+
 def work_off(daemon, count):
     open("go", "w").close()
     wait_for(daemon, lambda: total("PARSED") == count)
@@ -83,4 +99,6 @@ with open("parser", "w") as file:
     file.write(PARSER)
 os.chmod("parser", 0o755)
 
-check_backlog("256M", 16 << 20)
+for limit, size in [("48M", 2 << 20), ("128M", 8 << 20), ("256M", 16 << 20)]:
+    check_backlog(limit, size)
+check_full("48M")
