@@ -26,6 +26,7 @@
 - A failure is a crash, a timeout, or an answer that's invalid or over 1 MiB with its line ending. The complaint is tried once more in a new process, and set aside if that fails too.
 - A parser that writes more after its answer is replaced before its next complaint. The answer stands, and the rest is dropped. After a sample, that fails the sample.
 - A try that's cut off by a stop or a restart doesn't count.
+- A worker that the daemon has no memory for pauses for 1 s. Its complaint stays waiting, and that try doesn't count.
 - A worker whose parser fails the sample takes no complaints, and tries again within 30 s.
 
 **Sets**

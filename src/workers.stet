@@ -26,7 +26,19 @@ pub fn run(pool: Pool, settings: parser.Settings) {
   var all: List<Worker> = [:separate]
   for number in 0..pool.workers { all.push(:pooled(number)) }
   with Jobs = Schedule.new() {
-    tasks.each_index(all.size, at => keep_working(all[at], settings))
+    tasks.each_index(all.size, at => supervise(all[at], settings))
+  }
+}
+
+// A task is stopped if it needs more memory than is left, which mustn't end the other workers. The
+// complaint that it had is left waiting.
+fn supervise(worker: Worker, settings: parser.Settings) {
+  while not is_stopping() {
+    tasks.isolated(() => keep_working(worker, settings)) catch stop {
+      if is_stopping() { return }
+      Log.line("{worker} is paused: {stop}")
+      _ = tasks.sleep(1s)
+    }
   }
 }
 
