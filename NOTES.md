@@ -2,9 +2,12 @@
 
 ## Open questions about the spec
 - **When does an isolated source go back?** The spec doesn't say. For now only the operator releases one, since a source that went back by itself could stall its neighbors again and again.
-- **Does each culprit get a worker of its own?** "A separate worker" is read as one worker, apart from the pool, which all isolated sources share in turns. Each keeps its set of workers for when it's released.
+- **Does each culprit get a worker of its own?** "A separate worker" is read as one worker, apart from the pool, which all isolated sources share in turns. So while one floods it with hangs, each of the others gets one complaint parsed per `--timeout`. Each keeps its set of workers for when it's released.
 - **May the pool be resized?** Once sets have been shared, a larger pool would have to break either "assignments survive restarts" or "no two sources get the same set while unused sets remain". So a data folder keeps the pool that it began with, and a start with another is refused.
-- **How long are complaints kept?** The spec gives no end, so nothing is ever deleted.
+- **How long are complaints kept?** The spec gives no end, so nothing is ever deleted. But set-aside mail counts toward a quota, so a source that has sent that much junk is refused for good, valid reports too, until `--quota` is raised. Should there be a command to discard it?
+- **Should a parser's questions have ids that can't be guessed?** For now the id is the complaint's. So if mail can make a custom parser print an extra line after the next question has been sent, that line can pass for the next complaint's answer. A random id would stop that, but a parser would no longer know which complaint it has.
+- **Does waiting for a parser to restart count as being slowed?** For now it doesn't. So with a parser that takes seconds to start, the report misses some of the waits that a flood of crashes causes.
+- **Should mail that's damaged on disk be set aside?** For now it stays waiting until a backup is restored. It can hold up the rest of its source's mail, and each try pauses a worker.
 
 ## Rules that must always hold
 1. No two sources get the same full set of workers while unused sets remain.
@@ -19,6 +22,7 @@
 - A source's name is 1 to 255 letters, digits or `. _ - + @`, and case is ignored. There may be 5,000 sources.
 - A complaint may be 16 MiB. A source's mail is taken in at up to 16 MiB a second, and a faster sender waits.
 - A source's waiting and set-aside mail counts toward its `--quota`, at 4 KiB or more for each complaint. Past that, its new complaints are refused.
+- While the disk or the daemon's memory is full, every source's new complaints are refused. A large one that memory runs out for gets no reply, and its connection is closed.
 - A complaint that's sent twice is two complaints. So one whose reply was lost may be parsed twice.
 - A worker's sources take turns, each with its oldest complaint first.
 - A complaint that the parser rejects is set aside at once, and isn't a failure.

@@ -26,11 +26,13 @@ Complaints arrive on a Unix socket, each labeled with its source. Every source g
 
 All take `--socket PATH` (contain.sock). Whoever can write to the socket can give any label and run any command, and the umask decides who that is. `contain serve --help` lists the daemon's options: the pool, each parser's time and memory, and each source's quota. Choose the pool before the first start, since a data folder keeps it.
 
+The daemon's own memory is limited by its container, or by `STET_MEMORY`. Give it at least 48M, and 256M or more to take in the largest mail. Each waiting complaint takes up to about 400 bytes, so a flood of small ones can take 100 MB before it meets the default quota.
+
 ### The socket
 A request is one line: `submit SOURCE SIZE` followed by SIZE bytes of mail, `status`, `report`, `release SOURCE`, `show ID`, `mail ID`, `retry SOURCE`, `results AFTER_POSITION` or `aside SOURCE AFTER_ID`. The last two give one page, which is empty at the end. The reply is a line `ok SIZE` followed by SIZE bytes, or a line `error MESSAGE`. A connection can carry many requests.
 
 ### Your own parser
-The built-in parser reads ARF (RFC 5965). To run another, pass `--parser PROGRAM`. It reads a line `ID SIZE` and then SIZE bytes of mail, writes one line, `ID parsed JSON` or `ID rejected REASON`, and does so again until its input ends. Each new process first has to answer a sample report twice, with ID 0. It gets only basic environment variables, such as PATH and HOME.
+The built-in parser reads ARF (RFC 5965). To run another, pass `--parser PROGRAM`. It reads a line `ID SIZE` and then SIZE bytes of mail, writes one line, `ID parsed JSON` or `ID rejected REASON`, and does so again until its input ends. It mustn't print anything else there, so keep the mail's line breaks out of REASON. Each new process first has to answer a sample report twice, with ID 0. It gets only basic environment variables, such as PATH and HOME.
 
 This one hangs on demand, to show a flood. Stop the first daemon before you try it.
 
@@ -66,9 +68,10 @@ Two rules are also checked on every change as the daemon runs: a source keeps it
 ## What's only tested
 - That all of this survives kills, power cuts, a failing disk and callers that act at the same time, and that waiting complaints do get parsed. src/main.tests runs the real daemon on a simulated machine.
 - Telling that a parser has failed, that a try which a stop cuts off doesn't count, and that a paused worker comes back. So that a flood does get isolated is only tested from end to end.
+- That the answer which is saved for a complaint is the parser's answer to that one, and not a line left over from another.
 - Who was slowed and for how long, and all that the commands print.
 - Which set is shared once all are in use, and that the load is spread evenly.
 - The ARF parser, both protocols, the options, the limits on names and sizes, and the pace of a source's mail. That includes mail's way from the socket to `State.accept`, and from the store to a parser or to `mail`.
-- Real parsers that hang, crash or run out of memory, and that none outlives the daemon or gets its environment (test/flood.py). Hundreds of sources and the largest mail (test/load.py).
+- Real parsers that hang, crash or run out of memory, and that none outlives the daemon or gets its environment (test/flood.py). Hundreds of sources and the largest mail (test/load.py). A daemon that's short of memory (test/memory.py), and reports that quote deeply nested spam (test/quoted_spam.py).
 
 NOTES.md has the open questions, and the exact rules for retrying and isolating.
