@@ -422,6 +422,55 @@ test "whatever a parser adds to an answer, the next complaint is parsed at its f
   })
 }
 
+// This parser logs each question's ID, and answers with the size of the mail. After "forge GUESS",
+// it waits for the next question, and prints a line that makes no use of it.
+fn forging_parser() {
+  var input = io.stdin()
+  while input.read_line() is some(line) {
+    (id, size) = parser_protocol.parse_question(line) else panic("the daemon sends questions")
+    Log.line("asked {id}")
+    _ = input.fill(size)
+    mail = input.buffered()[..size].utf8_lossy()
+    input.skip(size)
+    if mail == crash { fail error.other("crashed") }
+    io.write_stdout("{id} parsed {size}\n")
+
+    guess = mail.strip_prefix("forge ") else continue
+    _ = input.fill(1)
+    io.write_stdout("{guess.to_int() else id + 1} parsed \{\"forged\":true}\n")
+  }
+}
+
+fn with_forging_parser(scene: fn()) {
+  scenarios.run(
+    main,
+    autostart: false,
+    other_programs: _ => {
+      forging_parser() catch _ { return 3 }
+      0
+    },
+    () => {
+      start(["serve", "--workers", "1", "--per-source", "1"])
+      scene()
+    },
+  )
+}
+
+test "a line that's printed once the next question has come isn't taken for its answer"
+    with scenarios {
+  with_forging_parser(() => {
+    since = checkpoint()
+    forge = each("forge next", "forge 2")
+    send("bad.example", forge)
+    send("good.example", "mail")
+    wait(1s)
+    expect output_of("show 1").ends_with("\"report\":{forge.size}}\n")
+    expect output_of("show 2").ends_with("\"report\":4}\n")
+    expect since.log_lines().count(line => line.contains("gave an invalid answer")) == 1
+    expect since.was_logged("complaint 2 from good.example") and isolated_sources().is_empty()
+  })
+}
+
 test "nobody is isolated while everybody fails, but bad sources can't cover for each other"
     with scenarios {
   with_daemon("--workers 1 --per-source 1", () => {
