@@ -471,6 +471,34 @@ test "a line that's printed once the next question has come isn't taken for its 
   })
 }
 
+// Has a new data folder parse 100 complaints and fail on one, and returns their questions' IDs.
+fn ids_asked_in(folder: Text) -> List<Int> {
+  start(["serve", "--data", folder, "--workers", "1", "--per-source", "1"])
+  since = checkpoint()
+  _ = replies_to("submit a 4\nmail".repeat(100))
+  send("a", crash)
+  wait(10s)
+
+  results = output_of("results")
+  expect results.lines().size == 100 and output_of("show 101").contains("set_aside")
+  for at, line in results.lines() { expect line.starts_with("\{\"id\":{at + 1},") }
+  expect since.was_logged("complaint 101 from a")
+  since.log_lines().filter_map(line => line.strip_prefix("asked ")?.to_int()).filter(id => id != 0)
+}
+
+test "each question has a new ID, which follows from no other" with scenarios {
+  with_forging_parser(() => {
+    ids = ids_asked_in("first") + ids_asked_in("second")
+    expect ids.size == 2 * 102 and Set.of(ids).size == ids.size
+    expect ids.all(id => 1 <= id < 1 << 53)
+
+    // Neither a counter nor a clock would pass these.
+    steps = List.filled_by(ids.size - 1, at => ids[at + 1] - ids[at])
+    expect Set.of(steps).size == steps.size
+    for bit in 0..53 { expect 50 < ids.count(id => ((id >> bit) & 1) == 1) < 154 }
+  })
+}
+
 test "nobody is isolated while everybody fails, but bad sources can't cover for each other"
     with scenarios {
   with_daemon("--workers 1 --per-source 1", () => {

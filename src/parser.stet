@@ -1,5 +1,6 @@
 // One running parser process.
 import cli
+import clock
 import error
 import exec
 import net
@@ -96,11 +97,24 @@ pub fn Parser.ask(edit self, id: Int, source: Str, mail: [u8]) -> Answer fails F
     @sources_seen.has(name) == (name == source or (old @sources_seen).has(name))
   }
 
+  // The answer has to repeat a number that was drawn for this question alone, so only a process
+  // that has read the question can give it.
+  claim before Parser.exchange(_, asked, _) {
+    last clock.random_id(limit) returned drawn and limit == (1 << 53) - 1 and asked == drawn + 1
+  }
+
+  claim if succeeds { last Parser.exchange returned given and given == result }
+
   @sources_seen.add(source)
   @exchange(id, mail)
 }
 
 fn Parser.exchange(edit self, id: Int, mail: [u8]) -> Answer fails Failure {
+  claim before parser_protocol.question(asked, sent) { asked == id and sent == mail }
+  claim if succeeds {
+    last Answer.parse(_, id) returned some(given) and given == result
+  }
+
   tasks.limit_waits(@timeout, () => {
     @input.add(parser_protocol.question(id, mail)) catch _ { fail @how_it_ended() }
 

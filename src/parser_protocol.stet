@@ -24,6 +24,8 @@ pub fn Answer.line(self, id: Int) -> Text {
 
 // Returns none unless the line is an answer, and has this id.
 pub fn Answer.parse(line: [u8], id: Int) -> Answer? {
+  claim if result is not none { line.starts_with("{id} ") }
+
   match (try (try line.utf8()).strip_prefix("{id} ")).cut(' ') {
     ("parsed", some(report)) => :parsed((try json.RawJson.read_json(report)).text())
     ("rejected", some(reason)) => :rejected(reason)
