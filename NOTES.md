@@ -5,7 +5,6 @@
 - **Does each culprit get a worker of its own?** "A separate worker" is read as one worker, apart from the pool, which all isolated sources share in turns. So while one floods it with hangs, each of the others gets one complaint parsed per `--timeout`. Each keeps its set of workers for when it's released.
 - **May the pool be resized?** Once sets have been shared, a larger pool would have to break either "assignments survive restarts" or "no two sources get the same set while unused sets remain". So a data folder keeps the pool that it began with, and a start with another is refused.
 - **How long are complaints kept?** The spec gives no end, so nothing is ever deleted. But set-aside mail counts toward a quota, so a source that has sent that much junk is refused for good, valid reports too, until `--quota` is raised. Should there be a command to discard it?
-- **Should a parser's questions have ids that can't be guessed?** For now the id is the complaint's. So if mail can make a custom parser print an extra line after the next question has been sent, that line can pass for the next complaint's answer. A random id would stop that, but a parser would no longer know which complaint it has.
 - **Does waiting for a parser to restart count as being slowed?** For now it doesn't. So with a parser that takes seconds to start, the report misses some of the waits that a flood of crashes causes.
 - **Should mail that's damaged on disk be set aside?** For now it stays waiting until a backup is restored. It can hold up the rest of its source's mail, and each try pauses a worker.
 
@@ -16,6 +15,7 @@
 4. A source is isolated only for failures on its own messages.
 5. Every accepted complaint is parsed, waiting or set aside, and only one of those.
 6. A source's mail only reaches its own workers, or the separate worker once it's isolated, so it can't stall everybody.
+7. A line that a parser writes without having read a question is never saved as that complaint's result.
 
 ## Other rules
 **Complaints**

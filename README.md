@@ -34,6 +34,8 @@ A request is one line: `submit SOURCE SIZE` followed by SIZE bytes of mail, `sta
 ### Your own parser
 The built-in parser reads ARF (RFC 5965). To run another, pass `--parser PROGRAM`. It reads a line `ID SIZE` and then SIZE bytes of mail, writes one line, `ID parsed JSON` or `ID rejected REASON`, and does so again until its input ends. It mustn't print anything else there, so keep the mail's line breaks out of REASON. Each new process first has to answer a sample report twice, with ID 0. It gets only basic environment variables, such as PATH and HOME.
 
+Every other ID is a fresh random number from 1 to 2^53 - 1, even on a second try, and not the complaint's number. An answer with any other ID is invalid, so a line that's written without reading the question can't pass for its answer. But a parser that reads a question and then lies is believed.
+
 This one hangs on demand, to show a flood. Stop the first daemon before you try it.
 
     contain serve --data demo --workers 2 --per-source 2 --timeout 1s --parser examples/parser.py &
@@ -57,18 +59,19 @@ This one hangs on demand, to show a flood. Stop the first daemon before you try 
 - `State.accept` refuses a complaint only if its source is over its quota or would be the 5,001st. Otherwise the complaint waits, and `State.mail_of` gives back its mail byte for byte.
 - The scheduler gives a pooled worker only the mail of its own sources that aren't isolated, and the separate worker only that of isolated ones. A worker that asks gets a complaint if it could take any. Its sources take turns, each with its oldest complaint that no other worker has.
 - A worker sends its parser only the complaint that the scheduler gave it, and a second try goes to a process that has had no other. A failure is marked as the source's own just when that process hadn't been asked about another source's mail.
+- An answer is only taken if it begins with the random ID that was drawn for its question.
 - Recording a try parses the complaint, sets it aside or leaves it for a second try, as NOTES.md says, and moves no other. A retry has it wait again.
 - Recording a try isolates the complaint's source exactly when NOTES.md's rule says so, including the comparison with its neighbors. It never isolates another source, or releases one.
 - The last 40 failures that held up others are kept for each source's report.
 
-**Where the proofs stop.** They take the store's word that its tables and indexes work as documented, and that a change is saved whole or not at all. They're about calls that return, so they don't rule out a panic or a hang, or show that a worker ever asks for a job or saves its outcome. The first list holds for a data folder that has only been changed by code that keeps it, and the daemon doesn't check a folder for it.
+**Where the proofs stop.** They take the store's word that its tables and indexes work as documented, and that a change is saved whole or not at all, and the system's that its random numbers can't be guessed. They're about calls that return, so they don't rule out a panic or a hang, or show that a worker ever asks for a job or saves its outcome. The first list holds for a data folder that has only been changed by code that keeps it, and the daemon doesn't check a folder for it.
 
 Two rules are also checked on every change as the daemon runs: a source keeps its set, and the count of accepted complaints never falls.
 
 ## What's only tested
 - That all of this survives kills, power cuts, a failing disk and callers that act at the same time, and that waiting complaints do get parsed. src/main.tests runs the real daemon on a simulated machine.
 - Telling that a parser has failed, that a try which a stop cuts off doesn't count, and that a paused worker comes back. So that a flood does get isolated is only tested from end to end.
-- That the answer which is saved for a complaint is the parser's answer to that one, and not a line left over from another.
+- That a parser which prints more than its answer is replaced before its next complaint.
 - Who was slowed and for how long, and all that the commands print.
 - Which set is shared once all are in use, and that the load is spread evenly.
 - The ARF parser, both protocols, the options, the limits on names and sizes, and the pace of a source's mail. That includes mail's way from the socket to `State.accept`, and from the store to a parser or to `mail`.

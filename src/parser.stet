@@ -92,7 +92,7 @@ fn Settings.start_options(self) -> exec.Start {
 pub fn Parser.is_ready(self) -> Bool { not @has_said_too_much and net.read_would_block(@output) }
 
 // After a failure the process is of no more use. A cancel looks like a timeout.
-pub fn Parser.ask(edit self, id: Int, source: Str, mail: [u8]) -> Answer fails Failure {
+pub fn Parser.ask(edit self, source: Str, mail: [u8]) -> Answer fails Failure {
   claim every name: Text {
     @sources_seen.has(name) == (name == source or (old @sources_seen).has(name))
   }
@@ -106,7 +106,7 @@ pub fn Parser.ask(edit self, id: Int, source: Str, mail: [u8]) -> Answer fails F
   claim if succeeds { last Parser.exchange returned given and given == result }
 
   @sources_seen.add(source)
-  @exchange(id, mail)
+  @exchange(1 + clock.random_id(parser_protocol.max_id), mail)
 }
 
 fn Parser.exchange(edit self, id: Int, mail: [u8]) -> Answer fails Failure {

@@ -15,23 +15,23 @@ fn parser_that(steps: [ScriptStep], code: Int = 0) -> Parser {
 test "a parser's answer is returned" {
   var parser =
     parser_that([:read_until("mail"), :sleep(4s), :stdout("7 parsed [1]\n"), :read_to_end])
-  expect parser.is_ready() and parser.ask(7, "a", "mail") == :parsed("[1]")
+  expect parser.is_ready() and parser.exchange(7, "mail") == :parsed("[1]")
 }
 
 test "a parser that's too slow times out" {
   var parser = parser_that([:read_until("mail"), :sleep(6s), :stdout("7 parsed [1]\n")])
-  expect parser.ask(7, "a", "mail") fails :timed_out
+  expect parser.exchange(7, "mail") fails :timed_out
 }
 
 test "a parser that exits has crashed, even halfway through its answer" {
   var parser = parser_that([:read_until("mail"), :stdout(each("", "7 parsed [1"))], code: 3)
-  expect parser.ask(7, "a", "mail") fails :exited(3)
+  expect parser.exchange(7, "mail") fails :exited(3)
 }
 
-test "an answer about another complaint, or an endless one, is invalid" {
+test "an answer to another question, or an endless one, is invalid" {
   answer = each("6 parsed 1\n", "x".repeat(2 << 20))
   var parser = parser_that([:read_until("mail"), :stdout(answer), :read_to_end])
-  expect parser.ask(7, "a", "mail") fails :garbled
+  expect parser.exchange(7, "mail") fails :garbled
 }
 
 test "an answer may be 1 MiB with its line ending, and no more" {
@@ -43,13 +43,13 @@ test "an answer may be 1 MiB with its line ending, and no more" {
     :stdout("8 rejected {reason}x\n"),
     :read_to_end,
   ])
-  expect parser.ask(7, "a", "mail") == :rejected(reason)
-  expect parser.ask(8, "a", "mail") fails :garbled
+  expect parser.exchange(7, "mail") == :rejected(reason)
+  expect parser.exchange(8, "mail") fails :garbled
 }
 
 test "a parser that exits while it's being sent the mail has crashed" {
   var parser = parser_that([:read_until("7 ")], code: 3)
-  expect parser.ask(7, "a", "x".repeat(4 << 20)) fails :exited(3)
+  expect parser.exchange(7, "x".repeat(4 << 20)) fails :exited(3)
 }
 
 test "a parser that dies while it's idle isn't ready" {
@@ -71,7 +71,7 @@ test "a parser is ready just if it has said no more than its answer, however tha
     :stdout(said[cut..].utf8_lossy()),
     :read_to_end,
   ])
-  expect parser.ask(7, "a", "mail") == :parsed("1")
+  expect parser.exchange(7, "mail") == :parsed("1")
   _ = tasks.sleep(1s)
   expect parser.is_ready() == extra.is_empty()
 }

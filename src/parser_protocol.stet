@@ -5,6 +5,9 @@ import ./complaints { MailSize }
 
 pub const max_answer_bytes = 1 << 20
 
+// A question's ID is from 1 to this, which a parser can hold even in a float. A sample's is 0.
+pub const max_id = (1 << 53) - 1
+
 pub type Answer = parsed(report: Text) | rejected(reason: Text)
 
 pub fn question(id: Int, mail: [u8]) -> List<u8> { concat(["{id} {mail.size}\n", mail]) }

@@ -98,11 +98,10 @@ fn work(worker: Worker, settings: parser.Settings, edit retries: backoff.Backoff
 }
 
 fn try_job(edit process: Parser, job: Job) -> Outcome {
-  claim before Parser.ask(_, id, source, sent) {
-    id == job.id
-      and source == job.source
+  claim before Parser.ask(_, source, sent) {
+    source == job.source
       and last mail_of(read_id) returned saved
-      and read_id == id
+      and read_id == job.id
       and saved == sent
   }
 
@@ -117,7 +116,7 @@ fn try_job(edit process: Parser, job: Job) -> Outcome {
   }
 
   mail = mail_of(job.id)
-  (:answered(process.ask(job.id, job.source, mail))) catch failure {
+  (:answered(process.ask(job.source, mail))) catch failure {
     :failed(failure, is_own: process.sources_seen.size == 1)
   }
 }
