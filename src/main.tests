@@ -4,6 +4,7 @@ import exec
 import net
 import sim
 import tasks
+import time
 import server/scenarios {
   CommandResult, checkpoint, current_failure, kill, main_host, power_loss, remove_file, run_command,
   send_sigterm, set_disk_fault, start, wait, write_file,
@@ -19,8 +20,10 @@ const slow = "please take a while"
 const echo = "please answer "
 
 // This stands in for the built-in parser, and can be made to fail. It doesn't start while there's a
-// file named "broken", or if a failing disk can't say.
+// file named "broken", or if a failing disk can't say. It takes 2 s if there's one named
+// "sluggish".
 fn fragile_parser() -> u8 {
+  if (io.exists("sluggish") catch _ { false }) { _ = tasks.sleep(2s) }
   if (io.exists("broken") catch _ { true }) { return 1 }
   var is_poisoned = false
   builtin_parser.answer_each(mail => {
@@ -651,6 +654,59 @@ test "the report gives the workers that a slowed source shares with the flood" w
     report = output_of("report")
     expect isolated_sources() == ["flood"]
     expect report.lines().any(line => line.words().list() is ["near", "0", ..])
+  })
+}
+
+// Runs a daemon whose parsers take 2 s to start, from when they're ready.
+fn with_sluggish_parser(pool: Str, scene: fn()) {
+  with_daemon("{pool} --timeout 5s", () => {
+    write_file("sluggish", "")
+    start([])
+    wait(3s)
+    scene()
+  })
+}
+
+// Checks what the report says of calm.example, which has to be the only source that was slowed.
+fn expect_slowed(times: Int, longest: Duration) {
+  report = output_of("report")
+  expect slowed_in(report) == ["calm.example"]
+  row = (report.lines().last() else "").words().list()
+  reported = time.parse_duration(row[3]) else panic("that column is a time")
+  expect row[2] == "{times}" and longest - 100ms < reported < longest + 100ms
+}
+
+test "a wait for a new parser belongs to the failure that ended the old one" with scenarios {
+  with_sluggish_parser("--workers 1 --per-source 1", () => {
+    since = checkpoint()
+    (mail, gap, longest) = each((crash, 300ms, 1.7s), (hang, 1s, 6s))
+    for _ in 0..3 {
+      send("bad.example", mail)
+      wait(gap)
+      send("calm.example", arf.sample)
+      wait(20s)
+    }
+
+    expect isolated_sources() == ["bad.example"] and counts("bad.example") == "0 0 3"
+    expect_slowed(3, longest)
+    expect since.log_lines().count(line => line.contains("slowed calm.example by up to ")) == 1
+
+    report = output_of("report")
+    start([])
+    expect output_of("report") == report
+  })
+}
+
+test "a source that only sends while the parser is ready isn't slowed" with scenarios {
+  with_sluggish_parser("--workers 1 --per-source 1", () => {
+    for _ in 0..3 {
+      send("bad.example", crash)
+      wait(10s)
+      send("calm.example", arf.sample)
+      wait(1s)
+    }
+
+    expect output_of("report").ends_with("Nobody else was slowed.\n")
   })
 }
 
