@@ -1,6 +1,7 @@
 // These run the real daemon and its commands on a simulated machine.
 import error
 import exec
+import json
 import net
 import sim
 import tasks
@@ -18,6 +19,7 @@ const crash = "please crash"
 const poison = "please crash on the next one"
 const slow = "please take a while"
 const echo = "please answer "
+const tell_time = "please say when you got this"
 
 // This stands in for the built-in parser, and can be made to fail. It doesn't start while there's a
 // file named "broken", or if a failing disk can't say. It takes 2 s if there's one named
@@ -33,6 +35,7 @@ fn fragile_parser() -> u8 {
       return :parsed("1")
     }
 
+    if mail == tell_time { return :parsed("{Clock.now().ms()}") }
     if mail == crash or is_poisoned { fail error.other("crashed") }
     is_poisoned = mail == poison
     if mail.strip_prefix(echo) is some(report) { return :parsed(report.utf8_lossy()) }
@@ -707,6 +710,60 @@ test "a source that only sends while the parser is ready isn't slowed" with scen
     }
 
     expect output_of("report").ends_with("Nobody else was slowed.\n")
+  })
+}
+
+// Sends a complaint from calm.example, lets all work finish, and returns how long it was until a
+// parser got that one.
+fn wait_of_calm() -> Duration {
+  id = output_of("submit calm.example", tell_time).trim().trim_prefix("accepted ")
+  sent = checkpoint().at
+  wait(20s)
+  got = json.parse(output_of("show {id}")).at("report").int() catch _ { panic("it's parsed") }
+  Duration.from_ms(got - sent)
+}
+
+type BadMail = crashing | hanging | garbling
+type HalfSeconds = Int where 0 <= it < 16
+
+test "however a parser fails and whenever a neighbor sends, the report has the waits that it had" (
+  rounds: [(BadMail, HalfSeconds); 3],
+  has_two_workers: Bool,
+) with scenarios {
+  workers = if has_two_workers { 2 } else { 1 }
+  with_sluggish_parser("--workers {workers} --per-source {workers}", () => {
+    var waits = List<Duration>()
+    for (bad, gap) in rounds {
+      send("bad.example", match bad {
+        :crashing => crash
+        :hanging => hang
+        :garbling => "{echo}not JSON"
+      })
+
+      wait(250ms + 500ms * gap)
+      waits.push(wait_of_calm())
+    }
+
+    // It only waits while each of its workers is held up by a failure.
+    waits.retain(waited => waited > 100ms)
+    if waits.max() is some(longest) {
+      expect_slowed(waits.size * workers, longest)
+    } else {
+      expect output_of("report").ends_with("Nobody else was slowed.\n")
+    }
+  })
+}
+
+test "a start that follows no failure is nobody's fault" with scenarios {
+  with_sluggish_parser("--workers 1 --per-source 1", () => {
+    // The start is the daemon's own, or replaces a parser that has said too much.
+    if each(true, false) { start([]) } else { send("wordy.example", "{echo}1\nand more") }
+    send("bad.example", crash)
+    wait(500ms)
+    expect wait_of_calm() > 3s
+    for _ in 0..2 { send("bad.example", crash) }
+    wait(20s)
+    expect_slowed(1, 2s)
   })
 }
 
