@@ -5,7 +5,6 @@
 - **Does each culprit get a worker of its own?** "A separate worker" is read as one worker, apart from the pool, which all isolated sources share in turns. So while one floods it with hangs, each of the others gets one complaint parsed per `--timeout`. Each keeps its set of workers for when it's released.
 - **May the pool be resized?** Once sets have been shared, a larger pool would have to break either "assignments survive restarts" or "no two sources get the same set while unused sets remain". So a data folder keeps the pool that it began with, and a start with another is refused.
 - **How long are complaints kept?** The spec gives no end, so nothing is ever deleted. But set-aside mail counts toward a quota, so a source that has sent that much junk is refused for good, valid reports too, until `--quota` is raised. Should there be a command to discard it?
-- **Does waiting for a parser to restart count as being slowed?** For now it doesn't. So with a parser that takes seconds to start, the report misses some of the waits that a flood of crashes causes.
 - **Should mail that's damaged on disk be set aside?** For now it stays waiting until a backup is restored. It can hold up the rest of its source's mail, and each try pauses a worker.
 
 ## Rules that must always hold
@@ -42,5 +41,9 @@
 - A source is a suspect when three different complaints have failed in its last 20 tries, on any of its workers.
 - A suspect is isolated, unless other sources have used the workers that it failed on since the first of its failures and each of them failed at least half of the time. Only their last 20 tries are compared, and isolated sources are left out. It's judged again at each failure.
 - An isolated source's complaints are still accepted and parsed. Tries that were already running on its own workers finish there.
-- A source was slowed if its complaint had to wait, with none of its workers free, while one of them was on a complaint of the culprit's that then failed. The report covers the culprit's last 40 such failures, from the first complaint that counted against it.
-- A release clears the source's record of failures and its report.
+- A source was slowed if its complaint had to wait, with none of its workers free, while one of them was on a complaint of the culprit's that then failed, or was replacing its parser after that failure. A worker that's paused or starting a parser isn't free.
+- That restart ends when the new process has passed the sample, or has first failed to. The one after the failure that isolates the culprit counts too, and the log names who was slowed once it has ended.
+- Starting the new process that a second try needs is part of that try. Any other start that follows no failure is nobody's fault.
+- One failure counts once under TIMES for each source, and a wait that spans the try and the restart is one wait. A kill during the restart leaves only the try's part.
+- The report covers the culprit's last 40 failures that slowed others, from the first complaint that counted against it.
+- A release clears the source's record of failures and its report, including the waits of a restart that's still going on.

@@ -62,7 +62,7 @@ This one hangs on demand, to show a flood. Stop the first daemon before you try 
 - An answer is only taken if it begins with the random ID that was drawn for its question.
 - Recording a try parses the complaint, sets it aside or leaves it for a second try, as NOTES.md says, and moves no other. A retry has it wait again.
 - Recording a try isolates the complaint's source exactly when NOTES.md's rule says so, including the comparison with its neighbors. It never isolates another source, or releases one.
-- The last 40 failures that held up others are kept for each source's report.
+- The last 40 failures that held up others are kept for each source's report. Adding a restart's waits changes nothing but that source's list, and doesn't lengthen it if the failure was already on record.
 
 **Where the proofs stop.** They take the store's word that its tables and indexes work as documented, and that a change is saved whole or not at all, and the system's that its random numbers can't be guessed. They're about calls that return, so they don't rule out a panic or a hang, or show that a worker ever asks for a job or saves its outcome. The first list holds for a data folder that has only been changed by code that keeps it, and the daemon doesn't check a folder for it.
 
@@ -72,7 +72,7 @@ Two rules are also checked on every change as the daemon runs: a source keeps it
 - That all of this survives kills, power cuts, a failing disk and callers that act at the same time, and that waiting complaints do get parsed. src/main.tests runs the real daemon on a simulated machine.
 - Telling that a parser has failed, that a try which a stop cuts off doesn't count, and that a paused worker comes back. So that a flood does get isolated is only tested from end to end.
 - That a parser which prints more than its answer is replaced before its next complaint.
-- Who was slowed and for how long, and all that the commands print.
+- Who was slowed and for how long, by a try or by the restart after it, and all that the commands print.
 - Which set is shared once all are in use, and that the load is spread evenly.
 - The ARF parser, both protocols, the options, the limits on names and sizes, and the pace of a source's mail. That includes mail's way from the socket to `State.accept`, and from the store to a parser or to `mail`.
 - Real parsers that hang, crash or run out of memory, and that none outlives the daemon or gets its environment (test/flood.py). Hundreds of sources and the largest mail (test/load.py). A daemon that's short of memory (test/memory.py), and reports that quote deeply nested spam (test/quoted_spam.py).

@@ -767,6 +767,94 @@ test "a start that follows no failure is nobody's fault" with scenarios {
   })
 }
 
+test "a restart ends when the new parser first fails the sample" with scenarios {
+  with_sluggish_parser("--workers 1 --per-source 1", () => {
+    write_file("broken", "")
+    send("bad.example", crash)
+    wait(500ms)
+    send("calm.example", arf.sample)
+    wait(10s)
+    remove_file("broken")
+    wait(40s)
+    for _ in 0..2 { send("bad.example", crash) }
+    wait(20s)
+    expect_slowed(1, 1.5s)
+  })
+}
+
+// Has bad.example's third complaint hang, and calm.example send 1 s into that try. Returns 1 s
+// after it has timed out, which is halfway through the restart.
+fn reach_last_restart() {
+  for _ in 0..2 { send("bad.example", crash) }
+  wait(10s)
+  send("bad.example", hang)
+  wait(1s)
+  send("calm.example", arf.sample)
+  wait(5s)
+}
+
+test "an isolation and the try's waits are saved before the restart, and a stop adds the rest"
+    with scenarios {
+  with_sluggish_parser("--workers 1 --per-source 1", () => {
+    reach_last_restart()
+    expect isolated_sources() == ["bad.example"]
+    expect_slowed(1, 4s)
+
+    is_killed = each(true, false)
+    if is_killed { kill() } else { send_sigterm() }
+    start([])
+    expect_slowed(1, if is_killed { 4s } else { 5s })
+  })
+}
+
+test "a release during a restart clears that failure's waits too" with scenarios {
+  with_sluggish_parser("--workers 1 --per-source 1", () => {
+    if each(true, false) {
+      reach_last_restart()
+    } else {
+      for _ in 0..3 { send("bad.example", crash) }
+      wait(9s)
+      send("calm.example", arf.sample)
+    }
+
+    expect counts("calm.example") == "1 0 0" and output_of("release bad.example") == "released\n"
+    wait(20s)
+    _ = output_of("retry bad.example")
+    wait(1m)
+    expect output_of("report").ends_with("Nobody else was slowed.\n")
+  })
+}
+
+test "a restart holds up neither a second try nor a source with a free worker" with scenarios {
+  with_sluggish_parser("--workers 3 --per-source 3", () => {
+    for round in 0..3 {
+      send("bad.example", crash)
+      wait(300ms)
+      if round == 0 { expect counts("bad.example") == "0 0 1" }
+      send("calm.example", arf.sample)
+      wait(10s)
+    }
+
+    expect output_of("report").ends_with("Nobody else was slowed.\n")
+  })
+}
+
+test "a worker that's paused or starting isn't free" with scenarios {
+  with_sluggish_parser("--workers 3 --per-source 3", () => {
+    // Two workers fail to restart, and are back while the third is still on the mail that hangs.
+    write_file("broken", "")
+    send("other.example", crash)
+    wait(2.1s)
+    remove_file("broken")
+    send("bad.example", hang)
+    waited = wait_of_calm()
+    for _ in 0..2 { send("bad.example", crash) }
+    wait(20s)
+    expect 1s < waited < 4s
+    expect_slowed(1, waited)
+  })
+}
+
 test "empty mail is kept too" with scenarios {
   with_daemon("--workers 1 --per-source 1", () => {
     send("a", "")

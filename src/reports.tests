@@ -1,6 +1,6 @@
 import ./complaints { SourceName }
 import ./shards { Pool }
-import ./state { Stall }
+import ./state { OpenStall, Stall }
 
 const start = Moment.epoch()
 
@@ -91,4 +91,19 @@ test "a long list comes in pages, which leave nothing out" {
   expect results(saved, 2) == complaint(saved, 3) and results(saved, 3) == ""
   expect set_aside(saved, "a", 0) == complaint(saved, 4) + complaint(saved, 5)
   expect set_aside(saved, "a", 5) == complaint(saved, 6) and set_aside(saved, "a", 6) == ""
+}
+
+test "a restart's waits go to its own failure, and not to the complaint's other try" {
+  var saved = with_sources(["a", "b"])
+  id = isolate_flood(edit saved)
+  first = Stall { id, delays: Map.of_pairs([("a", 1s)]) }
+  saved.record_stall("flood", first)
+  stall(edit saved, id, "b", 2s)
+
+  open = OpenStall { source: "flood", releases: 0, stall: first }
+  saved.close_stall(open, Map.of_pairs([("a", 3s)]))
+  expect slowed_by(saved, "flood") == Map.of_pairs([
+    ("a", Slowdown { stalls: 1, longest: 3s }),
+    ("b", Slowdown { stalls: 1, longest: 2s }),
+  ])
 }

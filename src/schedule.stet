@@ -6,11 +6,13 @@ import ./state { Delays, State }
 
 pub data Job { id: Int, source: Text, since: Moment, failures: Size }
 
-// `delays` has the sources whose complaints waited during this run, and have since gone elsewhere.
-data Run { job: Job, started: Moment, delays: Delays = Map() }
+// The time that a worker spends on a source's complaint and, if that fails, on replacing its
+// parser. `delays` has the waits that have been noticed so far.
+data Run { source: Text, started: Moment, delays: Delays = Map() }
 
 pub type Schedule {
-  running: Map<Worker, Run> = Map(),
+  running: Map<Worker, Job> = Map(),
+  runs: Map<Worker, Run> = Map(),
   last_served: Map<Worker, Text> = Map(),
   last_finished: Map<Worker, Moment> = Map(),
 }
@@ -34,7 +36,7 @@ pub fn Schedule.start_next(edit self, saved: State, worker: Worker, now: Moment)
   }
 
   // The job is now this worker's, and the others keep theirs.
-  claim if result is some(job) { @running.get(worker)?.job == job }
+  claim if result is some(job) { @running.get(worker) == job }
   claim @keeps_other_jobs(old self, worker)
 
   last = @last_served.get(worker) else ""
@@ -43,39 +45,58 @@ pub fn Schedule.start_next(edit self, saved: State, worker: Worker, now: Moment)
   // Until this worker was free, the job was waiting for any of its source's others too.
   if @last_finished.get(worker) is some(free_at) {
     source = saved.source(job.source)
-    for other, edit run in @running {
+    for other, edit run in @runs {
       if source.uses(other) { run.note_wait(job, free_at) }
     }
   }
 
   @last_served[worker] = job.source
-  @running[worker] = Run { job, started: now }
+  @running[worker] = job
+  @begin_run(worker, now)
   job
 }
 
-pub fn Schedule.finish(edit self, worker: Worker, now: Moment) {
+// Has only the waits from now on count against the job that a worker has.
+pub fn Schedule.begin_run(edit self, worker: Worker, now: Moment) {
+  claim identical(@running, old @running) and identical(@last_served, old @last_served)
+
+  job = @running.get(worker) else panic("the worker has a job")
+  @runs[worker] = Run { source: job.source, started: now }
+}
+
+// Lets others take a worker's job, though its run goes on.
+pub fn Schedule.give_back(edit self, worker: Worker) {
   claim not @running.has(worker) and @keeps_other_jobs(old self, worker)
 
   @running.swap_remove(worker)
+}
+
+// A worker is free from now on.
+pub fn Schedule.finish(edit self, worker: Worker, now: Moment) {
+  claim not @running.has(worker) and @keeps_other_jobs(old self, worker)
+
+  @give_back(worker)
+  @runs.swap_remove(worker)
   @last_finished[worker] = now
 }
 
-// Returns the other sources that have had to wait for what a worker is running.
-pub fn Schedule.delays(self, saved: State, worker: Worker, now: Moment) -> Delays {
-  var run = @running.get(worker) else panic("the worker is running a job")
+// Returns the other sources that have had to wait during a worker's run.
+pub fn Schedule.delays(edit self, saved: State, worker: Worker, now: Moment) -> Delays {
+  var run = @runs.get(worker) else panic("the worker's run hasn't finished")
   var name = ""
   while @first_job_after(saved, worker, name) is some(job) {
     run.note_wait(job, now)
     name = job.source
   }
 
+  @runs[worker] = run
   run.delays
 }
 
 // Only the part of a wait that fell within this run counts against it.
 fn Run.note_wait(edit self, waiter: Job, until: Moment) {
   wait = until - max(waiter.since, @started)
-  if waiter.source != @job.source and wait > (@delays.get(waiter.source) else 0s) {
+  if waiter.source != @source and wait > (@delays.get(waiter.source) else 0s) {
     @delays[waiter.source] = wait
   }
 }
@@ -113,7 +134,7 @@ fn Schedule.oldest_job(self, saved: State, name: Str) -> Job? {
     }
 
     id = row.key()
-    if not @running.any((_, run) => run.job.id == id) {
+    if not @running.any((_, job) => job.id == id) {
       waiting = row.value()
       return Job { id, source: name, since: waiting.since, failures: waiting.failures }
     }
@@ -125,7 +146,7 @@ fn Schedule.oldest_job(self, saved: State, name: Str) -> Job? {
 // ## The terms that the claims use
 
 spec fn Schedule.is_running(self, id: Int) -> Bool {
-  any _, run in @running { run.job.id == id }
+  any _, job in @running { job.id == id }
 }
 
 spec fn is_in_care(saved: State, name: Str, worker: Worker) -> Bool {
@@ -169,7 +190,7 @@ spec fn Schedule.is_turn_of(self, saved: State, worker: Worker, name: Text) -> B
 
 spec fn Schedule.keeps_other_jobs(self, before: Schedule, worker: Worker) -> Bool {
   every other: Worker {
-    other == worker or @running.get(other)?.job == before.running.get(other)?.job
+    other == worker or @running.get(other) == before.running.get(other)
   }
 }
 

@@ -24,6 +24,7 @@ pub data Source {
   workers: WorkerSet,
   unparsed_bytes: Int = 0,  // what its unparsed complaints use of its quota
   isolation: Isolation? = none,
+  releases: Int = 0,  // how often it has been released
 }
 
 // `evidence` is the failures that a source was isolated for.
@@ -39,7 +40,7 @@ pub fn Source.uses(self, worker: Worker) -> Bool {
 // The longest that each of some sources had to wait.
 pub type Delays = Map<Text, Duration>
 
-// A complaint that held up other sources on a pooled worker, and then failed.
+// A failure that held up other sources on a pooled worker, during the try or the parser's restart.
 pub data Stall { id: Int, delays: Delays }
 
 // This many of each source's latest stalls are kept: two tries at each complaint in its history.
@@ -342,6 +343,29 @@ pub fn State.record_stall(edit self, name: Str, stall: Stall) {
   @stalls.put(name, earlier.last_items(stalls_kept - 1) + [stall])
 }
 
+// What was known of a failure as it was saved, before its parser's restart. If nobody had waited by
+// then, `stall` has no delays, and wasn't recorded. `releases` is the source's at that time.
+pub data OpenStall { source: Text, releases: Int, stall: Stall }
+
+// Gives a failure all the delays that it had caused by the end of its parser's restart.
+pub fn State.close_stall(edit self, open: OpenStall, delays: Delays) {
+  // A failure that's on record isn't added again, and a release has cleared the earlier ones.
+  spec was = (old @stalls).row(open.source) else []
+  claim if not open.stall.delays.is_empty() { (@stalls.row(open.source) else []).size == was.size }
+  claim if (old @sources).row(open.source)?.releases != open.releases { identical(self, old self) }
+  claim @stalls.differs_only_at(old @stalls, open.source)
+  claim identical(self, State { ..old self, stalls: @stalls })
+
+  if @source(open.source).releases != open.releases { return }
+  closed = Stall { id: open.stall.id, delays }
+  if open.stall.delays.is_empty() { return @record_stall(open.source, closed) }
+
+  var stalls = @stalls.get(open.source) else []
+  at = stalls.find(open.stall) else return  // Later ones have pushed it out.
+  stalls[at] = closed
+  @stalls.put(open.source, stalls)
+}
+
 // Moves an isolated source back to its own workers.
 pub fn State.release(edit self, name: Str) {
   claim succeeds == (old self).is_isolated(name)
@@ -350,7 +374,7 @@ pub fn State.release(edit self, name: Str) {
 
   source = @sources.get(name) else fail Refusal.unknown_source
   if source.isolation is none { fail Refusal.not_isolated }
-  @sources.put(name, Source { ..source, isolation: none })
+  @sources.put(name, Source { ..source, isolation: none, releases: source.releases + 1 })
   @stalls.remove(name)
 }
 

@@ -8,9 +8,9 @@ import ./parser { Parser }
 import ./reports
 import ./schedule { Job, Schedule }
 import ./shards { Pool, Worker }
-import ./state { Delays, Outcome, Stall, State, database }
+import ./state { Delays, OpenStall, Outcome, Stall, State, database }
 
-shared port Jobs = Schedule { start_next, finish, delays }
+shared port Jobs = Schedule { start_next, begin_run, give_back, finish, delays }
 
 const work_added = tasks.Notify.new()
 
@@ -57,7 +57,8 @@ fn keep_working(worker: Worker, settings: parser.Settings) {
 // failure.
 fn is_stopping() -> Bool { tasks.is_canceled() or listener.is_stopping() }
 
-// Starts a parser, and works until it fails. Fails only for trouble that's no complaint's fault.
+// Starts a parser, and works until the daemon stops. Fails only for trouble that's no complaint's
+// fault.
 fn work(worker: Worker, settings: parser.Settings, edit retries: backoff.Backoff) {
   // Its parser only gets the job that the scheduler has just given this worker. A second try is the
   // first that its process sees.
@@ -77,12 +78,16 @@ fn work(worker: Worker, settings: parser.Settings, edit retries: backoff.Backoff
   claim never uses Parser.ask except [try_job]
 
   var process = Parser.start(settings)
+  Jobs.finish(worker, Clock.now())  // It wasn't free while it was paused or starting.
   while next_job(worker) is some(job) {
     _turn = Turn { worker }
 
     // A second try gets a new process, so that nothing but this complaint can make it fail.
-    if not process.is_ready() or (job.failures > 0 and process.sources_seen.size > 0) {
+    if job.failures > 0 and process.sources_seen.size > 0 {
       process = Parser.start(settings)
+    } else if not process.is_ready() {
+      process = Parser.start(settings)
+      Jobs.begin_run(worker, Clock.now())  // That start was nobody's fault.
     }
 
     outcome = try_job(edit process, job)
@@ -91,10 +96,28 @@ fn work(worker: Worker, settings: parser.Settings, edit retries: backoff.Backoff
       Log.line("complaint {job.id} from {job.source}: {worker}'s parser {failure.describe()}")
     }
 
-    save(job, worker, outcome)
+    recorded = save(job, worker, outcome)
     retries.reset()
-    if outcome is :failed(..) { return }
+    if outcome is :failed(..) {
+      drop(process)
+      process = restart(worker, settings, recorded)
+    }
   }
+}
+
+// Starts a parser in place of one that failed. Whoever waits for that is held up by the failure.
+fn restart(worker: Worker, settings: parser.Settings, failure: Recorded) -> Parser {
+  // Another worker needn't wait to give the complaint its second try.
+  Jobs.give_back(worker)
+  wake()
+
+  process = Parser.start(settings) catch e {
+    as_cleanup(() => save_restart(worker, failure))  // A stop ends up here too.
+    fail e
+  }
+
+  save_restart(worker, failure)
+  process
 }
 
 fn try_job(edit process: Parser, job: Job) -> Outcome {
@@ -146,28 +169,47 @@ fn mail_of(id: Int) -> List<u8> {
   store.read_state(database.state(), saved => saved.mail_of(id)) else panic("mail is never removed")
 }
 
-fn save(job: Job, worker: Worker, outcome: Outcome) {
+data Recorded { open: OpenStall, has_isolated: Bool }
+
+fn save(job: Job, worker: Worker, outcome: Outcome) -> Recorded {
   claim before State.record(_, id, on, came, _) {
     id == job.id and on == worker and came == outcome
   }
 
-  delays: Delays = if outcome is :failed(..) and worker is :pooled(_) {
-    Jobs.delays(database.state(), worker, Clock.now())
-  } else {
-    Map()
+  stall = Stall {
+    id: job.id,
+    delays: if outcome is :failed(..) { delays_on(worker) } else { Map() },
   }
 
-  is_now_isolated = database.change(rules.no_caller(), (saved, tx) => {
+  recorded = database.change(rules.no_caller(), (saved, tx) => {
     tx.allow_when_full()  // Finishing complaints is what frees the memory that waiting ones take.
-    if not delays.is_empty() { saved.record_stall(job.source, Stall { id: job.id, delays }) }
-    saved.record(job.id, worker, outcome, tx.now)
+    if not stall.delays.is_empty() { saved.record_stall(job.source, stall) }
+    open = OpenStall { source: job.source, releases: saved.source(job.source).releases, stall }
+    Recorded { open, has_isolated: saved.record(job.id, worker, outcome, tx.now) }
   })
 
-  if is_now_isolated { log_isolation(job.source) }
+  if recorded.has_isolated { Log.line("source {job.source} is isolated") }
+  recorded
 }
 
-fn log_isolation(name: Str) {
-  Log.line("source {name} is isolated")
+fn save_restart(worker: Worker, failure: Recorded) {
+  delays = delays_on(worker)
+  if delays != failure.open.stall.delays {
+    database.change(rules.no_caller(), (saved, tx) => {
+      tx.allow_when_full()
+      saved.close_stall(failure.open, delays)
+    })
+  }
+
+  if failure.has_isolated { log_slowed_by(failure.open.source) }
+}
+
+// Waits for the separate worker aren't reported.
+fn delays_on(worker: Worker) -> Delays {
+  if worker is :pooled(_) { Jobs.delays(database.state(), worker, Clock.now()) } else { Map() }
+}
+
+fn log_slowed_by(name: Str) {
   for victim, slowdown in store.read_state(
     database.state(),
     saved => reports.slowed_by(saved, name),
