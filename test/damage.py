@@ -1,0 +1,129 @@
+#!/usr/bin/env python3
+# Runs the built daemon on a data folder in which some of the waiting mail is damaged.
+import contextlib, glob, json, os, random, socket, subprocess, sys, time
+
+PROGRAM = os.environ["PROGRAM"]
+DAMAGED = "the saved mail is damaged"
+
+# It logs the first bytes of all that it's asked, and doesn't start while there's a file named "held".
+PARSER = f"""#!{sys.executable} -S
+import os, sys
+if os.path.exists("held"):
+    sys.exit(1)
+print("started", file=sys.stderr, flush=True)
+while line := sys.stdin.buffer.readline():
+    id, size = map(int, line.split())
+    mail = sys.stdin.buffer.read(size)
+    if id:
+        print("asked", mail[:8].hex(), file=sys.stderr, flush=True)
+    print(id, "parsed", len(mail), flush=True)
+"""
+
+
+def call(line, mail=b""):
+    with socket.socket(socket.AF_UNIX) as connection:
+        connection.connect("contain.sock")
+        stream = connection.makefile("rwb")
+        stream.write(f"{line}\n".encode() + mail)
+        stream.flush()
+        reply = stream.readline()
+        assert reply.startswith(b"ok "), (line, reply)
+        return stream.read(int(reply[3:])).decode()
+
+
+def wait_for(test):
+    deadline = time.monotonic() + 60
+    while True:
+        with contextlib.suppress(ConnectionError, FileNotFoundError):
+            if test():
+                return
+        assert time.monotonic() < deadline, "gave up waiting"
+        time.sleep(0.1)
+
+
+@contextlib.contextmanager
+def serving(data, pool="--workers 1 --per-source 1"):
+    options = f"--data {data} {pool} --timeout 1m --parser ./parser".split()
+    with open("log", "w") as log:
+        daemon = subprocess.Popen([PROGRAM, "serve", *options], stderr=log)
+    try:
+        wait_for(lambda: call("status"))
+        yield
+        daemon.terminate()
+        assert daemon.wait(30) == 0
+    finally:
+        daemon.kill()
+
+
+# Leaves these complaints waiting in a new folder, and returns their mail by id. It's random, so
+# the store can't compress it.
+def fill(data, complaints):
+    mails = {}
+    open("held", "w").close()
+    with serving(data):
+        for id, (source, size) in enumerate(complaints, 1):
+            mails[id] = random.Random(id).randbytes(size)
+            assert call(f"submit {source} {size}", mails[id]) == f"accepted {id}\n"
+    os.remove("held")
+    return mails
+
+
+# Changes the byte that follows `mail[at - 16 : at]` in the table files, or puts it back.
+def flip(data, mail, at):
+    is_found = False
+    for path in glob.glob(f"{data}/store/*.table"):
+        with open(path, "r+b") as file:
+            saved = file.read()
+            if (found := saved.find(mail[at - 16 : at])) >= 0:
+                file.seek(found + 16)
+                file.write(bytes([saved[found + 16] ^ 1]))
+                is_found = True
+    assert is_found, "that mail isn't in a table file"
+
+
+def check_worked_off(mails, damaged):
+    def is_drained():
+        log = open("log").read()
+        assert "is paused" not in log, log[log.find("is paused") :][:100]
+        return all(row.split()[3] == "0" for row in call("status").splitlines()[1:])
+
+    wait_for(is_drained)
+    log = open("log").read()
+    for id, mail in mails.items():
+        shown = json.loads(call(f"show {id}"))
+        if id in damaged:
+            assert (shown["state"], shown["reason"]) == ("set_aside", DAMAGED), shown
+            assert f"complaint {id} from {shown['source']} is set aside: {DAMAGED}" in log
+            assert f"asked {mail[:8].hex()}" not in log
+            result = subprocess.run([PROGRAM, "mail", str(id)], capture_output=True)
+            assert (result.returncode, result.stdout) == (1, b"")
+            assert result.stderr.decode() == f"error: {DAMAGED}\n", result.stderr
+        else:
+            assert (shown["state"], shown["report"]) == ("parsed", len(mail)), shown
+    assert call("report") == "No source is isolated.\n"
+
+
+def check_backlog(data, damaged):
+    mails = fill(data, [("a.example", 8 << 20)] * 14 + [("a.example", 100), ("b.example", 100)])
+    for id in damaged:
+        flip(data, mails[id], 4_200_000)
+
+    with serving(data):
+        check_worked_off(mails, damaged)
+        assert call("retry a.example") == f"{len(damaged)} waiting again\n"
+        check_worked_off(mails, damaged)
+
+    for id in damaged:
+        flip(data, mails[id], 4_200_000)
+
+    with serving(data):
+        call("retry a.example")
+        check_worked_off(mails, [])
+
+
+with open("parser", "w") as file:
+    file.write(PARSER)
+os.chmod("parser", 0o755)
+
+check_backlog("one", [2])
+check_backlog("three", [2, 3, 4])
