@@ -1,21 +1,25 @@
 #!/usr/bin/env python3
 # Runs the built daemon on a data folder in which some of the waiting mail is damaged.
-import contextlib, glob, json, os, random, socket, subprocess, sys, time
+import contextlib, glob, json, os, random, shutil, socket, subprocess, sys, time
 
 PROGRAM = os.environ["PROGRAM"]
 DAMAGED = "the saved mail is damaged"
 
-# It logs the first bytes of all that it's asked, and doesn't start while there's a file named "held".
+# It logs the first bytes of each mail, and doesn't start while there's a file named "held". If
+# there's one named "crash", it crashes once, and is then held.
 PARSER = f"""#!{sys.executable} -S
 import os, sys
 if os.path.exists("held"):
     sys.exit(1)
-print("started", file=sys.stderr, flush=True)
+os.write(2, b"started\\n")
 while line := sys.stdin.buffer.readline():
     id, size = map(int, line.split())
     mail = sys.stdin.buffer.read(size)
+    if id and os.path.exists("crash"):
+        os.rename("crash", "held")
+        sys.exit(1)
     if id:
-        print("asked", mail[:8].hex(), file=sys.stderr, flush=True)
+        os.write(2, b"asked %s\\n" % mail[:8].hex().encode())
     print(id, "parsed", len(mail), flush=True)
 """
 
@@ -42,7 +46,8 @@ def wait_for(test):
 
 
 @contextlib.contextmanager
-def serving(data, pool="--workers 1 --per-source 1"):
+def serving(data, workers=1):
+    pool = f"--workers {workers} --per-source {workers}"
     options = f"--data {data} {pool} --timeout 1m --parser ./parser".split()
     with open("log", "w") as log:
         daemon = subprocess.Popen([PROGRAM, "serve", *options], stderr=log)
@@ -57,13 +62,14 @@ def serving(data, pool="--workers 1 --per-source 1"):
 
 # Leaves these complaints waiting in a new folder, and returns their mail by id. It's random, so
 # the store can't compress it.
-def fill(data, complaints):
+def fill(data, complaints, workers=1, has_failed_try=False):
     mails = {}
-    open("held", "w").close()
-    with serving(data):
+    open("crash" if has_failed_try else "held", "w").close()
+    with serving(data, workers):
         for id, (source, size) in enumerate(complaints, 1):
             mails[id] = random.Random(id).randbytes(size)
             assert call(f"submit {source} {size}", mails[id]) == f"accepted {id}\n"
+            wait_for(lambda: os.path.exists("held"))
     os.remove("held")
     return mails
 
@@ -119,11 +125,36 @@ def check_backlog(data, damaged):
     with serving(data):
         call("retry a.example")
         check_worked_off(mails, [])
+    shutil.rmtree(data)
+
+
+# Whichever mail is damaged, and wherever, just that is set aside, and it costs no new parser.
+def check_drawn(seed):
+    draw = random.Random(seed)
+    data, workers = f"drawn-{seed}", 1 + seed % 3
+
+    # The store checks small rows together, so each of these mails' pieces is 4 KiB or more.
+    sizes = [(draw.choice([0, 0, 1, 20]) << 16) + draw.randint(4096, 1 << 16) for _ in range(30)]
+    complaints = [("z", 5000)] + [(draw.choice("abc"), size) for size in sizes]
+
+    # The large ones push the others out of the journal. With one worker, the first has had a try.
+    mails = fill(data, complaints + [("large", 8 << 20)] * 6, workers, has_failed_try=workers == 1)
+    damaged = [1] + draw.sample(range(2, 32), draw.choice([1, 10, 29]))
+    for id in damaged:
+        size = len(mails[id])
+        flip(data, mails[id], draw.choice([16, size - 1, draw.randrange(16, size, 1024)]))
+
+    with serving(data, workers):
+        check_worked_off(mails, damaged)
+        assert open("log").read().count("started\n") <= workers + 1
+    shutil.rmtree(data)
 
 
 with open("parser", "w") as file:
     file.write(PARSER)
 os.chmod("parser", 0o755)
 
+for seed in range(6):
+    check_drawn(seed)
 check_backlog("one", [2])
 check_backlog("three", [2, 3, 4])
