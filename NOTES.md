@@ -5,7 +5,6 @@
 - **Does each culprit get a worker of its own?** "A separate worker" is read as one worker, apart from the pool, which all isolated sources share in turns. So while one floods it with hangs, each of the others gets one complaint parsed per `--timeout`. Each keeps its set of workers for when it's released.
 - **May the pool be resized?** Once sets have been shared, a larger pool would have to break either "assignments survive restarts" or "no two sources get the same set while unused sets remain". So a data folder keeps the pool that it began with, and a start with another is refused.
 - **How long are complaints kept?** The spec gives no end, so nothing is ever deleted. But set-aside mail counts toward a quota, so a source that has sent that much junk is refused for good, valid reports too, until `--quota` is raised. Should there be a command to discard it?
-- **Should mail that's damaged on disk be set aside?** For now it stays waiting until a backup is restored. It can hold up the rest of its source's mail, and each try pauses a worker.
 
 ## Rules that must always hold
 1. No two sources get the same full set of workers while unused sets remain.
@@ -15,6 +14,7 @@
 5. Every accepted complaint is parsed, waiting or set aside, and only one of those.
 6. A source's mail only reaches its own workers, or the separate worker once it's isolated, so it can't stall everybody.
 7. A line that a parser writes without having read a question is never saved as that complaint's result.
+8. A complaint whose saved mail is damaged never counts against its source, and never holds up other complaints.
 
 ## Other rules
 **Complaints**
@@ -30,6 +30,8 @@
 - A parser that writes more after its answer is replaced before its next complaint. The answer stands, and the rest is dropped. After a sample, that fails the sample.
 - A try that's cut off by a stop or a restart doesn't count.
 - A worker that the daemon has no memory for pauses for 1 s. Its complaint stays waiting, and that try doesn't count.
+- A complaint whose saved mail a worker finds damaged is set aside, and the log says so. No parser gets any of it, it isn't a try or a failure, and the worker goes straight on. It counts toward the quota and can be retried, like any other.
+- A complaint whose mail can't be read for any other cause stays waiting.
 - A worker whose parser fails the sample takes no complaints, and tries again within 30 s.
 
 **Sets**

@@ -28,6 +28,11 @@ All take `--socket PATH` (contain.sock). Whoever can write to the socket can giv
 
 The daemon's own memory is limited by its container, or by `STET_MEMORY`. Give it at least 48M, and 256M or more to take in the largest mail. Each waiting complaint takes up to about 400 bytes, so a flood of small ones can take 100 MB before it meets the default quota.
 
+### Damaged mail
+A complaint whose mail is damaged on disk is set aside as `the saved mail is damaged`, and `mail` fails with those words. Stop the daemon, put the file back from a backup, start it and `retry` the source. The store checks its files in blocks, so damage to mail of under about 2 KB, or to that much at the end of a longer one, can make the next complaints' mail unreadable too, or the last ones'. Those are set aside in the same way.
+
+This has two limits. Damage to the journal, or a file that's cut short, keeps the daemon from starting. And damage can keep it from saving that a complaint is set aside, which then stays waiting while its worker pauses. The store can't merge a damaged file, so in time it stops saving mail and results at all. Restore the file soon.
+
 ### The socket
 A request is one line: `submit SOURCE SIZE` followed by SIZE bytes of mail, `status`, `report`, `release SOURCE`, `show ID`, `mail ID`, `retry SOURCE`, `results AFTER_POSITION` or `aside SOURCE AFTER_ID`. The last two give one page, which is empty at the end. The reply is a line `ok SIZE` followed by SIZE bytes, or a line `error MESSAGE`. A connection can carry many requests.
 
@@ -59,6 +64,7 @@ This one hangs on demand, to show a flood. Stop the first daemon before you try 
 - `State.accept` refuses a complaint only if its source is over its quota or would be the 5,001st. Otherwise the complaint waits, and `State.mail_of` gives back its mail byte for byte.
 - The scheduler gives a pooled worker only the mail of its own sources that aren't isolated, and the separate worker only that of isolated ones. A worker that asks gets a complaint if it could take any. Its sources take turns, each with its oldest complaint that no other worker has.
 - A worker sends its parser only the complaint that the scheduler gave it, and a second try goes to a process that has had no other. A failure is marked as the source's own just when that process hadn't been asked about another source's mail.
+- A worker sets a complaint aside as damaged only if reading its mail has just said so, and gives a parser only mail that was read whole. Setting it aside moves no other complaint, and changes nothing that's saved about any source.
 - An answer is only taken if it begins with the random ID that was drawn for its question.
 - Recording a try parses the complaint, sets it aside or leaves it for a second try, as NOTES.md says, and moves no other. A retry has it wait again.
 - Recording a try isolates the complaint's source exactly when NOTES.md's rule says so, including the comparison with its neighbors. It never isolates another source, or releases one.
@@ -76,5 +82,6 @@ Two rules are also checked on every change as the daemon runs: a source keeps it
 - Which set is shared once all are in use, and that the load is spread evenly.
 - The ARF parser, both protocols, the options, the limits on names and sizes, and the pace of a source's mail. That includes mail's way from the socket to `State.accept`, and from the store to a parser or to `mail`.
 - Real parsers that hang, crash or run out of memory, and that none outlives the daemon or gets its environment (test/flood.py). Hundreds of sources and the largest mail (test/load.py). A daemon that's short of memory (test/memory.py), and reports that quote deeply nested spam (test/quoted_spam.py).
+- Telling damaged mail from mail that can't be read for now, and that the worker goes straight on (test/damage.py).
 
 NOTES.md has the open questions, and the exact rules for retrying and isolating.

@@ -17,6 +17,10 @@ import ./workers
 claim never uses State.record except [workers.save]
 claim never uses State.release except [sessions.release]
 
+// Whatever reads mail is told if it's damaged, and only a worker sets it aside for that.
+claim never uses State.mail_of except [state.read_mail]
+claim never uses State.put_aside_damaged except [workers.save_damage]
+
 // Parses abuse reports, and keeps one source's broken mail from stalling the others.
 data Contain {
   socket: cli.File?,  // the daemon's socket (contain.sock by default)

@@ -66,10 +66,7 @@ fn answer(request: Request, mail: [u8], quota: Int) -> List<u8> {
     :status => store.read_state(latest, saved => reports.status(saved))
     :report => store.read_state(latest, saved => reports.isolations(saved))
     :show(id) => store.read_state(latest, saved => reports.complaint(saved, id))
-    :mail(id) => {
-      return store.read_state(latest, saved => saved.mail_of(id))
-        else fail Refusal.unknown_complaint
-    }
+    :mail(id) => return state.read_mail(id) else fail Refusal.unknown_complaint
     :results(after) => store.read_state(latest, saved => reports.results(saved, after))
     :aside(source, after) =>
       store.read_state(latest, saved => reports.set_aside(saved, source, after))

@@ -1,6 +1,7 @@
 // All that the daemon saves, and every way that it changes.
 part state_rules
 
+import error
 import server/saved_state
 import server/store
 import ./blame { Attempt }
@@ -100,6 +101,7 @@ pub table Refusal   | message: Str {
   unknown_source    | "there's no such source"
   unknown_complaint | "there's no such complaint"
   not_isolated      | "that source isn't isolated"
+  damaged_mail      | "the saved mail is damaged"
 }
 
 // Returns the pool that the sources' sets come from, which is `wanted` only at the first start.
@@ -209,6 +211,16 @@ pub fn State.mail_of(self, id: Int) -> List<u8>? {
   mail
 }
 
+// Reads a complaint's mail outside a change. Any failure but `damaged_mail` may pass by itself.
+pub fn read_mail(id: Int) -> List<u8>? {
+  store.read_state(
+    database.state(),
+    saved => saved.mail_of(id),
+  ) catch error.Error { cause: :damaged, .. } {
+    fail Refusal.damaged_mail
+  }
+}
+
 // Returns the first source after `name` that has a complaint waiting.
 pub fn State.next_waiting_source(self, name: Str) -> Text? {
   claim if result is some(next) { next > name }
@@ -296,6 +308,22 @@ fn State.advance(edit self, id: Int, waiting: Waiting, outcome: Outcome) {
 fn State.put_aside(edit self, id: Int, waiting: Waiting, reason: Str) {
   @waiting.remove(id)
   @set_aside.insert(id, SetAside { source: waiting.source, charge: waiting.charge, reason })
+}
+
+// Sets aside a complaint whose mail can't be read back.
+pub fn State.put_aside_damaged(edit self, id: Int) {
+  claim if (old @waiting).row(id) is none {
+    identical(self, old self)
+  } else {
+    @set_aside.row(id)?.reason == "the saved mail is damaged"
+  }
+
+  // It's no try, so it leaves no trace in any source's history, isolation, report or quota.
+  claim identical(self, State { ..old self, waiting: @waiting, set_aside: @set_aside })
+  claim @moves_only(old self, id)
+
+  waiting = @waiting.get(id) else return
+  @put_aside(id, waiting, Refusal.damaged_mail.message)
 }
 
 // Adds an attempt to its source's history. Returns true if that isolates the source.

@@ -45,3 +45,10 @@ test "mail is read back as it was sent, on either side of a piece's end" {
   for at, size in sizes { expect saved.mail_of(at + 1) == mail_of_size(size) }
   expect saved.mail_of(each(0, sizes.size + 1)) is none
 }
+
+test "a complaint whose mail is damaged still uses its source's quota" {
+  var saved = with_pool(one_worker)
+  id = saved.accept("a", [], 4096, start)
+  for _ in 0..2 { saved.put_aside_damaged(id) }
+  expect saved.set_aside.has(id) and saved.accept("a", [], 4096, start) fails :over_quota
+}

@@ -1,5 +1,6 @@
 // The workers. Each is a task that keeps one parser process, and feeds it one complaint at a time.
 import backoff
+import system
 import tasks
 import server/listener
 import server/rules
@@ -8,7 +9,7 @@ import ./parser { Parser }
 import ./reports
 import ./schedule { Job, Schedule }
 import ./shards { Pool, Worker }
-import ./state { Delays, OpenStall, Outcome, Stall, State, database }
+import ./state { Delays, OpenStall, Outcome, Refusal, Stall, State, database }
 
 shared port Jobs = Schedule { start_next, begin_run, give_back, finish, delays }
 
@@ -62,10 +63,18 @@ fn is_stopping() -> Bool { tasks.is_canceled() or listener.is_stopping() }
 fn work(worker: Worker, settings: parser.Settings, edit retries: backoff.Backoff) {
   // Its parser only gets the job that the scheduler has just given this worker. A second try is the
   // first that its process sees.
-  claim before try_job(asked, tried) {
+  claim before try_job(asked, tried, _) {
     (last next_job(taker) returned some(given) and taker == worker and given == tried)
       and (tried.failures == 0 or asked.sources_seen.is_empty())
   }
+
+  // It only gets that job's mail, and only if that was read whole.
+  claim before try_job(_, tried, sent) {
+    last mail_of(id) returned some(saved) and id == tried.id and saved == sent
+  }
+
+  // A job is set aside as damaged only if that's what reading its mail has just found.
+  claim before save_damage(damaged) { last mail_of(id) returned none and id == damaged.id }
 
   // What's saved is what came of that try.
   claim before save(saved_job, saved_worker, saved_outcome) {
@@ -82,6 +91,12 @@ fn work(worker: Worker, settings: parser.Settings, edit retries: backoff.Backoff
   while next_job(worker) is some(job) {
     _turn = Turn { worker }
 
+    // This comes first, so that nobody waits for a new process that gets nothing to parse.
+    mail = mail_of(job.id) else {
+      save_damage(job)
+      continue
+    }
+
     // A second try gets a new process, so that nothing but this complaint can make it fail.
     if job.failures > 0 and process.sources_seen.size > 0 {
       process = Parser.start(settings)
@@ -90,7 +105,7 @@ fn work(worker: Worker, settings: parser.Settings, edit retries: backoff.Backoff
       Jobs.begin_run(worker, Clock.now())  // That start was nobody's fault.
     }
 
-    outcome = try_job(edit process, job)
+    outcome = try_job(edit process, job, mail)
     if outcome is :failed(failure, _) {
       if is_stopping() { return }
       Log.line("complaint {job.id} from {job.source}: {worker}'s parser {failure.describe()}")
@@ -120,13 +135,8 @@ fn restart(worker: Worker, settings: parser.Settings, failure: Recorded) -> Pars
   process
 }
 
-fn try_job(edit process: Parser, job: Job) -> Outcome {
-  claim before Parser.ask(_, source, sent) {
-    source == job.source
-      and last mail_of(read_id) returned saved
-      and read_id == job.id
-      and saved == sent
-  }
+fn try_job(edit process: Parser, job: Job, take mail: List<u8>) -> Outcome {
+  claim before Parser.ask(_, source, sent) { source == job.source and sent == mail }
 
   // A failure is the source's own just when the process had seen nobody else's mail.
   claim if succeeds and result is :failed(_, is_own) {
@@ -138,7 +148,6 @@ fn try_job(edit process: Parser, job: Job) -> Outcome {
     last Parser.ask returned given and given == answer
   }
 
-  mail = mail_of(job.id)
   (:answered(process.ask(job.source, mail))) catch failure {
     :failed(failure, is_own: process.sources_seen.size == 1)
   }
@@ -165,8 +174,26 @@ fn next_job(worker: Worker) -> Job? {
   none
 }
 
-fn mail_of(id: Int) -> List<u8> {
-  store.read_state(database.state(), saved => saved.mail_of(id)) else panic("mail is never removed")
+// Returns none if the mail is damaged.
+fn mail_of(id: Int) -> List<u8>? {
+  claim if succeeds {
+    (result is none) == (state.read_mail(id) failed Refusal.damaged_mail)
+  }
+
+  mail = state.read_mail(id) catch Refusal(_) { return none }
+  some(mail else panic("mail is never removed"))
+}
+
+fn save_damage(job: Job) {
+  claim before State.put_aside_damaged(_, id) { id == job.id }
+
+  database.change(rules.no_caller(), (saved, tx) => {
+    tx.allow_when_full()
+    saved.put_aside_damaged(job.id)
+  })
+
+  reason = system.unquoted_line(Refusal.damaged_mail.message)
+  Log.line("complaint {job.id} from {job.source} is set aside: {reason}")
 }
 
 data Recorded { open: OpenStall, has_isolated: Bool }

@@ -1,3 +1,4 @@
+import io
 import server/saved_state
 import server/saved_state_disk
 import server/scenarios { run_command }
@@ -33,6 +34,30 @@ test "an idle worker finds a complaint within 10 s, even if nobody wakes it" wit
     other_programs: _ => exit_code_of(builtin_parser.run),
     () => { expect run_command("").stdout == "1\n" },
   )
+}
+
+// The first run accepts a complaint. A later one has a disk that's too slow to give its mail.
+fn read_from_slow_disk() {
+  is_first = not io.exists("data/store")
+  var opened = saved_state_disk.open_in(database, "data")
+  if not is_first { opened.fail_reads("\u{1}") }  // This is in the key of complaint 1's rows.
+  with saved_state.Store = edit opened {
+    if is_first {
+      _ = database.change(rules.no_caller(), (saved, tx) => {
+        _ = saved.settle_pool(Pool { workers: 1, per_source: 1 })
+        saved.accept("a", arf.sample, 1 << 20, tx.now)
+      })
+    }
+
+    Console.print((if mail_of(1) is none { "damaged" } else { "read" }) catch _ { "failed" })
+  }
+}
+
+test "mail that can't be read for now isn't taken to be damaged" with scenarios {
+  scenarios.run(() => exit_code_of(read_from_slow_disk), autostart: false, () => {
+    expect run_command("").stdout == "read\n"
+    expect run_command("").stdout == "failed\n"
+  })
 }
 
 fn exit_code_of<E>(program: fn() fails E) -> u8 {
