@@ -1,10 +1,7 @@
 # Notes
 
 ## Open questions about the spec
-- **When does an isolated source go back?** The spec doesn't say. For now only the operator releases one, since a source that went back by itself could stall its neighbors again and again.
-- **Does each culprit get a worker of its own?** "A separate worker" is read as one worker, apart from the pool, which all isolated sources share in turns. So while one floods it with hangs, each of the others gets one complaint parsed per `--timeout`. Each keeps its set of workers for when it's released.
-- **May the pool be resized?** Once sets have been shared, a larger pool would have to break either "assignments survive restarts" or "no two sources get the same set while unused sets remain". So a data folder keeps the pool that it began with, and a start with another is refused.
-- **How long are complaints kept?** The spec gives no end, so nothing is ever deleted. But set-aside mail counts toward a quota, so a source that has sent that much junk is refused for good, valid reports too, until `--quota` is raised. Should there be a command to discard it?
+None.
 
 ## Rules that must always hold
 1. No two sources get the same full set of workers while unused sets remain.
@@ -21,6 +18,7 @@
 - A source's name is 1 to 255 letters, digits or `. _ - + @`, and case is ignored. There may be 5,000 sources.
 - A complaint may be 16 MiB. A source's mail is taken in at up to 16 MiB a second, and a faster sender waits.
 - A source's waiting and set-aside mail counts toward its `--quota`, at 4 KiB or more for each complaint. Past that, its new complaints are refused.
+- No mail is ever deleted, set aside or not, since it may be evidence. So a source whose set-aside mail fills its quota is refused until that's retried and parsed, or `--quota` is raised.
 - While the disk or the daemon's memory is full, every source's new complaints are refused. A large one that memory runs out for gets no reply, and its connection is closed.
 - A complaint that's sent twice is two complaints. So one whose reply was lost may be parsed twice.
 - A worker's sources take turns, each with its oldest complaint first.
@@ -36,6 +34,7 @@
 
 **Sets**
 - A pool has up to 64 workers, up to 4 for each source, and up to 50,000 possible sets.
+- A data folder keeps the pool that it began with, and a start with another is refused.
 - Once every set is in use, a new source shares one of those with the fewest sources.
 
 **Isolation**
@@ -43,6 +42,8 @@
 - A source is a suspect when three different complaints have failed in its last 20 tries, on any of its workers.
 - A suspect is isolated, unless other sources have used the workers that it failed on since the first of its failures and each of them failed at least half of the time. Only their last 20 tries are compared, and isolated sources are left out. It's judged again at each failure.
 - An isolated source's complaints are still accepted and parsed. Tries that were already running on its own workers finish there.
+- Isolated sources share one worker, apart from the pool, in turns. So while one floods it with hangs, each of the others gets one complaint parsed per `--timeout`.
+- Only the operator releases a source. It then goes back to the set of workers that it had.
 - A source was slowed if its complaint had to wait, with none of its workers free, while one of them was on a complaint of the culprit's that then failed, or was replacing its parser after that failure. A worker that's paused or starting a parser isn't free.
 - That restart ends when the new process has passed the sample, or has first failed to. The one after the failure that isolates the culprit counts too, and the log names who was slowed once it has ended.
 - Starting the new process that a second try needs is part of that try. Any other start that follows no failure is nobody's fault.

@@ -84,4 +84,4 @@ Two rules are also checked on every change as the daemon runs: a source keeps it
 - Real parsers that hang, crash or run out of memory, and that none outlives the daemon or gets its environment (test/flood.py). Hundreds of sources and the largest mail (test/load.py). A daemon that's short of memory (test/memory.py), and reports that quote deeply nested spam (test/quoted_spam.py).
 - Telling damaged mail from mail that can't be read for now, and that the worker goes straight on (test/damage.py).
 
-NOTES.md has the open questions, and the exact rules for retrying and isolating.
+NOTES.md has the exact rules for retrying, isolating and reporting.
