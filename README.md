@@ -29,9 +29,9 @@ All take `--socket PATH` (contain.sock). Whoever can write to the socket can giv
 The daemon's own memory is limited by its container, or by `STET_MEMORY`. Give it at least 48M, and 256M or more to take in the largest mail. Each waiting complaint takes up to about 400 bytes, so a flood of small ones can take 100 MB before it meets the default quota.
 
 ### Damaged mail
-A complaint whose mail is damaged on disk is set aside as `the saved mail is damaged`, and `mail` fails with those words. Stop the daemon, put the file back from a backup, start it and `retry` the source. The store checks its files in blocks, so damage to mail of under about 2 KB, or to that much at the end of a longer one, can make the next complaints' mail unreadable too, or the last ones'. Those are set aside in the same way.
+A complaint whose mail is damaged on disk is set aside as `the saved mail is damaged`, and `mail` fails with those words. Stop the daemon, put the file back from a backup, start it and `retry` the source. The store checks its files in blocks, and small pieces of mail share one. So one bad byte can also make the complaints that arrived just before or after it unreadable, and those are set aside in the same way.
 
-This has two limits. Damage to the journal, or a file that's cut short, keeps the daemon from starting. And damage can keep it from saving that a complaint is set aside, which then stays waiting while its worker pauses. The store can't merge a damaged file, so in time it stops saving mail and results at all. Restore the file soon.
+This has two limits. Damage to the journal, or a file that's cut short, keeps the daemon from starting. And damage can keep it from saving that a complaint is set aside, which then stays waiting while its worker pauses. The store can't merge a damaged file, and its log warns that it will in time stop saving mail and results, so restore the file soon.
 
 ### The socket
 A request is one line: `submit SOURCE SIZE` followed by SIZE bytes of mail, `status`, `report`, `release SOURCE`, `show ID`, `mail ID`, `retry SOURCE`, `results AFTER_POSITION` or `aside SOURCE AFTER_ID`. The last two give one page, which is empty at the end. The reply is a line `ok SIZE` followed by SIZE bytes, or a line `error MESSAGE`. A connection can carry many requests.
@@ -68,7 +68,7 @@ This one hangs on demand, to show a flood. Stop the first daemon before you try 
 - An answer is only taken if it begins with the random ID that was drawn for its question.
 - Recording a try parses the complaint, sets it aside or leaves it for a second try, as NOTES.md says, and moves no other. A retry has it wait again.
 - Recording a try isolates the complaint's source exactly when NOTES.md's rule says so, including the comparison with its neighbors. It never isolates another source, or releases one.
-- The last 40 failures that held up others are kept for each source's report. Adding a restart's waits changes nothing but that source's list, and doesn't lengthen it if the failure was already on record.
+- The last 40 failures that held up others are kept for each source's report. Adding a restart's waits changes no other failure's, and doesn't add a failure that was already on record.
 
 **Where the proofs stop.** They take the store's word that its tables and indexes work as documented, and that a change is saved whole or not at all, and the system's that its random numbers can't be guessed. They're about calls that return, so they don't rule out a panic or a hang, or show that a worker ever asks for a job or saves its outcome. The first list holds for a data folder that has only been changed by code that keeps it, and the daemon doesn't check a folder for it.
 

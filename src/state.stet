@@ -377,10 +377,21 @@ pub data OpenStall { source: Text, releases: Int, stall: Stall }
 
 // Gives a failure all the delays that it had caused by the end of its parser's restart.
 pub fn State.close_stall(edit self, open: OpenStall, delays: Delays) {
-  // A failure that's on record isn't added again, and a release has cleared the earlier ones.
+  // A release has cleared the earlier failures. Otherwise this one is added, or else is updated
+  // where it stands, and the others are kept.
   spec was = (old @stalls).row(open.source) else []
-  claim if not open.stall.delays.is_empty() { (@stalls.row(open.source) else []).size == was.size }
-  claim if (old @sources).row(open.source)?.releases != open.releases { identical(self, old self) }
+  spec all = was + [Stall { id: open.stall.id, delays }]
+  claim if (old @sources).row(open.source)?.releases != open.releases {
+    identical(self, old self)
+  } else if open.stall.delays.is_empty() {
+    @stalls.row(open.source) is some(kept) and identical(kept, all[max(all.size - 40, 0)..])
+  } else {
+    kept = @stalls.row(open.source) else []
+    kept.size == was.size and every at in 0..was.size {
+      kept[at] == was[at] or (was[at] == open.stall and kept[at] == all[was.size])
+    }
+  }
+
   claim @stalls.differs_only_at(old @stalls, open.source)
   claim identical(self, State { ..old self, stalls: @stalls })
 
