@@ -99,7 +99,8 @@ def check_worked_off(mails, damaged):
         shown = json.loads(call(f"show {id}"))
         if id in damaged:
             assert (shown["state"], shown["reason"]) == ("set_aside", DAMAGED), shown
-            assert f"complaint {id} from {shown['source']} is set aside: {DAMAGED}" in log
+            line = f"complaint {id} from {shown['source']} is set aside: {DAMAGED}"
+            wait_for(lambda: line in open("log").read())
             assert f"asked {mail[:8].hex()}" not in log
             result = subprocess.run([PROGRAM, "mail", str(id)], capture_output=True)
             assert (result.returncode, result.stdout) == (1, b"")
