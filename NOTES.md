@@ -12,16 +12,20 @@ None.
 6. A source's mail only reaches its own workers, or the separate worker once it's isolated, so it can't stall everybody.
 7. A line that a parser writes without having read a question is never saved as that complaint's result.
 8. A complaint whose saved mail is damaged never counts against its source, and never holds up other complaints.
+9. A shelved complaint stays shelved, with its mail, until the operator brings it back. No try begins on it, and no earlier try changes it.
+10. A source's quota use is exactly what its waiting and set-aside complaints add up to, less the shelved ones.
 
 ## Other rules
 **Complaints**
 - A source's name is 1 to 255 letters, digits or `. _ - + @`, and case is ignored. There may be 5,000 sources.
 - A complaint may be 16 MiB. A source's mail is taken in at up to 16 MiB a second, and a faster sender waits.
-- A source's waiting and set-aside mail counts toward its `--quota`, at 4 KiB or more for each complaint. Past that, its new complaints are refused.
-- No mail is ever deleted, set aside or not, since it may be evidence. So a source whose set-aside mail fills its quota is refused until that's retried and parsed, or `--quota` is raised.
+- A source's waiting and set-aside mail counts toward its `--quota` unless it's shelved, at 4 KiB or more for each complaint. Past that, its new complaints are refused.
+- No mail is ever deleted, set aside or not, since it may be evidence. So a source whose set-aside mail fills its quota is refused until that's shelved, or retried and parsed, or `--quota` is raised.
+- QUOTA in `status` is rounded down, and can pass 100% if `--quota` was lowered. With `--quota 0`, any use shows as 100%.
 - While the disk or the daemon's memory is full, every source's new complaints are refused. A large one that memory runs out for gets no reply, and its connection is closed.
 - A complaint that's sent twice is two complaints. So one whose reply was lost may be parsed twice.
-- A worker's sources take turns, each with its oldest complaint first.
+- A worker's sources take turns, each with its lowest number first. One that was brought back is only taken when its source has no other kind that the worker could take.
+- A complaint's `since` is when it was accepted, or last retried or brought back, in RFC 3339 and UTC. A failed try doesn't change it. `waiting` prints it, and `show` doesn't.
 - A complaint that the parser rejects is set aside at once, and isn't a failure.
 - The built-in parser rejects mail with no ARF feedback report among its top-level parts, or whose report is cut short or has more text after its fields end. If a mail has two reports, or repeats a field that should be there once, it takes the first.
 - A failure is a crash, a timeout, or an answer that's invalid or over 1 MiB with its line ending. The complaint is tried once more in a new process, and set aside if that fails too.
@@ -31,6 +35,18 @@ None.
 - A complaint whose saved mail a worker finds damaged is set aside, and the log says so. No parser gets any of it, it isn't a try or a failure, and the worker goes straight on. It counts toward the quota and can be retried, like any other.
 - A complaint whose mail can't be read for any other cause stays waiting.
 - A worker whose parser fails the sample takes no complaints, and tries again within 30 s.
+
+**Shelving**
+- A shelved complaint is a set-aside one that uses no quota, and that `retry` leaves alone. One that was waiting gets the reason `shelved by the operator`, and one that was set aside keeps its own.
+- `shelve` covers only complaints accepted before it began, and doesn't count those that were already shelved.
+- A try is under way from when a worker takes the complaint. If that's then shelved, the try may run to its end and is thrown away, even if the complaint is back by then. A parser that failed on it is replaced, but neither the try nor that restart counts in isolation or in `report`.
+- A complaint is on one worker at a time, so one that's brought back during such a try waits for it to end.
+- Shelving neither isolates nor releases. Failures already on record stay, and so do the waits for their restarts.
+- `unshelve` goes lowest number first, and gives each complaint two fresh tries and its old share of the quota. It stops before the first that would take the source past half of its quota, even if a later one would fit. Mail that's parsed while it runs makes room for more.
+- A complaint counts as brought back, through restarts, until it's parsed or set aside. So after a `retry` it's an ordinary one. It goes to the workers that its source has now, and its failures and its waits count like any other's.
+- A range includes its ends, and numbers that don't apply are skipped, even 0 or negative ones. An unknown source, or `--from` above `--to`, is refused.
+- What either command prints is already on disk, and the log then gives the source and the count. A long one doesn't hold up other sources. If it's cut off, each complaint is either done or untouched, and running it again finishes the job.
+- `shelve` works while the daemon's memory is full, and `unshelve` doesn't.
 
 **Sets**
 - A pool has up to 64 workers, up to 4 for each source, and up to 50,000 possible sets.
