@@ -36,6 +36,7 @@ type Command =
   | show(id: Int)                // say where a complaint stands
   | mail(id: Int)                // print a complaint as it arrived
   | results(Results)             // list the parsed complaints, in the order that they were finished
+  | waiting(source: SourceName)  // list a source's complaints that are waiting
   | aside(source: SourceName)    // list a source's complaints that were set aside
   | retry(source: SourceName)    // have those wait again
   | release(source: SourceName)  // move an isolated source back to its workers
@@ -83,6 +84,7 @@ fn main() {
     :show(id) => io.write_stdout(client.call(socket, :show(id)))
     :mail(id) => io.write_stdout(client.call(socket, :mail(id)))
     :results(results) => client.print_pages(socket, "position", results.after, at => :results(at))
+    :waiting(source) => client.print_pages(socket, "id", 0, id => :waiting(source, id))
     :aside(source) => client.print_pages(socket, "id", 0, id => :aside(source, id))
     :retry(source) => io.write_stdout(client.call(socket, :retry(source)))
     :release(source) => io.write_stdout(client.call(socket, :release(source)))

@@ -291,7 +291,7 @@ test "each complaint can be looked up, and results are listed from a position" w
     wait(30s)
     second = `{"id":2,"source":"a","state":"parsed","position":2,"report":` + "{sample_report}}\n"
     expect output_of("results") == first + second and output_of("results --after 1") == second
-    for command in ["show 5", "mail 0", "aside d", "retry d"] {
+    for command in ["show 5", "mail 0", "waiting d", "aside d", "retry d"] {
       expect refusal_of(command).contains("no such")
     }
   })
@@ -984,5 +984,32 @@ test "a retry that fails after its first batch doesn't say that nothing was done
 
     set_disk_fault(:ok)
     expect refusal.contains("may have been saved") and counts("a") == "500 0 1"
+  })
+}
+
+// Returns the ids in the list that a command prints.
+fn ids_in(command: Str) -> List<Int> {
+  output_of(command).lines().map(line => {
+    json.parse(line).at("id").int() catch _ { panic("each line has an id") }
+  })
+}
+
+test "a source's waiting complaints are listed, each with the time that it began to wait"
+    with scenarios {
+  with_daemon("--workers 1 --per-source 1", () => {
+    send("a", "junk")
+    wait(1s)
+    began = Clock.now()
+    send("a", hang)
+    first = output_of("waiting a")
+    since =
+      first.trim_prefix(`{"id":2,"source":"a","state":"waiting","since":"`).trim_suffix("\"}\n")
+    expect time.parse(since) is some(moment) and began <= moment <= Clock.now()
+
+    // Its first try fails meanwhile, which doesn't change that time.
+    for source in ["b", "a"] { send(source, hang) }
+    wait(12s)
+    expect output_of("waiting a").starts_with(first)
+    expect ids_in("waiting a") == [2, 4] and ids_in("waiting b") == [3]
   })
 }

@@ -11,6 +11,7 @@ pub type Request =
   | show(id: Int)
   | mail(id: Int)
   | results(after_position: Int)
+  | waiting(source: SourceName, after_id: Int)
   | aside(source: SourceName, after_id: Int)
   | retry(source: SourceName)
   | release(source: SourceName)
@@ -25,6 +26,7 @@ pub fn Request.line(self) -> Text {
     :show(id) => "show {id}\n"
     :mail(id) => "mail {id}\n"
     :results(after) => "results {after}\n"
+    :waiting(source, after) => "waiting {source} {after}\n"
     :aside(source, after) => "aside {source} {after}\n"
     :retry(source) => "retry {source}\n"
     :release(source) => "release {source}\n"
@@ -39,6 +41,7 @@ pub fn Request.parse(line: [u8]) -> Request? {
     ["show", id] => :show(try id.to_int())
     ["mail", id] => :mail(try id.to_int())
     ["results", after] => :results(try after.to_int())
+    ["waiting", source, after] => :waiting(try source_name(source), try after.to_int())
     ["aside", source, after] => :aside(try source_name(source), try after.to_int())
     ["retry", source] => :retry(try source_name(source))
     ["release", source] => :release(try source_name(source))

@@ -2,7 +2,7 @@
 import json
 import unicode
 import ./shards { WorkerSet }
-import ./state { Isolation, Parsed, Refusal, SetAside, State }
+import ./state { Isolation, Parsed, Refusal, SetAside, State, Waiting }
 
 // A list ends once it's this long, and the client asks for the rest.
 const page_bytes = 256 << 10
@@ -26,14 +26,25 @@ fn worker_list(workers: WorkerSet) -> Text { workers.members().map(worker => "{w
 pub fn complaint(saved: State, id: Int) -> Text {
   if saved.parsed.get(id) is some(parsed) { return parsed_line(id, parsed) }
   if saved.set_aside.get(id) is some(row) { return set_aside_line(id, row) }
-  waiting = saved.waiting.get(id) else fail Refusal.unknown_complaint
-  json.object().put("id", id).put("source", waiting.source).put("state", "waiting").finish() + "\n"
+  row = saved.waiting.get(id) else fail Refusal.unknown_complaint
+  json.object().put("id", id).put("source", row.source).put("state", "waiting").finish() + "\n"
 }
 
 pub fn results(saved: State, after_position: Int) -> Text {
   var page = ""
   for row in saved.parsed.all_by(it => it.position).after(after_position) {
     page.add(parsed_line(row.key(), row.value()))
+    if page.size >= page_bytes { break }
+  }
+
+  page
+}
+
+pub fn waiting(saved: State, source: Str, after_id: Int) -> Text {
+  if not saved.sources.has(source) { fail Refusal.unknown_source }
+  var page = ""
+  for row in saved.waiting.all_with_key(it => it.source, source).after(after_id) {
+    page.add(waiting_line(row.key(), row.value()))
     if page.size >= page_bytes { break }
   }
 
@@ -55,6 +66,11 @@ fn parsed_line(id: Int, parsed: Parsed) -> Text {
   report = json.RawJson.read_json(parsed.report) else panic("a report is checked before it's saved")
   line = json.object().put("id", id).put("source", parsed.source).put("state", "parsed")
   line.put("position", parsed.position).put("report", report).finish() + "\n"
+}
+
+fn waiting_line(id: Int, row: Waiting) -> Text {
+  line = json.object().put("id", id).put("source", row.source).put("state", "waiting")
+  line.put("since", "{row.since}").finish() + "\n"
 }
 
 fn set_aside_line(id: Int, row: SetAside) -> Text {

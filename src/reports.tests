@@ -107,3 +107,12 @@ test "a restart's waits go to its own failure, and not to the complaint's other 
     ("b", Slowdown { stalls: 1, longest: 2s }),
   ])
 }
+
+test "a long list of waiting complaints comes in pages too" {
+  var saved = with_sources([])
+  for _ in 0..4000 { _ = saved.accept("a", [], 1 << 30, start) }
+  first = waiting(saved, "a", 0).lines().size
+  rest = waiting(saved, "a", first)
+  expect rest.starts_with("\{\"id\":{first + 1},") and rest.lines().size == 4000 - first
+  expect waiting(saved, "a", 4000) == ""
+}

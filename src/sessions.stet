@@ -68,6 +68,8 @@ fn answer(request: Request, mail: [u8], quota: Int) -> List<u8> {
     :show(id) => store.read_state(latest, saved => reports.complaint(saved, id))
     :mail(id) => return state.read_mail(id) else fail Refusal.unknown_complaint
     :results(after) => store.read_state(latest, saved => reports.results(saved, after))
+    :waiting(source, after) =>
+      store.read_state(latest, saved => reports.waiting(saved, source, after))
     :aside(source, after) =>
       store.read_state(latest, saved => reports.set_aside(saved, source, after))
     :retry(source) => retry(source)
