@@ -7,17 +7,32 @@ import ./state { Isolation, Parsed, Refusal, SetAside, State, Waiting }
 // A list ends once it's this long, and the client asks for the rest.
 const page_bytes = 256 << 10
 
-pub fn status(saved: State) -> Text {
-  var rows: List<List<Text>> = [["SOURCE", "WORKERS", "ISOLATED", "WAITING", "PARSED", "ASIDE"]]
+pub fn status(saved: State, quota: Int) -> Text {
+  var rows: List<List<Text>> = [
+    ["SOURCE", "WORKERS", "ISOLATED", "WAITING", "PARSED", "ASIDE", "QUOTA"],
+  ]
   for (name, source) in saved.sources.all().to_list() {
     waiting = saved.waiting.count_by(it => it.source, name)
     parsed = saved.parsed.count_by(it => it.source, name)
     aside = saved.set_aside.count_by(it => it.source, name)
     isolated = if source.isolation is none { "no" } else { "yes" }
-    rows.push([name, worker_list(source.workers), isolated, "{waiting}", "{parsed}", "{aside}"])
+    used = percent_used(source.unparsed_bytes, quota)
+    rows.push([
+      name,
+      worker_list(source.workers),
+      isolated,
+      "{waiting}",
+      "{parsed}",
+      "{aside}",
+      "{used}%",
+    ])
   }
 
-  unicode.format_table(rows, [:left, :left, :left, :right, :right, :right])
+  unicode.format_table(rows, [:left, :left, :left, :right, :right, :right, :right])
+}
+
+fn percent_used(used: Int, quota: Int) -> Int {
+  if used == 0 { 0 } else if quota == 0 { 100 } else { used * 100 / quota }
 }
 
 fn worker_list(workers: WorkerSet) -> Text { workers.members().map(worker => "{worker}").join(",") }

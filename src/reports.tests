@@ -116,3 +116,10 @@ test "a long list of waiting complaints comes in pages too" {
   expect rest.starts_with("\{\"id\":{first + 1},") and rest.lines().size == 4000 - first
   expect waiting(saved, "a", 4000) == ""
 }
+
+test "a source's share of its quota is rounded down, even if the quota has been lowered" {
+  (quota, share) = each((4096, 100), (4097, 99), (11_000, 37), (1 << 30, 0), (2048, 200), (0, 100))
+  expect status(with_sources(["a"]), quota).ends_with(" {share}%\n")
+}
+
+expect percent_used(0, 0) == 0

@@ -63,7 +63,7 @@ fn answer(request: Request, mail: [u8], quota: Int) -> List<u8> {
   latest = database.state()
   text = match request {
     :submit(source, _) => submit(source, mail, quota)
-    :status => store.read_state(latest, saved => reports.status(saved))
+    :status => store.read_state(latest, saved => reports.status(saved, quota))
     :report => store.read_state(latest, saved => reports.isolations(saved))
     :show(id) => store.read_state(latest, saved => reports.complaint(saved, id))
     :mail(id) => return state.read_mail(id) else fail Refusal.unknown_complaint
