@@ -3,6 +3,12 @@
 // Complaints are numbered from 1, in the order that they're accepted.
 pub type Id = Int where it >= 1
 
+// The ids that a command covers, including both ends.
+pub data Range { from: Int, to: Int }
+
+// Whether `shelve` takes all of a source's unparsed complaints, or only those that are set aside.
+pub type Scope = all | aside
+
 // A source's name is one word of a request, and is safe to print.
 pub type SourceName = Text where is_source_name(it), "needs 1 to 255 letters, digits or . _ - + @"
 

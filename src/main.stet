@@ -5,7 +5,7 @@ import settings
 import system
 import ./builtin_parser
 import ./client
-import ./complaints { SourceName }
+import ./complaints { Range, Scope, SourceName }
 import ./daemon
 import ./parser
 import ./sessions
@@ -38,7 +38,9 @@ type Command =
   | results(Results)             // list the parsed complaints, in the order that they were finished
   | waiting(source: SourceName)  // list a source's complaints that are waiting
   | aside(source: SourceName)    // list a source's complaints that were set aside
-  | retry(source: SourceName)    // have those wait again
+  | retry(source: SourceName)    // have those wait again, unless they're shelved
+  // put a source's unparsed complaints away, where they use no quota
+  | shelve(source: SourceName, Shelve)
   | release(source: SourceName)  // move an isolated source back to its workers
   | parse                        // be a parser process, as the daemon's workers are
 
@@ -56,9 +58,17 @@ data Results {
   after: Size = 0,  // the position of the last result that you have
 }
 
+data Shelve {
+  from: Int?,   // the lowest number to shelve
+  to: Int?,     // the highest number to shelve
+  aside: Bool,  // only shelve complaints that are set aside
+}
+
 type Timeout = Duration where it > 0s
 
 Contain is cli.Cli { socket as "--socket PATH", command as "COMMAND" }
+
+Shelve is cli.Cli { from as "--from ID", to as "--to ID" }
 
 Serve is cli.Cli {
   data as "--data FOLDER"
@@ -87,6 +97,10 @@ fn main() {
     :waiting(source) => client.print_pages(socket, "id", 0, id => :waiting(source, id))
     :aside(source) => client.print_pages(socket, "id", 0, id => :aside(source, id))
     :retry(source) => io.write_stdout(client.call(socket, :retry(source)))
+    :shelve(source, shelve) => {
+      scope: Scope = if shelve.aside { :aside } else { :all }
+      io.write_stdout(client.call(socket, :shelve(source, range_of(shelve.from, shelve.to), scope)))
+    }
     :release(source) => io.write_stdout(client.call(socket, :release(source)))
   }
 }
@@ -108,6 +122,10 @@ fn Serve.settings(self) -> daemon.Settings {
 fn parse_size(option: LogLine, text: Str) -> Int {
   settings.SizeBase.binary.parse_size(text)
     else fail cli.invalid("contain", "{option} has to be a size, such as 500M")
+}
+
+fn range_of(from: Int?, to: Int?) -> Range {
+  Range { from: from else Int.min_value(), to: to else Int.max_value() }
 }
 
 fn submit(socket: Path, source: SourceName, take input: io.Reader) {

@@ -1013,3 +1013,91 @@ test "a source's waiting complaints are listed, each with the time that it began
     expect ids_in("waiting a") == [2, 4] and ids_in("waiting b") == [3]
   })
 }
+
+const one_worker = "--workers 1 --per-source 1"
+
+// Runs a daemon whose parser fails the sample, so that everything stays waiting.
+fn with_broken_parser(scene: fn()) {
+  with_daemon(one_worker, () => {
+    write_file("broken", "")
+    start([])
+    scene()
+  })
+}
+
+// Returns a source's `counts`, how many are shelved, and its share of its quota.
+fn totals(source: Str) -> Text {
+  "{counts(source)} {column("SHELVED")[source]} {column("QUOTA")[source]}"
+}
+
+fn is_shelved_as(id: Int, reason: Str) -> Bool {
+  output_of("show {id}").ends_with("\"set_aside\",\"reason\":\"{reason}\",\"shelved\":true}\n")
+}
+
+test "once a flood is shelved, its source's next complaint is parsed" with scenarios {
+  with_daemon("{one_worker} --timeout 1s", () => {
+    _ = replies_to("submit noisy.example {hang.size}\n{hang}".repeat(500))
+    send("noisy.example", arf.sample)
+    wait(6s)
+    expect isolated_sources() == ["noisy.example"]
+
+    since = checkpoint()
+    expect output_of("shelve noisy.example --to 500") == "500 shelved\n"
+    expect since.was_logged("source noisy.example has 500 shelved")
+    wait(3s)
+    for _ in 0..2 {
+      expect isolated_sources() == ["noisy.example"] and totals("noisy.example") == "0 1 500 500 0%"
+      expect is_shelved_as(1, "the parser timed out")
+        and is_shelved_as(500, "shelved by the operator")
+      expect output_of("aside noisy.example").count(`"shelved":true`) == 500
+      expect output_of("retry noisy.example") == "0 waiting again\n"
+        and output_of("mail 500") == hang
+      kill()
+      start([])
+    }
+  })
+}
+
+test "a shelve skips the numbers that don't apply" with scenarios {
+  with_broken_parser(() => {
+    for source in ["a.example", "b.example", "a.example"] { send(source, "mail") }
+    for options in ["--from 2 --to 2", "--aside", "--to 0", "--from 4"] {
+      expect output_of("shelve a.example {options}") == "0 shelved\n"
+    }
+
+    expect refusal_of("shelve a.example --from 3 --to 1").contains("--from is above --to")
+    expect output_of("shelve A.Example --to 99") == "2 shelved\n"
+    expect output_of("shelve A.Example --to 99") == "0 shelved\n"
+    send("a.example", "mail")
+    expect ids_in("waiting b.example") == [2] and ids_in("waiting a.example") == [4]
+    expect refusal_of("shelve nobody.example").contains("there's no such source")
+  })
+}
+
+test "a shelve leaves what arrives while it runs" with scenarios {
+  with_broken_parser(() => {
+    _ = replies_to("submit a 0\n".repeat(1001))
+    set_disk_fault(:slow(100ms))
+    (printed, _) = tasks.all(
+      () => output_of("shelve a"),
+      () => {
+        wait(50ms)
+        send("a", "mail")
+      },
+    )
+
+    set_disk_fault(:ok)
+    expect printed == "1001 shelved\n" and ids_in("waiting a") == [1002]
+  })
+}
+
+test "a shelve doesn't wait for a try, whose answer is then thrown away" with scenarios {
+  with_daemon(one_worker, () => {
+    send("a.example", slow)
+    wait(500ms)
+    began = Clock.now()
+    expect output_of("shelve a.example") == "1 shelved\n" and Clock.now() - began < 100ms
+    wait(6s)
+    expect is_shelved_as(1, "shelved by the operator") and output_of("results") == ""
+  })
+}

@@ -1,6 +1,6 @@
 // What clients and the daemon say to each other. A request is one line, which for `submit` is
 // followed by the mail. The reply is `ok SIZE` and then that many bytes, or one `error` line.
-import ./complaints { MailSize, SourceName, source_name }
+import ./complaints { MailSize, Range, Scope, SourceName, source_name }
 
 pub const max_line_bytes = 1024
 
@@ -14,6 +14,7 @@ pub type Request =
   | waiting(source: SourceName, after_id: Int)
   | aside(source: SourceName, after_id: Int)
   | retry(source: SourceName)
+  | shelve(source: SourceName, range: Range, scope: Scope)
   | release(source: SourceName)
 
 pub type Reply = ok(List<u8>) | error(Text)
@@ -29,6 +30,7 @@ pub fn Request.line(self) -> Text {
     :waiting(source, after) => "waiting {source} {after}\n"
     :aside(source, after) => "aside {source} {after}\n"
     :retry(source) => "retry {source}\n"
+    :shelve(source, range, scope) => "shelve {source} {range.from} {range.to} {scope.name}\n"
     :release(source) => "release {source}\n"
   }
 }
@@ -44,9 +46,15 @@ pub fn Request.parse(line: [u8]) -> Request? {
     ["waiting", source, after] => :waiting(try source_name(source), try after.to_int())
     ["aside", source, after] => :aside(try source_name(source), try after.to_int())
     ["retry", source] => :retry(try source_name(source))
+    ["shelve", source, from, to, scope] =>
+      :shelve(try source_name(source), try parse_range(from, to), try Scope.from_name(scope))
     ["release", source] => :release(try source_name(source))
     else => none
   }
+}
+
+fn parse_range(from: Str, to: Str) -> Range? {
+  Range { from: try from.to_int(), to: try to.to_int() }
 }
 
 pub fn Reply.bytes(self) -> List<u8> {

@@ -9,12 +9,13 @@ const page_bytes = 256 << 10
 
 pub fn status(saved: State, quota: Int) -> Text {
   var rows: List<List<Text>> = [
-    ["SOURCE", "WORKERS", "ISOLATED", "WAITING", "PARSED", "ASIDE", "QUOTA"],
+    ["SOURCE", "WORKERS", "ISOLATED", "WAITING", "PARSED", "ASIDE", "SHELVED", "QUOTA"],
   ]
   for (name, source) in saved.sources.all().to_list() {
     waiting = saved.waiting.count_by(it => it.source, name)
     parsed = saved.parsed.count_by(it => it.source, name)
     aside = saved.set_aside.count_by(it => it.source, name)
+    shelved = saved.set_aside.count_by(it => it.kind, (name, true))
     isolated = if source.isolation is none { "no" } else { "yes" }
     used = percent_used(source.unparsed_bytes, quota)
     rows.push([
@@ -24,11 +25,12 @@ pub fn status(saved: State, quota: Int) -> Text {
       "{waiting}",
       "{parsed}",
       "{aside}",
+      "{shelved}",
       "{used}%",
     ])
   }
 
-  unicode.format_table(rows, [:left, :left, :left, :right, :right, :right, :right])
+  unicode.format_table(rows, [:left, :left, :left, :right, :right, :right, :right, :right])
 }
 
 fn percent_used(used: Int, quota: Int) -> Int {
@@ -90,7 +92,8 @@ fn waiting_line(id: Int, row: Waiting) -> Text {
 
 fn set_aside_line(id: Int, row: SetAside) -> Text {
   line = json.object().put("id", id).put("source", row.source).put("state", "set_aside")
-  line.put("reason", row.reason).finish() + "\n"
+  with_reason = line.put("reason", row.reason)
+  (if row.is_shelved { with_reason.put("shelved", true) } else { with_reason }).finish() + "\n"
 }
 
 // `stalls` is how many failures a source waited behind, and `longest` the most that one cost it.

@@ -6,7 +6,8 @@ import server/listener
 import server/rate
 import server/rules
 import server/store
-import ./complaints { MailSize, SourceName }
+import ./batches { Batch }
+import ./complaints { MailSize, Range, Scope, SourceName }
 import ./protocol { Reply, Request }
 import ./reports
 import ./state { Refusal, State, database }
@@ -73,6 +74,7 @@ fn answer(request: Request, mail: [u8], quota: Int) -> List<u8> {
     :aside(source, after) =>
       store.read_state(latest, saved => reports.set_aside(saved, source, after))
     :retry(source) => retry(source)
+    :shelve(source, range, scope) => shelve(source, range, scope)
     :release(source) => release(source)
   }
 
@@ -85,22 +87,52 @@ fn submit(source: SourceName, mail: [u8], quota: Int) -> Text {
   "accepted {id}\n"
 }
 
-// Other writers wait for a change, so this makes one for each batch.
 fn retry(source: Str) -> Text {
-  var count = 0, last_id = 0
+  check_source(source)
+  count = in_batches(1, from => {
+    database.change(
+      rules.no_caller(),
+      (saved, tx) => batches.retry(edit saved, source, from, tx.now),
+    )
+  })
+
+  "{count} waiting again\n"
+}
+
+fn shelve(source: Str, range: Range, scope: Scope) -> Text {
+  check_source(source)
+  check_range(range)
+  to = min(range.to, database.state().accepted)  // So it ends even during a flood.
+  count = in_batches(range.from, from => {
+    database.change(rules.no_caller(), (saved, tx) => {
+      tx.allow_when_full()  // It frees the memory that waiting complaints take.
+      batches.shelve(edit saved, source, Range { from, to }, scope)
+    })
+  })
+
+  Log.line("source {source} has {count} shelved")
+  "{count} shelved\n"
+}
+
+fn check_source(source: Str) {
+  if not database.state().sources.has(source) { fail Refusal.unknown_source }
+}
+
+fn check_range(range: Range) {
+  if range.from > range.to { fail Refusal.backward_range }
+}
+
+// Saves one batch after another, and returns how many complaints they moved.
+fn in_batches(first_id: Int, save_from: fn(Int) -> Batch fails error.Error) -> Int {
+  var count = 0, from = first_id
   loop {
-    batch = database.change(rules.no_caller(), (saved, tx) => {
-      if not saved.sources.has(source) { fail Refusal.unknown_source }
-      ids = saved.set_aside.all_with_key(it => it.source, source).after(last_id).limit(500).keys()
-      for id in ids { saved.retry(id, tx.now) }
-      ids
-    }) catch error.Error(trouble) {
+    batch = save_from(from) catch trouble {
       fail if count > 0 { trouble.as_partly_done() } else { trouble }
     }
 
     workers.wake()
-    last_id = batch.last() else return "{count} waiting again\n"
-    count += batch.size
+    count += batch.count
+    from = batch.next else return count
   }
 }
 

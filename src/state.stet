@@ -52,7 +52,8 @@ pub data Waiting { source: Text, since: Moment, charge: Int, failures: Size = 0 
 // `position` counts the parsed complaints from 1, in the order that they were finished.
 pub data Parsed { source: Text, position: Int, report: Text }
 
-pub data SetAside { source: Text, charge: Int, reason: Text }
+// A shelved complaint keeps its `charge` for when it's brought back, but uses no quota meanwhile.
+pub data SetAside { source: Text, charge: Int, reason: Text, is_shelved: Bool = false }
 
 pub data WaitingIndexes { source: store.Index<Text> }
 
@@ -69,10 +70,14 @@ pub ParsedIndexes is store.Indexes<Int, Parsed> {
   }
 }
 
-pub data SetAsideIndexes { source: store.Index<Text> }
+// `kind` is the source, and whether the complaint is shelved.
+pub data SetAsideIndexes { source: store.Index<Text>, kind: store.Index<(Text, Bool)> }
 
 pub SetAsideIndexes is store.Indexes<Int, SetAside> {
-  fn add_keys(edit self, _id: Int, set_aside: SetAside) { @source.add(set_aside.source) }
+  fn add_keys(edit self, _id: Int, set_aside: SetAside) {
+    @source.add(set_aside.source)
+    @kind.add((set_aside.source, set_aside.is_shelved))
+  }
 }
 
 // Each accepted complaint is in one of `waiting`, `parsed` and `set_aside`. `mail` has its bytes,
@@ -101,6 +106,7 @@ pub table Refusal   | message: Str {
   unknown_source    | "there's no such source"
   unknown_complaint | "there's no such complaint"
   not_isolated      | "that source isn't isolated"
+  backward_range    | "--from is above --to"
   damaged_mail      | "the saved mail is damaged"
 }
 
@@ -292,10 +298,7 @@ fn State.advance(edit self, id: Int, waiting: Waiting, outcome: Outcome) {
     :answered(:parsed(report)) => {
       @waiting.remove(id)
       @parsed.insert(id, Parsed { source: waiting.source, position: @parsed.size() + 1, report })
-
-      var source = @source(waiting.source)
-      source.unparsed_bytes -= waiting.charge
-      @sources.put(waiting.source, source)
+      @charge(waiting.source, -waiting.charge)
     }
     :answered(:rejected(reason)) => @put_aside(id, waiting, reason)
     :failed(..) if waiting.failures + 1 < max_failures => {
@@ -303,6 +306,12 @@ fn State.advance(edit self, id: Int, waiting: Waiting, outcome: Outcome) {
     }
     :failed(failure, _) => @put_aside(id, waiting, "the parser {failure.describe()}")
   }
+}
+
+fn State.charge(edit self, name: Str, amount: Int) {
+  var source = @source(name)
+  source.unparsed_bytes += amount
+  @sources.put(name, source)
 }
 
 fn State.put_aside(edit self, id: Int, waiting: Waiting, reason: Str) {
@@ -417,9 +426,9 @@ pub fn State.release(edit self, name: Str) {
   @stalls.remove(name)
 }
 
-// Has a complaint that was set aside wait again, as if it had just arrived.
+// Has a complaint that was set aside wait again, as if it had just arrived, unless it's shelved.
 pub fn State.retry(edit self, id: Int, now: Moment) {
-  claim if (old @set_aside).row(id) is none {
+  claim if (old @set_aside).row(id) is none or (old self).is_shelved(id) {
     identical(self, old self)
   } else {
     @waiting.row(id) is some(again) and again.failures == 0 and again.since == now
@@ -428,6 +437,16 @@ pub fn State.retry(edit self, id: Int, now: Moment) {
   claim @moves_only(old self, id)
 
   row = @set_aside.get(id) else return
+  if row.is_shelved { return }
   @set_aside.remove(id)
   @waiting.insert(id, Waiting { source: row.source, since: now, charge: row.charge })
+}
+
+// Shelves a complaint, unless it's parsed or already shelved.
+pub fn State.shelve(edit self, id: Int) {
+  if @waiting.get(id) is some(waiting) { @put_aside(id, waiting, "shelved by the operator") }
+  row = @set_aside.get(id) else return
+  if row.is_shelved { return }
+  @charge(row.source, -row.charge)
+  @set_aside.put(id, SetAside { ..row, is_shelved: true })
 }

@@ -123,6 +123,10 @@ spec fn State.charge_of(self, id: Int) -> Int? {
   @waiting.row(id)?.charge else @set_aside.row(id)?.charge
 }
 
+spec fn State.is_shelved(self, id: Int) -> Bool {
+  @set_aside.row(id) is some(row) and row.is_shelved
+}
+
 // A change only touches the mail of complaints that it accepts.
 spec fn State.keeps_mail_of(self, before: State) -> Bool {
   every id: Int {
@@ -178,7 +182,8 @@ spec fn State.numbers_results(self) -> Bool {
   }
 }
 
-// What a source has used of its quota is what its waiting and set-aside complaints add up to.
+// What a source has used of its quota is what its waiting and set-aside complaints add up to, less
+// the shelved ones.
 spec fn State.charges_add_up(self) -> Bool {
   every name: Text { @quota_used(name) == @charged_to(name) }
 }
@@ -187,7 +192,7 @@ spec fn State.quota_used(self, name: Text) -> Int { @sources.row(name)?.unparsed
 
 spec fn State.charged_to(self, name: Text) -> Int {
   @waiting.sum(row => if row.source == name { row.charge } else { 0 })
-    + @set_aside.sum(row => if row.source == name { row.charge } else { 0 })
+    + @set_aside.sum(row => if row.source == name and not row.is_shelved { row.charge } else { 0 })
 }
 
 // A source is judged only by its own complaints, and an isolated one has had at least three fail.
