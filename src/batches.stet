@@ -24,7 +24,7 @@ pub fn retry(edit saved: State, source: Str, from: Int, now: Moment) -> Batch {
 }
 
 pub fn shelve(edit saved: State, source: Str, range: Range, scope: Scope) -> Batch {
-  aside = first_set_aside(saved, source, range)
+  aside = first_set_aside(saved, source, range, is_shelved: false)
   waiting = match scope {
     :all => saved.waiting
       .all_with_key(it => it.source, source)
@@ -43,8 +43,17 @@ pub fn shelve(edit saved: State, source: Str, range: Range, scope: Scope) -> Bat
   batch_of(ids)
 }
 
-fn first_set_aside(saved: State, source: Str, range: Range) -> List<Int> {
-  rows = saved.set_aside.all_with_key(it => it.kind, (source, false))
+pub fn unshelve(edit saved: State, source: Str, range: Range, quota: Int, now: Moment) -> Batch {
+  ids = first_set_aside(saved, source, range, is_shelved: true)
+  for count, id in ids {
+    if not saved.unshelve(id, quota, now) { return Batch { count, next: none } }
+  }
+
+  batch_of(ids)
+}
+
+fn first_set_aside(saved: State, source: Str, range: Range, is_shelved: Bool) -> List<Int> {
+  rows = saved.set_aside.all_with_key(it => it.kind, (source, is_shelved))
   var ids = List<Int>(), size = 0
   for row in rows.from(range.from).through(range.to).limit(batch_size) {
     ids.push(row.key())

@@ -37,3 +37,14 @@ test "complaints with long reasons are shelved a few at a time" {
   for id in 1..=3 { reject(edit saved, id, "x".repeat(200_000)) }
   expect shelve(edit saved, "a", Range { from: 1, to: 4 }, :all) == Batch { count: 2, next: 3 }
 }
+
+test "an unshelve stops at the first complaint that's too large, though the next would fit" {
+  var saved = with_waiting(1)
+  for size in [5000, 0] { _ = saved.accept("a", "x".repeat(size), 1 << 30, start) }
+  all = Range { from: 1, to: 3 }
+  _ = shelve(edit saved, "a", all, :all)
+
+  (quota, count, used) = each((8191, 0, 0), (8192, 1, 4096), (18_191, 1, 4096), (18_192, 2, 9096))
+  expect unshelve(edit saved, "a", all, quota, start) == Batch { count, next: none }
+  expect saved.source("a").unparsed_bytes == used and saved.count_shelved("a", all) == 3 - count
+}

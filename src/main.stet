@@ -41,6 +41,8 @@ type Command =
   | retry(source: SourceName)    // have those wait again, unless they're shelved
   // put a source's unparsed complaints away, where they use no quota
   | shelve(source: SourceName, Shelve)
+  // have shelved complaints wait again, up to half of the source's quota
+  | unshelve(source: SourceName, Unshelve)
   | release(source: SourceName)  // move an isolated source back to its workers
   | parse                        // be a parser process, as the daemon's workers are
 
@@ -64,11 +66,17 @@ data Shelve {
   aside: Bool,  // only shelve complaints that are set aside
 }
 
+data Unshelve {
+  from: Int?,  // the lowest number to bring back
+  to: Int?,    // the highest number to bring back
+}
+
 type Timeout = Duration where it > 0s
 
 Contain is cli.Cli { socket as "--socket PATH", command as "COMMAND" }
 
 Shelve is cli.Cli { from as "--from ID", to as "--to ID" }
+Unshelve is cli.Cli { from as "--from ID", to as "--to ID" }
 
 Serve is cli.Cli {
   data as "--data FOLDER"
@@ -101,6 +109,8 @@ fn main() {
       scope: Scope = if shelve.aside { :aside } else { :all }
       io.write_stdout(client.call(socket, :shelve(source, range_of(shelve.from, shelve.to), scope)))
     }
+    :unshelve(source, ends) =>
+      io.write_stdout(client.call(socket, :unshelve(source, range_of(ends.from, ends.to))))
     :release(source) => io.write_stdout(client.call(socket, :release(source)))
   }
 }

@@ -965,25 +965,31 @@ test "a complaint whose outcome can't be saved waits, and is parsed once it can 
   })
 }
 
+// Returns the message of a command whose disk fills as its first batch is synced.
+fn refusal_as_disk_fills(command: Str) -> Text {
+  set_disk_fault(:slow(1s))
+  (refusal, _) = tasks.all(
+    () => refusal_of(command),
+    () => {
+      wait(500ms)
+      set_disk_fault(:full)
+    },
+  )
+
+  set_disk_fault(:ok)
+  refusal
+}
+
 test "a retry that fails after its first batch doesn't say that nothing was done" with scenarios {
   with_daemon("--workers 1 --per-source 1", () => {
     _ = replies_to("submit a 0\n".repeat(501))
     wait(10s)
 
-    // With no parser, what's retried stays waiting. The disk fills as the first batch is synced.
+    // With no parser, what's retried stays waiting.
     write_file("broken", "")
     start([])
-    set_disk_fault(:slow(1s))
-    (refusal, _) = tasks.all(
-      () => refusal_of("retry a"),
-      () => {
-        wait(500ms)
-        set_disk_fault(:full)
-      },
-    )
-
-    set_disk_fault(:ok)
-    expect refusal.contains("may have been saved") and counts("a") == "500 0 1"
+    expect refusal_as_disk_fills("retry a").contains("may have been saved")
+      and counts("a") == "500 0 1"
   })
 }
 
@@ -1058,7 +1064,7 @@ test "once a flood is shelved, its source's next complaint is parsed" with scena
   })
 }
 
-test "a shelve skips the numbers that don't apply" with scenarios {
+test "a shelve or an unshelve skips the numbers that don't apply" with scenarios {
   with_broken_parser(() => {
     for source in ["a.example", "b.example", "a.example"] { send(source, "mail") }
     for options in ["--from 2 --to 2", "--aside", "--to 0", "--from 4"] {
@@ -1070,7 +1076,15 @@ test "a shelve skips the numbers that don't apply" with scenarios {
     expect output_of("shelve A.Example --to 99") == "0 shelved\n"
     send("a.example", "mail")
     expect ids_in("waiting b.example") == [2] and ids_in("waiting a.example") == [4]
-    expect refusal_of("shelve nobody.example").contains("there's no such source")
+    for command in ["shelve", "unshelve"] {
+      expect refusal_of("{command} nobody.example").contains("there's no such source")
+    }
+
+    expect refusal_of("unshelve a.example --from 3 --to 1").contains("--from is above --to")
+    expect totals("a.example") == "1 0 2 2 0%"
+    expect output_of("unshelve a.example --from 2") == "1 waiting again, 0 still shelved\n"
+    expect output_of("unshelve b.example") == "0 waiting again, 0 still shelved\n"
+    expect ids_in("aside a.example") == [1]
   })
 }
 
@@ -1099,5 +1113,47 @@ test "a shelve doesn't wait for a try, whose answer is then thrown away" with sc
     expect output_of("shelve a.example") == "1 shelved\n" and Clock.now() - began < 100ms
     wait(6s)
     expect is_shelved_as(1, "shelved by the operator") and output_of("results") == ""
+  })
+}
+
+test "shelving frees a quota, and bringing mail back leaves half of it for new mail"
+    with scenarios {
+  with_daemon("{one_worker} --quota 1M", () => {
+    _ = replies_to("submit plain.example 4\njunk".repeat(256))
+    wait(10s)
+    expect totals("plain.example") == "0 0 256 0 100%"
+    expect refusal_of("submit plain.example", arf.sample).contains("too much unparsed mail")
+
+    expect output_of("shelve plain.example --aside") == "256 shelved\n"
+    expect output_of("submit plain.example", arf.sample) == "accepted 257\n"
+    wait(1s)
+    expect totals("plain.example") == "0 1 256 256 0%"
+
+    since = checkpoint()
+    expect output_of("unshelve plain.example") == "128 waiting again, 128 still shelved\n"
+    expect since.was_logged("source plain.example has 128 unshelved")
+    wait(3s)
+    expect totals("plain.example") == "0 1 256 128 50%"
+    for at, line in output_of("aside plain.example").lines() {
+      expect line.contains("shelved") == (at >= 128)
+    }
+
+    expect output_of("unshelve plain.example") == "0 waiting again, 128 still shelved\n"
+  })
+}
+
+test "a shelve or an unshelve that fails after its first batch says so, and can be finished"
+    with scenarios {
+  with_broken_parser(() => {
+    _ = replies_to("submit a 0\n".repeat(501))
+    for (command, partly, rest) in [
+      ("shelve a", "1 0 500 500 0%", "1 shelved\n"),
+      ("unshelve a", "500 0 1 1 0%", "1 waiting again, 0 still shelved\n"),
+    ] {
+      expect refusal_as_disk_fills(command).contains("may have been saved")
+        and totals("a") == partly
+      wait(10s)
+      expect output_of(command) == rest
+    }
   })
 }

@@ -15,6 +15,7 @@ pub type Request =
   | aside(source: SourceName, after_id: Int)
   | retry(source: SourceName)
   | shelve(source: SourceName, range: Range, scope: Scope)
+  | unshelve(source: SourceName, range: Range)
   | release(source: SourceName)
 
 pub type Reply = ok(List<u8>) | error(Text)
@@ -31,6 +32,7 @@ pub fn Request.line(self) -> Text {
     :aside(source, after) => "aside {source} {after}\n"
     :retry(source) => "retry {source}\n"
     :shelve(source, range, scope) => "shelve {source} {range.from} {range.to} {scope.name}\n"
+    :unshelve(source, range) => "unshelve {source} {range.from} {range.to}\n"
     :release(source) => "release {source}\n"
   }
 }
@@ -48,6 +50,7 @@ pub fn Request.parse(line: [u8]) -> Request? {
     ["retry", source] => :retry(try source_name(source))
     ["shelve", source, from, to, scope] =>
       :shelve(try source_name(source), try parse_range(from, to), try Scope.from_name(scope))
+    ["unshelve", source, from, to] => :unshelve(try source_name(source), try parse_range(from, to))
     ["release", source] => :release(try source_name(source))
     else => none
   }

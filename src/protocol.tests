@@ -12,3 +12,4 @@ test "a request reads back, with its source in lower case" (request: Request) {
 expect Request.parse("shelve A 2 4 all") == :shelve("a", Range { from: 2, to: 4 }, :all)
 expect Request.parse("shelve a 0 9 aside") == :shelve("a", Range { from: 0, to: 9 }, :aside)
 expect Request.parse(each("shelve a 1 2", "shelve a 1 2 waiting", "shelve a 1 x all")) is none
+expect Request.parse("unshelve a 2 4") == :unshelve("a", Range { from: 2, to: 4 })

@@ -75,6 +75,7 @@ fn answer(request: Request, mail: [u8], quota: Int) -> List<u8> {
       store.read_state(latest, saved => reports.set_aside(saved, source, after))
     :retry(source) => retry(source)
     :shelve(source, range, scope) => shelve(source, range, scope)
+    :unshelve(source, range) => unshelve(source, range, quota)
     :release(source) => release(source)
   }
 
@@ -112,6 +113,24 @@ fn shelve(source: Str, range: Range, scope: Scope) -> Text {
 
   Log.line("source {source} has {count} shelved")
   "{count} shelved\n"
+}
+
+fn unshelve(source: Str, range: Range, quota: Int) -> Text {
+  check_source(source)
+  check_range(range)
+  var left = 0
+  count = in_batches(range.from, from => {
+    (batch, shelved) = database.change(rules.no_caller(), (saved, tx) => {
+      moved = batches.unshelve(edit saved, source, Range { ..range, from }, quota, tx.now)
+      (moved, saved.count_shelved(source, range))
+    })
+
+    left = shelved
+    batch
+  })
+
+  Log.line("source {source} has {count} unshelved, {left} still shelved")
+  "{count} waiting again, {left} still shelved\n"
 }
 
 fn check_source(source: Str) {

@@ -5,7 +5,7 @@ import error
 import server/saved_state
 import server/store
 import ./blame { Attempt }
-import ./complaints { Id, MailSize, SourceName }
+import ./complaints { Id, MailSize, Range, SourceName }
 import ./parser { Failure }
 import ./parser_protocol { Answer }
 import ./shards { Pool, Worker, WorkerNumber, WorkerSet }
@@ -449,4 +449,22 @@ pub fn State.shelve(edit self, id: Int) {
   if row.is_shelved { return }
   @charge(row.source, -row.charge)
   @set_aside.put(id, SetAside { ..row, is_shelved: true })
+}
+
+// Has a shelved complaint wait again. Returns false if there's no such complaint, or if it would
+// take its source past half of `quota`, since the rest is for new mail.
+pub fn State.unshelve(edit self, id: Int, quota: Int, now: Moment) -> Bool {
+  row = @set_aside.get(id) else return false
+  if not row.is_shelved or @source(row.source).unparsed_bytes + row.charge > quota / 2 {
+    return false
+  }
+
+  @charge(row.source, row.charge)
+  @set_aside.remove(id)
+  @waiting.insert(id, Waiting { source: row.source, since: now, charge: row.charge })
+  true
+}
+
+pub fn State.count_shelved(self, name: Str, range: Range) -> Int {
+  @set_aside.all_with_key(it => it.kind, (name, true)).from(range.from).through(range.to).count()
 }
