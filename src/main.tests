@@ -19,6 +19,7 @@ const crash = "please crash"
 const poison = "please crash on the next one"
 const slow = "please take a while"
 const echo = "please answer "
+const slow_time = "please take 2 s, and say when you got this"
 const tell_time = "please say when you got this"
 
 // This stands in for the built-in parser, and can be made to fail. It doesn't start while there's a
@@ -33,6 +34,12 @@ fn fragile_parser() -> u8 {
     if mail == slow {
       _ = tasks.sleep(5s)
       return :parsed("1")
+    }
+
+    if mail == slow_time {
+      got = Clock.now()
+      _ = tasks.sleep(2s)
+      return :parsed("{got.ms()}")
     }
 
     if mail == tell_time { return :parsed("{Clock.now().ms()}") }
@@ -1155,5 +1162,91 @@ test "a shelve or an unshelve that fails after its first batch says so, and can 
       wait(10s)
       expect output_of(command) == rest
     }
+  })
+}
+
+test "a try is thrown away even if its complaint is back by the time that it ends" with scenarios {
+  workers = each(1, 2)
+  with_daemon("--workers {workers} --per-source {workers}", () => {
+    send("a.example", slow_time)
+    sent = Clock.now()
+
+    // In the second round, the try that's thrown away is itself one that was brought back.
+    rounds = each(1, 2)
+    for _ in 0..rounds {
+      wait(500ms)
+      expect output_of("shelve a.example") == "1 shelved\n"
+      expect output_of("unshelve a.example") == "1 waiting again, 0 still shelved\n"
+      wait(2s)
+      expect counts("a.example") == "1 0 0"
+    }
+
+    wait(2s)
+    got = json.parse(output_of("results")).at("report").int() catch _ {
+      panic("there's one result")
+    }
+
+    expect (got - (sent + 2s * rounds).ms()).abs() < 100
+  })
+}
+
+test "a try that's thrown away isolates nobody, but one after an unshelve does" with scenarios {
+  with_daemon("{one_worker} --timeout 2s", () => {
+    for _ in 0..2 { send("bad.example", crash) }
+    wait(1s)
+    send("bad.example", hang)
+    wait(500ms)
+    expect output_of("shelve bad.example --from 3") == "1 shelved\n"
+    wait(3s)
+    expect isolated_sources().is_empty() and is_shelved_as(3, "shelved by the operator")
+
+    _ = output_of("unshelve bad.example")
+    wait(3s)
+    expect isolated_sources() == ["bad.example"]
+    evidence = output_of("report").lines().filter_map(line => line.words().first()?.to_int())
+    expect evidence == [1, 1, 2, 2, 3]
+  })
+}
+
+test "a parser that fails on a shelved complaint is replaced, and nobody's wait is reported"
+    with scenarios {
+  with_sluggish_parser(one_worker, () => {
+    since = checkpoint()
+    send("bad.example", hang)
+    wait(1s)
+    _ = output_of("shelve bad.example")
+    if each(true, false) { _ = output_of("unshelve bad.example") }
+    expect wait_of_calm() > 5s and not since.was_logged("from calm.example")
+
+    // The report has to begin at that complaint, or it would leave out the wait anyway.
+    _ = output_of("unshelve bad.example")
+    for _ in 0..2 { send("bad.example", crash) }
+    wait(1m)
+    expect output_of("report").ends_with("Nobody else was slowed.\n")
+  })
+}
+
+test "a second try is thrown away while its process starts, and two fresh ones follow"
+    with scenarios {
+  with_sluggish_parser("--workers 2 --per-source 2", () => {
+    for _ in 0..2 { send("a", slow_time) }  // Both processes have now had mail.
+    wait(3s)
+    since = checkpoint()
+    send("a", crash)
+    wait(1s)
+    expect output_of("shelve a") == "1 shelved\n" and is_shelved_as(3, "shelved by the operator")
+    _ = output_of("unshelve a")
+    wait(20s)
+    expect since.log_lines().count(line => line.contains("complaint 3 from a")) == 4
+    expect totals("a") == "0 2 1 0 0%"
+  })
+}
+
+test "shelving leaves a failure that's on record, and the waits for its restart" with scenarios {
+  with_sluggish_parser(one_worker, () => {
+    reach_last_restart()
+    expect output_of("shelve bad.example") == "3 shelved\n"
+    wait(10s)
+    expect_slowed(1, 6s)
   })
 }

@@ -4,7 +4,13 @@
 import ./shards { Worker }
 import ./state { Delays, State }
 
-pub data Job { id: Int, source: Text, since: Moment, failures: Size }
+pub data Job { id: Int, source: Text, since: Moment, failures: Size, shelvings: Int }
+
+// Returns false once the complaint has been shelved, even if it has since been brought back.
+// Whatever comes of the job is then thrown away.
+pub fn Job.is_current(self, saved: State) -> Bool {
+  saved.waiting.get(@id)?.shelvings == @shelvings
+}
 
 // The time that a worker spends on a source's complaint and, if that fails, on replacing its
 // parser. `delays` has the waits that have been noticed so far.
@@ -136,7 +142,13 @@ fn Schedule.oldest_job(self, saved: State, name: Str) -> Job? {
     id = row.key()
     if not @running.any((_, job) => job.id == id) {
       waiting = row.value()
-      return Job { id, source: name, since: waiting.since, failures: waiting.failures }
+      return Job {
+        id,
+        source: name,
+        since: waiting.since,
+        failures: waiting.failures,
+        shelvings: waiting.shelvings,
+      }
     }
   }
 
@@ -200,6 +212,7 @@ spec fn Schedule.is_oldest(self, saved: State, job: Job) -> Bool {
     and waiting.source == job.source
     and waiting.since == job.since
     and waiting.failures == job.failures
+    and waiting.shelvings == job.shelvings
     and not @is_running(job.id)
     and every id: Int {
       if id < job.id and saved.waiting.row(id)?.source == job.source { @is_running(id) }

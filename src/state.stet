@@ -47,13 +47,25 @@ pub data Stall { id: Int, delays: Delays }
 // This many of each source's latest stalls are kept: two tries at each complaint in its history.
 const stalls_kept = 40
 
-pub data Waiting { source: Text, since: Moment, charge: Int, failures: Size = 0 }
+pub data Waiting {
+  source: Text,
+  since: Moment,
+  charge: Int,
+  failures: Size = 0,
+  shelvings: Int = 0,  // how often it has been shelved
+}
 
 // `position` counts the parsed complaints from 1, in the order that they were finished.
 pub data Parsed { source: Text, position: Int, report: Text }
 
 // A shelved complaint keeps its `charge` for when it's brought back, but uses no quota meanwhile.
-pub data SetAside { source: Text, charge: Int, reason: Text, is_shelved: Bool = false }
+pub data SetAside {
+  source: Text,
+  charge: Int,
+  reason: Text,
+  is_shelved: Bool = false,
+  shelvings: Int = 0,
+}
 
 pub data WaitingIndexes { source: store.Index<Text> }
 
@@ -316,7 +328,12 @@ fn State.charge(edit self, name: Str, amount: Int) {
 
 fn State.put_aside(edit self, id: Int, waiting: Waiting, reason: Str) {
   @waiting.remove(id)
-  @set_aside.insert(id, SetAside { source: waiting.source, charge: waiting.charge, reason })
+  @set_aside.insert(id, SetAside {
+    source: waiting.source,
+    charge: waiting.charge,
+    reason,
+    shelvings: waiting.shelvings,
+  })
 }
 
 // Sets aside a complaint whose mail can't be read back.
@@ -438,8 +455,17 @@ pub fn State.retry(edit self, id: Int, now: Moment) {
 
   row = @set_aside.get(id) else return
   if row.is_shelved { return }
+  @wait_again(id, row, now)
+}
+
+fn State.wait_again(edit self, id: Int, row: SetAside, now: Moment) {
   @set_aside.remove(id)
-  @waiting.insert(id, Waiting { source: row.source, since: now, charge: row.charge })
+  @waiting.insert(id, Waiting {
+    source: row.source,
+    since: now,
+    charge: row.charge,
+    shelvings: row.shelvings,
+  })
 }
 
 // Shelves a complaint, unless it's parsed or already shelved.
@@ -448,7 +474,7 @@ pub fn State.shelve(edit self, id: Int) {
   row = @set_aside.get(id) else return
   if row.is_shelved { return }
   @charge(row.source, -row.charge)
-  @set_aside.put(id, SetAside { ..row, is_shelved: true })
+  @set_aside.put(id, SetAside { ..row, is_shelved: true, shelvings: row.shelvings + 1 })
 }
 
 // Has a shelved complaint wait again. Returns false if there's no such complaint, or if it would
@@ -460,8 +486,7 @@ pub fn State.unshelve(edit self, id: Int, quota: Int, now: Moment) -> Bool {
   }
 
   @charge(row.source, row.charge)
-  @set_aside.remove(id)
-  @waiting.insert(id, Waiting { source: row.source, since: now, charge: row.charge })
+  @wait_again(id, row, now)
   true
 }
 

@@ -120,8 +120,9 @@ fn work(worker: Worker, settings: parser.Settings, edit retries: backoff.Backoff
   }
 }
 
-// Starts a parser in place of one that failed. Whoever waits for that is held up by the failure.
-fn restart(worker: Worker, settings: parser.Settings, failure: Recorded) -> Parser {
+// Starts a parser in place of one that failed. Whoever waits for that is held up by the failure,
+// unless that was thrown away.
+fn restart(worker: Worker, settings: parser.Settings, failure: Recorded?) -> Parser {
   // Another worker needn't wait to give the complaint its second try.
   Jobs.give_back(worker)
   wake()
@@ -187,18 +188,22 @@ fn mail_of(id: Int) -> List<u8>? {
 fn save_damage(job: Job) {
   claim before State.put_aside_damaged(_, id) { id == job.id }
 
-  database.change(rules.no_caller(), (saved, tx) => {
+  is_set_aside = database.change(rules.no_caller(), (saved, tx) => {
+    if not job.is_current(saved) { return false }
     tx.allow_when_full()
     saved.put_aside_damaged(job.id)
+    true
   })
 
+  if not is_set_aside { return }
   reason = system.unquoted_line(Refusal.damaged_mail.message)
   Log.line("complaint {job.id} from {job.source} is set aside: {reason}")
 }
 
 data Recorded { open: OpenStall, has_isolated: Bool }
 
-fn save(job: Job, worker: Worker, outcome: Outcome) -> Recorded {
+// Returns none if the try is thrown away.
+fn save(job: Job, worker: Worker, outcome: Outcome) -> Recorded? {
   claim before State.record(_, id, on, came, _) {
     id == job.id and on == worker and came == outcome
   }
@@ -208,18 +213,20 @@ fn save(job: Job, worker: Worker, outcome: Outcome) -> Recorded {
     delays: if outcome is :failed(..) { delays_on(worker) } else { Map() },
   }
 
-  recorded = database.change(rules.no_caller(), (saved, tx) => {
+  recorded: Recorded? = database.change(rules.no_caller(), (saved, tx) => {
+    if not job.is_current(saved) { return none }
     tx.allow_when_full()  // Finishing complaints is what frees the memory that waiting ones take.
     if not stall.delays.is_empty() { saved.record_stall(job.source, stall) }
     open = OpenStall { source: job.source, releases: saved.source(job.source).releases, stall }
     Recorded { open, has_isolated: saved.record(job.id, worker, outcome, tx.now) }
   })
 
-  if recorded.has_isolated { Log.line("source {job.source} is isolated") }
+  if recorded?.has_isolated == true { Log.line("source {job.source} is isolated") }
   recorded
 }
 
-fn save_restart(worker: Worker, failure: Recorded) {
+fn save_restart(worker: Worker, recorded: Recorded?) {
+  failure = recorded else return
   delays = delays_on(worker)
   if delays != failure.open.stall.delays {
     database.change(rules.no_caller(), (saved, tx) => {
