@@ -26,12 +26,7 @@ pub fn retry(edit saved: State, source: Str, from: Int, now: Moment) -> Batch {
 pub fn shelve(edit saved: State, source: Str, range: Range, scope: Scope) -> Batch {
   aside = first_set_aside(saved, source, range, is_shelved: false)
   waiting = match scope {
-    :all => saved.waiting
-      .all_with_key(it => it.source, source)
-      .from(range.from)
-      .through(range.to)
-      .limit(batch_size)
-      .keys()
+    :all => saved.first_waiting(source, range, batch_size)
     :aside => List<Int>()
   }
 

@@ -1250,3 +1250,21 @@ test "shelving leaves a failure that's on record, and the waits for its restart"
     expect_slowed(1, 6s)
   })
 }
+
+test "what's brought back is parsed after the source's other mail, even after a restart"
+    with scenarios {
+  with_broken_parser(() => {
+    for _ in 0..5 { send("a.example", arf.sample) }
+    expect output_of("shelve a.example --from 2 --to 4") == "3 shelved\n"
+    expect ids_in("waiting a.example") == [1, 5]
+    expect output_of("unshelve a.example") == "3 waiting again, 0 still shelved\n"
+    send("a.example", arf.sample)
+    expect ids_in("waiting a.example") == [1, 2, 3, 4, 5, 6] and counts("a.example") == "6 0 0"
+
+    kill()
+    remove_file("broken")
+    start([])
+    wait(1s)
+    expect ids_in("results") == [1, 5, 6, 2, 3, 4]
+  })
+}

@@ -1,18 +1,22 @@
 // What the daemon tells its operator.
 import json
 import unicode
+import ./complaints { Range }
 import ./shards { WorkerSet }
 import ./state { Isolation, Parsed, Refusal, SetAside, State, Waiting }
 
 // A list ends once it's this long, and the client asks for the rest.
 const page_bytes = 256 << 10
 
+// The lines of waiting complaints are all short, so their pages are counted in lines.
+const waiting_page_size = 2000
+
 pub fn status(saved: State, quota: Int) -> Text {
   var rows: List<List<Text>> = [
     ["SOURCE", "WORKERS", "ISOLATED", "WAITING", "PARSED", "ASIDE", "SHELVED", "QUOTA"],
   ]
   for (name, source) in saved.sources.all().to_list() {
-    waiting = saved.waiting.count_by(it => it.source, name)
+    waiting = saved.waiting.all_by(it => it.kind).under(name).count()
     parsed = saved.parsed.count_by(it => it.source, name)
     aside = saved.set_aside.count_by(it => it.source, name)
     shelved = saved.set_aside.count_by(it => it.kind, (name, true))
@@ -59,13 +63,9 @@ pub fn results(saved: State, after_position: Int) -> Text {
 
 pub fn waiting(saved: State, source: Str, after_id: Int) -> Text {
   if not saved.sources.has(source) { fail Refusal.unknown_source }
-  var page = ""
-  for row in saved.waiting.all_with_key(it => it.source, source).after(after_id) {
-    page.add(waiting_line(row.key(), row.value()))
-    if page.size >= page_bytes { break }
-  }
-
-  page
+  from = after_id.checked_add(1) else return ""
+  ids = saved.first_waiting(source, Range { from, to: saved.accepted }, waiting_page_size)
+  ids.map(id => waiting_line(id, saved.waiting.get(id) else panic("it was just listed"))).join("")
 }
 
 pub fn set_aside(saved: State, source: Str, after_id: Int) -> Text {

@@ -123,3 +123,5 @@ test "a source's share of its quota is rounded down, even if the quota has been 
 }
 
 expect percent_used(0, 0) == 0
+
+expect waiting(with_sources(["a"]), "a", Int.max_value()) == ""

@@ -26,11 +26,12 @@ pub type Schedule {
 pub fn Schedule.new() -> Schedule { Schedule {} }
 
 // A worker's sources take turns, in the order of their names, so a long backlog doesn't put one
-// ahead of the rest. Each source's oldest complaint goes first.
+// ahead of the rest. Each source's lowest number goes first, but those that were brought back go
+// after all of its others.
 pub fn Schedule.start_next(edit self, saved: State, worker: Worker, now: Moment) -> Job? {
-  // A worker only gets mail from a source that's in its care, and the oldest that no worker has.
+  // A worker only gets mail from a source that's in its care, and the first that no worker has.
   claim if result is some(job) {
-    is_in_care(saved, job.source, worker) and (old self).is_oldest(saved, job)
+    is_in_care(saved, job.source, worker) and (old self).is_first_in_line(saved, job)
   }
 
   // It's never left idle while it could take a complaint.
@@ -92,6 +93,12 @@ pub fn Schedule.delays(edit self, saved: State, worker: Worker, now: Moment) -> 
   var name = ""
   while @first_job_after(saved, worker, name) is some(job) {
     run.note_wait(job, now)
+
+    // One that was brought back may have waited longer than the one that's ahead of it.
+    if @first_of_kind(saved, job.source, is_brought_back: true) is some(back) {
+      run.note_wait(back, now)
+    }
+
     name = job.source
   }
 
@@ -110,7 +117,7 @@ fn Run.note_wait(edit self, waiter: Job, until: Moment) {
 fn Schedule.first_job_after(self, saved: State, worker: Worker, start: Str) -> Job? {
   claim not @has_work_between(saved, worker, start, result?.source)
   claim if result is some(job) {
-    job.source > start and is_in_care(saved, job.source, worker) and @is_oldest(saved, job)
+    job.source > start and is_in_care(saved, job.source, worker) and @is_first_in_line(saved, job)
   }
 
   var name = copy start
@@ -123,20 +130,37 @@ fn Schedule.first_job_after(self, saved: State, worker: Worker, start: Str) -> J
     }
 
     name = try saved.next_waiting_source(name)
-    if saved.source(name).uses(worker) and @oldest_job(saved, name) is some(job) { return job }
+    if saved.source(name).uses(worker) and @first_job_of(saved, name) is some(job) { return job }
   }
 }
 
-fn Schedule.oldest_job(self, saved: State, name: Str) -> Job? {
+fn Schedule.first_job_of(self, saved: State, name: Str) -> Job? {
   claim if result is some(job) {
-    job.source == name and @is_oldest(saved, job)
+    job.source == name and @is_first_in_line(saved, job)
   } else {
     every id: Int { saved.waiting.row(id)?.source != name or @is_running(id) }
   }
 
-  for row in saved.waiting.all_with_key(it => it.source, name) {
+  @first_of_kind(saved, name, is_brought_back: false)
+    else @first_of_kind(saved, name, is_brought_back: true)
+}
+
+fn Schedule.first_of_kind(self, saved: State, name: Str, is_brought_back: Bool) -> Job? {
+  claim if result is some(job) {
+    @can_start(saved, job) and is_of_kind(saved, job.id, name, is_brought_back)
+  }
+
+  claim every id: Int {
+    if is_of_kind(saved, id, name, is_brought_back) and not @is_running(id) {
+      result is some(job) and job.id <= id
+    }
+  }
+
+  for row in saved.waiting.all_with_key(it => it.kind, (name, is_brought_back)) {
     invariant every id: Int {
-      saved.waiting.row(id)?.source != name or _rest.rows_left().has(id) or @is_running(id)
+      not is_of_kind(saved, id, name, is_brought_back)
+        or _rest.rows_left().has(id)
+        or @is_running(id)
     }
 
     id = row.key()
@@ -206,15 +230,31 @@ spec fn Schedule.keeps_other_jobs(self, before: Schedule, worker: Worker) -> Boo
   }
 }
 
-// Whether a job is the oldest of its source's waiting complaints that no worker has.
-spec fn Schedule.is_oldest(self, saved: State, job: Job) -> Bool {
+spec fn is_of_kind(saved: State, id: Int, name: Str, is_brought_back: Bool) -> Bool {
+  saved.waiting.row(id) is some(row)
+    and row.source == name
+    and row.is_brought_back == is_brought_back
+}
+
+// Whether a job is a waiting complaint that no worker has.
+spec fn Schedule.can_start(self, saved: State, job: Job) -> Bool {
   saved.waiting.row(job.id) is some(waiting)
     and waiting.source == job.source
     and waiting.since == job.since
     and waiting.failures == job.failures
     and waiting.shelvings == job.shelvings
     and not @is_running(job.id)
-    and every id: Int {
-      if id < job.id and saved.waiting.row(id)?.source == job.source { @is_running(id) }
+}
+
+// Whether it's also the first of its source's: by number, but with those brought back last.
+spec fn Schedule.is_first_in_line(self, saved: State, job: Job) -> Bool {
+  @can_start(saved, job) and saved.waiting.row(job.id) is some(first) and every id: Int {
+    if saved.waiting.row(id) is some(other) and other.source == job.source and not @is_running(id) {
+      if other.is_brought_back == first.is_brought_back {
+        job.id <= id
+      } else {
+        other.is_brought_back
+      }
     }
+  }
 }

@@ -70,3 +70,40 @@ test "each source's longest wait counts, but only from the start of the run" {
   _ = saved.accept("ab", [], 1 << 30, at(14s))
   expect schedule.delays(saved, :pooled(0), at(15s))["ab"] == 4s
 }
+
+fn bring_back(edit saved: State, id: Int, time: Duration) {
+  saved.shelve(id)
+  expect saved.unshelve(id, 1 << 30, at(time))
+}
+
+test "a complaint that's brought back goes last, even after a failure, until it's set aside" {
+  var saved = with_complaints(Pool { workers: 1, per_source: 1 }, ["a", "a"])
+  bring_back(edit saved, 1, 0s)
+  failures = each(0, 1, 2)
+  for _ in 0..failures {
+    _ = saved.record(1, :pooled(0), :failed(:garbled, is_own: true), at(0s))
+  }
+
+  saved.retry(1, at(0s))
+
+  var schedule = Schedule.new()
+  expect schedule.start_next(saved, :pooled(0), at(0s))?.id == if failures < 2 { 2 } else { 1 }
+}
+
+test "a source with only old mail has its turn, and a free worker doesn't wait for a busy one" {
+  var saved = with_complaints(Pool { workers: 3, per_source: 3 }, ["b", "b", "a"])
+  for id in [1, 3] { bring_back(edit saved, id, 0s) }
+  var schedule = Schedule.new()
+  for number in 0..3 {
+    expect schedule.start_next(saved, :pooled(number), at(0s))?.id == 3 - number
+  }
+}
+
+test "the wait of a complaint that was brought back counts, though newer mail is ahead of it" {
+  var saved = with_complaints(Pool { workers: 1, per_source: 1 }, ["a", "b"])
+  var schedule = Schedule.new()
+  _ = schedule.start_next(saved, :pooled(0), at(0s))
+  bring_back(edit saved, 2, 1s)
+  _ = saved.accept("b", [], 1 << 30, at(4s))
+  expect schedule.delays(saved, :pooled(0), at(5s)) == Map.of_pairs([("b", 4s)])
+}

@@ -53,6 +53,7 @@ pub data Waiting {
   charge: Int,
   failures: Size = 0,
   shelvings: Int = 0,  // how often it has been shelved
+  is_brought_back: Bool = false,
 }
 
 // `position` counts the parsed complaints from 1, in the order that they were finished.
@@ -67,10 +68,13 @@ pub data SetAside {
   shelvings: Int = 0,
 }
 
-pub data WaitingIndexes { source: store.Index<Text> }
+// `kind` is the source, and whether the complaint was brought back.
+pub data WaitingIndexes { kind: store.Index<(Text, Bool)> }
 
 pub WaitingIndexes is store.Indexes<Int, Waiting> {
-  fn add_keys(edit self, _id: Int, waiting: Waiting) { @source.add(waiting.source) }
+  fn add_keys(edit self, _id: Int, waiting: Waiting) {
+    @kind.add((waiting.source, waiting.is_brought_back))
+  }
 }
 
 pub data ParsedIndexes { source: store.Index<Text>, position: store.Index<Int> }
@@ -248,7 +252,17 @@ pub fn State.next_waiting_source(self, name: Str) -> Text? {
     }
   }
 
-  @waiting.all_by(it => it.source).after(name).limit(1).values().first()?.source
+  @waiting.all_by(it => it.kind).after(name).limit(1).values().first()?.source
+}
+
+// Returns the lowest `count` ids of a source's waiting complaints in a range, of either kind.
+pub fn State.first_waiting(self, name: Str, range: Range, count: Size) -> List<Int> {
+  ids = [false, true].flat_map(is_brought_back => {
+    rows = @waiting.all_with_key(it => it.kind, (name, is_brought_back))
+    rows.from(range.from).through(range.to).limit(count).keys()
+  })
+
+  ids.sorted().first_items(count)
 }
 
 // A failure is the source's own if its process had seen no other source's mail.
@@ -465,6 +479,7 @@ fn State.wait_again(edit self, id: Int, row: SetAside, now: Moment) {
     since: now,
     charge: row.charge,
     shelvings: row.shelvings,
+    is_brought_back: row.is_shelved,
   })
 }
 
