@@ -1,3 +1,4 @@
+import ./complaints { SourceName }
 import ./shards { Pool }
 
 const start = Moment.epoch()
@@ -47,4 +48,49 @@ test "an unshelve stops at the first complaint that's too large, though the next
   (quota, count, used) = each((8191, 0, 0), (8192, 1, 4096), (18_191, 1, 4096), (18_192, 2, 9096))
   expect unshelve(edit saved, "a", all, quota, start) == Batch { count, next: none }
   expect saved.source("a").unparsed_bytes == used and saved.count_shelved("a", all) == 3 - count
+}
+
+type Place = waiting | parsed | set_aside | shelved | brought_back
+type End = Int where -1 <= it <= 12
+
+test "a shelve and an unshelve move just their source's complaints in their ranges" (
+  complaints: List<(Bool, Place)>,
+  scope: Scope,
+  ends: [End; 4],
+) {
+  var saved = with_waiting(0), shelved = List<Int>(), count = 0
+  for (is_own, place) in complaints {
+    name: SourceName = if is_own { "a" } else { "ab" }
+    id = saved.accept(name, [], 1 << 30, start)
+    match place {
+      :waiting => {}
+      :parsed => _ = saved.record(id, :separate, :answered(:parsed("1")), start)
+      :set_aside => reject(edit saved, id, "junk")
+      :shelved | :brought_back => saved.shelve(id)
+    }
+
+    if place is :brought_back { expect saved.unshelve(id, 1 << 30, start) }
+    applies = place is :set_aside or (scope is :all and place is :waiting | :brought_back)
+    moves = is_own and ends[0] <= id <= ends[1] and applies
+    if moves { count += 1 }
+    if moves or place is :shelved { shelved.push(id) }
+  }
+
+  expect finish(ends[0], from => shelve(edit saved, "a", Range { from, to: ends[1] }, scope))
+    == count
+  expect shelved_ids(saved) == shelved
+
+  left = shelved.filter(id => not (complaints[id - 1].0 and ends[2] <= id <= ends[3]))
+  back =
+    finish(ends[2], from => unshelve(edit saved, "a", Range { from, to: ends[3] }, 1 << 30, start))
+  expect back == shelved.size - left.size and shelved_ids(saved) == left
+}
+
+fn finish(from: Int, run_batch: fn(Int) -> Batch) -> Int {
+  batch = run_batch(from)
+  batch.count + if batch.next is some(next) { finish(next, run_batch) } else { 0 }
+}
+
+fn shelved_ids(saved: State) -> List<Int> {
+  saved.set_aside.all().to_list().filter_map(((id, row)) => if row.is_shelved { id } else { none })
 }

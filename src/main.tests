@@ -13,6 +13,7 @@ import server/scenarios {
 import ./arf
 import ./complaints { MailSize }
 import ./parser_protocol
+import ./protocol { Request }
 
 const hang = "please hang"
 const crash = "please crash"
@@ -204,6 +205,20 @@ fn try_to_send(source: SourceName, mail: Str) -> Bool {
   })
 }
 
+// The daemon only ends badly if the simulation kills it, or if syncs fail as its store opens.
+fn check_exits(since: scenarios.Checkpoint) {
+  store_did_not_open = since.log_lines().any(line => {
+    line.starts_with("error: ")
+      and (line.contains("it can't be saved now") or line.contains("the journal can't be opened"))
+  })
+
+  for code in since.exit_codes() {
+    expect code == 0
+      or (code == 137 and current_failure() is some(:process_crash(_)))
+      or (code == 1 and store_did_not_open)
+  }
+}
+
 test "whatever fails, each accepted complaint is parsed" with scenarios {
   with_daemon("--workers 2 --per-source 2", () => {
     send("a", arf.sample)
@@ -215,17 +230,7 @@ test "whatever fails, each accepted complaint is parsed" with scenarios {
       sent
     })
 
-    // The daemon only ends badly if the simulation kills it, or if syncs fail as its store opens.
-    store_did_not_open = since.log_lines().any(line => {
-      line.starts_with("error: ")
-        and (line.contains("it can't be saved now") or line.contains("the journal can't be opened"))
-    })
-
-    for code in since.exit_codes() {
-      expect code == 0
-        or (code == 137 and current_failure() is some(:process_crash(_)))
-        or (code == 1 and store_did_not_open)
-    }
+    check_exits(since)
 
     // A complaint may have been saved though its sender wasn't told.
     accepted = 1 + results.count(was_accepted => was_accepted)
@@ -1266,5 +1271,59 @@ test "what's brought back is parsed after the source's other mail, even after a 
     start([])
     wait(1s)
     expect ids_in("results") == [1, 5, 6, 2, 3, 4]
+  })
+}
+
+// Returns the number that a request's reply begins with, or none if it fails.
+fn count_from(request: Request) -> Int? {
+  main_host().run_function(() => {
+    reply = client.call("contain.sock", request) catch _ { return none }
+    reply.cut(' ').0.to_int()
+  })
+}
+
+const every_id = Range { from: 1, to: Int.max_value() }
+
+test "whatever fails, what a shelve or an unshelve printed is on disk, and the quota is right"
+    with scenarios {
+  with_daemon("{one_worker} --quota 400K", () => {
+    for _ in 0..4 { send("a", "junk") }
+    _ = output_of("shelve a --to 1")
+    wait(1s)
+    requests: List<Request> = [
+      :shelve("a", Range { from: 2, to: 4 }, :all),
+      :unshelve("a", Range { from: 1, to: 1 }),
+    ]
+
+    since = checkpoint()
+    printed = simulate(() => tasks.map(requests, request => count_from(request)))
+    check_exits(since)
+    wait(1m)
+    shelved = output_of("aside a").lines().map(line => line.contains(`"shelved":true`))
+    expect shelved.size == 4 and shelved[1] == shelved[2] and shelved[2] == shelved[3]
+    expect printed[0] is none or (printed[0] == 3 and shelved[1])
+    expect printed[1] is none or (printed[1] == 1 and not shelved[0])
+
+    count = shelved.count(is_shelved => is_shelved)
+    expect totals("a") == "0 0 4 {count} {4 - count}%"
+  })
+}
+
+test "shelves, an unshelve, a retry and workers at the same time move each complaint once"
+    with scenarios {
+  with_daemon("--workers 2 --per-source 2 --quota 400K", () => {
+    for mail in ["junk", "junk", hang, "junk"] { send("a", mail) }
+    requests: List<Request> = [
+      :shelve("a", every_id, :all),
+      :shelve("a", every_id, :aside),
+      :unshelve("a", every_id),
+      :retry("a"),
+    ]
+
+    printed = simulate(only: [], () => tasks.map(requests, request => count_from(request)))
+    [some(all), some(aside), some(back), some(_)] = printed else panic("nothing fails")
+    wait(1m)
+    shelved = all + aside - back
+    expect all + aside >= 4 and totals("a") == "0 0 4 {shelved} {4 - shelved}%"
   })
 }
