@@ -46,7 +46,7 @@ None.
 - A complaint counts as brought back, through restarts, until it's parsed or set aside. So after a `retry` it's an ordinary one. It goes to the workers that its source has now, and its failures and its waits count like any other's.
 - A range includes its ends, and numbers that don't apply are skipped, even 0 or negative ones. An unknown source, or `--from` above `--to`, is refused.
 - What either command prints is already on disk, and the log then gives the source and the count. A long one doesn't hold up other sources. If it's cut off, each complaint is either done or untouched, and running it again finishes the job.
-- `shelve` works while the daemon's memory is full, and `unshelve` doesn't.
+- `shelve` can put away one source's flood that has filled the daemon's memory. If several have filled it together, it may fail part way, as `unshelve` does when memory is full. It can be finished once some mail is parsed, or after a restart.
 
 **Sets**
 - A pool has up to 64 workers, up to 4 for each source, and up to 50,000 possible sets.

@@ -1,9 +1,14 @@
 // Splits the commands that move many complaints into batches. Each batch is one change to the saved
 // state, and other writers wait for it.
+import error
+import runtime
 import ./complaints { Range, Scope }
 import ./state { State }
 
-const batch_size = 500
+const max_size = 500
+
+// Moving one complaint takes up to this much memory, until its batch is saved.
+const memory_per_move = 16 << 10
 
 // A parser's reason may be 1 MiB, so a batch also ends once its reasons are this long.
 const batch_bytes = 256 << 10
@@ -11,35 +16,56 @@ const batch_bytes = 256 << 10
 // `count` complaints were moved. The next batch begins at the id `next`, unless this is the last.
 pub data Batch { count: Int, next: Int? }
 
+// Returns how many complaints a batch has the memory for. A flood may have filled it, and a task is
+// then stopped if it takes more than an eighth of what's left below 7/8 of the limit.
+pub fn size_that_fits() -> Size {
+  limit = runtime.read(:memory_limit) else return max_size
+  used = runtime.read(:memory) else return max_size
+
+  // The store holds the moved rows in memory for a while, which can outweigh what shelving frees.
+  // So stop well before the point where it would refuse every request.
+  if runtime.reserve(max(limit, 0) / 32) is none { fail error.new(507, "memory is full") }
+
+  room = (limit / 8 * 7 - used) / 8
+  (room / memory_per_move).clamp(4, max_size)  // Any task may take 64 KiB.
+}
+
 fn batch_of(ids: [Int]) -> Batch { Batch { count: ids.size, next: ids.max().map(id => id + 1) } }
 
 pub fn retry(edit saved: State, source: Str, from: Int, now: Moment) -> Batch {
   ids = saved.set_aside
     .all_with_key(it => it.kind, (source, false))
     .from(from)
-    .limit(batch_size)
+    .limit(max_size)
     .keys()
   for id in ids { saved.retry(id, now) }
   batch_of(ids)
 }
 
-pub fn shelve(edit saved: State, source: Str, range: Range, scope: Scope) -> Batch {
-  aside = first_set_aside(saved, source, range, is_shelved: false)
+pub fn shelve(edit saved: State, source: Str, range: Range, scope: Scope, size: Size) -> Batch {
+  aside = first_set_aside(saved, source, range, size, is_shelved: false)
   waiting = match scope {
-    :all => saved.first_waiting(source, range, batch_size)
+    :all => saved.first_waiting(source, range, size)
     :aside => List<Int>()
   }
 
   // Both lists are taken up to the same id, so a complaint that moves from one to the other between
   // batches isn't missed.
   end = min(aside.last() else range.to, waiting.last() else range.to)
-  ids = (aside + waiting).filter(id => id <= end)
+  ids = (aside + waiting).filter(id => id <= end).sorted().first_items(size)
   for id in ids { saved.shelve(id) }
   batch_of(ids)
 }
 
-pub fn unshelve(edit saved: State, source: Str, range: Range, quota: Int, now: Moment) -> Batch {
-  ids = first_set_aside(saved, source, range, is_shelved: true)
+pub fn unshelve(
+  edit saved: State,
+  source: Str,
+  range: Range,
+  quota: Int,
+  now: Moment,
+  size: Size,
+) -> Batch {
+  ids = first_set_aside(saved, source, range, size, is_shelved: true)
   for count, id in ids {
     if not saved.unshelve(id, quota, now) { return Batch { count, next: none } }
   }
@@ -47,13 +73,19 @@ pub fn unshelve(edit saved: State, source: Str, range: Range, quota: Int, now: M
   batch_of(ids)
 }
 
-fn first_set_aside(saved: State, source: Str, range: Range, is_shelved: Bool) -> List<Int> {
+fn first_set_aside(
+  saved: State,
+  source: Str,
+  range: Range,
+  size: Size,
+  is_shelved: Bool,
+) -> List<Int> {
   rows = saved.set_aside.all_with_key(it => it.kind, (source, is_shelved))
-  var ids = List<Int>(), size = 0
-  for row in rows.from(range.from).through(range.to).limit(batch_size) {
+  var ids = List<Int>(), bytes = 0
+  for row in rows.from(range.from).through(range.to).limit(size) {
     ids.push(row.key())
-    size += row.value().reason.size
-    if size >= batch_bytes { break }
+    bytes += row.value().reason.size
+    if bytes >= batch_bytes { break }
   }
 
   ids

@@ -23,7 +23,7 @@ test "a shelve misses nothing that's retried or set aside between its batches" {
 
   var batch = Batch { count: 0, next: 1 }, count = 0
   while batch.next is some(from) {
-    batch = shelve(edit saved, "a", Range { from, to: 1600 }, :all)
+    batch = shelve(edit saved, "a", Range { from, to: 1600 }, :all, 500)
     count += batch.count
     for id in 1..=1600 {
       if saved.waiting.has(id) { reject(edit saved, id, "junk") } else { saved.retry(id, start) }
@@ -36,27 +36,29 @@ test "a shelve misses nothing that's retried or set aside between its batches" {
 test "complaints with long reasons are shelved a few at a time" {
   var saved = with_waiting(4)
   for id in 1..=3 { reject(edit saved, id, "x".repeat(200_000)) }
-  expect shelve(edit saved, "a", Range { from: 1, to: 4 }, :all) == Batch { count: 2, next: 3 }
+  expect shelve(edit saved, "a", Range { from: 1, to: 4 }, :all, 500) == Batch { count: 2, next: 3 }
 }
 
 test "an unshelve stops at the first complaint that's too large, though the next would fit" {
   var saved = with_waiting(1)
   for size in [5000, 0] { _ = saved.accept("a", "x".repeat(size), 1 << 30, start) }
   all = Range { from: 1, to: 3 }
-  _ = shelve(edit saved, "a", all, :all)
+  _ = shelve(edit saved, "a", all, :all, 500)
 
   (quota, count, used) = each((8191, 0, 0), (8192, 1, 4096), (18_191, 1, 4096), (18_192, 2, 9096))
-  expect unshelve(edit saved, "a", all, quota, start) == Batch { count, next: none }
+  expect unshelve(edit saved, "a", all, quota, start, 500) == Batch { count, next: none }
   expect saved.source("a").unparsed_bytes == used and saved.count_shelved("a", all) == 3 - count
 }
 
 type Place = waiting | parsed | set_aside | shelved | brought_back
+type BatchSize = Int where 1 <= it <= 4
 type End = Int where -1 <= it <= 12
 
 test "a shelve and an unshelve move just their source's complaints in their ranges" (
   complaints: List<(Bool, Place)>,
   scope: Scope,
   ends: [End; 4],
+  size: BatchSize,
 ) {
   var saved = with_waiting(0), shelved = List<Int>(), count = 0
   for (is_own, place) in complaints {
@@ -76,13 +78,15 @@ test "a shelve and an unshelve move just their source's complaints in their rang
     if moves or place is :shelved { shelved.push(id) }
   }
 
-  expect finish(ends[0], from => shelve(edit saved, "a", Range { from, to: ends[1] }, scope))
+  expect finish(ends[0], from => shelve(edit saved, "a", Range { from, to: ends[1] }, scope, size))
     == count
   expect shelved_ids(saved) == shelved
 
   left = shelved.filter(id => not (complaints[id - 1].0 and ends[2] <= id <= ends[3]))
-  back =
-    finish(ends[2], from => unshelve(edit saved, "a", Range { from, to: ends[3] }, 1 << 30, start))
+  back = finish(
+    ends[2],
+    from => unshelve(edit saved, "a", Range { from, to: ends[3] }, 1 << 30, start, size),
+  )
   expect back == shelved.size - left.size and shelved_ids(saved) == left
 }
 

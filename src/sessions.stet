@@ -60,19 +60,19 @@ fn read_mail(edit connection: listener.Connection, source: Str, size: MailSize) 
   connection.read_exact(size)
 }
 
+// A request that changes the state mustn't hold an earlier one, whose rows would stay in memory.
 fn answer(request: Request, mail: [u8], quota: Int) -> List<u8> {
-  latest = database.state()
   text = match request {
     :submit(source, _) => submit(source, mail, quota)
-    :status => store.read_state(latest, saved => reports.status(saved, quota))
-    :report => store.read_state(latest, saved => reports.isolations(saved))
-    :show(id) => store.read_state(latest, saved => reports.complaint(saved, id))
+    :status => store.read_state(database.state(), saved => reports.status(saved, quota))
+    :report => store.read_state(database.state(), saved => reports.isolations(saved))
+    :show(id) => store.read_state(database.state(), saved => reports.complaint(saved, id))
     :mail(id) => return state.read_mail(id) else fail Refusal.unknown_complaint
-    :results(after) => store.read_state(latest, saved => reports.results(saved, after))
+    :results(after) => store.read_state(database.state(), saved => reports.results(saved, after))
     :waiting(source, after) =>
-      store.read_state(latest, saved => reports.waiting(saved, source, after))
+      store.read_state(database.state(), saved => reports.waiting(saved, source, after))
     :aside(source, after) =>
-      store.read_state(latest, saved => reports.set_aside(saved, source, after))
+      store.read_state(database.state(), saved => reports.set_aside(saved, source, after))
     :retry(source) => retry(source)
     :shelve(source, range, scope) => shelve(source, range, scope)
     :unshelve(source, range) => unshelve(source, range, quota)
@@ -105,9 +105,9 @@ fn shelve(source: Str, range: Range, scope: Scope) -> Text {
   check_range(range)
   to = min(range.to, database.state().accepted)  // So it ends even during a flood.
   count = in_batches(range.from, from => {
-    database.change(rules.no_caller(), (saved, tx) => {
-      tx.allow_when_full()  // It frees the memory that waiting complaints take.
-      batches.shelve(edit saved, source, Range { from, to }, scope)
+    size = batches.size_that_fits()
+    database.change(rules.no_caller(), (saved, _) => {
+      batches.shelve(edit saved, source, Range { from, to }, scope, size)
     })
   })
 
@@ -120,8 +120,9 @@ fn unshelve(source: Str, range: Range, quota: Int) -> Text {
   check_range(range)
   var left = 0
   count = in_batches(range.from, from => {
+    size = batches.size_that_fits()
     (batch, shelved) = database.change(rules.no_caller(), (saved, tx) => {
-      moved = batches.unshelve(edit saved, source, Range { ..range, from }, quota, tx.now)
+      moved = batches.unshelve(edit saved, source, Range { ..range, from }, quota, tx.now, size)
       (moved, saved.count_shelved(source, range))
     })
 

@@ -73,8 +73,8 @@ def check_backlog(limit, size):
         work_off(daemon, 21)
 
 
-# So many complaints wait that no more are accepted, and their results still have to be saved.
-def check_full(limit):
+# Has these sources send in turns until memory is full, and returns how many were accepted.
+def fill(sources):
     def submit_until_refused(source):
         count = 0
         with connect() as stream:
@@ -83,10 +83,33 @@ def check_full(limit):
         assert b"memory is full" in reply, reply
         return count
 
+    with concurrent.futures.ThreadPoolExecutor(16) as threads:
+        return sum(threads.map(submit_until_refused, sources))
+
+
+# So many complaints wait that no more are accepted, and their results still have to be saved.
+def check_full(limit):
     with serving(f"full-{limit}", STET_MEMORY=limit) as daemon:
-        with concurrent.futures.ThreadPoolExecutor(16) as threads:
-            accepted = sum(threads.map(submit_until_refused, range(16)))
-        work_off(daemon, accepted)
+        work_off(daemon, fill(range(16)))
+
+
+def shelve(source):
+    with connect() as stream:
+        return call(stream, f"shelve {source:a>255} 1 {1 << 40} all").decode()
+
+
+def check_shelving(limit):
+    with serving(f"one-flood-{limit}", STET_MEMORY=limit):
+        accepted = fill([0] * 16)
+        assert shelve(0) == f"{accepted} shelved\n"
+
+    # Shelving one of many floods frees too little to go on, but mustn't bring the daemon to a halt.
+    with serving(f"many-floods-{limit}", STET_MEMORY=limit) as daemon:
+        accepted = fill(range(16))
+        for source in range(16):
+            reply = shelve(source)
+            assert reply.endswith((" shelved\n", "may have been saved\n", "memory is full\n")), reply
+        work_off(daemon, accepted - total("SHELVED"))
 
 
 def work_off(daemon, count):
@@ -102,3 +125,4 @@ os.chmod("parser", 0o755)
 for limit, size in [("48M", 2 << 20), ("128M", 8 << 20), ("256M", 16 << 20)]:
     check_backlog(limit, size)
 check_full("48M")
+check_shelving("48M")
