@@ -53,7 +53,7 @@ pub fn shelve(edit saved: State, source: Str, range: Range, scope: Scope, size: 
   // batches isn't missed.
   end = min(aside.last() else range.to, waiting.last() else range.to)
   ids = (aside + waiting).filter(id => id <= end).sorted().first_items(size)
-  for id in ids { saved.shelve(id) }
+  saved.shelve_each(ids)
   batch_of(ids)
 }
 
@@ -66,11 +66,8 @@ pub fn unshelve(
   size: Size,
 ) -> Batch {
   ids = first_set_aside(saved, source, range, size, is_shelved: true)
-  for count, id in ids {
-    if not saved.unshelve(id, quota, now) { return Batch { count, next: none } }
-  }
-
-  batch_of(ids)
+  count = saved.unshelve_each(ids, quota, now)
+  if count < ids.size { Batch { count, next: none } } else { batch_of(ids) }
 }
 
 fn first_set_aside(

@@ -17,6 +17,10 @@ import ./workers
 claim never uses State.record except [workers.save]
 claim never uses State.release except [sessions.release]
 
+// Only the operator's commands shelve a complaint, or bring it back.
+claim never uses State.shelve except [sessions.shelve]
+claim never uses State.unshelve except [sessions.unshelve]
+
 // Whatever reads mail is told if it's damaged, and only a worker sets it aside for that.
 claim never uses State.mail_of except [state.read_mail]
 claim never uses State.put_aside_damaged except [workers.save_damage]

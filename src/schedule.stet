@@ -9,6 +9,8 @@ pub data Job { id: Int, source: Text, since: Moment, failures: Size, shelvings: 
 // Returns false once the complaint has been shelved, even if it has since been brought back.
 // Whatever comes of the job is then thrown away.
 pub fn Job.is_current(self, saved: State) -> Bool {
+  claim result == (saved.waiting.row(@id) is some(row) and row.shelvings == @shelvings)
+
   saved.waiting.get(@id)?.shelvings == @shelvings
 }
 

@@ -22,6 +22,7 @@ pub State is saved_state.Stored {
       proved require if before.is_valid() { after.keeps_mail_of(before) }
       proved require if before.is_valid() { after.keeps_results_of(before) }
       proved require if before.is_valid() { after.clears_released_since(before) }
+      proved require if before.is_valid() { after.keeps_shelf_of(before) }
     }
   }
 }
@@ -125,6 +126,28 @@ spec fn State.charge_of(self, id: Int) -> Int? {
 
 spec fn State.is_shelved(self, id: Int) -> Bool {
   @set_aside.row(id) is some(row) and row.is_shelved
+}
+
+// A shelved complaint stays as it is until it's brought back, with two fresh tries. No other comes
+// to count as brought back, and that lasts for as long as it waits. Each shelving is counted, so a
+// try from before it can always be told from one that began after it.
+spec fn State.keeps_shelf_of(self, before: State) -> Bool {
+  every id: Int {
+    (if before.is_shelved(id) {
+      @set_aside.row(id) == before.set_aside.row(id) or @waiting.row(id)?.failures == 0
+    })
+      and (if @waiting.row(id) is some(row) {
+        row.is_brought_back
+          == (before.is_shelved(id) or before.waiting.row(id)?.is_brought_back == true)
+      })
+      and if before.shelvings_of(id) is some(earlier) and @shelvings_of(id) is some(count) {
+        count == earlier + Int(@is_shelved(id) and not before.is_shelved(id))
+      }
+  }
+}
+
+spec fn State.shelvings_of(self, id: Int) -> Int? {
+  @waiting.row(id)?.shelvings else @set_aside.row(id)?.shelvings
 }
 
 // A change only touches the mail of complaints that it accepts.
@@ -256,6 +279,19 @@ spec fn State.moves_only(self, before: State, id: Int) -> Bool {
   @waiting.differs_only_at(before.waiting, id)
     and @parsed.differs_only_at(before.parsed, id)
     and @set_aside.differs_only_at(before.set_aside, id)
+}
+
+spec fn State.is_unmoved(self, before: State, id: Int) -> Bool {
+  @waiting.row(id) == before.waiting.row(id) and @set_aside.row(id) == before.set_aside.row(id)
+}
+
+// Nobody is isolated or released, and the failures on record stay as they are.
+spec fn State.keeps_blame_of(self, before: State) -> Bool {
+  identical(@histories, before.histories)
+    and identical(@stalls, before.stalls)
+    and every name: Text {
+      identical(@sources.row(name)?.isolation, before.sources.row(name)?.isolation)
+    }
 }
 
 // Tries on the separate worker don't count, nor do failures that other mail may have caused.

@@ -186,7 +186,7 @@ fn mail_of(id: Int) -> List<u8>? {
 }
 
 fn save_damage(job: Job) {
-  claim before State.put_aside_damaged(_, id) { id == job.id }
+  claim before State.put_aside_damaged(saved, id) { id == job.id and waits_unshelved(saved, job) }
 
   is_set_aside = database.change(rules.no_caller(), (saved, tx) => {
     if not job.is_current(saved) { return false }
@@ -208,6 +208,12 @@ fn save(job: Job, worker: Worker, outcome: Outcome) -> Recorded? {
     id == job.id and on == worker and came == outcome
   }
 
+  // A try leaves no trace if its complaint was shelved meanwhile, and otherwise it's recorded.
+  claim before State.record(saved, _, _, _, _) { waits_unshelved(saved, job) }
+  claim before State.record_stall(saved, _, _) { waits_unshelved(saved, job) }
+  claim if succeeds and result is none { Job.is_current returned false }
+  claim if succeeds and result is not none { State.record called }
+
   stall = Stall {
     id: job.id,
     delays: if outcome is :failed(..) { delays_on(worker) } else { Map() },
@@ -225,7 +231,14 @@ fn save(job: Job, worker: Worker, outcome: Outcome) -> Recorded? {
   recorded
 }
 
+// Whether a job's complaint is waiting, and hasn't been shelved since the job was given out.
+spec fn waits_unshelved(saved: State, job: Job) -> Bool {
+  saved.waiting.row(job.id) is some(row) and row.shelvings == job.shelvings
+}
+
 fn save_restart(worker: Worker, recorded: Recorded?) {
+  claim if recorded is none { State.close_stall never called }
+
   failure = recorded else return
   delays = delays_on(worker)
   if delays != failure.open.stall.delays {
