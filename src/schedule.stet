@@ -2,7 +2,7 @@
 // is saved: a complaint stays waiting in the saved state until it has an outcome, so a restart just
 // runs it again.
 import ./shards { Worker }
-import ./state { Delays, State }
+import ./state { Delays, Source, State }
 
 pub data Job { id: Int, source: Text, since: Moment, failures: Size, shelvings: Int }
 
@@ -23,6 +23,7 @@ pub type Schedule {
   runs: Map<Worker, Run> = Map(),
   last_served: Map<Worker, Text> = Map(),
   last_finished: Map<Worker, Moment> = Map(),
+  idle: Set<Worker> = Set(),  // those that have asked for a job, and are still without one
 }
 
 pub fn Schedule.new() -> Schedule { Schedule {} }
@@ -49,20 +50,28 @@ pub fn Schedule.start_next(edit self, saved: State, worker: Worker, now: Moment)
   claim @keeps_other_jobs(old self, worker)
 
   last = @last_served.get(worker) else ""
+  @idle.add(worker)
   job = try (@first_job_after(saved, worker, last) else @first_job_after(saved, worker, ""))
 
-  // Until this worker was free, the job was waiting for any of its source's others too.
-  if @last_finished.get(worker) is some(free_at) {
-    source = saved.source(job.source)
+  // Until one of its source's workers was free, the job was waiting for any of the others too.
+  source = saved.source(job.source)
+  if @first_free_at(source) is some(free_at) {
     for other, edit run in @runs {
       if source.uses(other) { run.note_wait(job, free_at) }
     }
   }
 
+  @idle.swap_remove(worker)
   @last_served[worker] = job.source
   @running[worker] = job
   @begin_run(worker, now)
   job
+}
+
+fn Schedule.first_free_at(self, source: Source) -> Moment? {
+  @idle
+    .filter_map(worker => if source.uses(worker) { copy @last_finished.get(worker) } else { none })
+    .min()
 }
 
 // Has only the waits from now on count against the job that a worker has.

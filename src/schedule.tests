@@ -107,3 +107,18 @@ test "the wait of a complaint that was brought back counts, though newer mail is
   _ = saved.accept("b", [], 1 << 30, at(4s))
   expect schedule.delays(saved, :pooled(0), at(5s)) == Map.of_pairs([("b", 4s)])
 }
+
+test "a wait for a try that's thrown away isn't a neighbor's fault, if a worker was free" {
+  var saved = with_complaints(Pool { workers: 3, per_source: 3 }, ["flood", "victim"])
+  var schedule = Schedule.new()
+  for number in 0..3 {
+    schedule.finish(:pooled(number), at(0s))
+    _ = schedule.start_next(saved, :pooled(number), at(0s))
+  }
+
+  bring_back(edit saved, 2, 1s)
+  expect schedule.start_next(saved, :pooled(2), at(1s)) is none
+  schedule.finish(:pooled(1), at(3s))
+  expect schedule.start_next(saved, :pooled(1), at(3s))?.id == 2
+  expect schedule.delays(saved, :pooled(0), at(5s)).is_empty()
+}
