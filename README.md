@@ -17,16 +17,26 @@ Complaints arrive on a Unix socket, each labeled with its source. Every source g
 |-|-|
 | `serve` | Runs the daemon until SIGTERM. It saves everything in `--data FOLDER` (data), and logs to standard error |
 | `submit SOURCE [FILE...]` | Sends each file, or standard input, as a complaint. Prints `accepted ID` once it's on disk |
-| `status` | Lists each source's workers, whether it's isolated, and its complaints waiting, parsed and set aside |
+| `status` | Lists each source's workers, whether it's isolated, its complaints waiting, parsed and set aside, how many of the last are shelved, and the share of its quota that's used |
 | `report` | Says why each isolated source was isolated, and who else it slowed |
 | `release SOURCE` | Moves an isolated source back to its own workers |
 | `results [--after POSITION]` | Prints the parsed complaints as lines of JSON, in the order that they were finished |
 | `show ID`, `mail ID` | Print where a complaint stands, or its mail |
-| `aside SOURCE`, `retry SOURCE` | List a source's complaints that were set aside, or have them wait again |
+| `waiting SOURCE` | Lists a source's waiting complaints, each with the time that it began to wait |
+| `aside SOURCE`, `retry SOURCE` | List a source's complaints that were set aside, or have those that aren't shelved wait again |
+| `shelve SOURCE [--from ID] [--to ID] [--aside]` | Shelves a source's waiting and set-aside complaints, or with `--aside` only the set-aside ones |
+| `unshelve SOURCE [--from ID] [--to ID]` | Has shelved complaints wait again, lowest number first, up to half of the source's quota |
 
 All take `--socket PATH` (contain.sock). Whoever can write to the socket can give any label and run any command, and the umask decides who that is. `contain serve --help` lists the daemon's options: the pool, each parser's time and memory, and each source's quota. Choose the pool before the first start, since a data folder keeps it.
 
 The daemon's own memory is limited by its container, or by `STET_MEMORY`. Give it at least 48M, and 256M or more to take in the largest mail. Each waiting complaint takes up to about 400 bytes, so a flood of small ones can take 100 MB before it meets the default quota.
+
+### Shelving a flood
+A source's good mail can be stuck behind its own flood, or locked out by a full quota. `shelve` puts that mail away: it's kept as set aside, uses no quota, and has `"shelved":true` in `show` and `aside`. A try that's under way is thrown away. Once the parser is fixed, run `unshelve`, and again as the mail is parsed, until it prints `0 still shelved`. What's brought back goes after the source's other mail.
+
+If either command is cut off, run it again to finish the job.
+
+A data folder from before there was shelving opens with nothing shelved. Back it up first, since the older build refuses it afterward. That first start reads the record of each set-aside complaint, though not its mail, and stops if one is damaged.
 
 ### Damaged mail
 A complaint whose mail is damaged on disk is set aside as `the saved mail is damaged`, and `mail` fails with those words. Stop the daemon, put the file back from a backup, start it and `retry` the source. The store checks its files in blocks, and small pieces of mail share one. So one bad byte can also make the complaints that arrived just before or after it unreadable, and those are set aside in the same way.
@@ -34,7 +44,7 @@ A complaint whose mail is damaged on disk is set aside as `the saved mail is dam
 This has two limits. Damage to the journal, or a file that's cut short, keeps the daemon from starting. And damage can keep it from saving that a complaint is set aside, which then stays waiting while its worker pauses. The store can't merge a damaged file, and its log warns that it will in time stop saving mail and results, so restore the file soon.
 
 ### The socket
-A request is one line: `submit SOURCE SIZE` followed by SIZE bytes of mail, `status`, `report`, `release SOURCE`, `show ID`, `mail ID`, `retry SOURCE`, `results AFTER_POSITION` or `aside SOURCE AFTER_ID`. The last two give one page, which is empty at the end. The reply is a line `ok SIZE` followed by SIZE bytes, or a line `error MESSAGE`. A connection can carry many requests.
+A request is one line: `submit SOURCE SIZE` followed by SIZE bytes of mail, `status`, `report`, `release SOURCE`, `show ID`, `mail ID`, `retry SOURCE`, `shelve SOURCE FROM TO all`, `shelve SOURCE FROM TO aside`, `unshelve SOURCE FROM TO`, `results AFTER_POSITION`, `waiting SOURCE AFTER_ID` or `aside SOURCE AFTER_ID`. The last three give one page, which is empty at the end. The reply is a line `ok SIZE` followed by SIZE bytes, or a line `error MESSAGE`. A connection can carry many requests.
 
 ### Your own parser
 The built-in parser reads ARF (RFC 5965). To run another, pass `--parser PROGRAM`. It reads a line `ID SIZE` and then SIZE bytes of mail, writes one line, `ID parsed JSON` or `ID rejected REASON`, and does so again until its input ends. It mustn't print anything else there, so keep the mail's line breaks out of REASON. Each new process first has to answer a sample report twice, with ID 0. It gets only basic environment variables, such as PATH and HOME.
@@ -56,17 +66,20 @@ This one hangs on demand, to show a flood. Stop the first daemon before you try 
 - Every accepted complaint is parsed, waiting or set aside, and only one of those.
 - A complaint keeps its source and its mail. Once it's parsed, it stays parsed, with the same result.
 - No two results have the same position, and a new one comes after all the earlier ones.
-- What a source has used of its quota is what its waiting and set-aside complaints add up to, and a complaint's share never changes until it's parsed.
+- What a source has used of its quota is what its waiting and set-aside complaints add up to, less the shelved ones, and a complaint's share never changes until it's parsed.
+- A shelved complaint stays just as it is until it waits again, with two fresh tries. It then counts as brought back for as long as it waits, and no other complaint does.
 - An isolated source has three different complaints of its own on record as failures.
 - A release clears the source's record of failures, and of whom it slowed.
 
 **Of the functions that make today's decisions:**
 - `State.accept` refuses a complaint only if its source is over its quota or would be the 5,001st. Otherwise the complaint waits, and `State.mail_of` gives back its mail byte for byte.
-- The scheduler gives a pooled worker only the mail of its own sources that aren't isolated, and the separate worker only that of isolated ones. A worker that asks gets a complaint if it could take any. Its sources take turns, each with its oldest complaint that no other worker has.
+- The scheduler gives a pooled worker only the mail of its own sources that aren't isolated, and the separate worker only that of isolated ones. A worker that asks gets a complaint if it could take any. Its sources take turns, each with its lowest-numbered waiting complaint that no other worker has, but with those that were brought back last. So it never gives out a shelved one.
 - A worker sends its parser only the complaint that the scheduler gave it, and a second try goes to a process that has had no other. A failure is marked as the source's own just when that process hadn't been asked about another source's mail.
 - A worker sets a complaint aside as damaged only if reading its mail has just said so, and gives a parser only mail that was read whole. Setting it aside moves no other complaint, and changes nothing that's saved about any source.
 - An answer is only taken if it begins with the random ID that was drawn for its question.
-- Recording a try parses the complaint, sets it aside or leaves it for a second try, as NOTES.md says, and moves no other. A retry has it wait again.
+- Recording a try parses the complaint, sets it aside or leaves it for a second try, as NOTES.md says, and moves no other. A retry has it wait again, unless it's shelved.
+- If a complaint has been shelved since a worker took it, that try isn't recorded and its waits aren't either, even if the complaint is back.
+- Shelving a complaint gives it the reason that NOTES.md says. Bringing one back succeeds just when it's shelved and leaves half of its source's quota free. Neither moves another complaint, isolates or releases anyone, or changes the failures on record, and only the two commands call them.
 - Recording a try isolates the complaint's source exactly when NOTES.md's rule says so, including the comparison with its neighbors. It never isolates another source, or releases one.
 - The last 40 failures that held up others are kept for each source's report. Adding a restart's waits changes no other failure's, and doesn't add a failure that was already on record.
 
@@ -79,6 +92,7 @@ Two rules are also checked on every change as the daemon runs: a source keeps it
 - Telling that a parser has failed, that a try which a stop cuts off doesn't count, and that a paused worker comes back. So that a flood does get isolated is only tested from end to end.
 - That a parser which prints more than its answer is replaced before its next complaint.
 - Who was slowed and for how long, by a try or by the restart after it, and all that the commands print.
+- Which complaints `shelve` and `unshelve` pick, in what order, and that the restart after a try that's thrown away isn't reported. That a long one holds nobody up and can be finished after a kill, and that an older data folder opens (test/shelve.py).
 - Which set is shared once all are in use, and that the load is spread evenly.
 - The ARF parser, both protocols, the options, the limits on names and sizes, and the pace of a source's mail. That includes mail's way from the socket to `State.accept`, and from the store to a parser or to `mail`.
 - Real parsers that hang, crash or run out of memory, and that none outlives the daemon or gets its environment (test/flood.py). Hundreds of sources and the largest mail (test/load.py). A daemon that's short of memory (test/memory.py), and reports that quote deeply nested spam (test/quoted_spam.py).
