@@ -1,7 +1,7 @@
 # Notes
 
 ## Open questions about the spec
-None.
+- **May `relabel` take away what a source is isolated for?** The ticket has no refusal for this. But the source would stay isolated for another's mail, against rule 4, or else be released though the operator hadn't asked. So for now that one case is refused, and works after a `release`. Should `relabel` release the source itself?
 
 ## Rules that must always hold
 1. No two sources get the same full set of workers while unused sets remain.
@@ -12,8 +12,10 @@ None.
 6. A source's mail only reaches its own workers, or the separate worker once it's isolated, so it can't stall everybody.
 7. A line that a parser writes without having read a question is never saved as that complaint's result.
 8. A complaint whose saved mail is damaged never counts against its source, and never holds up other complaints.
-9. A shelved complaint stays shelved, with its mail, until the operator brings it back. No try begins on it, and no earlier try changes it.
+9. A shelved complaint stays shelved, with its mail, until the operator brings it back. No try begins on it, and no earlier try changes it. A `relabel` changes only its source.
 10. A source's quota use is exactly what its waiting and set-aside complaints add up to, less the shelved ones.
+11. Only `relabel` changes a complaint's source, and it moves no other complaint.
+12. A `relabel` that's refused changes nothing.
 
 ## Other rules
 **Complaints**
@@ -47,6 +49,17 @@ None.
 - A range includes its ends, and numbers that don't apply are skipped, even 0 or negative ones. An unknown source, or `--from` above `--to`, is refused.
 - What either command prints is already on disk, and the log then gives the source and the count. A long one doesn't hold up other sources. If it's cut off, each complaint is either done or untouched, and running it again finishes the job.
 - `shelve` can put away one source's flood that has filled the daemon's memory. If several have filled it together, it may fail part way, as `unshelve` does when memory is full. It can be finished once some mail is parsed, or after a restart.
+
+**Relabeling**
+- A relabeled complaint keeps all but its source: its number, mail, `since`, reason and tries left, and whether it's shelved or brought back. A waiting one takes its place by number among the new source's.
+- Its share of the quota goes with it, and may fill the new source's whole quota, even if it was brought back. A shelved one always fits, even if that source is past its quota.
+- The first of these that applies refuses it: an unknown number, an unknown source, a parsed complaint, no room in the new source's quota, and last `that complaint's source is isolated for it, so release the source first`. That one applies if the source's report would be left with fewer than three failed complaints.
+- Naming the source that it already has changes nothing, and only a parsed complaint is refused that.
+- What it prints is already on disk, and the log then gives the number and both sources. The old source stays in `status`, with its workers.
+- If a complaint has another source by the time that its try ends, the try is thrown away, as after a `shelve`. The new source's workers wait for it to end. Mail that hadn't yet been sent to the old source's parser isn't sent.
+- It neither isolates nor releases. The complaint's earlier tries, and the waits that they caused, leave the old source's record and its report. They don't join the new source's.
+- Once a source has lost a complaint, a process that had already been given its mail may have seen another source's. So that process's failure on a later complaint doesn't count, though the second try does. Failures of other complaints that are already on record stay.
+- In `report`, the new source has waited for the complaint only since the `relabel`.
 
 **Sets**
 - A pool has up to 64 workers, up to 4 for each source, and up to 50,000 possible sets.
