@@ -47,6 +47,8 @@ type Command =
   | shelve(source: SourceName, Shelve)
   // have shelved complaints wait again, up to half of the source's quota
   | unshelve(source: SourceName, Unshelve)
+  // give an unparsed complaint to the source that it really came from
+  | relabel(id: Int, source: SourceName)
   | release(source: SourceName)  // move an isolated source back to its workers
   | parse                        // be a parser process, as the daemon's workers are
 
@@ -115,6 +117,7 @@ fn main() {
     }
     :unshelve(source, ends) =>
       io.write_stdout(client.call(socket, :unshelve(source, range_of(ends.from, ends.to))))
+    :relabel(id, source) => io.write_stdout(client.call(socket, :relabel(id, source)))
     :release(source) => io.write_stdout(client.call(socket, :release(source)))
   }
 }

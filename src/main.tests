@@ -1035,8 +1035,8 @@ test "a source's waiting complaints are listed, each with the time that it began
 const one_worker = "--workers 1 --per-source 1"
 
 // Runs a daemon whose parser fails the sample, so that everything stays waiting.
-fn with_broken_parser(scene: fn()) {
-  with_daemon(one_worker, () => {
+fn with_broken_parser(scene: fn(), options: Str = "") {
+  with_daemon("{one_worker} {options}", () => {
     write_file("broken", "")
     start([])
     scene()
@@ -1325,5 +1325,122 @@ test "shelves, an unshelve, a retry and workers at the same time move each compl
     wait(1m)
     shelved = all + aside - back
     expect all + aside >= 4 and totals("a") == "0 0 4 {shelved} {4 - shelved}%"
+  })
+}
+
+fn relabel(id: Int, source: Str) { expect output_of("relabel {id} {source}") == "relabeled\n" }
+
+fn restart_with_working_parser() {
+  kill()
+  remove_file("broken")
+  start([])
+  wait(1s)
+}
+
+// Returns each result's id and source, in order.
+fn parsed_labels() -> List<Text> {
+  output_of("results").lines().map(line => {
+    result = json.parse(line)
+    "{result.at("id").int()} {result.at("source").text()}" catch _ { panic("a result has both") }
+  })
+}
+
+test "a relabeled complaint waits among its new source's, with its mail and its share of the quota"
+    with scenarios {
+  with_broken_parser(options: "--quota 40K", scene: () => {
+    for source in ["a.example", "a.example", "a.example", "b.example"] {
+      send(source, arf.sample)
+      wait(1s)
+    }
+
+    expect column("QUOTA").values() == ["30%", "10%"]
+    listed = output_of("waiting a.example").lines()[1].replace("a.example", "b.example")
+    since = checkpoint()
+    relabel(2, "B.Example")
+    expect since.was_logged("complaint 2 is relabeled from a.example to b.example")
+    for _ in 0..2 {
+      expect ids_in("waiting a.example") == [1, 3] and ids_in("waiting b.example") == [2, 4]
+      expect output_of("waiting b.example").starts_with(listed)
+      expect output_of("show 2") == `{"id":2,"source":"b.example","state":"waiting"}` + "\n"
+      expect column("QUOTA").values() == ["20%", "20%"] and output_of("mail 2") == arf.sample
+      kill()
+      start([])
+    }
+
+    restart_with_working_parser()
+    expect parsed_labels() == ["1 a.example", "2 b.example", "3 a.example", "4 b.example"]
+  })
+}
+
+test "a set-aside complaint is relabeled with its reason, and a parsed one is refused"
+    with scenarios {
+  with_daemon("{one_worker} --quota 40K", () => {
+    send("a.example", "plain text")
+    send("b.example", arf.sample)
+    wait(1s)
+    listed = output_of("aside a.example").replace("a.example", "b.example")
+    relabel(1, "b.example")
+    expect output_of("aside a.example") == "" and output_of("aside b.example") == listed
+    expect ids_in("aside b.example") == [1] and column("QUOTA").values() == ["0%", "10%"]
+    expect output_of("retry a.example") == "0 waiting again\n"
+    expect output_of("retry b.example") == "1 waiting again\n"
+
+    results = output_of("results")
+    for source in ["a.example", "b.example"] {
+      expect refusal_of("relabel 2 {source}").contains("that complaint is already parsed")
+    }
+
+    expect refusal_of("relabel 2 nobody.example").contains("there's no such source")
+    expect output_of("results") == results
+  })
+}
+
+test "a full quota refuses a relabel, unless the complaint is shelved or is already that source's"
+    with scenarios {
+  with_broken_parser(options: "--quota 8K", scene: () => {
+    for source in ["a.example", "b.example", "b.example"] { send(source, "mail") }
+    status = output_of("status")
+    expect refusal_of("relabel 1 b.example").contains("this source has too much unparsed mail")
+    expect output_of("status") == status
+    relabel(2, "b.example")
+    expect output_of("status") == status
+
+    _ = output_of("shelve a.example")
+    relabel(1, "b.example")
+    expect totals("b.example") == "2 0 1 1 100%" and totals("a.example") == "0 0 0 0 0%"
+    expect output_of("show 1").contains("b.example") and is_shelved_as(1, "shelved by the operator")
+  })
+}
+
+test "a relabel needs a known number, and then a known source" with scenarios {
+  with_broken_parser(() => {
+    send("a.example", "mail")
+    for operands in ["2 a.example", "0 a.example", "-1 a.example", "2 nobody.example"] {
+      expect refusal_of("relabel {operands}").contains("there's no such complaint")
+    }
+
+    expect refusal_of("relabel 1 nobody.example").contains("there's no such source")
+    expect column("WORKERS").keys() == ["a.example"]
+  })
+}
+
+test "a complaint that was brought back still goes last once it's relabeled" with scenarios {
+  with_broken_parser(() => {
+    for source in ["a.example", "b.example"] { send(source, arf.sample) }
+    for command in ["shelve", "unshelve"] { _ = output_of("{command} a.example") }
+    relabel(1, "b.example")
+    restart_with_working_parser()
+    expect parsed_labels() == ["2 b.example", "1 b.example"]
+  })
+}
+
+test "the new source's idle worker starts on a relabeled complaint at once" with scenarios {
+  with_daemon("--workers 2 --per-source 1", () => {
+    for mail in [slow, arf.sample] { send("busy.example", mail) }
+    send("calm.example", arf.sample)
+    wait(1s)
+    relabel(2, "calm.example")
+    wait(500ms)
+    expect parsed_labels() == ["3 calm.example", "2 calm.example"]
   })
 }

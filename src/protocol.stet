@@ -16,6 +16,7 @@ pub type Request =
   | retry(source: SourceName)
   | shelve(source: SourceName, range: Range, scope: Scope)
   | unshelve(source: SourceName, range: Range)
+  | relabel(id: Int, source: SourceName)
   | release(source: SourceName)
 
 pub type Reply = ok(List<u8>) | error(Text)
@@ -33,6 +34,7 @@ pub fn Request.line(self) -> Text {
     :retry(source) => "retry {source}\n"
     :shelve(source, range, scope) => "shelve {source} {range.from} {range.to} {scope.name}\n"
     :unshelve(source, range) => "unshelve {source} {range.from} {range.to}\n"
+    :relabel(id, source) => "relabel {id} {source}\n"
     :release(source) => "release {source}\n"
   }
 }
@@ -51,6 +53,7 @@ pub fn Request.parse(line: [u8]) -> Request? {
     ["shelve", source, from, to, scope] =>
       :shelve(try source_name(source), try parse_range(from, to), try Scope.from_name(scope))
     ["unshelve", source, from, to] => :unshelve(try source_name(source), try parse_range(from, to))
+    ["relabel", id, source] => :relabel(try id.to_int(), try source_name(source))
     ["release", source] => :release(try source_name(source))
     else => none
   }

@@ -76,6 +76,7 @@ fn answer(request: Request, mail: [u8], quota: Int) -> List<u8> {
     :retry(source) => retry(source)
     :shelve(source, range, scope) => shelve(source, range, scope)
     :unshelve(source, range) => unshelve(source, range, quota)
+    :relabel(id, source) => relabel(id, source, quota)
     :release(source) => release(source)
   }
 
@@ -154,6 +155,13 @@ fn in_batches(first_id: Int, save_from: fn(Int) -> Batch fails error.Error) -> I
     count += batch.count
     from = batch.next else return count
   }
+}
+
+fn relabel(id: Int, source: Str, quota: Int) -> Text {
+  former = database.change(rules.no_caller(), (saved, _) => saved.relabel(id, source, quota))
+  Log.line("complaint {id} is relabeled from {former} to {source}")
+  workers.wake()
+  "relabeled\n"
 }
 
 fn release(source: Str) -> Text {

@@ -121,6 +121,7 @@ pub table Refusal   | message: Str {
   over_quota        | "this source has too much unparsed mail"
   unknown_source    | "there's no such source"
   unknown_complaint | "there's no such complaint"
+  already_parsed    | "that complaint is already parsed"
   not_isolated      | "that source isn't isolated"
   backward_range    | "--from is above --to"
   damaged_mail      | "the saved mail is damaged"
@@ -564,4 +565,30 @@ pub fn State.unshelve_each(edit self, ids: [Int], quota: Int, now: Moment) -> In
 
 pub fn State.count_shelved(self, name: Str, range: Range) -> Int {
   @set_aside.all_with_key(it => it.kind, (name, true)).from(range.from).through(range.to).count()
+}
+
+// Makes a waiting or set-aside complaint another source's, and returns the source that it had.
+pub fn State.relabel(edit self, id: Int, name: Str, quota: Int) -> Text {
+  if not (1 <= id <= @accepted) { fail Refusal.unknown_complaint }
+  source = @sources.get(name) else fail Refusal.unknown_source
+  (former, share) = @share_of(id) else fail Refusal.already_parsed
+  if former == name { return former }
+  if share > 0 and source.unparsed_bytes + share > quota { fail Refusal.over_quota }
+
+  @charge(former, -share)
+  @charge(name, share)
+  if @waiting.get(id) is some(row) {
+    @waiting.put(id, Waiting { ..row, source: name })
+  } else if @set_aside.get(id) is some(row) {
+    @set_aside.put(id, SetAside { ..row, source: name })
+  }
+
+  former
+}
+
+// Returns an unparsed complaint's source, and how much of its quota the complaint uses.
+fn State.share_of(self, id: Int) -> (Text, Int)? {
+  if @waiting.get(id) is some(row) { return (row.source, row.charge) }
+  row = try @set_aside.get(id)
+  (row.source, if row.is_shelved { 0 } else { row.charge })
 }

@@ -52,3 +52,14 @@ test "a complaint whose mail is damaged still uses its source's quota" {
   for _ in 0..2 { saved.put_aside_damaged(id) }
   expect saved.set_aside.has(id) and saved.accept("a", [], 4096, start) fails :over_quota
 }
+
+test "a relabel may fill a quota exactly, and a shelved complaint fits one that's overfull" {
+  var saved = with_pool(one_worker)
+  id = saved.accept("a", mail_of_size(5000), no_quota, start)
+  for name in ["b", "c"] { _ = saved.accept(name, [], no_quota, start) }
+  expect saved.relabel(id, "b", 9095) fails :over_quota
+  expect saved.relabel(id, "b", 9096) == "a"
+  saved.shelve(id)
+  expect saved.relabel(id, "c", 0) == "b"
+  expect ["a", "b", "c"].map(name => saved.source(name).unparsed_bytes) == [0, 4096, 4096]
+}
