@@ -1033,6 +1033,7 @@ test "a source's waiting complaints are listed, each with the time that it began
 }
 
 const one_worker = "--workers 1 --per-source 1"
+const two_apart = "--workers 2 --per-source 1"
 
 // Runs a daemon whose parser fails the sample, so that everything stays waiting.
 fn with_broken_parser(scene: fn(), options: Str = "") {
@@ -1435,12 +1436,65 @@ test "a complaint that was brought back still goes last once it's relabeled" wit
 }
 
 test "the new source's idle worker starts on a relabeled complaint at once" with scenarios {
-  with_daemon("--workers 2 --per-source 1", () => {
+  with_daemon(two_apart, () => {
     for mail in [slow, arf.sample] { send("busy.example", mail) }
     send("calm.example", arf.sample)
     wait(1s)
     relabel(2, "calm.example")
     wait(500ms)
     expect parsed_labels() == ["3 calm.example", "2 calm.example"]
+  })
+}
+
+// Gives "a" worker 0 and "b" worker 1, with complaints 1 and 2, which are parsed.
+fn add_two_sources() {
+  for source in ["a", "b"] { send(source, arf.sample) }
+  wait(1s)
+}
+
+test "a try is thrown away if its complaint has another source when it ends" with scenarios {
+  with_daemon(two_apart, () => {
+    add_two_sources()
+    send("a", slow_time)
+    sent = Clock.now()
+    wait(500ms)
+    (labels, tried_after) = each(("b", 2s), ("a", 0s), ("b a", 0s))
+    for label in labels.words() { relabel(3, label) }
+    wait(5s)
+    expect parsed_labels()[2..] == ["3 {labels.last_bytes(1)}"]
+    got = json.parse(output_of("show 3")).at("report").int() catch _ { panic("it's parsed") }
+    expect (got - (sent + tried_after).ms()).abs() < 100
+  })
+}
+
+test "a failure on the old source's worker doesn't count against the new source" with scenarios {
+  with_daemon("{two_apart} --timeout 2s", () => {
+    for _ in 0..2 { send("b", crash) }
+    send("a", hang)
+    wait(1s)
+    relabel(3, "b")
+    wait(2s)
+    expect isolated_sources().is_empty()
+
+    // It has now failed on b's own worker.
+    wait(2s)
+    expect isolated_sources() == ["b"] and output_of("report").count("timed out") == 1
+  })
+}
+
+test "mail that's relabeled while a process starts doesn't reach the old source's worker"
+    with scenarios {
+  with_sluggish_parser(two_apart, () => {
+    add_two_sources()
+    send("a", "{echo}1\nand more")  // Its parser is then replaced before the next complaint.
+    since = checkpoint()
+    send("a", crash)
+    wait(1s)
+    if each(true, false) { _ = output_of("shelve a") }
+    relabel(4, "b")
+    _ = output_of("unshelve b")
+    wait(20s)
+    expect not since.was_logged("worker 0's parser") and since.was_logged("worker 1's parser")
+    expect counts("b") == "0 1 1"
   })
 }

@@ -6,12 +6,16 @@ import ./state { Delays, Source, State }
 
 pub data Job { id: Int, source: Text, since: Moment, failures: Size, shelvings: Int }
 
-// Returns false once the complaint has been shelved, even if it has since been brought back.
-// Whatever comes of the job is then thrown away.
+// Returns false if the complaint is now another source's, or once it has been shelved, even if it
+// has since been brought back. Whatever comes of the job is then thrown away.
 pub fn Job.is_current(self, saved: State) -> Bool {
-  claim result == (saved.waiting.row(@id) is some(row) and row.shelvings == @shelvings)
+  claim result
+    == (saved.waiting.row(@id) is some(row)
+      and row.source == @source
+      and row.shelvings == @shelvings)
 
-  saved.waiting.get(@id)?.shelvings == @shelvings
+  waiting = saved.waiting.get(@id) else return false
+  waiting.source == @source and waiting.shelvings == @shelvings
 }
 
 // The time that a worker spends on a source's complaint and, if that fails, on replacing its

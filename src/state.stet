@@ -209,6 +209,10 @@ pub fn State.source(self, name: Str) -> Source {
   @sources.get(name) else panic("a complaint's source is never removed")
 }
 
+pub fn State.find_source(self, id: Int) -> Text? {
+  @waiting.get(id)?.source else @set_aside.get(id)?.source else @parsed.get(id)?.source
+}
+
 pub fn State.mail_of(self, id: Int) -> List<u8>? {
   // What `accept` saved is read back byte for byte.
   claim every sent: List<u8> {

@@ -105,6 +105,9 @@ fn work(worker: Worker, settings: parser.Settings, edit retries: backoff.Backoff
       Jobs.begin_run(worker, Clock.now())  // That start was nobody's fault.
     }
 
+    // The complaint may have been relabeled while its mail was read, or the process started.
+    if current_source(job.id) != job.source { continue }
+
     outcome = try_job(edit process, job, mail)
     if outcome is :failed(failure, _) {
       if is_stopping() { return }
@@ -185,8 +188,12 @@ fn mail_of(id: Int) -> List<u8>? {
   some(mail else panic("mail is never removed"))
 }
 
+fn current_source(id: Int) -> Text? {
+  store.read_state(database.state(), saved => saved.find_source(id))
+}
+
 fn save_damage(job: Job) {
-  claim before State.put_aside_damaged(saved, id) { id == job.id and waits_unshelved(saved, job) }
+  claim before State.put_aside_damaged(saved, id) { id == job.id and waits_as_taken(saved, job) }
 
   is_set_aside = database.change(rules.no_caller(), (saved, tx) => {
     if not job.is_current(saved) { return false }
@@ -208,9 +215,10 @@ fn save(job: Job, worker: Worker, outcome: Outcome) -> Recorded? {
     id == job.id and on == worker and came == outcome
   }
 
-  // A try leaves no trace if its complaint was shelved meanwhile, and otherwise it's recorded.
-  claim before State.record(saved, _, _, _, _) { waits_unshelved(saved, job) }
-  claim before State.record_stall(saved, _, _) { waits_unshelved(saved, job) }
+  // A try leaves no trace if its complaint was shelved or relabeled meanwhile, and otherwise it's
+  // recorded.
+  claim before State.record(saved, _, _, _, _) { waits_as_taken(saved, job) }
+  claim before State.record_stall(saved, _, _) { waits_as_taken(saved, job) }
   claim if succeeds and result is none { Job.is_current returned false }
   claim if succeeds and result is not none { State.record called }
 
@@ -231,9 +239,12 @@ fn save(job: Job, worker: Worker, outcome: Outcome) -> Recorded? {
   recorded
 }
 
-// Whether a job's complaint is waiting, and hasn't been shelved since the job was given out.
-spec fn waits_unshelved(saved: State, job: Job) -> Bool {
-  saved.waiting.row(job.id) is some(row) and row.shelvings == job.shelvings
+// Whether a job's complaint is waiting under the same source, and hasn't been shelved since the job
+// was given out.
+spec fn waits_as_taken(saved: State, job: Job) -> Bool {
+  saved.waiting.row(job.id) is some(row)
+    and row.source == job.source
+    and row.shelvings == job.shelvings
 }
 
 fn save_restart(worker: Worker, recorded: Recorded?) {
