@@ -20,6 +20,10 @@ pub fn extended(history: [Attempt], attempt: Attempt) -> List<Attempt> {
   history.last_items(attempts_kept - 1) + [attempt]
 }
 
+pub fn without(attempts: [Attempt], id: Int) -> List<Attempt> {
+  attempts.filter(attempt => attempt.id != id)
+}
+
 pub spec fn last_twenty(attempts: [Attempt]) -> [Attempt] { attempts[max(attempts.size - 20, 0)..] }
 
 // Returns the failures in a source's history, if they're enough to suspect it. They may all be on

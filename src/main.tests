@@ -1209,8 +1209,7 @@ test "a try that's thrown away isolates nobody, but one after an unshelve does" 
     _ = output_of("unshelve bad.example")
     wait(3s)
     expect isolated_sources() == ["bad.example"]
-    evidence = output_of("report").lines().filter_map(line => line.words().first()?.to_int())
-    expect evidence == [1, 1, 2, 2, 3]
+    expect evidence_ids() == [1, 1, 2, 2, 3]
   })
 }
 
@@ -1496,5 +1495,58 @@ test "mail that's relabeled while a process starts doesn't reach the old source'
     wait(20s)
     expect not since.was_logged("worker 0's parser") and since.was_logged("worker 1's parser")
     expect counts("b") == "0 1 1"
+  })
+}
+
+// Returns the complaints that the report gives as failed.
+fn evidence_ids() -> List<Int> {
+  output_of("report").lines().filter_map(line => line.words().first()?.to_int())
+}
+
+test "a relabeled complaint's failures count against neither source" with scenarios {
+  with_daemon(two_apart, () => {
+    for source in ["a", "a", "b", "b"] { send(source, crash) }
+    wait(1s)
+    relabel(1, "b")
+    send("a", crash)
+    wait(1s)
+    expect isolated_sources().is_empty()
+
+    send("a", crash)
+    wait(1s)
+    expect isolated_sources() == ["a"] and evidence_ids() == [2, 2, 5, 5, 6]
+  })
+}
+
+test "a source has to be released before it loses a complaint that it's isolated for"
+    with scenarios {
+  with_daemon(two_apart, () => {
+    for source in ["a", "a", "a", "a", "b"] { send(source, crash) }
+    wait(1s)
+    before = output_of("status") + output_of("report")
+    expect refusal_of("relabel 2 b").contains("isolated for it, so release the source first")
+    relabel(2, "a")
+    expect output_of("status") + output_of("report") == before
+
+    relabel(4, "b")
+    expect isolated_sources() == ["a"] and evidence_ids() == [1, 1, 2, 2, 3]
+    _ = output_of("release a")
+    relabel(2, "b")
+    expect isolated_sources().is_empty() and counts("b") == "0 0 3"
+  })
+}
+
+test "mail that's relabeled to or from an isolated source goes to its new source's workers"
+    with scenarios {
+  with_daemon(one_worker, () => {
+    for _ in 0..3 { send("bad", crash) }
+    wait(1s)
+    (from, to, worker) = each(("bad", "calm", "worker 0"), ("calm", "bad", "the separate worker"))
+    send("calm", arf.sample)
+    for mail in [slow, crash] { send(from, mail) }
+    since = checkpoint()
+    relabel(6, to)
+    wait(1s)
+    expect since.log_lines().count(line => line.contains("6 from {to}: {worker}'s parser")) == 2
   })
 }

@@ -122,6 +122,7 @@ pub table Refusal   | message: Str {
   unknown_source    | "there's no such source"
   unknown_complaint | "there's no such complaint"
   already_parsed    | "that complaint is already parsed"
+  needed_evidence   | "that complaint's source is isolated for it, so release the source first"
   not_isolated      | "that source isn't isolated"
   backward_range    | "--from is above --to"
   damaged_mail      | "the saved mail is damaged"
@@ -579,6 +580,7 @@ pub fn State.relabel(edit self, id: Int, name: Str, quota: Int) -> Text {
   if former == name { return former }
   if share > 0 and source.unparsed_bytes + share > quota { fail Refusal.over_quota }
 
+  @disown(former, id)
   @charge(former, -share)
   @charge(name, share)
   if @waiting.get(id) is some(row) {
@@ -588,6 +590,19 @@ pub fn State.relabel(edit self, id: Int, name: Str, quota: Int) -> Text {
   }
 
   former
+}
+
+// Takes a complaint's tries off the record of a source that's losing it. Only the operator releases
+// a source, so this is refused if one would be left isolated without enough failures of its own.
+fn State.disown(edit self, name: Str, id: Int) {
+  var source = @source(name)
+  if edit source.isolation is some(isolation) {
+    isolation.evidence = blame.suspicious_failures(blame.without(isolation.evidence, id))
+      else fail Refusal.needed_evidence
+  }
+
+  @sources.put(name, source)
+  if @histories.get(name) is some(history) { @histories.put(name, blame.without(history, id)) }
 }
 
 // Returns an unparsed complaint's source, and how much of its quota the complaint uses.

@@ -63,3 +63,24 @@ test "a relabel may fill a quota exactly, and a shelved complaint fits one that'
   expect saved.relabel(id, "c", 0) == "b"
   expect ["a", "b", "c"].map(name => saved.source(name).unparsed_bytes) == [0, 4096, 4096]
 }
+
+fn State.time_out(edit self, name: SourceName) -> Bool {
+  @record(@accept(name, [], no_quota, start), :pooled(0), :failed(:timed_out, is_own: true), start)
+}
+
+test "an isolated source can lose a failed complaint for as long as three of its own remain" {
+  // While its neighbor fails too, it takes a fourth complaint to isolate it.
+  var saved = with_pool(one_worker)
+  for name in ["a", "b", "a", "a"] { expect not saved.time_out(name) }
+  for _ in 0..2 {
+    saved.answer(saved.accept("b", [], no_quota, start), :parsed("1"))
+  }
+
+  expect saved.time_out("a")
+
+  _ = saved.relabel(3, "b", no_quota)
+  isolation = saved.source("a").isolation else panic("a relabel releases nobody")
+  expect isolation.evidence.map(attempt => attempt.id) == [1, 4, 7]
+  expect saved.relabel(each(1, 4, 7), "b", no_quota) fails :needed_evidence
+  expect saved.relabel(1, "b", 0) fails :over_quota
+}
