@@ -1550,3 +1550,30 @@ test "mail that's relabeled to or from an isolated source goes to its new source
     expect since.log_lines().count(line => line.contains("6 from {to}: {worker}'s parser")) == 2
   })
 }
+
+test "the waits behind a relabeled complaint leave the report, even during its restart"
+    with scenarios {
+  with_sluggish_parser(one_worker, () => {
+    // The report has to begin before complaint 5, or it would leave out the waits anyway.
+    send("other.example", slow_time)
+    for _ in 0..3 { send("bad.example", crash) }
+    _ = output_of("shelve bad.example")
+    wait(3s)
+    send("bad.example", hang)
+    wait(1s)
+
+    // Complaint 5's first try ends 4 s into this wait, and its restart takes 2 s more.
+    (sent_after, relabeled_after) = each((0s, 5s), (4.5s, 500ms), (0s, 20s))
+    wait(sent_after)
+    send("calm.example", arf.sample)
+    wait(relabeled_after)
+    expect counts("calm.example") == if relabeled_after < 20s { "1 0 0" } else { "0 1 0" }
+    relabel(5, "other.example")
+    wait(20s)
+
+    _ = output_of("unshelve bad.example")
+    wait(1m)
+    expect isolated_sources() == ["bad.example"]
+    expect output_of("report").ends_with("Nobody else was slowed.\n")
+  })
+}

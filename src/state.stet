@@ -426,11 +426,12 @@ pub data OpenStall { source: Text, releases: Int, stall: Stall }
 
 // Gives a failure all the delays that it had caused by the end of its parser's restart.
 pub fn State.close_stall(edit self, open: OpenStall, delays: Delays) {
-  // A release has cleared the earlier failures. Otherwise this one is added, or else is updated
-  // where it stands, and the others are kept.
+  // A release has cleared the earlier failures, and a relabel its complaint's. Otherwise this one
+  // is added, or else is updated where it stands, and the others are kept.
   spec was = (old @stalls).row(open.source) else []
   spec all = was + [Stall { id: open.stall.id, delays }]
-  claim if (old @sources).row(open.source)?.releases != open.releases {
+  claim if (old @sources).row(open.source)?.releases != open.releases
+      or (old self).source_of(open.stall.id) != open.source {
     identical(self, old self)
   } else if open.stall.delays.is_empty() {
     @stalls.row(open.source) is some(kept) and identical(kept, all[max(all.size - 40, 0)..])
@@ -445,6 +446,7 @@ pub fn State.close_stall(edit self, open: OpenStall, delays: Delays) {
   claim identical(self, State { ..old self, stalls: @stalls })
 
   if @source(open.source).releases != open.releases { return }
+  if @find_source(open.stall.id) != open.source { return }
   closed = Stall { id: open.stall.id, delays }
   if open.stall.delays.is_empty() { return @record_stall(open.source, closed) }
 
@@ -592,8 +594,9 @@ pub fn State.relabel(edit self, id: Int, name: Str, quota: Int) -> Text {
   former
 }
 
-// Takes a complaint's tries off the record of a source that's losing it. Only the operator releases
-// a source, so this is refused if one would be left isolated without enough failures of its own.
+// Takes a complaint off the record and the report of a source that's losing it. Only the operator
+// releases a source, so this is refused if one would stay isolated without enough failures of its
+// own.
 fn State.disown(edit self, name: Str, id: Int) {
   var source = @source(name)
   if edit source.isolation is some(isolation) {
@@ -603,6 +606,7 @@ fn State.disown(edit self, name: Str, id: Int) {
 
   @sources.put(name, source)
   if @histories.get(name) is some(history) { @histories.put(name, blame.without(history, id)) }
+  if @stalls.get(name) is some(stalls) { @stalls.put(name, stalls.filter(stall => stall.id != id)) }
 }
 
 // Returns an unparsed complaint's source, and how much of its quota the complaint uses.

@@ -117,7 +117,7 @@ spec fn State.keeps_complaints_of(self, before: State) -> Bool {
 }
 
 spec fn State.source_of(self, id: Int) -> Text? {
-  @parsed.row(id)?.source else @waiting.row(id)?.source else @set_aside.row(id)?.source
+  @waiting.row(id)?.source else @set_aside.row(id)?.source else @parsed.row(id)?.source
 }
 
 spec fn State.charge_of(self, id: Int) -> Int? {
