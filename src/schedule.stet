@@ -4,6 +4,7 @@
 import ./shards { Worker }
 import ./state { Delays, Source, State }
 
+// `since` is when the complaint began to wait for this source's workers.
 pub data Job { id: Int, source: Text, since: Moment, failures: Size, shelvings: Int }
 
 // Returns false if the complaint is now another source's, or once it has been shelved, even if it
@@ -61,7 +62,7 @@ pub fn Schedule.start_next(edit self, saved: State, worker: Worker, now: Moment)
   source = saved.source(job.source)
   if @first_free_at(source) is some(free_at) {
     for other, edit run in @runs {
-      if source.uses(other) { run.note_wait(job, free_at) }
+      if source.uses(other) { run.note_wait(job.source, job.since, free_at) }
     }
   }
 
@@ -107,11 +108,16 @@ pub fn Schedule.delays(edit self, saved: State, worker: Worker, now: Moment) -> 
   var run = @runs.get(worker) else panic("the worker's run hasn't finished")
   var name = ""
   while @first_job_after(saved, worker, name) is some(job) {
-    run.note_wait(job, now)
-
     // One that was brought back may have waited longer than the one that's ahead of it.
-    if @first_of_kind(saved, job.source, is_brought_back: true) is some(back) {
-      run.note_wait(back, now)
+    for is_brought_back in [false, true] {
+      for row in saved.waiting.all_with_key(it => it.kind, (job.source, is_brought_back)) {
+        if @has_given_out(row.key()) { continue }
+        waiting = row.value()
+        run.note_wait(job.source, waiting.joined_at(), now)
+
+        // So may the next, if this one was relabeled into its place during the run.
+        if not (waiting.relabeled_at is some(at) and at > run.started) { break }
+      }
     }
 
     name = job.source
@@ -122,12 +128,12 @@ pub fn Schedule.delays(edit self, saved: State, worker: Worker, now: Moment) -> 
 }
 
 // Only the part of a wait that fell within this run counts against it.
-fn Run.note_wait(edit self, waiter: Job, until: Moment) {
-  wait = until - max(waiter.since, @started)
-  if waiter.source != @source and wait > (@delays.get(waiter.source) else 0s) {
-    @delays[waiter.source] = wait
-  }
+fn Run.note_wait(edit self, waiter: Str, since: Moment, until: Moment) {
+  wait = until - max(since, @started)
+  if waiter != @source and wait > (@delays.get(waiter) else 0s) { @delays[waiter] = wait }
 }
+
+fn Schedule.has_given_out(self, id: Int) -> Bool { @running.any((_, job) => job.id == id) }
 
 fn Schedule.first_job_after(self, saved: State, worker: Worker, start: Str) -> Job? {
   claim not @has_work_between(saved, worker, start, result?.source)
@@ -179,12 +185,12 @@ fn Schedule.first_of_kind(self, saved: State, name: Str, is_brought_back: Bool) 
     }
 
     id = row.key()
-    if not @running.any((_, job) => job.id == id) {
+    if not @has_given_out(id) {
       waiting = row.value()
       return Job {
         id,
         source: name,
-        since: waiting.since,
+        since: waiting.joined_at(),
         failures: waiting.failures,
         shelvings: waiting.shelvings,
       }
@@ -255,7 +261,7 @@ spec fn is_of_kind(saved: State, id: Int, name: Str, is_brought_back: Bool) -> B
 spec fn Schedule.can_start(self, saved: State, job: Job) -> Bool {
   saved.waiting.row(job.id) is some(waiting)
     and waiting.source == job.source
-    and waiting.since == job.since
+    and (waiting.relabeled_at else waiting.since) == job.since
     and waiting.failures == job.failures
     and waiting.shelvings == job.shelvings
     and not @is_running(job.id)

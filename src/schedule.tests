@@ -122,3 +122,27 @@ test "a wait for a try that's thrown away isn't a neighbor's fault, if a worker 
   expect schedule.start_next(saved, :pooled(1), at(3s))?.id == 2
   expect schedule.delays(saved, :pooled(0), at(5s)).is_empty()
 }
+
+test "a source has waited for a relabeled complaint only since then, and as long as ever for its own" {
+  var saved = with_complaints(Pool { workers: 1, per_source: 1 }, ["a", "a", "a", "b"])
+  _ = saved.record(4, :pooled(0), :answered(:parsed("1")), at(0s))
+  var schedule = Schedule.new()
+  _ = schedule.start_next(saved, :pooled(0), at(0s))
+  has_own = each(true, false)
+  if has_own { _ = saved.accept("b", [], 1 << 30, at(1s)) }
+  _ = saved.relabel(3, "b", 1 << 30, at(3s))
+  _ = saved.relabel(2, "b", 1 << 30, at(4s))
+  expect schedule.delays(saved, :pooled(0), at(5s))
+    == Map.of_pairs([("b", if has_own { 4s } else { 2s })])
+}
+
+test "a relabeled complaint that a free worker takes at once wasn't held up" {
+  var saved = with_complaints(Pool { workers: 2, per_source: 2 }, ["a", "a", "b"])
+  var schedule = Schedule.new()
+  _ = schedule.start_next(saved, :pooled(0), at(0s))
+  _ = saved.record(3, :pooled(1), :answered(:parsed("1")), at(2s))
+  schedule.finish(:pooled(1), at(3s))
+  _ = saved.relabel(2, "b", 1 << 30, at(3s))
+  expect schedule.start_next(saved, :pooled(1), at(3s))?.source == "b"
+  expect schedule.delays(saved, :pooled(0), at(5s)).is_empty()
+}

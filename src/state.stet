@@ -54,7 +54,11 @@ pub data Waiting {
   failures: Size = 0,
   shelvings: Int = 0,  // how often it has been shelved
   is_brought_back: Bool = false,
+  relabeled_at: Moment? = none,  // if that has happened during this wait
 }
+
+// Returns when the complaint began to wait for the source that it has now.
+pub fn Waiting.joined_at(self) -> Moment { @relabeled_at else @since }
 
 // `position` counts the parsed complaints from 1, in the order that they were finished.
 pub data Parsed { source: Text, position: Int, report: Text }
@@ -575,7 +579,7 @@ pub fn State.count_shelved(self, name: Str, range: Range) -> Int {
 }
 
 // Makes a waiting or set-aside complaint another source's, and returns the source that it had.
-pub fn State.relabel(edit self, id: Int, name: Str, quota: Int) -> Text {
+pub fn State.relabel(edit self, id: Int, name: Str, quota: Int, now: Moment) -> Text {
   if not (1 <= id <= @accepted) { fail Refusal.unknown_complaint }
   source = @sources.get(name) else fail Refusal.unknown_source
   (former, share) = @share_of(id) else fail Refusal.already_parsed
@@ -586,7 +590,7 @@ pub fn State.relabel(edit self, id: Int, name: Str, quota: Int) -> Text {
   @charge(former, -share)
   @charge(name, share)
   if @waiting.get(id) is some(row) {
-    @waiting.put(id, Waiting { ..row, source: name })
+    @waiting.put(id, Waiting { ..row, source: name, relabeled_at: now })
   } else if @set_aside.get(id) is some(row) {
     @set_aside.put(id, SetAside { ..row, source: name })
   }

@@ -57,10 +57,10 @@ test "a relabel may fill a quota exactly, and a shelved complaint fits one that'
   var saved = with_pool(one_worker)
   id = saved.accept("a", mail_of_size(5000), no_quota, start)
   for name in ["b", "c"] { _ = saved.accept(name, [], no_quota, start) }
-  expect saved.relabel(id, "b", 9095) fails :over_quota
-  expect saved.relabel(id, "b", 9096) == "a"
+  expect saved.relabel(id, "b", 9095, start) fails :over_quota
+  expect saved.relabel(id, "b", 9096, start) == "a"
   saved.shelve(id)
-  expect saved.relabel(id, "c", 0) == "b"
+  expect saved.relabel(id, "c", 0, start) == "b"
   expect ["a", "b", "c"].map(name => saved.source(name).unparsed_bytes) == [0, 4096, 4096]
 }
 
@@ -78,9 +78,9 @@ test "an isolated source can lose a failed complaint for as long as three of its
 
   expect saved.time_out("a")
 
-  _ = saved.relabel(3, "b", no_quota)
+  _ = saved.relabel(3, "b", no_quota, start)
   isolation = saved.source("a").isolation else panic("a relabel releases nobody")
   expect isolation.evidence.map(attempt => attempt.id) == [1, 4, 7]
-  expect saved.relabel(each(1, 4, 7), "b", no_quota) fails :needed_evidence
-  expect saved.relabel(1, "b", 0) fails :over_quota
+  expect saved.relabel(each(1, 4, 7), "b", no_quota, start) fails :needed_evidence
+  expect saved.relabel(1, "b", 0, start) fails :over_quota
 }
