@@ -1577,3 +1577,29 @@ test "the waits behind a relabeled complaint leave the report, even during its r
     expect output_of("report").ends_with("Nobody else was slowed.\n")
   })
 }
+
+test "a crash that relabeled mail may have set up doesn't count, though a second try does"
+    with scenarios {
+  with_daemon(two_apart, () => {
+    send("b", arf.sample)
+    for _ in 0..2 { send("a", crash) }
+    send("a", poison)
+    wait(1s)
+    relabel(4, "b")
+    since = checkpoint()
+    send("a", arf.sample)
+    wait(1s)
+    expect since.was_logged("complaint 5 from a") and counts("a") == "0 1 2"
+    expect isolated_sources().is_empty()
+
+    // The new process has seen this too. Unless it's relabeled, the next first try counts.
+    send("a", "junk")
+    wait(1s)
+    (label, pooled_tries) = each(("a", 1), ("b", 2))
+    relabel(6, label)
+    send("a", crash)
+    wait(1s)
+    expect evidence_ids() == [2, 2, 3, 3, 7]
+    expect since.log_lines().count(line => line.contains("7 from a: worker")) == pooled_tries
+  })
+}

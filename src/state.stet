@@ -26,6 +26,7 @@ pub data Source {
   unparsed_bytes: Int = 0,  // what its unparsed complaints use of its quota
   isolation: Isolation? = none,
   releases: Int = 0,  // how often it has been released
+  losses: Int = 0,    // how often a complaint has been relabeled away from it
 }
 
 // `evidence` is the failures that a source was isolated for.
@@ -608,6 +609,7 @@ fn State.disown(edit self, name: Str, id: Int) {
       else fail Refusal.needed_evidence
   }
 
+  source.losses += 1
   @sources.put(name, source)
   if @histories.get(name) is some(history) { @histories.put(name, blame.without(history, id)) }
   if @stalls.get(name) is some(stalls) { @stalls.put(name, stalls.filter(stall => stall.id != id)) }

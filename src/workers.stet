@@ -63,13 +63,13 @@ fn is_stopping() -> Bool { tasks.is_canceled() or listener.is_stopping() }
 fn work(worker: Worker, settings: parser.Settings, edit retries: backoff.Backoff) {
   // Its parser only gets the job that the scheduler has just given this worker. A second try is the
   // first that its process sees.
-  claim before try_job(asked, tried, _) {
+  claim before try_job(asked, tried, _, _) {
     (last next_job(taker) returned some(given) and taker == worker and given == tried)
       and (tried.failures == 0 or asked.sources_seen.is_empty())
   }
 
   // It only gets that job's mail, and only if that was read whole.
-  claim before try_job(_, tried, sent) {
+  claim before try_job(_, tried, sent, _) {
     last mail_of(id) returned some(saved) and id == tried.id and saved == sent
   }
 
@@ -86,7 +86,7 @@ fn work(worker: Worker, settings: parser.Settings, edit retries: backoff.Backoff
 
   claim never uses Parser.ask except [try_job]
 
-  var process = Parser.start(settings)
+  var process = Parser.start(settings), first_losses = 0
   Jobs.finish(worker, Clock.now())  // It wasn't free while it was paused or starting.
   while next_job(worker) is some(job) {
     _turn = Turn { worker }
@@ -105,10 +105,12 @@ fn work(worker: Worker, settings: parser.Settings, edit retries: backoff.Backoff
       Jobs.begin_run(worker, Clock.now())  // That start was nobody's fault.
     }
 
+    if process.sources_seen.is_empty() { first_losses = losses_of(job.source) }
+
     // The complaint may have been relabeled while its mail was read, or the process started.
     if current_source(job.id) != job.source { continue }
 
-    outcome = try_job(edit process, job, mail)
+    outcome = try_job(edit process, job, mail, first_losses)
     if outcome is :failed(failure, _) {
       if is_stopping() { return }
       Log.line("complaint {job.id} from {job.source}: {worker}'s parser {failure.describe()}")
@@ -139,23 +141,34 @@ fn restart(worker: Worker, settings: parser.Settings, failure: Recorded?) -> Par
   process
 }
 
-fn try_job(edit process: Parser, job: Job, take mail: List<u8>) -> Outcome {
+// `first_losses` is how many complaints the process's first source had lost before it got any.
+fn try_job(edit process: Parser, job: Job, take mail: List<u8>, first_losses: Int) -> Outcome {
   claim before Parser.ask(_, source, sent) { source == job.source and sent == mail }
 
-  // A failure is the source's own just when the process had seen nobody else's mail.
+  // A failure is the source's own just when the process had seen nobody else's mail. If the
+  // source has lost a complaint meanwhile, that's only certain of a process that had seen none.
   claim if succeeds and result is :failed(_, is_own) {
     Parser.ask failed _
-      and is_own == every name in (old process).sources_seen { name == job.source }
+      and is_own
+        == ((old process).sources_seen.is_empty()
+          or ((every name in (old process).sources_seen { name == job.source })
+            and last losses_of(of) returned count
+            and of == job.source
+            and count == first_losses))
   }
 
   claim if succeeds and result is :answered(answer) {
     last Parser.ask returned given and given == answer
   }
 
+  is_new = process.sources_seen.is_empty()
   (:answered(process.ask(job.source, mail))) catch failure {
-    :failed(failure, is_own: process.sources_seen.size == 1)
+    has_one_source = process.sources_seen.size == 1 and losses_of(job.source) == first_losses
+    :failed(failure, is_own: is_new or has_one_source)
   }
 }
+
+fn losses_of(source: Str) -> Int { database.state().source(source).losses }
 
 // However a worker's turn at a complaint ends, others may then take it if it's still waiting.
 unique type Turn { worker: Worker } cleanup end_turn(worker)
