@@ -1603,3 +1603,61 @@ test "a crash that relabeled mail may have set up doesn't count, though a second
     expect since.log_lines().count(line => line.contains("7 from a: worker")) == pooled_tries
   })
 }
+
+// Returns whether the daemon said that it had relabeled the complaint.
+fn try_to_relabel(id: Int, source: SourceName) -> Bool {
+  main_host().run_function(() => {
+    _ = client.call("contain.sock", :relabel(id, source)) catch _ { return false }
+    true
+  })
+}
+
+test "whatever fails, a relabel that was printed is on disk, and the quotas are right"
+    with scenarios {
+  with_daemon("{one_worker} --quota 400K", () => {
+    for source in ["a", "a", "a", "b"] { send(source, "junk") }
+    wait(1s)
+    _ = output_of("shelve a --from 2 --to 2")
+    send("a", slow)
+    since = checkpoint()
+    ids = [1, 2, 5]
+    printed = simulate(() => tasks.map(ids, id => try_to_relabel(id, "b")))
+    check_exits(since)
+    wait(1m)
+
+    moved = ids.map(id => output_of("show {id}").contains(`"source":"b"`))
+    for at, is_moved in moved { expect is_moved or not printed[at] }
+    (aside, shelved, parsed) = (Int(moved[0]), Int(moved[1]), Int(moved[2]))
+    expect totals("a") == "0 {1 - parsed} {3 - aside - shelved} {1 - shelved} {2 - aside}%"
+    expect totals("b") == "0 {parsed} {1 + aside + shelved} {shelved} {1 + aside}%"
+  })
+}
+
+test "of two relabels and a submit at the same time, only one gets the last of a quota"
+    with scenarios {
+  with_daemon("--workers 2 --per-source 2 --quota 8K", () => {
+    for (source, mail) in [("a", hang), ("a", "junk"), ("b", "junk")] { send(source, mail) }
+    fitted = simulate(only: [], () => {
+      tasks.map_index(3, at => if at == 0 {
+        try_to_send("b", "junk")
+      } else {
+        try_to_relabel(at, "b")
+      })
+    })
+
+    wait(1m)
+    expect fitted.count(has_fitted => has_fitted) == 1 and totals("b") == "0 0 2 0 100%"
+    expect totals("a") == if fitted[0] { "0 0 2 0 100%" } else { "0 0 1 0 50%" }
+  })
+}
+
+test "a relabel that races a try is either refused, or has the result under the new source"
+    with scenarios {
+  with_daemon(two_apart, () => {
+    add_two_sources()
+    is_moved = simulate(only: [], () => try_to_send("a", arf.sample) and try_to_relabel(3, "b"))
+
+    wait(1m)
+    expect parsed_labels()[2..] == [if is_moved { "3 b" } else { "3 a" }]
+  })
+}
