@@ -1,12 +1,16 @@
 #!/usr/bin/env python3
-# Runs the built daemon's `shelve` and `unshelve` on a long backlog, on the longest reasons, and on
-# a data folder from before there was shelving.
-import concurrent.futures, contextlib, json, os, socket, subprocess, sys, time
+# Runs the built daemon's `shelve`, `unshelve` and `relabel` on a long backlog, on the longest
+# reasons, and on data folders from before there were those commands.
+import concurrent.futures, contextlib, json, os, shutil, socket, subprocess, sys, time
 
 PROGRAM = os.environ["PROGRAM"]
 
 # The last build without shelving wrote this, with a parsed, a set-aside and a waiting complaint.
 OLD_DATA = os.path.join(os.path.dirname(__file__), "before_shelving.tar.gz")
+
+# The last build without `relabel` wrote this. a.example is isolated for complaints 1 to 3. Of
+# b.example's, 4 is parsed, 5 has failed twice, 6 was brought back, 7 is shelved and 8 is waiting.
+UNRELABELED_DATA = os.path.join(os.path.dirname(__file__), "before_relabeling.tar.gz")
 
 WORDY_PARSER = f"""#!{sys.executable} -S
 import sys
@@ -94,6 +98,8 @@ def check_backlog(count):
         assert printed == f"{count} waiting again, 0 still shelved\n"
         ids = [json.loads(line)["id"] for line in run("waiting", "a.example").splitlines()]
         assert ids == list(range(1, count + 1))
+        for source in ["b.example", "a.example"]:
+            assert run_beside_neighbor("relabel", str(count // 2), source) == "relabeled\n"
         assert run_beside_neighbor("shelve", "a.example") == f"{count} shelved\n"
 
 
@@ -103,6 +109,9 @@ def check_long_reasons():
         submit("a.example", 80)
         wait_for(lambda: status("ASIDE") == [80])
         assert run("shelve", "a.example") == "80 shelved\n"
+        submit("b.example", 1)
+        for source in ["b.example", "a.example"]:
+            assert run("relabel", "80", source) == "relabeled\n"
         assert len(json.loads(run("show", "80"))["reason"]) == (1 << 20) - 30
         assert run("unshelve", "a.example") == "80 waiting again, 0 still shelved\n"
 
@@ -115,6 +124,21 @@ def check_old_data():
         assert json.loads(result)["report"]["feedback_type"] == "abuse"
         assert run("shelve", "a.example") == "2 shelved\n"
         assert run("results") == result and run("mail", "3") == "later\n"
+    shutil.rmtree("data")
+
+
+def check_unrelabeled_data():
+    subprocess.run(["tar", "-xzf", UNRELABELED_DATA], check=True)
+    with serving("data"):
+        report, waiting = run("report"), run("waiting", "b.example")
+        assert report.startswith("a.example was isolated")
+        for id in "5678":
+            assert run("relabel", id, "a.example") == "relabeled\n"
+
+    with serving("data"):
+        assert status("WAITING", "PARSED", "ASIDE", "SHELVED") == [2, 0, 5, 1]
+        assert run("waiting", "a.example") == waiting.replace("b.example", "a.example")
+        assert run("report") == report and run("mail", "7") == "mail 7"
 
 
 for name, text in [("broken", "#!/bin/sh\nexit 1\n"), ("wordy", WORDY_PARSER)]:
@@ -123,5 +147,6 @@ for name, text in [("broken", "#!/bin/sh\nexit 1\n"), ("wordy", WORDY_PARSER)]:
     os.chmod(name, 0o755)
 
 check_old_data()
+check_unrelabeled_data()
 check_long_reasons()
 check_backlog(50_000)
