@@ -21,6 +21,9 @@ claim never uses State.release except [sessions.release]
 claim never uses State.shelve except [sessions.shelve]
 claim never uses State.unshelve except [sessions.unshelve]
 
+// Only the operator's command changes a complaint's source.
+claim never uses State.relabel except [sessions.relabel]
+
 // Whatever reads mail is told if it's damaged, and only a worker sets it aside for that.
 claim never uses State.mail_of except [state.read_mail]
 claim never uses State.put_aside_damaged except [workers.save_damage]

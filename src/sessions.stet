@@ -157,7 +157,7 @@ fn in_batches(first_id: Int, save_from: fn(Int) -> Batch fails error.Error) -> I
   }
 }
 
-fn relabel(id: Int, source: Str, quota: Int) -> Text {
+fn relabel(id: Int, source: SourceName, quota: Int) -> Text {
   former =
     database.change(rules.no_caller(), (saved, tx) => saved.relabel(id, source, quota, tx.now))
   Log.line("complaint {id} is relabeled from {former} to {source}")

@@ -135,6 +135,8 @@ pub table Refusal   | message: Str {
 
 // Returns the pool that the sources' sets come from, which is `wanted` only at the first start.
 pub fn State.settle_pool(edit self, wanted: Pool) -> Pool {
+  claim @keeps_sources_of(old self)
+
   pool = @pool else wanted
   @pool = pool
   pool
@@ -167,6 +169,7 @@ pub fn State.accept(edit self, name: SourceName, mail: [u8], quota: Int, now: Mo
       and row.since == now
   }
 
+  claim @keeps_sources_of(old self)
   claim if succeeds and (old self).has_no_stray_mail() { @holds_mail(result, mail) }
 
   claim if succeeds and (old @sources).row(name) is none {
@@ -216,6 +219,8 @@ pub fn State.source(self, name: Str) -> Source {
 }
 
 pub fn State.find_source(self, id: Int) -> Text? {
+  claim result == @source_of(id)
+
   @waiting.get(id)?.source else @set_aside.get(id)?.source else @parsed.get(id)?.source
 }
 
@@ -298,7 +303,7 @@ pub fn State.record(edit self, id: Int, worker: Worker, outcome: Outcome, now: M
     identical(self, old self)
   }
 
-  claim @moves_only(old self, id)
+  claim @moves_only(old self, id) and @keeps_sources_of(old self)
 
   // Each try that counts is judged, and no other leaves a trace in any source's history.
   claim if (old @waiting).row(id) is some(was)
@@ -374,7 +379,7 @@ pub fn State.put_aside_damaged(edit self, id: Int) {
 
   // It's no try, so it leaves no trace in any source's history, isolation, report or quota.
   claim identical(self, State { ..old self, waiting: @waiting, set_aside: @set_aside })
-  claim @moves_only(old self, id)
+  claim @moves_only(old self, id) and @keeps_sources_of(old self)
 
   waiting = @waiting.get(id) else return
   @put_aside(id, waiting, Refusal.damaged_mail.message)
@@ -419,7 +424,7 @@ pub fn State.record_stall(edit self, name: Str, stall: Stall) {
   // The report covers a source's last 40.
   spec all = ((old @stalls).row(name) else []) + [stall]
   claim @stalls.row(name) is some(kept) and identical(kept, all[max(all.size - 40, 0)..])
-  claim @stalls.differs_only_at(old @stalls, name)
+  claim @stalls.differs_only_at(old @stalls, name) and @keeps_sources_of(old self)
 
   earlier = @stalls.get(name) else []
   @stalls.put(name, earlier.last_items(stalls_kept - 1) + [stall])
@@ -448,7 +453,7 @@ pub fn State.close_stall(edit self, open: OpenStall, delays: Delays) {
   }
 
   claim @stalls.differs_only_at(old @stalls, open.source)
-  claim identical(self, State { ..old self, stalls: @stalls })
+  claim identical(self, State { ..old self, stalls: @stalls }) and @keeps_sources_of(old self)
 
   if @source(open.source).releases != open.releases { return }
   if @find_source(open.stall.id) != open.source { return }
@@ -464,7 +469,7 @@ pub fn State.close_stall(edit self, open: OpenStall, delays: Delays) {
 // Moves an isolated source back to its own workers.
 pub fn State.release(edit self, name: Str) {
   claim succeeds == (old self).is_isolated(name)
-  claim not @is_isolated(name)
+  claim not @is_isolated(name) and @keeps_sources_of(old self)
   claim @sources.differs_only_at(old @sources, name) and @stalls.differs_only_at(old @stalls, name)
 
   source = @sources.get(name) else fail Refusal.unknown_source
@@ -481,7 +486,7 @@ pub fn State.retry(edit self, id: Int, now: Moment) {
     @waiting.row(id) is some(again) and again.failures == 0 and again.since == now
   }
 
-  claim @moves_only(old self, id)
+  claim @moves_only(old self, id) and @keeps_sources_of(old self)
 
   row = @set_aside.get(id) else return
   if row.is_shelved { return }
@@ -509,7 +514,7 @@ pub fn State.shelve(edit self, id: Int) {
     identical(self, old self)
   }
 
-  claim @moves_only(old self, id)
+  claim @moves_only(old self, id) and @keeps_sources_of(old self)
   claim @keeps_blame_of(old self)
 
   if @waiting.get(id) is some(waiting) { @put_aside(id, waiting, "shelved by the operator") }
@@ -520,8 +525,11 @@ pub fn State.shelve(edit self, id: Int) {
 }
 
 pub fn State.shelve_each(edit self, ids: [Int]) {
+  claim @keeps_sources_of(old self)
+
   for id in ids {
     invariant if (old self).accounts_for_all() { @accounts_for_all() and @keeps_shelf_of(old self) }
+    invariant @keeps_sources_of(old self)
     invariant every other: Int { @is_shelved(other) or @is_unmoved(old self, other) }
 
     @shelve(id)
@@ -550,7 +558,7 @@ pub fn State.unshelve(edit self, id: Int, quota: Int, now: Moment) -> Bool {
     @waiting.row(id) is some(again) and 2 * (quota - @quota_used(again.source)) >= quota
   }
 
-  claim @moves_only(old self, id)
+  claim @moves_only(old self, id) and @keeps_sources_of(old self)
   claim @keeps_blame_of(old self)
 
   row = @set_aside.get(id) else return false
@@ -565,8 +573,11 @@ pub fn State.unshelve(edit self, id: Int, quota: Int, now: Moment) -> Bool {
 
 // Stops at the first complaint that isn't brought back, and returns how many were.
 pub fn State.unshelve_each(edit self, ids: [Int], quota: Int, now: Moment) -> Int {
+  claim @keeps_sources_of(old self)
+
   for count, id in ids {
     invariant if (old self).accounts_for_all() { @accounts_for_all() and @keeps_shelf_of(old self) }
+    invariant @keeps_sources_of(old self)
     invariant every other: Int { not @is_shelved(other) or @is_unmoved(old self, other) }
 
     if not @unshelve(id, quota, now) { return count }
@@ -580,16 +591,56 @@ pub fn State.count_shelved(self, name: Str, range: Range) -> Int {
 }
 
 // Makes a waiting or set-aside complaint another source's, and returns the source that it had.
-pub fn State.relabel(edit self, id: Int, name: Str, quota: Int, now: Moment) -> Text {
+pub fn State.relabel(edit self, id: Int, name: SourceName, quota: Int, now: Moment) -> Text {
+  // It's refused for the first of these reasons and for no other, and a refusal changes nothing.
+  spec had = (old self).source_of(id) else ""
+  claim if (old self).is_valid() {
+    if (old self).source_of(id) is none {
+      fails :unknown_complaint
+    } else if (old @sources).row(name) is none {
+      fails :unknown_source
+    } else if (old @parsed).row(id) is not none {
+      fails :already_parsed
+    } else if had != name and not (old self).has_room_for(id, name, quota) {
+      fails :over_quota
+    } else if had != name and (old self).needs_as_evidence(had, id) {
+      fails :needed_evidence
+    } else {
+      succeeds and result == had
+    }
+  }
+
+  claim if fails or had == name { identical(self, old self) }
+
+  // Only its source changes, and no other complaint does.
+  claim if succeeds {
+    @source_of(id) == name and @is_same_but_for_source(old self, id)
+  }
+
+  claim @moves_only(old self, id)
+
+  // It never pushes a source past its quota, and neither isolates nor releases one.
+  claim if (old self).is_valid() { @quota_used(name) <= max((old self).quota_used(name), quota) }
+  claim every other: Text { @is_isolated(other) == (old self).is_isolated(other) }
+
+  // The old source is no longer blamed for it, and nobody else's record changes.
+  claim if succeeds and had != name and (old self).is_valid() { @has_disowned(old self, had, id) }
+
+  // `State.rules` asks this of every change, but its proof is only quick here.
+  claim if (old self).is_valid() { @is_valid() }
+
   if not (1 <= id <= @accepted) { fail Refusal.unknown_complaint }
   source = @sources.get(name) else fail Refusal.unknown_source
   (former, share) = @share_of(id) else fail Refusal.already_parsed
   if former == name { return former }
-  if share > 0 and source.unparsed_bytes + share > quota { fail Refusal.over_quota }
+  if share is some(bytes) and source.unparsed_bytes + bytes > quota { fail Refusal.over_quota }
 
   @disown(former, id)
-  @charge(former, -share)
-  @charge(name, share)
+  if share is some(bytes) {
+    @charge(former, -bytes)
+    @charge(name, bytes)
+  }
+
   if @waiting.get(id) is some(row) {
     @waiting.put(id, Waiting { ..row, source: name, relabeled_at: now })
   } else if @set_aside.get(id) is some(row) {
@@ -603,10 +654,23 @@ pub fn State.relabel(edit self, id: Int, name: Str, quota: Int, now: Moment) -> 
 // releases a source, so this is refused if one would stay isolated without enough failures of its
 // own.
 fn State.disown(edit self, name: Str, id: Int) {
+  claim if fails { fails :needed_evidence and identical(self, old self) }
+  claim if (old self).blames_fairly() {
+    fails == (old self).needs_as_evidence(name, id)
+      and if succeeds { @has_disowned(old self, name, id) and @blames_fairly() }
+  }
+
+  claim identical(self, State {
+    ..old self,
+    sources: @sources,
+    histories: @histories,
+    stalls: @stalls,
+  })
+
   var source = @source(name)
   if edit source.isolation is some(isolation) {
-    isolation.evidence = blame.suspicious_failures(blame.without(isolation.evidence, id))
-      else fail Refusal.needed_evidence
+    isolation.evidence = blame.without(isolation.evidence, id)
+    if blame.suspicious_failures(isolation.evidence) is none { fail Refusal.needed_evidence }
   }
 
   source.losses += 1
@@ -615,9 +679,9 @@ fn State.disown(edit self, name: Str, id: Int) {
   if @stalls.get(name) is some(stalls) { @stalls.put(name, stalls.filter(stall => stall.id != id)) }
 }
 
-// Returns an unparsed complaint's source, and how much of its quota the complaint uses.
-fn State.share_of(self, id: Int) -> (Text, Int)? {
+// Returns an unparsed complaint's source, and how much of its quota that uses unless it's shelved.
+fn State.share_of(self, id: Int) -> (Text, Int?)? {
   if @waiting.get(id) is some(row) { return (row.source, row.charge) }
   row = try @set_aside.get(id)
-  (row.source, if row.is_shelved { 0 } else { row.charge })
+  (row.source, if row.is_shelved { none } else { row.charge })
 }

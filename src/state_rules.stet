@@ -106,15 +106,28 @@ spec fn State.knows_each_source(self) -> Bool {
   }
 }
 
-// A complaint keeps its source for good, and its charge until it's parsed.
+// A complaint keeps its charge until it's parsed. A change that gives it another source moves no
+// other complaint, and is counted among the old source's losses.
 spec fn State.keeps_complaints_of(self, before: State) -> Bool {
   every id: Int {
     if before.source_of(id) is some(name) {
-      @source_of(id) == name
+      (@source_of(id) == name
+          or (@moves_only(before, id) and @losses_of(name) > before.losses_of(name)))
         and (@parsed.row(id) is not none or @charge_of(id) == before.charge_of(id))
     }
   }
 }
+
+// Each method that changes the state claims this, except for `relabel`.
+spec fn State.keeps_sources_of(self, before: State) -> Bool {
+  if before.accounts_for_all() {
+    every id: Int {
+      before.source_of(id) is none or @source_of(id) == before.source_of(id)
+    }
+  }
+}
+
+spec fn State.losses_of(self, name: Text) -> Int { @sources.row(name)?.losses else 0 }
 
 spec fn State.source_of(self, id: Int) -> Text? {
   @waiting.row(id)?.source else @set_aside.row(id)?.source else @parsed.row(id)?.source
@@ -128,13 +141,13 @@ spec fn State.is_shelved(self, id: Int) -> Bool {
   @set_aside.row(id) is some(row) and row.is_shelved
 }
 
-// A shelved complaint stays as it is until it's brought back, with two fresh tries. No other comes
-// to count as brought back, and that lasts for as long as it waits. Each shelving is counted, so a
-// try from before it can always be told from one that began after it.
+// A shelved complaint stays as it is, but for its source, until it's brought back with two fresh
+// tries. No other comes to count as brought back, and that lasts for as long as it waits. Each
+// shelving is counted, so a try from before it can always be told from one that began after it.
 spec fn State.keeps_shelf_of(self, before: State) -> Bool {
   every id: Int {
     (if before.is_shelved(id) {
-      @set_aside.row(id) == before.set_aside.row(id) or @waiting.row(id)?.failures == 0
+      @is_same_but_for_source(before, id) or @waiting.row(id)?.failures == 0
     })
       and (if @waiting.row(id) is some(row) {
         row.is_brought_back
@@ -283,6 +296,53 @@ spec fn State.moves_only(self, before: State, id: Int) -> Bool {
 
 spec fn State.is_unmoved(self, before: State, id: Int) -> Bool {
   @waiting.row(id) == before.waiting.row(id) and @set_aside.row(id) == before.set_aside.row(id)
+}
+
+// `relabeled_at` goes with the source.
+spec fn State.is_same_but_for_source(self, before: State, id: Int) -> Bool {
+  if before.set_aside.row(id) is some(was) {
+    @set_aside.row(id) is some(row) and row == SetAside { ..was, source: row.source }
+  } else {
+    before.waiting.row(id) is some(was)
+      and @waiting.row(id) is some(row)
+      and row == Waiting { ..was, source: row.source, relabeled_at: row.relabeled_at }
+  }
+}
+
+spec fn State.has_room_for(self, id: Int, name: Text, quota: Int) -> Bool {
+  @is_shelved(id) or @quota_used(name) + (@charge_of(id) else 0) <= quota
+}
+
+// Whether a source is isolated, and wouldn't have three failed complaints without this one.
+spec fn State.needs_as_evidence(self, name: Text, id: Int) -> Bool {
+  @sources.row(name)?.isolation is some(isolation)
+    and not blame.has_three_failed_complaints(
+      isolation.evidence.filter(attempt => attempt.id != id)
+    )
+}
+
+// Just that complaint has left a source's record of failures and its report.
+spec fn State.has_disowned(self, before: State, name: Text, id: Int) -> Bool {
+  (@histories.row(name) else [])
+      == (before.histories.row(name) else []).filter(attempt => attempt.id != id)
+    and identical(
+      @stalls.row(name) else [],
+      (before.stalls.row(name) else []).filter(stall => stall.id != id),
+    )
+    and @histories.differs_only_at(before.histories, name)
+    and @stalls.differs_only_at(before.stalls, name)
+    and every other: Text {
+      @evidence_against(other)
+        == if other == name {
+          before.evidence_against(name).filter(attempt => attempt.id != id)
+        } else {
+          before.evidence_against(other)
+        }
+    }
+}
+
+spec fn State.evidence_against(self, name: Text) -> [Attempt] {
+  @sources.row(name)?.isolation?.evidence else []
 }
 
 // Nobody is isolated or released, and the failures on record stay as they are.

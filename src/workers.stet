@@ -73,6 +73,11 @@ fn work(worker: Worker, settings: parser.Settings, edit retries: backoff.Backoff
     last mail_of(id) returned some(saved) and id == tried.id and saved == sent
   }
 
+  // The complaint was still that source's when the worker last looked.
+  claim before try_job(_, tried, _, _) {
+    last current_source(id) returned some(name) and id == tried.id and name == tried.source
+  }
+
   // A job is set aside as damaged only if that's what reading its mail has just found.
   claim before save_damage(damaged) { last mail_of(id) returned none and id == damaged.id }
 
