@@ -26,6 +26,7 @@ Complaints arrive on a Unix socket, each labeled with its source. Every source g
 | `aside SOURCE`, `retry SOURCE` | List a source's complaints that were set aside, or have those that aren't shelved wait again |
 | `shelve SOURCE [--from ID] [--to ID] [--aside]` | Shelves a source's waiting and set-aside complaints, or with `--aside` only the set-aside ones |
 | `unshelve SOURCE [--from ID] [--to ID]` | Has shelved complaints wait again, lowest number first, up to half of the source's quota |
+| `relabel ID SOURCE` | Makes a waiting or set-aside complaint another source's |
 
 All take `--socket PATH` (contain.sock). Whoever can write to the socket can give any label and run any command, and the umask decides who that is. `contain serve --help` lists the daemon's options: the pool, each parser's time and memory, and each source's quota. Choose the pool before the first start, since a data folder keeps it.
 
@@ -38,13 +39,20 @@ If either command is cut off, run it again to finish the job.
 
 A data folder from before there was shelving opens with nothing shelved. Back it up first, since the older build refuses it afterward. That first start reads the record of each set-aside complaint, though not its mail, and stops if one is damaged.
 
+### Correcting a label
+`relabel` gives a complaint to another source that the daemon already knows, with its share of the quota. It keeps its number, its mail and where it stands. A try that's under way is thrown away, and its earlier failures no longer count against the old source.
+
+It's refused if the complaint is parsed, or doesn't fit in the new source's quota. It's also refused if the old source is isolated, and would be left with fewer than three failed complaints of its own. Then `release` that source first.
+
+A data folder from before there was `relabel` still opens, but the older build may refuse it afterward, so back it up first.
+
 ### Damaged mail
 A complaint whose mail is damaged on disk is set aside as `the saved mail is damaged`, and `mail` fails with those words. Stop the daemon, put the file back from a backup, start it and `retry` the source. The store checks its files in blocks, and small pieces of mail share one. So one bad byte can also make the complaints that arrived just before or after it unreadable, and those are set aside in the same way.
 
 This has two limits. Damage to the journal, or a file that's cut short, keeps the daemon from starting. And damage can keep it from saving that a complaint is set aside, which then stays waiting while its worker pauses. The store can't merge a damaged file, and its log warns that it will in time stop saving mail and results, so restore the file soon.
 
 ### The socket
-A request is one line: `submit SOURCE SIZE` followed by SIZE bytes of mail, `status`, `report`, `release SOURCE`, `show ID`, `mail ID`, `retry SOURCE`, `shelve SOURCE FROM TO all`, `shelve SOURCE FROM TO aside`, `unshelve SOURCE FROM TO`, `results AFTER_POSITION`, `waiting SOURCE AFTER_ID` or `aside SOURCE AFTER_ID`. The last three give one page, which is empty at the end. The reply is a line `ok SIZE` followed by SIZE bytes, or a line `error MESSAGE`. A connection can carry many requests.
+A request is one line: `submit SOURCE SIZE` followed by SIZE bytes of mail, `status`, `report`, `release SOURCE`, `show ID`, `mail ID`, `retry SOURCE`, `shelve SOURCE FROM TO all`, `shelve SOURCE FROM TO aside`, `unshelve SOURCE FROM TO`, `relabel ID SOURCE`, `results AFTER_POSITION`, `waiting SOURCE AFTER_ID` or `aside SOURCE AFTER_ID`. The last three give one page, which is empty at the end. The reply is a line `ok SIZE` followed by SIZE bytes, or a line `error MESSAGE`. A connection can carry many requests.
 
 ### Your own parser
 The built-in parser reads ARF (RFC 5965). To run another, pass `--parser PROGRAM`. It reads a line `ID SIZE` and then SIZE bytes of mail, writes one line, `ID parsed JSON` or `ID rejected REASON`, and does so again until its input ends. It mustn't print anything else there, so keep the mail's line breaks out of REASON. Each new process first has to answer a sample report twice, with ID 0. It gets only basic environment variables, such as PATH and HOME.
@@ -64,24 +72,26 @@ This one hangs on demand, to show a flood. Stop the first daemon before you try 
 - A new source gets one of the pool's sets. It's one that nobody else has, while any such set remains, and no set would have had a smaller worst overlap with the earlier sources.
 - The pool and each source's set never change.
 - Every accepted complaint is parsed, waiting or set aside, and only one of those.
-- A complaint keeps its source and its mail. Once it's parsed, it stays parsed, with the same result.
+- A complaint keeps its mail, and a change that gives it another source moves no other complaint. Once it's parsed, it stays parsed, with the same source and result.
 - No two results have the same position, and a new one comes after all the earlier ones.
 - What a source has used of its quota is what its waiting and set-aside complaints add up to, less the shelved ones, and a complaint's share never changes until it's parsed.
-- A shelved complaint stays just as it is until it waits again, with two fresh tries. It then counts as brought back for as long as it waits, and no other complaint does.
+- A shelved complaint stays just as it is, but for its source, until it waits again, with two fresh tries. It then counts as brought back for as long as it waits, and no other complaint does.
 - An isolated source has three different complaints of its own on record as failures.
 - A release clears the source's record of failures, and of whom it slowed.
 
 **Of the functions that make today's decisions:**
 - `State.accept` refuses a complaint only if its source is over its quota or would be the 5,001st. Otherwise the complaint waits, and `State.mail_of` gives back its mail byte for byte.
 - The scheduler gives a pooled worker only the mail of its own sources that aren't isolated, and the separate worker only that of isolated ones. A worker that asks gets a complaint if it could take any. Its sources take turns, each with its lowest-numbered waiting complaint that no other worker has, but with those that were brought back last. So it never gives out a shelved one.
-- A worker sends its parser only the complaint that the scheduler gave it, and a second try goes to a process that has had no other. A failure is marked as the source's own just when that process hadn't been asked about another source's mail.
+- A worker sends its parser only the complaint that the scheduler gave it, and only if it's still that source's when the worker looks again. A second try goes to a process that has had no other. A failure is always marked as the source's own if its process had been asked nothing before, and never if it had been asked about mail with another label.
 - A worker sets a complaint aside as damaged only if reading its mail has just said so, and gives a parser only mail that was read whole. Setting it aside moves no other complaint, and changes nothing that's saved about any source.
 - An answer is only taken if it begins with the random ID that was drawn for its question.
 - Recording a try parses the complaint, sets it aside or leaves it for a second try, as NOTES.md says, and moves no other. A retry has it wait again, unless it's shelved.
-- If a complaint has been shelved since a worker took it, that try isn't recorded and its waits aren't either, even if the complaint is back.
+- If a complaint has been shelved since a worker took it, that try isn't recorded and its waits aren't either, even if the complaint is back. The same goes for one that now has another source.
 - Shelving a complaint gives it the reason that NOTES.md says. Bringing one back succeeds just when it's shelved and leaves half of its source's quota free. Neither moves another complaint, isolates or releases anyone, or changes the failures on record, and only the two commands call them.
+- Only `State.relabel` changes a complaint's source, and only the `relabel` command calls it. It's refused just for NOTES.md's five reasons, in their order, and a refusal changes nothing. Nor does naming the source that the complaint has.
+- Otherwise the complaint gets the new source, and keeps its `since`, its reason, its tries left and whether it's shelved or brought back. No other complaint moves, the new source isn't pushed past its quota, and nobody is isolated or released. Just that complaint leaves the old source's failures and report, and no other source's change.
 - Recording a try isolates the complaint's source exactly when NOTES.md's rule says so, including the comparison with its neighbors. It never isolates another source, or releases one.
-- The last 40 failures that held up others are kept for each source's report. Adding a restart's waits changes no other failure's, and doesn't add a failure that was already on record.
+- The last 40 failures that held up others are kept for each source's report. Adding a restart's waits changes no other failure's, and doesn't add a failure that was already on record or whose complaint is now another source's.
 
 **Where the proofs stop.** They take the store's word that its tables and indexes work as documented, and that a change is saved whole or not at all, and the system's that its random numbers can't be guessed. They're about calls that return, so they don't rule out a panic or a hang, or show that a worker ever asks for a job or saves its outcome. The first list holds for a data folder that has only been changed by code that keeps it, and the daemon doesn't check a folder for it.
 
@@ -93,6 +103,7 @@ Two rules are also checked on every change as the daemon runs: a source keeps it
 - That a parser which prints more than its answer is replaced before its next complaint.
 - Who was slowed and for how long, by a try or by the restart after it, and all that the commands print.
 - Which complaints `shelve` and `unshelve` pick, in what order, and that the restart after a try that's thrown away isn't reported. That a long one holds nobody up and can be finished after a kill, and that an older data folder opens (test/shelve.py).
+- That a failure doesn't count if its process may have seen mail that was then relabeled, and otherwise still does. That a relabeled complaint's wait counts only from then.
 - Which set is shared once all are in use, and that the load is spread evenly.
 - The ARF parser, both protocols, the options, the limits on names and sizes, and the pace of a source's mail. That includes mail's way from the socket to `State.accept`, and from the store to a parser or to `mail`.
 - Real parsers that hang, crash or run out of memory, and that none outlives the daemon or gets its environment (test/flood.py). Hundreds of sources and the largest mail (test/load.py). A daemon that's short of memory (test/memory.py), and reports that quote deeply nested spam (test/quoted_spam.py).
