@@ -2,6 +2,7 @@
 // state, and other writers wait for it.
 import error
 import runtime
+import tasks
 import ./complaints { Range, Scope }
 import ./state { State }
 
@@ -17,15 +18,21 @@ const batch_bytes = 256 << 10
 pub data Batch { count: Int, next: Int? }
 
 // Returns how many complaints a batch has the memory for. A flood may have filled it, and a task is
-// then stopped if it takes more than an eighth of what's left below 7/8 of the limit.
-pub fn size_that_fits() -> Size {
+// then stopped if it takes more than an eighth of what's left below 7/8 of the limit. If there's no
+// room at all, this waits for up to `patience`.
+pub fn size_that_fits(patience: Duration = 0s) -> Size {
   limit = runtime.read(:memory_limit) else return max_size
-  used = runtime.read(:memory) else return max_size
 
   // The store holds the moved rows in memory for a while, which can outweigh what shelving frees.
   // So stop well before the point where it would refuse every request.
-  if runtime.reserve(max(limit, 0) / 32) is none { fail error.new(507, "memory is full") }
+  deadline = Clock.monotonic() + patience
+  while runtime.reserve(max(limit, 0) / 32) is none {
+    if Clock.monotonic() >= deadline or tasks.sleep(20ms) is not :woke {
+      fail error.new(507, "memory is full")
+    }
+  }
 
+  used = runtime.read(:memory) else return max_size
   room = (limit / 8 * 7 - used) / 8
   (room / memory_per_move).clamp(4, max_size)  // Any task may take 64 KiB.
 }

@@ -106,7 +106,8 @@ fn shelve(source: Str, range: Range, scope: Scope) -> Text {
   check_range(range)
   to = min(range.to, database.state().accepted)  // So it ends even during a flood.
   count = in_batches(range.from, from => {
-    size = batches.size_that_fits()
+    // The earlier batches may have outrun the store, which frees their rows as it writes them out.
+    size = batches.size_that_fits(patience: if from == range.from { 0s } else { 5s })
     database.change(rules.no_caller(), (saved, _) => {
       batches.shelve(edit saved, source, Range { from, to }, scope, size)
     })
