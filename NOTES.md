@@ -48,7 +48,7 @@
 - A complaint counts as brought back, through restarts, until it's parsed or set aside. So after a `retry` it's an ordinary one. It goes to the workers that its source has now, and its failures and its waits count like any other's.
 - A range includes its ends, and numbers that don't apply are skipped, even 0 or negative ones. An unknown source, or `--from` above `--to`, is refused.
 - What either command prints is already on disk, and the log then gives the source and the count. A long one doesn't hold up other sources. If it's cut off, each complaint is either done or untouched, and running it again finishes the job.
-- `shelve` can put away one source's flood that has filled the daemon's memory. Between batches it waits up to 5 s for room. If several have filled it together, it may fail part way, as `unshelve` does when memory is full. It can be finished once some mail is parsed, or after a restart.
+- `shelve` can put away one source's flood that has filled the daemon's memory. Between batches it waits up to 5 s for room, but only without `--aside`, and if that source had over 90% of the waiting complaints. If several have filled it together, it may fail part way, as `unshelve` does when memory is full. It can be finished once some mail is parsed, or after a restart.
 
 **Relabeling**
 - A relabeled complaint keeps all but its source: its number, mail, `since`, reason and tries left, and whether it's shelved or brought back. A waiting one takes its place by number among the new source's.

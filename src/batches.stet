@@ -37,6 +37,14 @@ pub fn size_that_fits(patience: Duration = 0s) -> Size {
   (room / memory_per_move).clamp(4, max_size)  // Any task may take 64 KiB.
 }
 
+// Returns how long a shelve may wait for room between its batches. Putting away nearly all of the
+// waiting complaints frees memory as it goes, so a shortage soon passes. Putting away one of
+// several floods takes more than it frees, and pressing on would leave the workers none.
+pub fn patience_to_shelve(saved: State, source: Str, scope: Scope) -> Duration {
+  own = saved.waiting.all_by(it => it.kind).under(source).count()
+  if scope is :all and 10 * own > 9 * saved.waiting.size() { 5s } else { 0s }
+}
+
 fn batch_of(ids: [Int]) -> Batch { Batch { count: ids.size, next: ids.max().map(id => id + 1) } }
 
 pub fn retry(edit saved: State, source: Str, from: Int, now: Moment) -> Batch {

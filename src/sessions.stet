@@ -105,9 +105,10 @@ fn shelve(source: Str, range: Range, scope: Scope) -> Text {
   check_source(source)
   check_range(range)
   to = min(range.to, database.state().accepted)  // So it ends even during a flood.
+  patience = batches.patience_to_shelve(database.state(), source, scope)
   count = in_batches(range.from, from => {
     // The earlier batches may have outrun the store, which frees their rows as it writes them out.
-    size = batches.size_that_fits(patience: if from == range.from { 0s } else { 5s })
+    size = batches.size_that_fits(patience: if from == range.from { 0s } else { patience })
     database.change(rules.no_caller(), (saved, _) => {
       batches.shelve(edit saved, source, Range { from, to }, scope, size)
     })
