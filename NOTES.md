@@ -59,6 +59,7 @@
 - If a complaint has another source by the time that its try ends, the try is thrown away, as after a `shelve`. The new source's workers wait for it to end. Mail that hadn't yet been sent to the old source's parser isn't sent.
 - It neither isolates nor releases. The complaint's earlier tries, and the waits that they caused, leave the old source's record and its report. They don't join the new source's.
 - Once a source has lost a complaint, a process that had already been given its mail may have seen another source's. So that process's failure on a later complaint doesn't count, though the second try does. Failures of other complaints that are already on record stay.
+- It works while a flood has filled the daemon's memory, out of a small reserve. Thousands of relabels to longer names can use that up, and are then refused until there's room.
 - In `report`, the new source has waited for the complaint only since the `relabel`.
 
 **Sets**

@@ -103,7 +103,7 @@ Two rules are also checked on every change as the daemon runs: a source keeps it
 - That a parser which prints more than its answer is replaced before its next complaint.
 - Who was slowed and for how long, by a try or by the restart after it, and all that the commands print.
 - Which complaints `shelve` and `unshelve` pick, in what order, and that the restart after a try that's thrown away isn't reported. That a long one holds nobody up and can be finished after a kill, and that an older data folder opens (test/shelve.py).
-- That a failure doesn't count if its process may have seen mail that was then relabeled, and otherwise still does. That a relabeled complaint's wait counts only from then.
+- That a failure doesn't count if its process may have seen mail that was then relabeled, and otherwise still does. That a relabeled complaint's wait counts only from then, and that `relabel` works while memory is full (test/memory.py).
 - Which set is shared once all are in use, and that the load is spread evenly.
 - The ARF parser, both protocols, the options, the limits on names and sizes, and the pace of a source's mail. That includes mail's way from the socket to `State.accept`, and from the store to a parser or to `mail`.
 - Real parsers that hang, crash or run out of memory, and that none outlives the daemon or gets its environment (test/flood.py). Hundreds of sources and the largest mail (test/load.py). A daemon that's short of memory (test/memory.py), and reports that quote deeply nested spam (test/quoted_spam.py).

@@ -160,8 +160,11 @@ fn in_batches(first_id: Int, save_from: fn(Int) -> Batch fails error.Error) -> I
 }
 
 fn relabel(id: Int, source: SourceName, quota: Int) -> Text {
-  former =
-    database.change(rules.no_caller(), (saved, tx) => saved.relabel(id, source, quota, tx.now))
+  former = database.change(rules.no_caller(), (saved, tx) => {
+    tx.allow_when_full()  // The complaint may be behind a flood that has filled memory.
+    saved.relabel(id, source, quota, tx.now)
+  })
+
   Log.line("complaint {id} is relabeled from {former} to {source}")
   workers.wake()
   "relabeled\n"

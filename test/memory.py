@@ -112,6 +112,20 @@ def check_shelving(limit):
         work_off(daemon, accepted - total("SHELVED"))
 
 
+# A complaint can be relabeled while a flood keeps memory full, even if a longer name takes more.
+def check_relabeling(limit):
+    names = ["b", "c" * 255]
+    with serving(f"relabel-{limit}", STET_MEMORY=limit):
+        with connect() as stream:
+            for name in names:
+                assert call(stream, f"submit {name} 0").startswith(b"accepted")
+        for name in names * 5:
+            fill([0] * 16)
+            with connect() as stream:
+                reply = call(stream, f"relabel 3 {name}")
+            assert reply == b"relabeled\n", reply
+
+
 def work_off(daemon, count):
     open("go", "w").close()
     wait_for(daemon, lambda: total("PARSED") == count)
@@ -126,3 +140,4 @@ for limit, size in [("48M", 2 << 20), ("128M", 8 << 20), ("256M", 16 << 20)]:
     check_backlog(limit, size)
 check_full("48M")
 check_shelving("48M")
+check_relabeling("48M")
