@@ -35,7 +35,7 @@ The daemon's own memory is limited by its container, or by `STET_MEMORY`. Give i
 ### Shelving a flood
 A source's good mail can be stuck behind its own flood, or locked out by a full quota. `shelve` puts that mail away: it's kept as set aside, uses no quota, and has `"shelved":true` in `show` and `aside`. A try that's under way is thrown away. Once the parser is fixed, run `unshelve`, and again as the mail is parsed, until it prints `0 still shelved`. What's brought back goes after the source's other mail.
 
-If either command is cut off, run it again to finish the job.
+If either command is cut off, run it again to finish the job. But if several floods have filled memory together and `shelve` fails, first let some mail be parsed, or restart. Running it over and over then can leave the workers with no memory.
 
 A data folder from before there was shelving opens with nothing shelved. Back it up first, since the older build refuses it afterward. That first start reads the record of each set-aside complaint, though not its mail, and stops if one is damaged.
 
