@@ -80,20 +80,40 @@ This one hangs on demand, to show a flood. Stop the first daemon before you try 
 - A release clears the source's record of failures, and of whom it slowed.
 
 **Of the functions that make today's decisions:**
-- `State.accept` refuses a complaint only if its source is over its quota or would be the 5,001st. Otherwise the complaint waits, and `State.mail_of` gives back its mail byte for byte.
-- The scheduler gives a pooled worker only the mail of its own sources that aren't isolated, and the separate worker only that of isolated ones. A worker that asks gets a complaint if it could take any. Its sources take turns, each with its lowest-numbered waiting complaint that no other worker has, but with those that were brought back last. So it never gives out a shelved one.
-- A worker sends its parser only the complaint that the scheduler gave it, and only if it's still that source's when the worker looks again. A second try goes to a process that has had no other. A failure is always marked as the source's own if its process had been asked nothing before, and never if it had been asked about mail with another label.
-- A worker sets a complaint aside as damaged only if reading its mail has just said so, and gives a parser only mail that was read whole. Setting it aside moves no other complaint, and changes nothing that's saved about any source.
-- An answer is only taken if it begins with the random ID that was drawn for its question.
-- Recording a try parses the complaint, sets it aside or leaves it for a second try, as NOTES.md says, and moves no other. A retry has it wait again, unless it's shelved.
-- If a complaint has been shelved since a worker took it, that try isn't recorded and its waits aren't either, even if the complaint is back. The same goes for one that now has another source.
-- Shelving a complaint gives it the reason that NOTES.md says. Bringing one back succeeds just when it's shelved and leaves half of its source's quota free. Neither moves another complaint, isolates or releases anyone, or changes the failures on record, and only the two commands call them.
-- Only `State.relabel` changes a complaint's source, and only the `relabel` command calls it. It's refused just for NOTES.md's five reasons, in their order, and a refusal changes nothing. Nor does naming the source that the complaint has.
-- Otherwise the complaint gets the new source, and keeps its `since`, its reason, its tries left and whether it's shelved or brought back. No other complaint moves, the new source isn't pushed past its quota, and nobody is isolated or released. Just that complaint leaves the old source's failures and report, and no other source's change.
-- Recording a try isolates the complaint's source exactly when NOTES.md's rule says so, including the comparison with its neighbors. It never isolates another source, or releases one.
-- The last 40 failures that held up others are kept for each source's report. Adding a restart's waits changes no other failure's, and doesn't add a failure that was already on record or whose complaint is now another source's.
 
-**Where the proofs stop.** They take the store's word that its tables and indexes work as documented, and that a change is saved whole or not at all, and the system's that its random numbers can't be guessed. They're about calls that return, so they don't rule out a panic or a hang, or show that a worker ever asks for a job or saves its outcome. The first list holds for a data folder that has only been changed by code that keeps it, and the daemon doesn't check a folder for it.
+Accepting and scheduling
+- While there's memory and disk for it, a complaint is refused only if it would take its source past its quota, or its source would be the 5,001st. Otherwise it waits, and its mail is saved byte for byte.
+- A worker in the pool only gets mail from its own sources that aren't isolated. The separate worker only gets mail from isolated ones.
+- A worker that asks for a complaint gets one, if there's any that it could take. It never gets a shelved one, or one that another worker has.
+- A worker's sources take turns. Each one's lowest number goes first, but those that were brought back go last.
+
+Trying a complaint
+- A worker only tries the complaint that it was given, and first checks that it still has the same source.
+- A second try goes to a process that has had no other complaint.
+- An answer is only taken if it begins with the random ID that was drawn for its question.
+- Saving a try leaves the complaint parsed, set aside or waiting for a second try, as NOTES.md says, and moves no other.
+- If a complaint is shelved during a try, neither the try nor the waits behind it are saved, even if the complaint is back by then. The same goes for one that now has another source.
+- A complaint is set aside as damaged only if reading its mail has just said so, and no parser gets that mail. That moves no other complaint, and changes nothing that's saved about any source.
+
+Isolating
+- A failure is the source's own if it came on the first complaint that its process was given. It never is if the process had been given mail with another label.
+- Saving a try isolates its source exactly when its own failures and its neighbors' meet NOTES.md's rule. It never isolates another source, or releases one.
+- Of the failures that were saved as holding up others, each source's last 40 are kept. Adding the waits for a parser's restart doesn't count that failure twice, or change another's waits.
+
+Retrying, shelving and relabeling
+- Retrying a set-aside complaint has it wait again, unless it's shelved.
+- Only `shelve` shelves a complaint, and it gives the reason that NOTES.md says. Only `unshelve` brings one back, and it does so just when half of the source's quota would still be free.
+- Shelving or bringing back a complaint moves no other, isolates or releases nobody, and leaves the failures on record as they were.
+- Only `relabel` changes a complaint's source. It's refused just for NOTES.md's five reasons, in their order, while there's memory and disk for it. A refusal changes nothing, and nor does naming the source that the complaint has.
+- A relabeled complaint keeps its `since`, its reason, its tries left and whether it's shelved or brought back. Its failures leave the old source's record and report, and all other failures stay.
+- Relabeling never pushes the new source past its quota, and isolates or releases nobody.
+
+**Where the proofs stop.**
+- They don't show that a waiting complaint is ever parsed, or rule out a panic, a hang or a worker that keeps running out of memory.
+- They don't show that `report` is right. Noticing a wait, timing it, saving it and choosing which failures to print are only tested.
+- They cover what's done to one complaint. That a command picks the right ones, and passes on the source, quota and mail that it was given, is only tested. So is that a parser gets the whole of the saved mail.
+- They take the store's word that its tables and indexes work as documented, and that a change is saved whole or not at all. They take the system's that its random numbers can't be guessed.
+- The first list holds for a data folder that has only been changed by code that keeps it. The daemon doesn't check a folder for it.
 
 Two rules are also checked on every change as the daemon runs: a source keeps its set, and the count of accepted complaints never falls.
 
@@ -109,4 +129,4 @@ Two rules are also checked on every change as the daemon runs: a source keeps it
 - Real parsers that hang, crash or run out of memory, and that none outlives the daemon or gets its environment (test/flood.py). Hundreds of sources and the largest mail (test/load.py). A daemon that's short of memory (test/memory.py), and reports that quote deeply nested spam (test/quoted_spam.py).
 - Telling damaged mail from mail that can't be read for now, and that the worker goes straight on (test/damage.py).
 
-NOTES.md has the exact rules for retrying, isolating and reporting.
+NOTES.md has the exact rules for retrying, isolating and reporting. REVIEWS.md has the bugs that reviews have found.
