@@ -73,3 +73,19 @@ test "a report that's only quoted isn't the mail's own" {
     reason: "the mail has no feedback report",
   }
 }
+
+// Returns the sample with `line` after its Source-IP, one more field and then some blank lines.
+fn with_line(line: Str, blank_lines: Size, ending: Str) -> Text {
+  fields = "Source-IP: 192.0.2.1\n{line}Reported-Domain: example.org"
+  with_fields(fields + "\n".repeat(blank_lines)).replace("\n", ending)
+}
+
+test "a stray line is never part of a value, however many blank lines follow the fields" {
+  (blank_lines, ending) = (each(0..3), each("\n", "\r\n"))
+  expect parse(with_line("", blank_lines, ending)).source_ip == "192.0.2.1"
+  expect parse(with_line(" stray words\n", blank_lines, ending)).source_ip
+    == "192.0.2.1 stray words"
+  expect parse(with_line("stray words\n", blank_lines, ending)) fails NotAReport {
+    reason: "the feedback report has a blank or stray line among its fields",
+  }
+}
