@@ -89,3 +89,39 @@ test "a stray line is never part of a value, however many blank lines follow the
     reason: "the feedback report has a blank or stray line among its fields",
   }
 }
+
+table Line       | text: Str {
+  field          | "Reported-URI: uri"
+  content_field  | "Content-Language: en"
+  open_field     | "Authentication-Results: example.net;"
+  folded         | " more"
+  folded_by_tab  | "\tmore"
+  blank          | ""
+  words          | "stray words"
+  parameter      | "spf=fail"
+  nameless       | ": value"
+  name_with_gap  | "two words: value"
+  non_ascii_name | "é: value"
+  envelope       | "From someone"
+}
+
+fn Line.is_folded(self) -> Bool { self is :folded | :folded_by_tab }
+
+test "a report is parsed just if each line is a field, is folded or is blank after the last" (
+  lines: List<Line>,
+  has_crlf: Bool,
+) {
+  text = lines.map(line => "\n{line.text}").join("") + "\n".repeat(each(0..3))
+  ending = if has_crlf { "\r\n" } else { "\n" }
+  mail = with_fields("Source-IP: 192.0.2.1{text}").replace("\n", ending)
+
+  fields = lines[..(lines.find_last_where(line => line is not :blank) else -1) + 1]
+  if fields.all(line => line is :field | :content_field | :open_field or line.is_folded()) {
+    folds = fields.find_where(line => not line.is_folded()) else fields.size
+    expect parse(mail).source_ip == "192.0.2.1" + fields[..folds].map(line => line.text).join("")
+  } else {
+    expect parse(mail) fails NotAReport {
+      reason: "the feedback report has a blank or stray line among its fields",
+    }
+  }
+}
