@@ -29,7 +29,7 @@
 - A worker's sources take turns, each with its lowest number first. One that was brought back is only taken when its source has no other kind that the worker could take.
 - A complaint's `since` is when it was accepted, or last retried or brought back, in RFC 3339 and UTC. A failed try doesn't change it. `waiting` prints it, and `show` doesn't.
 - A complaint that the parser rejects is set aside at once, and isn't a failure.
-- The built-in parser rejects mail with no ARF feedback report among its top-level parts, or whose report is cut short or has more text after its fields end. If a mail has two reports, or repeats a field that should be there once, it takes the first.
+- The built-in parser rejects mail with no ARF feedback report among its top-level parts, or whose report is cut short or has a blank or stray line among its fields. A stray line is one that isn't a field, and doesn't begin with a space or a tab. Folded lines are joined, and blank lines may follow the last field. If a mail has two reports, or repeats a field that should be there once, it takes the first.
 - A failure is a crash, a timeout, or an answer that's invalid or over 1 MiB with its line ending. The complaint is tried once more in a new process, and set aside if that fails too.
 - A parser that writes more after its answer is replaced before its next complaint. The answer stands, and the rest is dropped. After a sample, that fails the sample.
 - A try that's cut off by a stop or a restart doesn't count.

@@ -34,7 +34,7 @@ pub fn parse(mail: [u8]) -> Report {
   // What follows the fields may be more of them, or the quoted spam's own header. So it can't be
   // left out, and it can't be believed.
   fields = mime.Headers.parse(body)
-  if not body[fields.raw.size..].trim().is_empty() {
+  if has_stray_line(fields) or not body[fields.raw.size..].trim().is_empty() {
     fail NotAReport { reason: "the feedback report has a blank or stray line among its fields" }
   }
 
@@ -51,6 +51,20 @@ pub fn parse(mail: [u8]) -> Report {
     reported_domains: values(fields, "reported-domain"),
     reported_uris: values(fields, "reported-uri"),
   }
+}
+
+// The library may join a stray line to the field before it. It skips a byte-order mark.
+fn has_stray_line(fields: mime.Headers) -> Bool {
+  text = fields.raw.strip_prefix("\u{feff}") else fields.raw
+  text.split('\n').any(line => line is not [] | ['\r'] | [' ' | '\t', ..] and not is_field(line))
+}
+
+const name_bytes = ascii_set_where(c => c is '!'..='~' and c != ':')
+const blanks = ascii_set(" \t")
+
+fn is_field(line: [u8]) -> Bool {
+  name_end = line.skip(0, name_bytes)
+  name_end > 0 and line.get(line.skip(name_end, blanks)) == ':'
 }
 
 fn why_missing(problems: [mime.RecoverableError]) -> Text {

@@ -92,6 +92,7 @@ test "a stray line is never part of a value, however many blank lines follow the
 
 table Line       | text: Str {
   field          | "Reported-URI: uri"
+  spaced_field   | "Version : 1"
   content_field  | "Content-Language: en"
   open_field     | "Authentication-Results: example.net;"
   folded         | " more"
@@ -116,7 +117,9 @@ test "a report is parsed just if each line is a field, is folded or is blank aft
   mail = with_fields("Source-IP: 192.0.2.1{text}").replace("\n", ending)
 
   fields = lines[..(lines.find_last_where(line => line is not :blank) else -1) + 1]
-  if fields.all(line => line is :field | :content_field | :open_field or line.is_folded()) {
+  if fields.all(
+    line => line is :field | :spaced_field | :content_field | :open_field or line.is_folded()
+  ) {
     folds = fields.find_where(line => not line.is_folded()) else fields.size
     expect parse(mail).source_ip == "192.0.2.1" + fields[..folds].map(line => line.text).join("")
   } else {
@@ -125,3 +128,15 @@ test "a report is parsed just if each line is a field, is folded or is blank aft
     }
   }
 }
+
+test "whatever byte begins a line or is in its name, the line is never part of the field before it" {
+  (start, end) = each(("", ""), ("", "a"), ("a", ""), ("a", "a"))
+  line = concat([start, [u8(each(0..256))], end, ": value\n"])
+  if line[0] is ' ' | '\t' { return }
+  (before, after) = with_line("LINE", 1, "\n").cut_text("LINE")
+  report = parse(concat([before, line, after else ""])) catch NotAReport(_) { return }
+  expect report.source_ip == "192.0.2.1"
+}
+
+expect parse(sample.replace("Feedback-Type", "\u{feff}Feedback-Type")) == parse(sample)
+expect parse(sample.replace("Feedback-Type", "From someone\nFeedback-Type")) fails NotAReport { .. }
