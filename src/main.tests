@@ -22,6 +22,10 @@ const slow = "please take a while"
 const echo = "please answer "
 const slow_time = "please take 2 s, and say when you got this"
 const tell_time = "please say when you got this"
+const pause = "please pause for "
+
+// Returns mail that the parser spends this long on, and then treats as `mail`.
+fn after(time: Duration, mail: Str) -> Text { "{pause}{time.ms()} {mail}" }
 
 // This stands in for the built-in parser, and can be made to fail. It doesn't start while there's a
 // file named "broken", or if a failing disk can't say. It takes 2 s if there's one named
@@ -30,7 +34,8 @@ fn fragile_parser() -> u8 {
   if (io.exists("sluggish") catch _ { false }) { _ = tasks.sleep(2s) }
   if (io.exists("broken") catch _ { true }) { return 1 }
   var is_poisoned = false
-  builtin_parser.answer_each(mail => {
+  builtin_parser.answer_each(whole => {
+    mail = sit_out_pause(whole)
     if mail == hang { _ = tasks.sleep(forever) }
     if mail == slow {
       _ = tasks.sleep(5s)
@@ -53,6 +58,12 @@ fn fragile_parser() -> u8 {
   }
 
   0
+}
+
+fn sit_out_pause(mail: [u8]) -> [u8] {
+  (ms, rest) = (mail.strip_prefix(pause) else return mail).cut(' ')
+  _ = tasks.sleep(Duration.from_ms(ms.to_int() else panic("`after` wrote a number")))
+  rest else panic("`after` wrote a space")
 }
 
 fn with_daemon(options: Str, scene: fn()) {
@@ -1659,5 +1670,50 @@ test "a relabel that races a try is either refused, or has the result under the 
 
     wait(1m)
     expect parsed_labels()[2..] == [if is_moved { "3 b" } else { "3 a" }]
+  })
+}
+
+const two_shared = "--workers 2 --per-source 2"
+
+test "a report covers a try that was still running when its source was isolated" with scenarios {
+  with_daemon("{two_shared} --timeout 5s", () => {
+    since = checkpoint()
+    for mail in [hang, crash, crash, crash] {
+      send("bad", mail)
+      wait(200ms)
+    }
+
+    wait(300ms)
+    for mail in [after(4.5s, arf.sample), arf.sample] { send("calm.example", mail) }
+    wait(20s)
+    expect since.log_lines().count(line => line.contains("bad slowed calm.example by up to 3."))
+      == 1
+    for _ in 0..2 {
+      expect Set.of(evidence_ids()) == Set.of([2, 3, 4])
+      expect_slowed(1, 3.9s)
+      start([])
+    }
+  })
+}
+
+test "a report leaves out an earlier failure, though its complaint has a higher number"
+    with scenarios {
+  with_broken_parser(options: "--timeout 1s", scene: () => {
+    for _ in 0..3 { send("a.example", crash) }
+    _ = output_of("shelve a.example")
+    restart_with_working_parser()
+    send("a.example", hang)
+    wait(500ms)
+    send("b.example", arf.sample)
+    wait(3s)
+    for _ in 0..30 { send("a.example", arf.sample) }
+    wait(1s)
+
+    since = checkpoint()
+    _ = output_of("unshelve a.example")
+    wait(1s)
+    expect Set.of(evidence_ids()) == Set.of([1, 2, 3])
+    expect output_of("report").ends_with("Nobody else was slowed.\n")
+    expect not since.was_logged("slowed")
   })
 }
