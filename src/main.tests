@@ -1717,3 +1717,47 @@ test "a report leaves out an earlier failure, though its complaint has a higher 
     expect not since.was_logged("slowed")
   })
 }
+
+type OneOfFive = Int where 1 <= it <= 5
+
+// One of a source's complaints is brought back and fails, or 20 good ones clear its record.
+type Spell = failing(OneOfFive) | healthy
+
+test "in whatever order complaints fail, the report and the log cover the same, right failures" (
+  spells: [Spell; 5],
+  last: OneOfFive,
+) with scenarios {
+  with_broken_parser(() => {
+    for _ in 0..5 { send("bad", after(1s, crash)) }
+    _ = output_of("shelve bad")
+    restart_with_working_parser()
+    since = checkpoint()
+
+    // Each failing complaint holds up a source of its own. Three in a row isolate the culprit.
+    var failures = List<(Int, Text)>(), listed = Set<Int>(), first_listed = 0
+    ending: List<Spell> = [:failing(last), :failing(1), :failing(2), :failing(3)]
+    for at, spell in spells + ending {
+      if listed.size == 3 { break }
+      if spell is :failing(id) {
+        _ = output_of("unshelve bad --from {id} --to {id}")
+        wait(500ms)
+        send("calm-{at}", arf.sample)
+        failures.push((id, "calm-{at}"))
+        listed.add(id)
+      } else {
+        _ = replies_to("submit bad 0\n".repeat(20))
+        listed = Set()
+        first_listed = failures.size
+      }
+
+      wait(3s)
+      _ = output_of("shelve bad")
+    }
+
+    earlier = failures[..first_listed].filter(((id, _)) => listed.has(id))
+    slowed = (earlier + failures[first_listed..]).map(((_, victim)) => copy victim)
+    expect Set.of(evidence_ids()) == listed and slowed_in(output_of("report")) == slowed
+    expect since.log_lines().count(line => line.contains("bad slowed ")) == slowed.size
+    expect slowed.all(victim => since.was_logged("bad slowed {victim} "))
+  })
+}
