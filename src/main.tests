@@ -1234,7 +1234,7 @@ test "a parser that fails on a shelved complaint is replaced, and nobody's wait 
     if each(true, false) { _ = output_of("unshelve bad.example") }
     expect wait_of_calm() > 5s and not since.was_logged("from calm.example")
 
-    // The report has to begin at that complaint, or it would leave out the wait anyway.
+    // The report has to list that complaint, or it would leave out the wait anyway.
     _ = output_of("unshelve bad.example")
     for _ in 0..2 { send("bad.example", crash) }
     wait(1m)
@@ -1565,9 +1565,11 @@ test "mail that's relabeled to or from an isolated source goes to its new source
 test "the waits behind a relabeled complaint leave the report, even during its restart"
     with scenarios {
   with_sluggish_parser(one_worker, () => {
-    // The report has to begin before complaint 5, or it would leave out the waits anyway.
+    // The report has to begin before complaint 5 fails, or it would leave out the waits anyway.
+    send("bad.example", crash)
+    wait(5s)
     send("other.example", slow_time)
-    for _ in 0..3 { send("bad.example", crash) }
+    for _ in 0..2 { send("bad.example", crash) }
     _ = output_of("shelve bad.example")
     wait(3s)
     send("bad.example", hang)
@@ -1714,7 +1716,7 @@ test "a report leaves out an earlier failure, though its complaint has a higher 
     wait(1s)
     expect Set.of(evidence_ids()) == Set.of([1, 2, 3])
     expect output_of("report").ends_with("Nobody else was slowed.\n")
-    expect not since.was_logged("slowed")
+    expect not since.was_logged("a.example slowed")
   })
 }
 

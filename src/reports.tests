@@ -1,6 +1,6 @@
 import ./complaints { SourceName }
 import ./shards { Pool }
-import ./state { OpenStall, Stall }
+import ./state { OpenStall }
 
 const start = Moment.epoch()
 
@@ -24,7 +24,8 @@ fn isolate_flood(edit saved: State) -> Int {
 }
 
 fn stall(edit saved: State, id: Int, victim: Text, delay: Duration) {
-  saved.record_stall("flood", Stall { id, delays: Map.of_pairs([(victim, delay)]) })
+  delays = Map.of_pairs([(victim, delay)])
+  saved.record_stall("flood", Stall { id, delays, follows: saved.attempts })
 }
 
 test "a report covers the culprit's last 40 stalls" {
@@ -44,11 +45,11 @@ test "a report covers the culprit's last 40 stalls" {
   expect slowed_by(saved, "flood") == Map.of_pairs([("late", Slowdown { stalls: 40, longest: 7s })])
 }
 
-test "a report begins at the first complaint that counted against the culprit" {
+test "the stalls that an older build saved are covered from the lowest complaint that's listed" {
   var saved = with_sources(["early", "late", "flood"])
   id = isolate_flood(edit saved)
-  stall(edit saved, id - 1, "early", 1s)
-  stall(edit saved, id, "late", 2s)
+  saved.record_stall("flood", Stall { id: id - 1, delays: Map.of_pairs([("early", 1s)]) })
+  saved.record_stall("flood", Stall { id, delays: Map.of_pairs([("late", 2s)]) })
   expect isolations(saved) == """
     flood was isolated at 1970-01-01T00:00:00.000Z, from workers 0.
       COMPLAINT  WORKER  THE PARSER
@@ -125,3 +126,17 @@ test "a source's share of its quota is rounded down, even if the quota has been 
 expect percent_used(0, 0) == 0
 
 expect waiting(with_sources(["a"]), "a", Int.max_value()) == ""
+
+test "a report begins at the first failure that it lists, even for a restart that ends later" {
+  var saved = with_sources(["early", "late", "flood"])
+  before = OpenStall {
+    source: "flood",
+    releases: 0,
+    stall: Stall { id: 3, delays: Map(), follows: 0 },
+  }
+
+  _ = isolate_flood(edit saved)
+  saved.close_stall(before, Map.of_pairs([("early", 1s)]))
+  saved.record_stall("flood", Stall { id: 3, delays: Map.of_pairs([("late", 2s)]), follows: 1 })
+  expect slowed_by(saved, "flood").keys() == ["late"]
+}

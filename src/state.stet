@@ -43,7 +43,9 @@ pub fn Source.uses(self, worker: Worker) -> Bool {
 pub type Delays = Map<Text, Duration>
 
 // A failure that held up other sources on a pooled worker, during the try or the parser's restart.
-pub data Stall { id: Int, delays: Delays }
+// `follows` is the order of the last attempt before it, of any source. Older builds didn't save
+// that.
+pub data Stall { id: Int, delays: Delays, follows: Int? = none }
 
 // This many of each source's latest stalls are kept: two tries at each complaint in its history.
 const stalls_kept = 40
@@ -439,7 +441,7 @@ pub fn State.close_stall(edit self, open: OpenStall, delays: Delays) {
   // A release has cleared the earlier failures, and a relabel its complaint's. Otherwise this one
   // is added, or else is updated where it stands, and the others are kept.
   spec was = (old @stalls).row(open.source) else []
-  spec all = was + [Stall { id: open.stall.id, delays }]
+  spec all = was + [Stall { ..open.stall, delays }]
   claim if (old @sources).row(open.source)?.releases != open.releases
       or (old self).source_of(open.stall.id) != open.source {
     identical(self, old self)
@@ -457,7 +459,7 @@ pub fn State.close_stall(edit self, open: OpenStall, delays: Delays) {
 
   if @source(open.source).releases != open.releases { return }
   if @find_source(open.stall.id) != open.source { return }
-  closed = Stall { id: open.stall.id, delays }
+  closed = Stall { ..open.stall, delays }
   if open.stall.delays.is_empty() { return @record_stall(open.source, closed) }
 
   var stalls = @stalls.get(open.source) else []

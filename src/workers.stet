@@ -240,15 +240,12 @@ fn save(job: Job, worker: Worker, outcome: Outcome) -> Recorded? {
   claim if succeeds and result is none { Job.is_current returned false }
   claim if succeeds and result is not none { State.record called }
 
-  stall = Stall {
-    id: job.id,
-    delays: if outcome is :failed(..) { delays_on(worker) } else { Map() },
-  }
-
+  delays: Delays = if outcome is :failed(..) { delays_on(worker) } else { Map() }
   recorded: Recorded? = database.change(rules.no_caller(), (saved, tx) => {
     if not job.is_current(saved) { return none }
     tx.allow_when_full()  // Finishing complaints is what frees the memory that waiting ones take.
-    if not stall.delays.is_empty() { saved.record_stall(job.source, stall) }
+    stall = Stall { id: job.id, delays, follows: saved.attempts }
+    if not delays.is_empty() { saved.record_stall(job.source, stall) }
     open = OpenStall { source: job.source, releases: saved.source(job.source).releases, stall }
     Recorded { open, has_isolated: saved.record(job.id, worker, outcome, tx.now) }
   })
@@ -277,7 +274,14 @@ fn save_restart(worker: Worker, recorded: Recorded?) {
     })
   }
 
-  if failure.has_isolated { log_slowed_by(failure.open.source) }
+  // A failure that ends after the isolation adds to what the log has said.
+  name = failure.open.source
+  if database.state().source(name).isolation is none { return }
+  for victim, slowdown in slowed_by(name) {
+    if failure.has_isolated or delays.has(victim) {
+      Log.line("source {name} slowed {victim} by up to {slowdown.longest}")
+    }
+  }
 }
 
 // Waits for the separate worker aren't reported.
@@ -285,11 +289,6 @@ fn delays_on(worker: Worker) -> Delays {
   if worker is :pooled(_) { Jobs.delays(database.state(), worker, Clock.now()) } else { Map() }
 }
 
-fn log_slowed_by(name: Str) {
-  for victim, slowdown in store.read_state(
-    database.state(),
-    saved => reports.slowed_by(saved, name),
-  ) {
-    Log.line("source {name} slowed {victim} by up to {slowdown.longest}")
-  }
+fn slowed_by(name: Str) -> Map<Text, reports.Slowdown> {
+  store.read_state(database.state(), saved => reports.slowed_by(saved, name))
 }
