@@ -695,9 +695,13 @@ fn with_sluggish_parser(pool: Str, scene: fn()) {
 
 // Checks what the report says of calm.example, which has to be the only source that was slowed.
 fn expect_slowed(times: Int, longest: Duration) {
+  expect slowed_in(output_of("report")) == ["calm.example"]
+  expect_row("calm.example", times, longest)
+}
+
+fn expect_row(source: Str, times: Int, longest: Duration) {
   report = output_of("report")
-  expect slowed_in(report) == ["calm.example"]
-  row = (report.lines().last() else "").words().list()
+  row = (report.lines().last_where(line => line.starts_with("  {source} ")) else "").words().list()
   reported = time.parse_duration(row[3]) else panic("that column is a time")
   expect row[2] == "{times}" and longest - 100ms < reported < longest + 100ms
 }
@@ -1761,5 +1765,62 @@ test "in whatever order complaints fail, the report and the log cover the same, 
     expect Set.of(evidence_ids()) == listed and slowed_in(output_of("report")) == slowed
     expect since.log_lines().count(line => line.contains("bad slowed ")) == slowed.size
     expect slowed.all(victim => since.was_logged("bad slowed {victim} "))
+  })
+}
+
+test "a complaint's own first try isn't a wait" with scenarios {
+  with_daemon("{two_shared} --timeout 4s", () => {
+    send("bad", crash)
+    wait(600ms)
+    send("bad", hang)
+    wait(100ms)
+    send("calm.example", after(3s, crash))
+    wait(9s)
+    for _ in 0..2 { send("third", arf.sample) }
+    send("bad", crash)
+    wait(1s)
+    expect isolated_sources() == ["bad"]
+
+    // All that it waited for was its parser's restart.
+    if slowed_in(output_of("report")) != [] { expect_slowed(1, 0s) }
+  })
+}
+
+test "a wait between a complaint's tries counts, from the end of the first" with scenarios {
+  with_daemon("{two_shared} --timeout 2s", () => {
+    for _ in 0..2 { send("a.example", crash) }
+    wait(1s)
+    for _ in 0..10 { send("c.example", arf.sample) }
+    wait(1s)
+    start([])
+    wait(1s)
+
+    send("b.example", hang)
+    wait(800ms)
+    send("a.example", hang)
+    wait(200ms)
+    send("c.example", after(1.5s, arf.sample))
+    wait(10s)
+    expect isolated_sources() == ["a.example"]
+    expect_row("b.example", 1, 800ms)
+  })
+}
+
+test "a source's time in isolation isn't a wait for the pool" with scenarios {
+  with_daemon("{two_shared} --timeout 6s", () => {
+    for source in ["was", "was", "was", "bad", "bad"] {
+      send(source, crash)
+      wait(1s)
+    }
+
+    for mail in [after(5.8s, arf.sample), arf.sample] { send("was", mail) }
+    send("bad", hang)
+    wait(4s)
+    send("calm.example", arf.sample)
+    wait(500ms)
+    _ = output_of("release was")
+    wait(10s)
+    expect isolated_sources() == ["bad"]
+    expect output_of("report").ends_with("Nobody else was slowed.\n")
   })
 }
