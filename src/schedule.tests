@@ -146,3 +146,130 @@ test "a relabeled complaint that a free worker takes at once wasn't held up" {
   expect schedule.start_next(saved, :pooled(1), at(3s))?.source == "b"
   expect schedule.delays(saved, :pooled(0), at(5s)).is_empty()
 }
+
+// ## Waits, against a model that looks at every complaint once a second
+
+const names: List<SourceName> = ["a", "b", "c", "isolated"]
+const workers: List<Worker> = [:pooled(0), :pooled(1), :pooled(2), :separate]
+
+type Pick = Int where 0 <= it < 4
+type SomeId = Int where 1 <= it <= 12
+
+type Step =
+  | send(source: Pick)
+  | answer(worker: Pick)
+  | reject(worker: Pick)
+  | crash(worker: Pick)
+  | finish(worker: Pick)  // Its restart ends, or its try is cut off.
+  | shelve(SomeId)
+  | unshelve(SomeId)
+  | retry(SomeId)
+  | relabel(SomeId, source: Pick)
+  | release(source: Pick)
+
+// A wait is of one complaint, under one source, behind one worker's run.
+data Wait { behind: Worker, id: Int, source: Text }
+
+type Model {
+  saved: State,
+  schedule: Schedule = Schedule.new(),
+  now: Moment = at(0s),
+  jobs: Map<Worker, Job> = Map(),
+  busy_with: Map<Worker, Text> = Map(),  // the source of its try, or of its parser's restart
+  waits: Map<Wait, Duration> = Map(),
+  longest: Map<(Worker, Text), Duration> = Map(),
+  has_lost_wait: Bool = false,  // whether one has ended without a worker of the pool taking it
+}
+
+fn Model.new() -> Model {
+  var saved =
+    with_complaints(Pool { workers: 3, per_source: 2 }, ["isolated", "isolated", "isolated"])
+  for id in 1..=3 {
+    _ = saved.record(id, :pooled(0), :failed(:garbled, is_own: true), at(0s))
+  }
+
+  for name in names { _ = saved.accept(name, [], 1 << 30, at(0s)) }
+  var model = Model { saved }
+  for worker in workers { model.finish(worker) }
+  model
+}
+
+fn Model.finish(edit self, worker: Worker) {
+  @schedule.finish(worker, @now)
+  @jobs.swap_remove(worker)
+  @busy_with.swap_remove(worker)
+  @waits.retain((wait, _) => wait.behind != worker)
+  @longest.retain((key, _) => key.0 != worker)
+}
+
+fn Model.end_try(edit self, worker: Worker, outcome: state.Outcome) {
+  job = @jobs.swap_remove(worker) else return
+  if job.is_current(@saved) { _ = @saved.record(job.id, worker, outcome, @now) }
+  if outcome is :failed(..) { @schedule.give_back(worker) } else { @finish(worker) }
+}
+
+fn Model.apply(edit self, step: Step) {
+  match step {
+    :send(source) => _ = @saved.accept(names[source], [], 1 << 30, @now)
+    :answer(worker) => @end_try(workers[worker], :answered(:parsed("1")))
+    :reject(worker) => @end_try(workers[worker], :answered(:rejected("junk")))
+    :crash(worker) => @end_try(workers[worker], :failed(:garbled, is_own: true))
+    :finish(worker) => if @busy_with.has(workers[worker]) { @finish(workers[worker]) }
+    :shelve(id) => @saved.shelve(id)
+    :unshelve(id) => _ = @saved.unshelve(id, 1 << 30, @now)
+    :retry(id) => @saved.retry(id, @now)
+    :relabel(id, source) => _ = @saved.relabel(id, names[source], 1 << 30, @now) catch _ { "" }
+    :release(source) => @saved.release(names[source]) catch _ {}
+  }
+}
+
+// Free workers take what they can, so whatever is left has none of its workers free.
+fn Model.pass_second(edit self) {
+  for worker in workers {
+    if @busy_with.has(worker) { continue }
+    job = @schedule.start_next(@saved, worker, @now) else continue
+    if worker is :pooled(_) {
+      @waits.retain((wait, _) => wait.id != job.id or wait.source != job.source)
+    }
+
+    @busy_with[worker] = job.source
+    @jobs[worker] = job
+  }
+
+  @now += 1s
+  earlier = replace(edit @waits, Map())
+  for (id, row) in @saved.waiting.all().to_list() {
+    if @jobs.any((_, job) => job.id == id) { continue }
+    for behind, culprit in @busy_with {
+      if culprit == row.source or not @saved.source(row.source).uses(behind) { continue }
+      wait = Wait { behind, id, source: row.source }
+      @waits[wait] = (earlier.get(wait) else 0s) + 1s
+      edit longest = @longest.get_or_insert((behind, row.source), 0s)
+      longest = max(longest, @waits[wait])
+    }
+  }
+
+  if earlier.any((wait, _) => not @waits.has(wait)) { @has_lost_wait = true }
+}
+
+test "whatever happens to a complaint, a wait is never longer than it really was" (
+  steps: [Step; 30],
+) {
+  var model = Model.new()
+  for step in steps {
+    model.apply(step)
+    model.pass_second()
+    for worker, _ in model.busy_with {
+      if worker is :separate { continue }
+      var schedule = copy model.schedule
+      delays = schedule.delays(model.saved, worker, model.now)
+      for name in names {
+        (noticed, real) = (delays.get(name) else 0s, model.longest.get((worker, name)) else 0s)
+        expect noticed <= real
+
+        // Nor is it shorter, unless its complaint has left the pool's line.
+        expect noticed == real or model.has_lost_wait
+      }
+    }
+  }
+}
