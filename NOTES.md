@@ -16,6 +16,7 @@
 10. A source's quota use is exactly what its waiting and set-aside complaints add up to, less the shelved ones.
 11. Only `relabel` changes a complaint's source, and it moves no other complaint.
 12. A `relabel` that's refused changes nothing.
+13. `report` never gives a wait that's longer than the complaint really waited for a worker.
 
 ## Other rules
 **Complaints**
@@ -75,7 +76,8 @@
 - Isolated sources share one worker, apart from the pool, in turns. So while one floods it with hangs, each of the others gets one complaint parsed per `--timeout`.
 - Only the operator releases a source. It then goes back to the set of workers that it had.
 - A source was slowed if its complaint had to wait, with none of its workers free, while one of them was on a complaint of the culprit's that then failed, or was replacing its parser after that failure. A worker that's paused or starting a parser isn't free.
-- That restart ends when the new process has passed the sample, or has first failed to. The one after the failure that isolates the culprit counts too, and the log names who was slowed once it has ended, by the same failures as the report. If another restart ends after the isolation, the log then names those whom that failure slowed, each with its longest wait so far.
+- Time that a complaint spends on a try of its own is never a wait, even if the try is thrown away. Its waits before and after a try are two waits, and LONGEST WAIT has the longer. A released source has waited only since its `release`.
+- The restart after a failure ends when the new process has passed the sample, or has first failed to. The one after the failure that isolates the culprit counts too, and the log names who was slowed once it has ended, by the same failures as the report. If another restart ends after the isolation, the log then names those whom that failure slowed, each with its longest wait so far.
 - Starting the new process that a second try needs is part of that try. Any other start that follows no failure is nobody's fault.
 - One failure counts once under TIMES for each source, and a wait that spans the try and the restart is one wait. A kill during the restart leaves only the try's part.
 - The report covers the failures of the complaints that it lists, and every other failure of the culprit's that came after the first one that it lists, whatever the complaints' numbers. A try fails when it ends, and one that was still running at the isolation counts too. Only the last 40 that slowed others are kept.

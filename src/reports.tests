@@ -67,7 +67,7 @@ test "a source that's isolated again has a new report" {
   var saved = with_sources(["early"])
   id = isolate_flood(edit saved)
   stall(edit saved, id, "early", 1s)
-  saved.release("flood")
+  saved.release("flood", start)
   expect isolations(saved) == "No source is isolated.\n"
 
   // The same three complaints fail again, and it takes all three.

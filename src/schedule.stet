@@ -29,6 +29,7 @@ pub type Schedule {
   last_served: Map<Worker, Text> = Map(),
   last_finished: Map<Worker, Moment> = Map(),
   idle: Set<Worker> = Set(),  // those that have asked for a job, and are still without one
+  back_in_line: Map<Int, Moment> = Map(),  // when a worker last let go of each waiting complaint
 }
 
 pub fn Schedule.new() -> Schedule { Schedule {} }
@@ -56,13 +57,17 @@ pub fn Schedule.start_next(edit self, saved: State, worker: Worker, now: Moment)
 
   last = @last_served.get(worker) else ""
   @idle.add(worker)
+  @back_in_line.retain((id, _) => saved.waiting.has(id))
   job = try (@first_job_after(saved, worker, last) else @first_job_after(saved, worker, ""))
 
   // Until one of its source's workers was free, the job was waiting for any of the others too.
   source = saved.source(job.source)
   if @first_free_at(source) is some(free_at) {
+    since = @in_line_since(job.id, job.since)
     for other, edit run in @runs {
-      if source.uses(other) { run.note_wait(job.source, job.since, free_at) }
+      if source.uses(other) {
+        run.note_wait(job.source, max(since, run.start_for(source)), free_at)
+      }
     }
   }
 
@@ -71,6 +76,11 @@ pub fn Schedule.start_next(edit self, saved: State, worker: Worker, now: Moment)
   @running[worker] = job
   @begin_run(worker, now)
   job
+}
+
+// The time that a complaint has spent on a worker is no wait, so a new one begins after that.
+fn Schedule.in_line_since(self, id: Int, joined_at: Moment) -> Moment {
+  max(joined_at, @back_in_line.get(id) else joined_at)
 }
 
 fn Schedule.first_free_at(self, source: Source) -> Moment? {
@@ -88,17 +98,17 @@ pub fn Schedule.begin_run(edit self, worker: Worker, now: Moment) {
 }
 
 // Lets others take a worker's job, though its run goes on.
-pub fn Schedule.give_back(edit self, worker: Worker) {
+pub fn Schedule.give_back(edit self, worker: Worker, now: Moment) {
   claim not @running.has(worker) and @keeps_other_jobs(old self, worker)
 
-  @running.swap_remove(worker)
+  if @running.swap_remove(worker) is some(job) { @back_in_line[job.id] = now }
 }
 
 // A worker is free from now on.
 pub fn Schedule.finish(edit self, worker: Worker, now: Moment) {
   claim not @running.has(worker) and @keeps_other_jobs(old self, worker)
 
-  @give_back(worker)
+  @give_back(worker, now)
   @runs.swap_remove(worker)
   @last_finished[worker] = now
 }
@@ -108,15 +118,16 @@ pub fn Schedule.delays(edit self, saved: State, worker: Worker, now: Moment) -> 
   var run = @runs.get(worker) else panic("the worker's run hasn't finished")
   var name = ""
   while @first_job_after(saved, worker, name) is some(job) {
-    // One that was brought back may have waited longer than the one that's ahead of it.
+    source = saved.source(job.source)
+    (start, until) = (run.start_for(source), @first_free_at(source) else now)
+
+    // The first in line needn't have waited longest, so look on until one has waited throughout.
     for is_brought_back in [false, true] {
       for row in saved.waiting.all_with_key(it => it.kind, (job.source, is_brought_back)) {
         if @has_given_out(row.key()) { continue }
-        waiting = row.value()
-        run.note_wait(job.source, waiting.joined_at(), now)
-
-        // So may the next, if this one was relabeled into its place during the run.
-        if not (waiting.relabeled_at is some(at) and at > run.started) { break }
+        since = @in_line_since(row.key(), row.value().joined_at())
+        run.note_wait(job.source, max(since, start), until)
+        if since <= start { break }
       }
     }
 
@@ -127,9 +138,12 @@ pub fn Schedule.delays(edit self, saved: State, worker: Worker, now: Moment) -> 
   run.delays
 }
 
-// Only the part of a wait that fell within this run counts against it.
+// Only the part of a wait that fell within this run counts against it, and none of it from while
+// the waiter was isolated.
+fn Run.start_for(self, waiter: Source) -> Moment { max(@started, waiter.released_at else @started) }
+
 fn Run.note_wait(edit self, waiter: Str, since: Moment, until: Moment) {
-  wait = until - max(since, @started)
+  wait = until - since
   if waiter != @source and wait > (@delays.get(waiter) else 0s) { @delays[waiter] = wait }
 }
 

@@ -147,6 +147,18 @@ test "a relabeled complaint that a free worker takes at once wasn't held up" {
   expect schedule.delays(saved, :pooled(0), at(5s)).is_empty()
 }
 
+test "a complaint isn't waiting while one of its workers is free, and has yet to be woken" {
+  var saved = with_complaints(Pool { workers: 2, per_source: 2 }, ["a"])
+  var schedule = Schedule.new()
+  for number in 0..2 {
+    schedule.finish(:pooled(number), at(0s))
+    _ = schedule.start_next(saved, :pooled(number), at(0s))
+  }
+
+  _ = saved.accept("b", [], 1 << 30, at(1s))
+  expect schedule.delays(saved, :pooled(0), at(5s)).is_empty()
+}
+
 // ## Waits, against a model that looks at every complaint once a second
 
 const names: List<SourceName> = ["a", "b", "c", "isolated"]
@@ -205,7 +217,7 @@ fn Model.finish(edit self, worker: Worker) {
 fn Model.end_try(edit self, worker: Worker, outcome: state.Outcome) {
   job = @jobs.swap_remove(worker) else return
   if job.is_current(@saved) { _ = @saved.record(job.id, worker, outcome, @now) }
-  if outcome is :failed(..) { @schedule.give_back(worker) } else { @finish(worker) }
+  if outcome is :failed(..) { @schedule.give_back(worker, @now) } else { @finish(worker) }
 }
 
 fn Model.apply(edit self, step: Step) {
@@ -219,7 +231,7 @@ fn Model.apply(edit self, step: Step) {
     :unshelve(id) => _ = @saved.unshelve(id, 1 << 30, @now)
     :retry(id) => @saved.retry(id, @now)
     :relabel(id, source) => _ = @saved.relabel(id, names[source], 1 << 30, @now) catch _ { "" }
-    :release(source) => @saved.release(names[source]) catch _ {}
+    :release(source) => @saved.release(names[source], @now) catch _ {}
   }
 }
 

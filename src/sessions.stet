@@ -171,7 +171,7 @@ fn relabel(id: Int, source: SourceName, quota: Int) -> Text {
 }
 
 fn release(source: Str) -> Text {
-  database.change(rules.no_caller(), (saved, _) => saved.release(source))
+  database.change(rules.no_caller(), (saved, tx) => saved.release(source, tx.now))
   Log.line("source {source} is released")
   workers.wake()
   "released\n"

@@ -27,6 +27,7 @@ pub data Source {
   isolation: Isolation? = none,
   releases: Int = 0,  // how often it has been released
   losses: Int = 0,    // how often a complaint has been relabeled away from it
+  released_at: Moment? = none,
 }
 
 // `evidence` is the failures that a source was isolated for.
@@ -469,14 +470,20 @@ pub fn State.close_stall(edit self, open: OpenStall, delays: Delays) {
 }
 
 // Moves an isolated source back to its own workers.
-pub fn State.release(edit self, name: Str) {
+pub fn State.release(edit self, name: Str, now: Moment) {
   claim succeeds == (old self).is_isolated(name)
   claim not @is_isolated(name) and @keeps_sources_of(old self)
   claim @sources.differs_only_at(old @sources, name) and @stalls.differs_only_at(old @stalls, name)
 
   source = @sources.get(name) else fail Refusal.unknown_source
   if source.isolation is none { fail Refusal.not_isolated }
-  @sources.put(name, Source { ..source, isolation: none, releases: source.releases + 1 })
+  @sources.put(name, Source {
+    ..source,
+    isolation: none,
+    releases: source.releases + 1,
+    released_at: now,
+  })
+
   @stalls.remove(name)
 }
 

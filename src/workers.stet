@@ -134,7 +134,7 @@ fn work(worker: Worker, settings: parser.Settings, edit retries: backoff.Backoff
 // unless that was thrown away.
 fn restart(worker: Worker, settings: parser.Settings, failure: Recorded?) -> Parser {
   // Another worker needn't wait to give the complaint its second try.
-  Jobs.give_back(worker)
+  Jobs.give_back(worker, Clock.now())
   wake()
 
   process = Parser.start(settings) catch e {
