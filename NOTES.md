@@ -1,7 +1,7 @@
 # Notes
 
 ## Open questions about the spec
-- **May `relabel` take away what a source is isolated for?** The ticket has no refusal for this. But the source would stay isolated for another's mail, against rule 4, or else be released though the operator hadn't asked. So for now that one case is refused, and works after a `release`. Should `relabel` release the source itself?
+None.
 
 ## Rules that must always hold
 1. No two sources get the same full set of workers while unused sets remain.
