@@ -110,3 +110,32 @@ fn finish(from: Int, run_batch: fn(Int) -> Batch) -> Int {
 fn shelved_ids(saved: State) -> List<Int> {
   saved.set_aside.all().to_list().filter_map(((id, row)) => if row.is_shelved { id } else { none })
 }
+
+type Command = retry | shelve | shelve_aside | unshelve
+type ReasonSize = Int where 0 <= it <= 1 << 20
+
+test "whatever the reasons, a batch holds little more than one, and the batches miss nothing" (
+  sizes: [ReasonSize; 6],
+) {
+  command = each(Command.all)
+  var saved = with_waiting(sizes.size)
+  for at, size in sizes {
+    reject(edit saved, at + 1, "x".repeat(size))
+    if command is :unshelve { saved.shelve(at + 1) }
+  }
+
+  moved = finish(1, from => {
+    range = Range { from, to: sizes.size }
+    batch = match command {
+      :retry => retry(edit saved, "a", from, start)
+      :shelve => shelve(edit saved, "a", range, :all, 500)
+      :shelve_aside => shelve(edit saved, "a", range, :aside, 500)
+      :unshelve => unshelve(edit saved, "a", range, 1 << 30, start, 500)
+    }
+
+    expect sizes[from - 1..][..batch.count].sum(size => Int(size)) <= 1_400_000
+    batch
+  })
+
+  expect moved == sizes.size
+}
