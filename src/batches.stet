@@ -47,12 +47,8 @@ pub fn patience_to_shelve(saved: State, source: Str, scope: Scope) -> Duration {
 
 fn batch_of(ids: [Int]) -> Batch { Batch { count: ids.size, next: ids.max().map(id => id + 1) } }
 
-pub fn retry(edit saved: State, source: Str, from: Int, now: Moment) -> Batch {
-  ids = saved.set_aside
-    .all_with_key(it => it.kind, (source, false))
-    .from(from)
-    .limit(max_size)
-    .keys()
+pub fn retry(edit saved: State, source: Str, from: Int, now: Moment, size: Size) -> Batch {
+  ids = first_set_aside(saved, source, Range { from, to: saved.accepted }, size, is_shelved: false)
   for id in ids { saved.retry(id, now) }
   batch_of(ids)
 }

@@ -127,7 +127,7 @@ test "whatever the reasons, a batch holds little more than one, and the batches 
   moved = finish(1, from => {
     range = Range { from, to: sizes.size }
     batch = match command {
-      :retry => retry(edit saved, "a", from, start)
+      :retry => retry(edit saved, "a", from, start, 500)
       :shelve => shelve(edit saved, "a", range, :all, 500)
       :shelve_aside => shelve(edit saved, "a", range, :aside, 500)
       :unshelve => unshelve(edit saved, "a", range, 1 << 30, start, 500)

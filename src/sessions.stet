@@ -92,9 +92,10 @@ fn submit(source: SourceName, mail: [u8], quota: Int) -> Text {
 fn retry(source: Str) -> Text {
   check_source(source)
   count = in_batches(1, from => {
+    size = batches.size_that_fits(patience: 5s)
     database.change(
       rules.no_caller(),
-      (saved, tx) => batches.retry(edit saved, source, from, tx.now),
+      (saved, tx) => batches.retry(edit saved, source, from, tx.now, size),
     )
   })
 
