@@ -13,3 +13,6 @@ for size in [2_000_000, 4_500_000]:
         assert accepted >= 300_000
 
 assert check_backlog(["a" * 12 + ".example", "b" * 12 + ".example"], []) >= 300_000
+
+for seed in range(2, 5):
+    script["check_any_backlog"](seed)

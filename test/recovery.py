@@ -1,7 +1,7 @@
 #!/usr/bin/env python3
 # Fills the built daemon's memory, and checks that it works off the backlog with no help.
 # slow/recovery.py does so with ordinary names, which takes five times as many complaints.
-import concurrent.futures, contextlib, os, shutil, socket, subprocess, sys, time
+import concurrent.futures, contextlib, os, random, shutil, socket, subprocess, sys, time
 
 PROGRAM = os.environ["PROGRAM"]
 
@@ -11,14 +11,17 @@ with open(os.path.join(os.path.dirname(__file__), "../examples/report.eml"), "rb
 # The built-in parser, which fails the sample until there's a file named "go".
 BROKEN_PARSER = f"#!/bin/sh\n[ -e go ] && exec '{PROGRAM}' parse\n"
 
-# This passes the sample, and holds on to a complaint until there's that file.
+# This passes the sample, and holds on to a complaint until there's that file. Mail that's a number
+# gets an answer of that length.
 HOLDING_PARSER = f"""#!{sys.executable} -S
 import os, sys, time
 while line := sys.stdin.buffer.readline():
     id, size = map(int, line.split())
     while id and not os.path.exists("go"):
         time.sleep(0.1)
-    print(id, "parsed", len(sys.stdin.buffer.read(size)), flush=True)
+    mail = sys.stdin.buffer.read(size)
+    text = os.urandom(int(mail) // 2 if mail.isdigit() else 0).hex()
+    print(id, "parsed", '"%s"' % text, flush=True)
 """
 
 
@@ -72,6 +75,10 @@ def begin(parser):
     shutil.rmtree("data", ignore_errors=True)
     with contextlib.suppress(FileNotFoundError):
         os.remove("go")
+    set_parser(parser)
+
+
+def set_parser(parser):
     with open("parser", "w") as file:
         file.write(parser)
     os.chmod("parser", 0o755)
@@ -114,8 +121,8 @@ def work_off(count, seconds):
 
 
 # Two sources send `first`, and then fill memory. Returns how many complaints were accepted.
-def check_backlog(sources, first, parser=BROKEN_PARSER, restarts=False):
-    begin(parser)
+def check_backlog(sources, first, restarts=False):
+    begin(BROKEN_PARSER)
     with serving():
         for source in sources:
             for mail in first:
@@ -140,8 +147,28 @@ def check_repeated_shelving():
         work_off(accepted - total("SHELVED"), 120)
 
 
+# Whatever mix of large mail and long answers is ahead, and though a daemon with more memory, or an
+# older one, took in more than this one would.
+def check_any_backlog(seed):
+    draw = random.Random(seed)
+    begin(BROKEN_PARSER)
+    with serving("256M"):
+        for source in LONG_NAMES:
+            submit(source, bytes(draw.randrange(6 << 20, 8 << 20)))
+            for _ in range(40):
+                submit(source, bytes(draw.randrange(1 << draw.randrange(16, 22))))
+            for _ in range(4):
+                submit(source, str(draw.randrange(500_000, 1_048_000)).encode())
+    with serving("52M"):
+        accepted = total("WAITING") + fill(LONG_NAMES * 8)
+    set_parser(HOLDING_PARSER)
+    with serving():
+        work_off(accepted, 300)
+
+
 LONG_NAMES = ["a" * 255, "b" * 255]
 
 if __name__ == "__main__":
     check_backlog(LONG_NAMES, [padded(4_500_000)], restarts=True)
     check_repeated_shelving()
+    check_any_backlog(1)
