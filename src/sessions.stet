@@ -8,6 +8,7 @@ import server/rules
 import server/store
 import ./batches { Batch }
 import ./complaints { MailSize, Range, Scope, SourceName }
+import ./memory
 import ./protocol { Reply, Request }
 import ./reports
 import ./state { Refusal, State, database }
@@ -84,6 +85,7 @@ fn answer(request: Request, mail: [u8], quota: Int) -> List<u8> {
 }
 
 fn submit(source: SourceName, mail: [u8], quota: Int) -> Text {
+  memory.check_room()
   id = database.change(rules.no_caller(), (saved, tx) => saved.accept(source, mail, quota, tx.now))
   workers.wake()
   "accepted {id}\n"
@@ -92,7 +94,8 @@ fn submit(source: SourceName, mail: [u8], quota: Int) -> Text {
 fn retry(source: Str) -> Text {
   check_source(source)
   count = in_batches(1, from => {
-    size = batches.size_that_fits(patience: 5s)
+    memory.check_room(patience: 5s)
+    size = batches.size_that_fits()
     database.change(
       rules.no_caller(),
       (saved, tx) => batches.retry(edit saved, source, from, tx.now, size),
@@ -124,6 +127,7 @@ fn unshelve(source: Str, range: Range, quota: Int) -> Text {
   check_range(range)
   var left = 0
   count = in_batches(range.from, from => {
+    memory.check_room()
     size = batches.size_that_fits()
     (batch, shelved) = database.change(rules.no_caller(), (saved, tx) => {
       moved = batches.unshelve(edit saved, source, Range { ..range, from }, quota, tx.now, size)
