@@ -158,7 +158,8 @@ const sample_report = `{"feedback_type":"abuse","user_agent":"contain/1","source
 
 test "the built-in parser answers each question in turn" with scenarios {
   scenarios.run(main, autostart: false, () => {
-    questions = parser_protocol.question(1, "To: x\n\n") + parser_protocol.question(2, arf.sample)
+    questions =
+      parser_protocol.question(1, "To: x\n\n").0 + parser_protocol.question(2, arf.sample).0
     expect output_of("parse", questions.utf8_lossy())
       == "1 rejected the mail has no feedback report\n2 parsed {sample_report}\n"
     expect refusal_of("parse", "1 5\njunk").contains("cut short")
@@ -314,7 +315,7 @@ test "each complaint can be looked up, and results are listed from a position" w
     wait(30s)
     second = `{"id":2,"source":"a","state":"parsed","position":2,"report":` + "{sample_report}}\n"
     expect output_of("results") == first + second and output_of("results --after 1") == second
-    for command in ["show 5", "mail 0", "waiting d", "aside d", "retry d"] {
+    for command in ["show 5", "mail 0", "mail 5", "waiting d", "aside d", "retry d"] {
       expect refusal_of(command).contains("no such")
     }
   })
@@ -879,6 +880,17 @@ test "a worker that's paused or starting isn't free" with scenarios {
     wait(20s)
     expect 1s < waited < 4s
     expect_slowed(1, waited)
+  })
+}
+
+test "mail reaches a parser and the operator whole, on either side of a piece's end"
+    with scenarios {
+  with_daemon("--workers 1 --per-source 1", () => {
+    size = each(65_535, 65_536, 65_537, 131_072, 140_000)
+    report = "1234567".repeat(20_000)[..size - echo.size]
+    send("a", "{echo}{report}")
+    wait(1s)
+    expect output_of("mail 1") == "{echo}{report}" and output_of("show 1").ends_with(":{report}}\n")
   })
 }
 

@@ -116,7 +116,11 @@ fn Parser.exchange(edit self, id: Int, mail: [u8]) -> Answer fails Failure {
   }
 
   tasks.limit_waits(@timeout, () => {
-    @input.add(parser_protocol.question(id, mail)) catch _ { fail @how_it_ended() }
+    (start, rest) = parser_protocol.question(id, mail)
+    @input.add(start) catch _ { fail @how_it_ended() }
+    if not rest.is_empty() {
+      @input.add(rest) catch _ { fail @how_it_ended() }
+    }
 
     // Each answer gets a new reader, so what was read with one can't be taken for the next.
     var lines = streams.LineReader.new_fail_fast(parser_protocol.max_answer_bytes)

@@ -10,7 +10,12 @@ pub const max_id = (1 << 53) - 1
 
 pub type Answer = parsed(report: Text) | rejected(reason: Text)
 
-pub fn question(id: Int, mail: [u8]) -> List<u8> { concat(["{id} {mail.size}\n", mail]) }
+// Returns a question in two parts, so that a small mail takes one write and a large one isn't
+// copied.
+pub fn question(id: Int, mail: [u8]) -> (List<u8>, [u8]) {
+  start = mail.first_items(64 << 10)
+  (concat(["{id} {mail.size}\n", start]), mail[start.size..])
+}
 
 // Reads the first line of a question.
 pub fn parse_question(line: [u8]) -> (Int, MailSize)? {

@@ -227,36 +227,49 @@ pub fn State.find_source(self, id: Int) -> Text? {
   @waiting.get(id)?.source else @set_aside.get(id)?.source else @parsed.get(id)?.source
 }
 
-pub fn State.mail_of(self, id: Int) -> List<u8>? {
-  // What `accept` saved is read back byte for byte.
+// Returns the piece of a complaint's mail that begins at the offset `at`, which is empty at the
+// end.
+pub fn State.piece_of(self, id: Int, at: Int) -> List<u8> {
   claim every sent: List<u8> {
-    if 1 <= id <= @accepted and @holds_mail(id, sent) { result == sent }
+    if @holds_mail(id, sent) { is_piece_of(result, sent, at) }
   }
 
-  if not (1 <= id <= @accepted) { return none }
-  var mail = List<u8>()
-  for piece in @mail.all().under(id) {
-    invariant every sent: List<u8> {
-      if @holds_mail(id, sent) {
-        mail.is_prefix_of(sent)
-          and (mail.size % piece_bytes == 0 or mail.size == sent.size)
-          and every at: Int {
-            _rest.rows_left().has((id, at)) == (at >= mail.size and @mail.row((id, at)) is not none)
-          }
-      }
-    }
-
-    mail.extend(piece.value())
-  }
-
-  mail
+  @mail.get((id, at)) else []
 }
 
 // Reads a complaint's mail outside a change. Any failure but `damaged_mail` may pass by itself.
+// What a read returns is copied, so this reads by pieces, and holds a waiting one's mail only once.
 pub fn read_mail(id: Int) -> List<u8>? {
+  // What `accept` saved is read back byte for byte.
+  claim before read_piece(of, _) { of == id }
+  claim every sent: List<u8> {
+    if succeeds
+        and result is some(joined)
+        and (every read_piece(_, at) returned piece { is_piece_of(piece, sent, at) }) {
+      joined == sent
+    }
+  }
+
+  if not (1 <= id <= database.state().accepted) { return none }
+  var mail = List<u8>()
+  mail.reserve(database.state().waiting.get(id)?.charge else 0)
+  loop {
+    invariant every sent: List<u8> {
+      if (every read_piece(_, at) returned piece { is_piece_of(piece, sent, at) }) {
+        mail.is_prefix_of(sent) and mail.size % piece_bytes == 0
+      }
+    }
+
+    next = read_piece(id, mail.size)
+    mail.extend(next)
+    if next.size < piece_bytes { return mail }
+  }
+}
+
+fn read_piece(id: Int, at: Int) -> List<u8> {
   store.read_state(
     database.state(),
-    saved => saved.mail_of(id),
+    saved => saved.piece_of(id, at),
   ) catch error.Error { cause: :damaged, .. } {
     fail Refusal.damaged_mail
   }

@@ -42,8 +42,10 @@ test "mail is read back as it was sent, on either side of a piece's end" {
   var saved = with_pool(one_worker)
   sizes: List<MailSize> = [0, 1, 65_535, 65_536, 65_537, 131_072, 140_000]
   for size in sizes { _ = saved.accept("a", mail_of_size(size), no_quota, start) }
-  for at, size in sizes { expect saved.mail_of(at + 1) == mail_of_size(size) }
-  expect saved.mail_of(each(0, sizes.size + 1)) is none
+  for at, size in sizes {
+    pieces = List.filled_by(4, number => saved.piece_of(at + 1, number * 65_536))
+    expect pieces.flat_map(piece => copy piece) == mail_of_size(size)
+  }
 }
 
 test "a complaint whose mail is damaged still uses its source's quota" {

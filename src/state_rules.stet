@@ -194,6 +194,13 @@ spec fn State.holds_pieces(self, id: Int, mail: [u8], count: Int) -> Bool {
   }
 }
 
+// Whether `piece` is what `mail` has from `at` on, if a piece of it begins there.
+spec fn is_piece_of(piece: [u8], mail: [u8], at: Int) -> Bool {
+  if 0 <= at <= mail.size and at % piece_bytes == 0 {
+    piece == mail[at..min(at + piece_bytes, mail.size)]
+  }
+}
+
 // A result is never altered or taken back, and a new one comes after all the earlier ones. So
 // whoever asks for those after the last position that they saw misses none.
 spec fn State.keeps_results_of(self, before: State) -> Bool {
