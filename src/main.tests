@@ -3,6 +3,7 @@ import error
 import exec
 import json
 import net
+import runtime
 import sim
 import tasks
 import time
@@ -1834,5 +1835,21 @@ test "a source's time in isolation isn't a wait for the pool" with scenarios {
     wait(10s)
     expect isolated_sources() == ["bad"]
     expect output_of("report").ends_with("Nobody else was slowed.\n")
+  })
+}
+
+test "while memory is full, no more complaints begin to wait, and those that do are parsed"
+    with scenarios {
+  with_daemon(one_worker, () => {
+    for mail in ["junk", slow, arf.sample] { send("a", mail) }
+    runtime.simulate_memory_shortage(true)
+    for command in ["submit a", "unshelve a", "retry a"] {
+      expect refusal_of(command).contains("nothing was done, so try again later: memory is full")
+    }
+
+    wait(10s)
+    expect counts("a") == "0 2 1"
+    runtime.simulate_memory_shortage(false)
+    expect output_of("retry a") == "1 waiting again\n"
   })
 }

@@ -1,5 +1,6 @@
 // Shares out the daemon's own memory, so that a backlog can always be worked off.
 import error
+import runtime
 import serving
 import tasks
 
@@ -17,4 +18,16 @@ pub fn check_room(patience: Duration = 0s) {
       fail error.new(507, "memory is full, so nothing was saved")
     }
   }
+}
+
+// Returns false if a worker would be stopped for holding this much mail, even if no other held any.
+pub fn has_room_for_mail(size: Int) -> Bool {
+  limit = runtime.read(:memory_limit) else return true
+  held = (runtime.read(:memory_long_lived) else 0) + (runtime.read(:code_memory) else 0)
+  size <= max(serving.may_hold(held, limit), 64 << 10)  // Any task may take 64 KiB.
+}
+
+// Returns whether the store refused something for lack of memory. A full disk is a 507 too.
+pub fn is_cause_of(trouble: error.Error) -> Bool {
+  trouble.cause is :no_memory or (trouble.status == 507 and is_full())
 }

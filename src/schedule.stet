@@ -4,6 +4,10 @@
 import ./shards { Worker }
 import ./state { Delays, Source, State }
 
+// Complaints that are passed over come back together, once none has joined them for this long. So
+// however many there are, the rest get this much time between their rounds.
+pub const pass_over_time = 5s
+
 // `since` is when the complaint began to wait for this source's workers.
 pub data Job { id: Int, source: Text, since: Moment, failures: Size, shelvings: Int }
 
@@ -29,7 +33,9 @@ pub type Schedule {
   last_served: Map<Worker, Text> = Map(),
   last_finished: Map<Worker, Moment> = Map(),
   idle: Set<Worker> = Set(),  // those that have asked for a job, and are still without one
-  back_in_line: Map<Int, Moment> = Map(),  // when a worker last let go of each waiting complaint
+  back_in_line: Map<Int, Moment> = Map(),  // when each was last let go of, while it's waiting
+  passed_over: Set<Int> = Set(),  // those that no worker takes for now, for lack of memory
+  passed_over_at: Moment = Moment.epoch(),  // when the last was added
 }
 
 pub fn Schedule.new() -> Schedule { Schedule {} }
@@ -53,7 +59,7 @@ pub fn Schedule.start_next(edit self, saved: State, worker: Worker, now: Moment)
 
   // The job is now this worker's, and the others keep theirs.
   claim if result is some(job) { @running.get(worker) == job }
-  claim @keeps_other_jobs(old self, worker)
+  claim @keeps_other_jobs(old self, worker) and identical(@passed_over, old @passed_over)
 
   last = @last_served.get(worker) else ""
   @idle.add(worker)
@@ -78,7 +84,8 @@ pub fn Schedule.start_next(edit self, saved: State, worker: Worker, now: Moment)
   job
 }
 
-// The time that a complaint has spent on a worker is no wait, so a new one begins after that.
+// The time that a complaint has spent on a worker or passed over is no wait, so a new one begins
+// after that.
 fn Schedule.in_line_since(self, id: Int, joined_at: Moment) -> Moment {
   max(joined_at, @back_in_line.get(id) else joined_at)
 }
@@ -92,6 +99,7 @@ fn Schedule.first_free_at(self, source: Source) -> Moment? {
 // Has only the waits from now on count against the job that a worker has.
 pub fn Schedule.begin_run(edit self, worker: Worker, now: Moment) {
   claim identical(@running, old @running) and identical(@last_served, old @last_served)
+  claim identical(@passed_over, old @passed_over)
 
   job = @running.get(worker) else panic("the worker has a job")
   @runs[worker] = Run { source: job.source, started: now }
@@ -100,6 +108,7 @@ pub fn Schedule.begin_run(edit self, worker: Worker, now: Moment) {
 // Lets others take a worker's job, though its run goes on.
 pub fn Schedule.give_back(edit self, worker: Worker, now: Moment) {
   claim not @running.has(worker) and @keeps_other_jobs(old self, worker)
+  claim identical(@passed_over, old @passed_over)
 
   if @running.swap_remove(worker) is some(job) { @back_in_line[job.id] = now }
 }
@@ -107,10 +116,38 @@ pub fn Schedule.give_back(edit self, worker: Worker, now: Moment) {
 // A worker is free from now on.
 pub fn Schedule.finish(edit self, worker: Worker, now: Moment) {
   claim not @running.has(worker) and @keeps_other_jobs(old self, worker)
+  claim identical(@passed_over, old @passed_over)
 
   @give_back(worker, now)
   @runs.swap_remove(worker)
   @last_finished[worker] = now
+}
+
+// Keeps the job that a worker has, if any, from all workers for a while. Returns the job if it's
+// the only one that's passed over.
+pub fn Schedule.pass_over(edit self, worker: Worker, now: Moment) -> Job? {
+  claim every id: Int {
+    @passed_over.has(id) == ((old @passed_over).has(id) or (old @running).get(worker)?.id == id)
+  }
+
+  claim identical(@running, old @running)
+
+  job = try copy @running.get(worker)
+  @passed_over.add(job.id)
+  @passed_over_at = now
+  if @passed_over.size == 1 { job } else { none }
+}
+
+// Puts the complaints that were passed over back in line, if it's time. Returns whether it did.
+pub fn Schedule.end_passing_over(edit self, now: Moment) -> Bool {
+  claim if now - old @passed_over_at >= 5s { @passed_over.is_empty() }
+  claim identical(@running, old @running)
+
+  // A clock that's set back mustn't keep them out.
+  if @passed_over.is_empty() or 0s <= now - @passed_over_at < pass_over_time { return false }
+  for id in @passed_over { @back_in_line[id] = now }
+  @passed_over.clear()
+  true
 }
 
 // Returns the other sources that have had to wait during a worker's run.
@@ -124,7 +161,7 @@ pub fn Schedule.delays(edit self, saved: State, worker: Worker, now: Moment) -> 
     // The first in line needn't have waited longest, so look on until one has waited throughout.
     for is_brought_back in [false, true] {
       for row in saved.waiting.all_with_key(it => it.kind, (job.source, is_brought_back)) {
-        if @has_given_out(row.key()) { continue }
+        if @withholds(row.key()) { continue }
         since = @in_line_since(row.key(), row.value().joined_at())
         run.note_wait(job.source, max(since, start), until)
         if since <= start { break }
@@ -147,7 +184,9 @@ fn Run.note_wait(edit self, waiter: Str, since: Moment, until: Moment) {
   if waiter != @source and wait > (@delays.get(waiter) else 0s) { @delays[waiter] = wait }
 }
 
-fn Schedule.has_given_out(self, id: Int) -> Bool { @running.any((_, job) => job.id == id) }
+fn Schedule.withholds(self, id: Int) -> Bool {
+  @passed_over.has(id) or @running.any((_, job) => job.id == id)
+}
 
 fn Schedule.first_job_after(self, saved: State, worker: Worker, start: Str) -> Job? {
   claim not @has_work_between(saved, worker, start, result?.source)
@@ -160,7 +199,7 @@ fn Schedule.first_job_after(self, saved: State, worker: Worker, start: Str) -> J
     invariant name >= start
     invariant every id: Int {
       if saved.waiting.row(id) is some(waiting) and start < waiting.source <= name {
-        @is_running(id) or not is_in_care(saved, waiting.source, worker)
+        @is_withheld(id) or not is_in_care(saved, waiting.source, worker)
       }
     }
 
@@ -173,7 +212,7 @@ fn Schedule.first_job_of(self, saved: State, name: Str) -> Job? {
   claim if result is some(job) {
     job.source == name and @is_first_in_line(saved, job)
   } else {
-    every id: Int { saved.waiting.row(id)?.source != name or @is_running(id) }
+    every id: Int { saved.waiting.row(id)?.source != name or @is_withheld(id) }
   }
 
   @first_of_kind(saved, name, is_brought_back: false)
@@ -186,7 +225,7 @@ fn Schedule.first_of_kind(self, saved: State, name: Str, is_brought_back: Bool) 
   }
 
   claim every id: Int {
-    if is_of_kind(saved, id, name, is_brought_back) and not @is_running(id) {
+    if is_of_kind(saved, id, name, is_brought_back) and not @is_withheld(id) {
       result is some(job) and job.id <= id
     }
   }
@@ -195,11 +234,11 @@ fn Schedule.first_of_kind(self, saved: State, name: Str, is_brought_back: Bool) 
     invariant every id: Int {
       not is_of_kind(saved, id, name, is_brought_back)
         or _rest.rows_left().has(id)
-        or @is_running(id)
+        or @is_withheld(id)
     }
 
     id = row.key()
-    if not @has_given_out(id) {
+    if not @withholds(id) {
       waiting = row.value()
       return Job {
         id,
@@ -216,8 +255,9 @@ fn Schedule.first_of_kind(self, saved: State, name: Str, is_brought_back: Bool) 
 
 // ## The terms that the claims use
 
-spec fn Schedule.is_running(self, id: Int) -> Bool {
-  any _, job in @running { job.id == id }
+// Whether a complaint is passed over, or a worker has it.
+spec fn Schedule.is_withheld(self, id: Int) -> Bool {
+  @passed_over.has(id) or any _, job in @running { job.id == id }
 }
 
 spec fn is_in_care(saved: State, name: Str, worker: Worker) -> Bool {
@@ -243,7 +283,7 @@ spec fn Schedule.has_work_between(
       and low < waiting.source
       and (if high is some(end) { waiting.source < end })
       and is_in_care(saved, waiting.source, worker)
-      and not @is_running(id)
+      and not @is_withheld(id)
   }
 }
 
@@ -278,13 +318,15 @@ spec fn Schedule.can_start(self, saved: State, job: Job) -> Bool {
     and (waiting.relabeled_at else waiting.since) == job.since
     and waiting.failures == job.failures
     and waiting.shelvings == job.shelvings
-    and not @is_running(job.id)
+    and not @is_withheld(job.id)
 }
 
 // Whether it's also the first of its source's: by number, but with those brought back last.
 spec fn Schedule.is_first_in_line(self, saved: State, job: Job) -> Bool {
   @can_start(saved, job) and saved.waiting.row(job.id) is some(first) and every id: Int {
-    if saved.waiting.row(id) is some(other) and other.source == job.source and not @is_running(id) {
+    if saved.waiting.row(id) is some(other)
+        and other.source == job.source
+        and not @is_withheld(id) {
       if other.is_brought_back == first.is_brought_back {
         job.id <= id
       } else {

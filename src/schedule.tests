@@ -159,6 +159,20 @@ test "a complaint isn't waiting while one of its workers is free, and has yet to
   expect schedule.delays(saved, :pooled(0), at(5s)).is_empty()
 }
 
+test "complaints that are passed over come back together, 5 s after the last" {
+  var saved = with_complaints(Pool { workers: 1, per_source: 1 }, ["a", "a", "a"])
+  var schedule = Schedule.new()
+  for id in 1..=2 {
+    expect schedule.start_next(saved, :pooled(0), at(1s * id))?.id == id
+    expect (schedule.pass_over(:pooled(0), at(1s * id)) is none) == (id > 1)
+    schedule.finish(:pooled(0), at(1s * id))
+  }
+
+  (time, next) = each((6.9s, 3), (7s, 1), (-1h, 1))
+  expect schedule.end_passing_over(at(time)) == (next == 1)
+  expect schedule.start_next(saved, :pooled(0), at(time))?.id == next
+}
+
 // ## Waits, against a model that looks at every complaint once a second
 
 const names: List<SourceName> = ["a", "b", "c", "isolated"]
@@ -173,6 +187,7 @@ type Step =
   | reject(worker: Pick)
   | crash(worker: Pick)
   | finish(worker: Pick)  // Its restart ends, or its try is cut off.
+  | pass_over(worker: Pick)
   | shelve(SomeId)
   | unshelve(SomeId)
   | retry(SomeId)
@@ -188,6 +203,7 @@ type Model {
   now: Moment = at(0s),
   jobs: Map<Worker, Job> = Map(),
   busy_with: Map<Worker, Text> = Map(),  // the source of its try, or of its parser's restart
+  passed_over: Set<Int> = Set(),
   waits: Map<Wait, Duration> = Map(),
   longest: Map<(Worker, Text), Duration> = Map(),
   has_lost_wait: Bool = false,  // whether one has ended without a worker of the pool taking it
@@ -227,6 +243,11 @@ fn Model.apply(edit self, step: Step) {
     :reject(worker) => @end_try(workers[worker], :answered(:rejected("junk")))
     :crash(worker) => @end_try(workers[worker], :failed(:garbled, is_own: true))
     :finish(worker) => if @busy_with.has(workers[worker]) { @finish(workers[worker]) }
+    :pass_over(worker) => if @jobs.get(workers[worker]) is some(job) {
+      @passed_over.add(job.id)
+      _ = @schedule.pass_over(workers[worker], @now)
+      @finish(workers[worker])
+    }
     :shelve(id) => @saved.shelve(id)
     :unshelve(id) => _ = @saved.unshelve(id, 1 << 30, @now)
     :retry(id) => @saved.retry(id, @now)
@@ -237,6 +258,7 @@ fn Model.apply(edit self, step: Step) {
 
 // Free workers take what they can, so whatever is left has none of its workers free.
 fn Model.pass_second(edit self) {
+  if @schedule.end_passing_over(@now) { @passed_over.clear() }
   for worker in workers {
     if @busy_with.has(worker) { continue }
     job = @schedule.start_next(@saved, worker, @now) else continue
@@ -251,7 +273,7 @@ fn Model.pass_second(edit self) {
   @now += 1s
   earlier = replace(edit @waits, Map())
   for (id, row) in @saved.waiting.all().to_list() {
-    if @jobs.any((_, job) => job.id == id) { continue }
+    if @passed_over.has(id) or @jobs.any((_, job) => job.id == id) { continue }
     for behind, culprit in @busy_with {
       if culprit == row.source or not @saved.source(row.source).uses(behind) { continue }
       wait = Wait { behind, id, source: row.source }

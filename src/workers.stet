@@ -5,19 +5,28 @@ import tasks
 import server/listener
 import server/rules
 import server/store
+import ./memory
 import ./parser { Parser }
 import ./reports
 import ./schedule { Job, Schedule }
 import ./shards { Pool, Worker }
 import ./state { Delays, OpenStall, Outcome, Refusal, Stall, State, database }
 
-shared port Jobs = Schedule { start_next, begin_run, give_back, finish, delays }
+shared port Jobs = Schedule {
+  start_next,
+  begin_run,
+  give_back,
+  finish,
+  pass_over,
+  end_passing_over,
+  delays,
+}
 
 const work_added = tasks.Notify.new()
 
-// A change whose outcome was unknown may be saved after its wake, so idle workers also look this
-// often.
-const idle_check = 10s
+// Nothing wakes a worker for complaints that were passed over, and a change whose outcome was
+// unknown may be saved after its wake. So idle workers also look this often.
+const idle_check = schedule.pass_over_time
 
 // Call this after any change that may have given an idle worker something to do.
 pub fn wake() { work_added.wake_all() }
@@ -32,7 +41,7 @@ pub fn run(pool: Pool, settings: parser.Settings) {
 }
 
 // A task is stopped if it needs more memory than is left, which mustn't end the other workers. The
-// complaint that it had is left waiting.
+// worker keeps its job until it's back, and then passes it over.
 fn supervise(worker: Worker, settings: parser.Settings) {
   while not is_stopping() {
     tasks.isolated(() => keep_working(worker, settings)) catch stop {
@@ -48,6 +57,8 @@ fn keep_working(worker: Worker, settings: parser.Settings) {
   while not is_stopping() {
     work(worker, settings, edit retries) catch e {
       if is_stopping() { return }
+      if memory.is_cause_of(e) { fail e }
+      end_turn(worker)
       Log.line("{worker} is paused: {e}")
       if not retries.wait() { return }
     }
@@ -92,9 +103,13 @@ fn work(worker: Worker, settings: parser.Settings, edit retries: backoff.Backoff
   claim never uses Parser.ask except [try_job]
 
   var process = Parser.start(settings), first_losses = 0
-  Jobs.finish(worker, Clock.now())  // It wasn't free while it was paused or starting.
+  pass_over(worker)  // It only has a job here if it ran out of memory on that.
   while next_job(worker) is some(job) {
-    _turn = Turn { worker }
+    if not memory.has_room_for_mail(database.state().waiting.get(job.id)?.charge else 0) {
+      pass_over(worker)
+      _ = tasks.yield_now()  // There may be thousands like it.
+      continue
+    }
 
     // This comes first, so that nobody waits for a new process that gets nothing to parse.
     mail = mail_of(job.id) else {
@@ -175,20 +190,28 @@ fn try_job(edit process: Parser, job: Job, take mail: List<u8>, first_losses: In
 
 fn losses_of(source: Str) -> Int { database.state().source(source).losses }
 
-// However a worker's turn at a complaint ends, others may then take it if it's still waiting.
-unique type Turn { worker: Worker } cleanup end_turn(worker)
+fn pass_over(worker: Worker) {
+  job = Jobs.pass_over(worker, Clock.now()) else return
+  Log.line(
+    "complaint {job.id} from {job.source} is passed over for lack of memory, as others may be"
+  )
+}
 
+// Others may now take the worker's complaint, if it's still waiting.
 fn end_turn(worker: Worker) {
   Jobs.finish(worker, Clock.now())
   wake()
 }
 
+// Ends the worker's last turn, and waits for a job.
 fn next_job(worker: Worker) -> Job? {
   claim if result is some(job) {
     last Jobs.start_next(_, taker, _) returned some(given) and taker == worker and given == job
   }
 
+  end_turn(worker)
   while not is_stopping() {
+    if Jobs.end_passing_over(Clock.now()) { wake() }
     if Jobs.start_next(database.state(), worker, Clock.now()) is some(job) { return job }
     _ = work_added.wait(idle_check)
   }
