@@ -20,6 +20,29 @@ pub fn check_room(patience: Duration = 0s) {
   }
 }
 
+// Makes a change that has more complaints wait, and that takes much memory. The store's own work on
+// large rows can take the rest for a moment, so a change that's stopped gets up to `tries` in all.
+pub fn change_with_room<T: Copy + Owned, E: Copy>(
+  tries: Int,
+  patience: Duration,
+  change: concurrent fn() -> T fails E,
+) -> T {
+  for _ in 1..tries {
+    check_room(patience)
+    return tasks.isolated(change) catch tasks.StopReport(stop) {
+      if stop.reason is not :memory or stop.had_side_effect {
+        fail error.other("{stop}").as_partly_done()
+      }
+
+      _ = tasks.sleep(100ms)
+      continue
+    }
+  }
+
+  check_room(patience)
+  change()
+}
+
 // Returns false if a worker would be stopped for holding this much mail, even if no other held any.
 pub fn has_room_for_mail(size: Int) -> Bool {
   limit = runtime.read(:memory_limit) else return true

@@ -85,8 +85,12 @@ fn answer(request: Request, mail: [u8], quota: Int) -> List<u8> {
 }
 
 fn submit(source: SourceName, mail: [u8], quota: Int) -> Text {
-  memory.check_room()
-  id = database.change(rules.no_caller(), (saved, tx) => saved.accept(source, mail, quota, tx.now))
+  // The store may still hold the last large mail, and lets go of it once memory has run short.
+  tries = if mail.size > 1 << 20 { 2 } else { 1 }
+  id = memory.change_with_room(tries, patience: 0s, change: () => {
+    database.change(rules.no_caller(), (saved, tx) => saved.accept(source, mail, quota, tx.now))
+  })
+
   workers.wake()
   "accepted {id}\n"
 }
@@ -94,12 +98,13 @@ fn submit(source: SourceName, mail: [u8], quota: Int) -> Text {
 fn retry(source: Str) -> Text {
   check_source(source)
   count = in_batches(1, from => {
-    memory.check_room(patience: 5s)
-    size = batches.size_that_fits()
-    database.change(
-      rules.no_caller(),
-      (saved, tx) => batches.retry(edit saved, source, from, tx.now, size),
-    )
+    memory.change_with_room(tries: 10, patience: 5s, change: () => {
+      size = batches.size_that_fits()
+      database.change(
+        rules.no_caller(),
+        (saved, tx) => batches.retry(edit saved, source, from, tx.now, size),
+      )
+    })
   })
 
   "{count} waiting again\n"

@@ -50,8 +50,7 @@ def ask(line, mail=b""):
 
 
 def submit(source, mail):
-    line = f"submit {source} {len(mail)}"
-    reply = ask(line, mail) or ask(line, mail)  # A large one may be cut off.
+    reply = ask(f"submit {source} {len(mail)}", mail)
     assert reply.startswith(b"accepted"), reply
 
 
