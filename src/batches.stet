@@ -49,7 +49,7 @@ fn batch_of(ids: [Int]) -> Batch { Batch { count: ids.size, next: ids.max().map(
 
 pub fn retry(edit saved: State, source: Str, from: Int, now: Moment, size: Size) -> Batch {
   ids = first_set_aside(saved, source, Range { from, to: saved.accepted }, size, is_shelved: false)
-  for id in ids { saved.retry(id, now) }
+  saved.retry_each(ids, now)
   batch_of(ids)
 }
 

@@ -515,6 +515,18 @@ pub fn State.retry(edit self, id: Int, now: Moment) {
   @wait_again(id, row, now)
 }
 
+pub fn State.retry_each(edit self, ids: [Int], now: Moment) {
+  claim @keeps_sources_of(old self)
+
+  for id in ids {
+    invariant if (old self).accounts_for_all() { @accounts_for_all() and @keeps_shelf_of(old self) }
+    invariant @keeps_sources_of(old self)
+    invariant every other: Int { @set_aside.row(other) is none or @is_unmoved(old self, other) }
+
+    @retry(id, now)
+  }
+}
+
 fn State.wait_again(edit self, id: Int, row: SetAside, now: Moment) {
   @set_aside.remove(id)
   @waiting.insert(id, Waiting {
