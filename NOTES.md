@@ -26,7 +26,7 @@ None.
 - A source's waiting and set-aside mail counts toward its `--quota` unless it's shelved, at 4 KiB or more for each complaint. Past that, its new complaints are refused.
 - No mail is ever deleted, set aside or not, since it may be evidence. So a source whose set-aside mail fills its quota is refused until that's shelved, or retried and parsed, or `--quota` is raised.
 - QUOTA in `status` is rounded down, and can pass 100% if `--quota` was lowered. With `--quota 0`, any use shows as 100%.
-- The daemon's memory counts as full once what it keeps there passes 66% of its limit, since the workers need the rest. While the disk or the memory is full, every source's new complaints are refused, and so are `retry` and `unshelve`. A large one that memory runs out for gets no reply, and its connection is closed.
+- The daemon's memory counts as full once what it keeps there passes 66% of its limit, since the workers need the rest. If the waiting complaints take under 45% of it, that's 75%. While the disk or the memory is full, every source's new complaints are refused, and so are `retry` and `unshelve`. A large one that memory runs out for gets no reply, and its connection is closed.
 - A complaint that's sent twice is two complaints. So one whose reply was lost may be parsed twice.
 - A worker's sources take turns, each with its lowest number first. One that was brought back is only taken when its source has no other kind that the worker could take.
 - A complaint's `since` is when it was accepted, or last retried or brought back, in RFC 3339 and UTC. A failed try doesn't change it. `waiting` prints it, and `show` doesn't.

@@ -3,12 +3,34 @@ import error
 import runtime
 import serving
 import tasks
+import ./state { State, database }
 
-// No more complaints begin to wait once this much of the limit is in use. The store would take them
-// up to 75%, but its caches grow as they're parsed, and would then leave the workers nothing.
+// The store refuses changes that add data once this much of the limit is in use.
+const store_percent = 75
+
+// Its caches grow as a backlog is parsed, and could then leave the workers nothing. So memory
+// counts as full sooner, unless the backlog is so small a part of it that they must have grown
+// already.
 const full_percent = 66
+const backlog_percent = 45
 
-fn is_full() -> Bool { serving.lasts_past(full_percent, 0) }
+fn is_full() -> Bool {
+  if not serving.lasts_past(full_percent, 0) { return false }
+  limit = runtime.read(:memory_limit) else return false
+  serving.lasts_past(store_percent, 0)
+    or backlog_bytes(database.state()) > limit / 100 * backlog_percent
+}
+
+// Returns about how much memory the waiting complaints take, by what was measured for each.
+fn backlog_bytes(saved: State) -> Int {
+  var bytes = 0, name = ""
+  while saved.next_waiting_source(name) is some(next) {
+    bytes += saved.waiting.all_by(it => it.kind).under(next).count() * (48 + next.size * 3 / 2)
+    name = next
+  }
+
+  bytes
+}
 
 // Call this before a change that has more complaints wait. It waits up to `patience` for room.
 pub fn check_room(patience: Duration = 0s) {
@@ -52,5 +74,5 @@ pub fn has_room_for_mail(size: Int) -> Bool {
 
 // Returns whether the store refused something for lack of memory. A full disk is a 507 too.
 pub fn is_cause_of(trouble: error.Error) -> Bool {
-  trouble.cause is :no_memory or (trouble.status == 507 and is_full())
+  trouble.cause is :no_memory or (trouble.status == 507 and serving.lasts_past(full_percent, 0))
 }

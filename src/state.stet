@@ -521,7 +521,9 @@ pub fn State.retry_each(edit self, ids: [Int], now: Moment) {
   for id in ids {
     invariant if (old self).accounts_for_all() { @accounts_for_all() and @keeps_shelf_of(old self) }
     invariant @keeps_sources_of(old self)
-    invariant every other: Int { @set_aside.row(other) is none or @is_unmoved(old self, other) }
+    invariant every other: Int {
+      @set_aside.row(other) is none or @is_unmoved(old self, other)
+    }
 
     @retry(id, now)
   }
