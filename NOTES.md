@@ -33,7 +33,7 @@ None.
 - A complaint that the parser rejects is set aside at once, and isn't a failure.
 - The built-in parser rejects mail with no ARF feedback report among its top-level parts, or whose report is cut short or has a blank or stray line among its fields. A stray line is one that isn't a field, and doesn't begin with a space or a tab. Folded lines are joined, and blank lines may follow the last field. If a mail has two reports, or repeats a field that should be there once, it takes the first.
 - A failure is a crash, a timeout, or an answer that's invalid or over 1 MiB with its line ending. The complaint is tried once more in a new process, and set aside if that fails too.
-- `retry` works whatever the reasons' lengths. It goes in batches, and waits up to 5 s for memory before each.
+- `retry` works whatever the reasons' lengths. It goes in batches, and waits up to 5 s for memory before each. If memory stays full it stops part way, and can be finished later.
 - A parser that writes more after its answer is replaced before its next complaint. The answer stands, and the rest is dropped. After a sample, that fails the sample.
 - A try that's cut off by a stop or a restart doesn't count.
 - A worker that the daemon has no memory for pauses for 1 s, and that try doesn't count. Its complaint is then passed over, and so is one whose mail is plainly too large for the memory that's left.

@@ -30,12 +30,21 @@ Complaints arrive on a Unix socket, each labeled with its source. Every source g
 
 All take `--socket PATH` (contain.sock). Whoever can write to the socket can give any label and run any command, and the umask decides who that is. `contain serve --help` lists the daemon's options: the pool, each parser's time and memory, and each source's quota. Choose the pool before the first start, since a data folder keeps it.
 
-The daemon's own memory is limited by its container, or by `STET_MEMORY`. Give it at least 48M, and 256M or more to take in the largest mail. Each waiting complaint takes up to about 400 bytes, so a flood of small ones can take 100 MB before it meets the default quota.
+A data folder from an older build still opens, but that build may refuse it afterward, so back it up first.
+
+### Memory
+The daemon's own memory is limited by its container, or by `STET_MEMORY`. Give it at least 48M, which takes in mail of up to about 5 MB, and 256M or more to take in the largest.
+
+Each waiting complaint takes from about 60 to 400 bytes, by the length of its source's name. So a flood of small ones can take 100 MB before it meets the default quota. Once two thirds to three quarters of the memory is in use, new complaints are refused, as are `retry` and `unshelve`, and the rest is kept for working off the backlog. 48M holds over 300,000 complaints from names of up to 20 letters, and about 75,000 from the longest. The store's caches grow with use, and it then holds about a quarter fewer, which is still over 300,000 from names like a.example.
+
+A complaint whose mail or answer there's no memory for is passed over, and is back in line 5 to 10 s after the last such complaint was. It stays waiting, and nothing is counted against its source. So the backlog is parsed with no help once the parser works. But mail that was accepted under a higher limit needs its own size in free memory, and stays waiting until it has that.
+
+If a parser gives hundreds of answers of about 1 MB that repeat themselves, the store can go far past the limit for a second or so as it merges them. Any command that's running then may get no reply, and has to be run again.
 
 ### Shelving a flood
 A source's good mail can be stuck behind its own flood, or locked out by a full quota. `shelve` puts that mail away: it's kept as set aside, uses no quota, and has `"shelved":true` in `show` and `aside`. A try that's under way is thrown away. Once the parser is fixed, run `unshelve`, and again as the mail is parsed, until it prints `0 still shelved`. What's brought back goes after the source's other mail.
 
-If either command is cut off, run it again to finish the job. But if several floods have filled memory together and `shelve` fails, first let some mail be parsed, or restart. Running it over and over then can leave the workers with no memory.
+If either command is cut off, run it again to finish the job. But if several floods have filled memory together and `shelve` fails, first let some mail be parsed, or restart.
 
 A data folder from before there was shelving opens with nothing shelved. Back it up first, since the older build refuses it afterward. That first start reads the record of each set-aside complaint, though not its mail, and stops if one is damaged.
 
@@ -43,8 +52,6 @@ A data folder from before there was shelving opens with nothing shelved. Back it
 `relabel` gives a complaint to another source that the daemon already knows, with its share of the quota. It keeps its number, its mail and where it stands. A try that's under way is thrown away, and its earlier failures no longer count against the old source.
 
 It's refused if the complaint is parsed, or doesn't fit in the new source's quota. It's also refused if the old source is isolated, and would be left with fewer than three failed complaints of its own. Then `release` that source first.
-
-A data folder from before there was `relabel` still opens, but the older build may refuse it afterward, so back it up first.
 
 ### Damaged mail
 A complaint whose mail is damaged on disk is set aside as `the saved mail is damaged`, and `mail` fails with those words. Stop the daemon, put the file back from a backup, start it and `retry` the source. The store checks its files in blocks, and small pieces of mail share one. So one bad byte can also make the complaints that arrived just before or after it unreadable, and those are set aside in the same way.
@@ -84,7 +91,8 @@ This one hangs on demand, to show a flood. Stop the first daemon before you try 
 Accepting and scheduling
 - While there's memory and disk for it, a complaint is refused only if it would take its source past its quota, or its source would be the 5,001st. Otherwise it waits, and its mail is saved byte for byte.
 - A worker in the pool only gets mail from its own sources that aren't isolated. The separate worker only gets mail from isolated ones.
-- A worker that asks for a complaint gets one, if there's any that it could take. It never gets a shelved one, or one that another worker has.
+- A worker that asks for a complaint gets one, if there's any that it could take. It never gets a shelved one, one that another worker has, or one that's passed over.
+- Passing over only affects the complaint that the worker has. A check 5 s or more after the last one was passed over puts them all back in line.
 - A worker's sources take turns. Each one's lowest number goes first, but those that were brought back go last.
 
 Trying a complaint
@@ -109,7 +117,7 @@ Retrying, shelving and relabeling
 - Relabeling never pushes the new source past its quota, and isolates or releases nobody.
 
 **Where the proofs stop.**
-- They don't show that a waiting complaint is ever parsed, or rule out a panic, a hang or a worker that keeps running out of memory.
+- They don't show that a waiting complaint is ever parsed, or rule out a panic, a hang or a worker that keeps running out of memory. Telling that memory is full, or too short for a complaint, is only tested.
 - They don't show that `report` is right. Noticing a wait, timing it, saving it and choosing which failures to print are only tested.
 - They cover what's done to one complaint. That a command picks the right ones, and passes on the source, quota and mail that it was given, is only tested. So is that a parser gets the whole of the saved mail.
 - They take the store's word that its tables and indexes work as documented, and that a change is saved whole or not at all. They take the system's that its random numbers can't be guessed.
@@ -121,7 +129,8 @@ Two rules are also checked on every change as the daemon runs: a source keeps it
 - That all of this survives kills, power cuts, a failing disk and callers that act at the same time, and that waiting complaints do get parsed. src/main.tests runs the real daemon on a simulated machine.
 - Telling that a parser has failed, that a try which a stop cuts off doesn't count, and that a paused worker comes back. So that a flood does get isolated is only tested from end to end.
 - That a parser which prints more than its answer is replaced before its next complaint.
-- Who was slowed and for how long, by a try or by the restart after it, and all that the commands print.
+- Who was slowed and for how long, by a try or by the restart after it, and all that the commands print. The waits are compared with a model on drawn runs (src/schedule.tests), and so are the failures that a report covers. Waits are timed by the system's clock, so one is off if that's set meanwhile.
+- That a backlog which has filled memory is worked off, whatever is ahead of it and however often `shelve` was run (test/recovery.py). How many complaints 48M holds (slow/recovery.py, which is run by hand). That `retry` works on long reasons (test/reasons.py).
 - Which complaints `shelve` and `unshelve` pick, in what order, and that the restart after a try that's thrown away isn't reported. That a long one holds nobody up and can be finished after a kill, and that an older data folder opens (test/shelve.py).
 - That a failure doesn't count if its process may have seen mail that was then relabeled, and otherwise still does. That a relabeled complaint's wait counts only from then, and that `relabel` works while memory is full (test/memory.py).
 - Which set is shared once all are in use, and that the load is spread evenly.

@@ -1,4 +1,5 @@
 # Reviews
+Bugs 1 to 5 and 7 have since been fixed, and repeating `shelve` no longer halts the daemon. Bug 6 is open.
 
 ## 2027-01-07, at 8312591
 I ran the built daemon with real parsers, and found four bugs.
