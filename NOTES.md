@@ -37,7 +37,7 @@ None.
 - A parser that writes more after its answer is replaced before its next complaint. The answer stands, and the rest is dropped. After a sample, that fails the sample.
 - A try that's cut off by a stop or a restart doesn't count.
 - A worker that the daemon has no memory for pauses for 1 s, and that try doesn't count. Its complaint is then passed over, and so is one whose mail is plainly too large for the memory that's left.
-- A complaint that's passed over stays waiting, and its source's others go ahead. All such complaints are back in line 5 to 10 s after the last was passed over, and the log names the first of each round. That time isn't a wait in `report`.
+- A complaint that's passed over stays waiting, and its source's others go ahead. All such complaints are back in line once the worker that passed over the last has gone 5 to 10 s without another and is between tries, and the log names the first of each round. That time isn't a wait in `report`.
 - A complaint whose saved mail a worker finds damaged is set aside, and the log says so. No parser gets any of it, it isn't a try or a failure, and the worker goes straight on. It counts toward the quota and can be retried, like any other.
 - A complaint whose mail can't be read for any other cause stays waiting.
 - A worker whose parser fails the sample takes no complaints, and tries again within 30 s.

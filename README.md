@@ -37,7 +37,7 @@ The daemon's own memory is limited by its container, or by `STET_MEMORY`. Give i
 
 Each waiting complaint takes from about 60 to 400 bytes, by the length of its source's name. So a flood of small ones can take 100 MB before it meets the default quota. Once two thirds to three quarters of the memory is in use, new complaints are refused, as are `retry` and `unshelve`, and the rest is kept for working off the backlog. 48M holds over 300,000 complaints from names of up to 20 letters, and about 75,000 from the longest. The store's caches grow with use, and it then holds about a quarter fewer, which is still over 300,000 from names like a.example.
 
-A complaint whose mail or answer there's no memory for is passed over, and is back in line 5 to 10 s after the last such complaint was. It stays waiting, and nothing is counted against its source. So the backlog is parsed with no help once the parser works. But mail that was accepted under a higher limit needs its own size in free memory, and stays waiting until it has that.
+A complaint whose mail or answer there's no memory for is passed over, and is back in line once the workers have had 5 to 10 s for other mail. It stays waiting, and nothing is counted against its source. So the backlog is parsed with no help once the parser works. But mail that was accepted under a higher limit needs its own size in free memory, and stays waiting until it has that.
 
 If a parser gives hundreds of answers of about 1 MB that repeat themselves, the store can go far past the limit for a second or so as it merges them. Any command that's running then may get no reply, and has to be run again.
 
@@ -92,7 +92,7 @@ Accepting and scheduling
 - While there's memory and disk for it, a complaint is refused only if it would take its source past its quota, or its source would be the 5,001st. Otherwise it waits, and its mail is saved byte for byte.
 - A worker in the pool only gets mail from its own sources that aren't isolated. The separate worker only gets mail from isolated ones.
 - A worker that asks for a complaint gets one, if there's any that it could take. It never gets a shelved one, one that another worker has, or one that's passed over.
-- Passing over only affects the complaint that the worker has. A check 5 s or more after the last one was passed over puts them all back in line.
+- Passing over only affects the complaint that the worker has. All are put back in line if the worker that passed over the last one checks 5 s or more later. That it does check is only tested.
 - A worker's sources take turns. Each one's lowest number goes first, but those that were brought back go last.
 
 Trying a complaint

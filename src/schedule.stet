@@ -4,8 +4,8 @@
 import ./shards { Worker }
 import ./state { Delays, Source, State }
 
-// Complaints that are passed over come back together, once none has joined them for this long. So
-// however many there are, the rest get this much time between their rounds.
+// Complaints that are passed over come back together, once the worker that added the last has had
+// this long for others. So however many there are, the rest get their turn between the rounds.
 pub const pass_over_time = 5s
 
 // `since` is when the complaint began to wait for this source's workers.
@@ -35,7 +35,7 @@ pub type Schedule {
   idle: Set<Worker> = Set(),  // those that have asked for a job, and are still without one
   back_in_line: Map<Int, Moment> = Map(),  // when each was last let go of, while it's waiting
   passed_over: Set<Int> = Set(),  // those that no worker takes for now, for lack of memory
-  passed_over_at: Moment = Moment.epoch(),  // when the last was added
+  last_pass: (Worker, Moment)? = none,  // who added the last of those, and when
 }
 
 pub fn Schedule.new() -> Schedule { Schedule {} }
@@ -130,21 +130,27 @@ pub fn Schedule.pass_over(edit self, worker: Worker, now: Moment) -> Job? {
     @passed_over.has(id) == ((old @passed_over).has(id) or (old @running).get(worker)?.id == id)
   }
 
+  claim if (old @running).has(worker) { @last_pass == (worker, now) }
   claim identical(@running, old @running)
 
   job = try copy @running.get(worker)
   @passed_over.add(job.id)
-  @passed_over_at = now
+  @last_pass = (worker, now)
   if @passed_over.size == 1 { job } else { none }
 }
 
 // Puts the complaints that were passed over back in line, if it's time. Returns whether it did.
-pub fn Schedule.end_passing_over(edit self, now: Moment) -> Bool {
-  claim if now - old @passed_over_at >= 5s { @passed_over.is_empty() }
+pub fn Schedule.end_passing_over(edit self, worker: Worker, now: Moment) -> Bool {
+  claim if old @last_pass is some((by, at)) and by == worker and now - at >= 5s {
+    @passed_over.is_empty()
+  }
+
   claim identical(@running, old @running)
 
   // A clock that's set back mustn't keep them out.
-  if @passed_over.is_empty() or 0s <= now - @passed_over_at < pass_over_time { return false }
+  (passer, passed_at) = @last_pass else return false
+  if passer != worker or 0s <= now - passed_at < pass_over_time { return false }
+  @last_pass = none
   for id in @passed_over { @back_in_line[id] = now }
   @passed_over.clear()
   true

@@ -169,7 +169,10 @@ test "complaints that are passed over come back together, 5 s after the last" {
   }
 
   (time, next) = each((6.9s, 3), (7s, 1), (-1h, 1))
-  expect schedule.end_passing_over(at(time)) == (next == 1)
+
+  // If an idle worker could bring them back, this one might never get past them.
+  expect not schedule.end_passing_over(:separate, at(time))
+  expect schedule.end_passing_over(:pooled(0), at(time)) == (next == 1)
   expect schedule.start_next(saved, :pooled(0), at(time))?.id == next
 }
 
@@ -258,7 +261,10 @@ fn Model.apply(edit self, step: Step) {
 
 // Free workers take what they can, so whatever is left has none of its workers free.
 fn Model.pass_second(edit self) {
-  if @schedule.end_passing_over(@now) { @passed_over.clear() }
+  for worker in workers {
+    if @schedule.end_passing_over(worker, @now) { @passed_over.clear() }
+  }
+
   for worker in workers {
     if @busy_with.has(worker) { continue }
     job = @schedule.start_next(@saved, worker, @now) else continue

@@ -211,7 +211,7 @@ fn next_job(worker: Worker) -> Job? {
 
   end_turn(worker)
   while not is_stopping() {
-    if Jobs.end_passing_over(Clock.now()) { wake() }
+    if Jobs.end_passing_over(worker, Clock.now()) { wake() }
     if Jobs.start_next(database.state(), worker, Clock.now()) is some(job) { return job }
     _ = work_added.wait(idle_check)
   }
