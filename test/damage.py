@@ -1,6 +1,6 @@
 #!/usr/bin/env python3
 # Runs the built daemon on a data folder in which some of the waiting mail is damaged.
-import contextlib, glob, json, os, random, shutil, socket, subprocess, sys, time
+import contextlib, glob, json, os, random, re, shutil, socket, subprocess, sys, time
 
 PROGRAM = os.environ["PROGRAM"]
 DAMAGED = "the saved mail is damaged"
@@ -33,6 +33,11 @@ def call(line, mail=b""):
         reply = stream.readline()
         assert reply.startswith(b"ok "), (line, reply)
         return stream.read(int(reply[3:])).decode()
+
+
+# A development build follows an error's message with the calls that led to it, one on each line.
+def without_trace(errors):
+    return re.sub(r"(?m)(^  \S+ \(\S+:\d+\)\n)+\Z", "", errors)
 
 
 def wait_for(test):
@@ -104,7 +109,7 @@ def check_worked_off(mails, damaged):
             assert f"asked {mail[:8].hex()}" not in log
             result = subprocess.run([PROGRAM, "mail", str(id)], capture_output=True)
             assert (result.returncode, result.stdout) == (1, b"")
-            assert result.stderr.decode() == f"error: {DAMAGED}\n", result.stderr
+            assert without_trace(result.stderr.decode()) == f"error: {DAMAGED}\n", result.stderr
         else:
             assert (shown["state"], shown["report"]) == ("parsed", len(mail)), shown
     assert call("report") == "No source is isolated.\n"
