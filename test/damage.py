@@ -1,13 +1,13 @@
 #!/usr/bin/env python3
 # Runs the built daemon on a data folder in which some of the waiting mail is damaged.
-import contextlib, glob, json, os, random, re, shutil, socket, subprocess, sys, time
+import contextlib, glob, os, random, re, shutil, subprocess, sys
+from harness import PROGRAM, run, serving, show, submit, total, wait_for
 
-PROGRAM = os.environ["PROGRAM"]
 DAMAGED = "the saved mail is damaged"
 
 # It logs the first bytes of each mail, and doesn't start while there's a file named "held". If
 # there's one named "crash", it crashes once, and is then held.
-PARSER = f"""#!{sys.executable} -S
+LOGGING_PARSER = f"""#!{sys.executable} -S
 import os, sys
 if os.path.exists("held"):
     sys.exit(1)
@@ -24,65 +24,38 @@ while line := sys.stdin.buffer.readline():
 """
 
 
-def call(line, mail=b""):
-    with socket.socket(socket.AF_UNIX) as connection:
-        connection.connect("contain.sock")
-        stream = connection.makefile("rwb")
-        stream.write(f"{line}\n".encode() + mail)
-        stream.flush()
-        reply = stream.readline()
-        assert reply.startswith(b"ok "), (line, reply)
-        return stream.read(int(reply[3:])).decode()
-
-
 # A development build follows an error's message with the calls that led to it, one on each line.
 def without_trace(errors):
     return re.sub(r"(?m)(^  \S+ \(\S+:\d+\)\n)+\Z", "", errors)
 
 
-def wait_for(test):
-    deadline = time.monotonic() + 60
-    while True:
-        with contextlib.suppress(ConnectionError, FileNotFoundError):
-            if test():
-                return
-        assert time.monotonic() < deadline, "gave up waiting"
-        time.sleep(0.1)
-
-
+# The daemon and its parsers write to a new file named "log".
 @contextlib.contextmanager
-def serving(data, workers=1):
-    pool = f"--workers {workers} --per-source {workers}"
-    options = f"--data {data} {pool} --timeout 1m --parser ./parser".split()
-    with open("log", "w") as log:
-        daemon = subprocess.Popen([PROGRAM, "serve", *options], stderr=log)
-    try:
-        wait_for(lambda: call("status"))
+def logged_daemon(workers=1):
+    options = f"--workers {workers} --per-source {workers} --timeout 1m"
+    with open("log", "w") as log, serving(options, LOGGING_PARSER, log=log):
         yield
-        daemon.terminate()
-        assert daemon.wait(30) == 0
-    finally:
-        daemon.kill()
 
 
 # Leaves these complaints waiting in a new folder, and returns their mail by id. It's random, so
 # the store can't compress it.
-def fill(data, complaints, workers=1, has_failed_try=False):
+def leave_waiting(complaints, workers=1, has_failed_try=False):
     mails = {}
+    shutil.rmtree("data", ignore_errors=True)
     open("crash" if has_failed_try else "held", "w").close()
-    with serving(data, workers):
+    with logged_daemon(workers):
         for id, (source, size) in enumerate(complaints, 1):
             mails[id] = random.Random(id).randbytes(size)
-            assert call(f"submit {source} {size}", mails[id]) == f"accepted {id}\n"
+            assert submit(source, mails[id]) == id
             wait_for(lambda: os.path.exists("held"))
     os.remove("held")
     return mails
 
 
 # Changes the byte that follows `mail[at - 16 : at]` in the table files, or puts it back.
-def flip(data, mail, at):
+def flip(mail, at):
     is_found = False
-    for path in glob.glob(f"{data}/store/*.table"):
+    for path in glob.glob("data/store/*.table"):
         with open(path, "r+b") as file:
             saved = file.read()
             if (found := saved.find(mail[at - 16 : at])) >= 0:
@@ -96,12 +69,12 @@ def check_worked_off(mails, damaged):
     def is_drained():
         log = open("log").read()
         assert "is paused" not in log, log[log.find("is paused") :][:100]
-        return all(row.split()[3] == "0" for row in call("status").splitlines()[1:])
+        return total("WAITING") == 0
 
-    wait_for(is_drained)
+    wait_for(is_drained, seconds=60)
     log = open("log").read()
     for id, mail in mails.items():
-        shown = json.loads(call(f"show {id}"))
+        shown = show(id)
         if id in damaged:
             assert (shown["state"], shown["reason"]) == ("set_aside", DAMAGED), shown
             line = f"complaint {id} from {shown['source']} is set aside: {DAMAGED}"
@@ -112,55 +85,51 @@ def check_worked_off(mails, damaged):
             assert without_trace(result.stderr.decode()) == f"error: {DAMAGED}\n", result.stderr
         else:
             assert (shown["state"], shown["report"]) == ("parsed", len(mail)), shown
-    assert call("report") == "No source is isolated.\n"
+    assert run("report") == "No source is isolated.\n"
 
 
-def check_backlog(data, damaged):
-    mails = fill(data, [("a.example", 8 << 20)] * 14 + [("a.example", 100), ("b.example", 100)])
+# Damaged mail is set aside again after a retry, and is parsed once its file has been restored.
+def check_retry_and_repair(damaged):
+    mails = leave_waiting([("a.example", 8 << 20)] * 14 + [("a.example", 100), ("b.example", 100)])
     for id in damaged:
-        flip(data, mails[id], 4_200_000)
+        flip(mails[id], 4_200_000)
 
-    with serving(data):
+    with logged_daemon():
         check_worked_off(mails, damaged)
-        assert call("retry a.example") == f"{len(damaged)} waiting again\n"
+        assert run("retry", "a.example") == f"{len(damaged)} waiting again\n"
         check_worked_off(mails, damaged)
 
     for id in damaged:
-        flip(data, mails[id], 4_200_000)
+        flip(mails[id], 4_200_000)
 
-    with serving(data):
-        call("retry a.example")
+    with logged_daemon():
+        run("retry", "a.example")
         check_worked_off(mails, [])
-    shutil.rmtree(data)
 
 
 # Whichever mail is damaged, and wherever, just that is set aside, and it costs no new parser.
-def check_drawn(seed):
+def check_drawn_damage(seed):
     draw = random.Random(seed)
-    data, workers = f"drawn-{seed}", 1 + seed % 3
+    workers = 1 + seed % 3
 
     # The store checks small rows together, so each of these mails' pieces is 4 KiB or more.
     sizes = [(draw.choice([0, 0, 1, 20]) << 16) + draw.randint(4096, 1 << 16) for _ in range(30)]
     complaints = [("z", 5000)] + [(draw.choice("abc"), size) for size in sizes]
 
     # The large ones push the others out of the journal. With one worker, the first has had a try.
-    mails = fill(data, complaints + [("large", 8 << 20)] * 6, workers, has_failed_try=workers == 1)
+    complaints += [("large", 8 << 20)] * 6
+    mails = leave_waiting(complaints, workers, has_failed_try=workers == 1)
     damaged = [1] + draw.sample(range(2, 32), draw.choice([1, 10, 29]))
     for id in damaged:
         size = len(mails[id])
-        flip(data, mails[id], draw.choice([16, size - 1, draw.randrange(16, size, 1024)]))
+        flip(mails[id], draw.choice([16, size - 1, draw.randrange(16, size, 1024)]))
 
-    with serving(data, workers):
+    with logged_daemon(workers):
         check_worked_off(mails, damaged)
         assert open("log").read().count("started\n") <= workers + 1
-    shutil.rmtree(data)
 
-
-with open("parser", "w") as file:
-    file.write(PARSER)
-os.chmod("parser", 0o755)
 
 for seed in range(6):
-    check_drawn(seed)
-check_backlog("one", [2])
-check_backlog("three", [2, 3, 4])
+    check_drawn_damage(seed)
+check_retry_and_repair([2])
+check_retry_and_repair([2, 3, 4])

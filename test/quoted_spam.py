@@ -1,22 +1,10 @@
 #!/usr/bin/env python3
 # A spammer writes the mail that a report quotes. That mustn't be able to slow the built-in parser,
 # or the report would time out and its source be isolated.
-import itertools, json, os, subprocess
+import itertools, json, os
+from harness import REPORT_FIELDS, largest_mail, run
 
-MAX_MAIL = 16 << 20
-
-REPORT = b"""Content-Type: multipart/report; report-type=feedback-report; boundary=b
-
---b
-Content-Type: message/feedback-report
-
-Feedback-Type: abuse
-Source-IP: 192.0.2.1
-
---b
-Content-Type: message/rfc822
-
-"""
+REPORT = REPORT_FIELDS + b"\n--b\nContent-Type: message/rfc822\n\n"
 
 
 def digest(level):
@@ -36,15 +24,14 @@ def forward(level):
 
 
 def check(layer, depth, line):
-    start = REPORT + b"".join(map(layer, range(depth))) + b"\n"
-    mail = (start + line * (MAX_MAIL // len(line)))[: MAX_MAIL - 7] + b"\n--b--\n"
+    mail = largest_mail(REPORT + b"".join(map(layer, range(depth))) + b"\n", line)
     question = b"1 %d\n%b" % (len(mail), mail)
     before = os.times().children_user
-    answer = subprocess.check_output([os.environ["PROGRAM"], "parse"], input=question)
+    answer = run("parse", mail=question)
     seconds = os.times().children_user - before
 
     case = f"{depth} of {layer.__name__} around {line}"
-    assert json.loads(answer.removeprefix(b"1 parsed "))["source_ip"] == "192.0.2.1", case
+    assert json.loads(answer.removeprefix("1 parsed "))["source_ip"] == "192.0.2.1", case
     assert seconds < 1, f"{case} took {seconds:.1f} s of the processor"
 
 
