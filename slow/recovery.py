@@ -5,27 +5,35 @@ import os, sys
 
 sys.dont_write_bytecode = True
 sys.path.insert(0, os.path.join(os.path.dirname(__file__), "../test"))
-from recovery import HOLDING_PARSER, begin, check_any_backlog, check_backlog
-from recovery import fill, padded, serving, work_off
+from backlogs import fill_memory
+from harness import in_new_folder
+from parsers import HOLDING_PARSER
+from recovery import REPORT, check_floods_behind, check_overfull_folder, check_recovers, padded
+from recovery import small_daemon
+
+SOURCES = ["a.example", "b.example"]
+
+
+# It holds as many again once the store's caches have grown.
+@in_new_folder()
+def check_second_flood():
+    with small_daemon(HOLDING_PARSER) as daemon:
+        accepted = 0
+        for _ in range(2):
+            count = fill_memory(SOURCES * 8, REPORT)
+            assert count >= 300_000, count
+            check_recovers(daemon, accepted + count)
+            accepted += count + 1
+            os.remove("go")
+
 
 for size in [2_000_000, 4_500_000]:
     for restarts in [False, True]:
-        accepted = check_backlog(["a.example", "b.example"], [padded(size)], restarts=restarts)
+        accepted = check_floods_behind([padded(size)], SOURCES, restarts=restarts)
         print(f"{accepted} were parsed")
         assert accepted >= 300_000
 
-assert check_backlog(["a" * 12 + ".example", "b" * 12 + ".example"], []) >= 300_000
-
-# It holds as many again once the store's caches have grown.
-begin(HOLDING_PARSER)
-with serving():
-    accepted = 0
-    for _ in range(2):
-        count = fill(["a.example", "b.example"] * 8)
-        assert count >= 300_000, count
-        work_off(accepted + count, 300)
-        accepted += count + 1
-        os.remove("go")
-
+assert check_floods_behind([], ["a" * 12 + ".example", "b" * 12 + ".example"]) >= 300_000
+check_second_flood()
 for seed in range(2, 5):
-    check_any_backlog(seed)
+    check_overfull_folder(seed)

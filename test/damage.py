@@ -1,7 +1,7 @@
 #!/usr/bin/env python3
 # Runs the built daemon on a data folder in which some of the waiting mail is damaged.
-import contextlib, glob, os, random, re, shutil, subprocess, sys
-from harness import PROGRAM, run, serving, show, submit, total, wait_for
+import contextlib, glob, os, random, re, subprocess, sys
+from harness import PROGRAM, in_new_folder, run, serving, show, submit, total, wait_for
 
 DAMAGED = "the saved mail is damaged"
 
@@ -37,11 +37,10 @@ def logged_daemon(workers=1):
         yield
 
 
-# Leaves these complaints waiting in a new folder, and returns their mail by id. It's random, so
-# the store can't compress it.
+# Leaves these complaints waiting, and returns their mail by id. It's random, so the store can't
+# compress it.
 def leave_waiting(complaints, workers=1, has_failed_try=False):
     mails = {}
-    shutil.rmtree("data", ignore_errors=True)
     open("crash" if has_failed_try else "held", "w").close()
     with logged_daemon(workers):
         for id, (source, size) in enumerate(complaints, 1):
@@ -89,6 +88,7 @@ def check_worked_off(mails, damaged):
 
 
 # Damaged mail is set aside again after a retry, and is parsed once its file has been restored.
+@in_new_folder()
 def check_retry_and_repair(damaged):
     mails = leave_waiting([("a.example", 8 << 20)] * 14 + [("a.example", 100), ("b.example", 100)])
     for id in damaged:
@@ -108,6 +108,7 @@ def check_retry_and_repair(damaged):
 
 
 # Whichever mail is damaged, and wherever, just that is set aside, and it costs no new parser.
+@in_new_folder()
 def check_drawn_damage(seed):
     draw = random.Random(seed)
     workers = 1 + seed % 3

@@ -1,6 +1,6 @@
 # What the scripts share: running the built daemon, calling it and waiting for it.
 # Each script runs in a folder of its own, so all use the default socket and data folder.
-import contextlib, json, os, socket, subprocess, time
+import contextlib, json, os, socket, subprocess, tempfile, time
 
 PROGRAM = os.environ["PROGRAM"]
 MAX_MAIL = 16 << 20
@@ -85,7 +85,7 @@ def wait_for(test, seconds=40, every=0.1):
         time.sleep(every)
 
 
-# The same, for a daemon that may not answer meanwhile, since it's starting or short of memory.
+# The same, for a daemon that may not answer meanwhile, since it's short of memory.
 def wait_despite_failures(daemon, test, seconds=40):
     def passes():
         assert daemon.poll() is None, f"the daemon ended with {daemon.returncode}"
@@ -96,6 +96,23 @@ def wait_despite_failures(daemon, test, seconds=40):
 
 
 # ## Running the daemon
+
+
+# A check that's marked with this starts with no data folder, and none of another check's files.
+@contextlib.contextmanager
+def in_new_folder():
+    outer = os.getcwd()
+    with tempfile.TemporaryDirectory(dir=outer) as folder:
+        os.chdir(folder)
+        try:
+            yield
+        finally:
+            os.chdir(outer)
+
+
+def is_listening():
+    with socket.socket(socket.AF_UNIX) as probe:
+        return probe.connect_ex("contain.sock") == 0
 
 
 def stop(daemon, seconds=30):
@@ -121,7 +138,7 @@ def serving(options="", parser=None, limit=None, log=None, ends_by=stop):
     environment = {**os.environ, "STET_MEMORY": limit} if limit else None
     daemon = subprocess.Popen([PROGRAM, "serve", *options.split()], env=environment, stderr=log)
     try:
-        wait_despite_failures(daemon, lambda: run("status"))
+        wait_for(is_listening)
         yield daemon
         ends_by(daemon)
     finally:

@@ -1,143 +1,71 @@
 #!/usr/bin/env python3
 # Runs the built daemon with too little memory for all of its work at once, as in a small container.
-import concurrent.futures, contextlib, os, socket, subprocess, sys, time
-
-PROGRAM = os.environ["PROGRAM"]
-
-# It holds on to its first complaint until there's a file named "go".
-PARSER = f"""#!{sys.executable} -S
-import os, sys, time
-while line := sys.stdin.buffer.readline():
-    id, size = map(int, line.split())
-    while id and not os.path.exists("go"):
-        time.sleep(0.1)
-    print(id, "parsed", len(sys.stdin.buffer.read(size)), flush=True)
-"""
+# Run it with --thorough, since a development build's larger code doesn't leave enough of 48M.
+import concurrent.futures, time
+from backlogs import LONG_NAMES, fill_memory, work_off
+from harness import Failed, call, connect, in_new_folder, run, serving, submit, submit_all, total
+from parsers import HOLDING_PARSER
 
 
-def connect():
-    connection = socket.socket(socket.AF_UNIX)
-    connection.connect("contain.sock")
-    return connection.makefile("rwb")
+def holding_daemon(limit=None):
+    return serving("--timeout 10m", HOLDING_PARSER, limit)
 
 
-def call(stream, line, mail=b""):
-    stream.write(f"{line}\n".encode() + mail)
-    stream.flush()
-    reply = stream.readline()
-    return stream.read(int(reply[3:])) if reply.startswith(b"ok ") else reply
+# The workers start together on more mail than fits in memory.
+@in_new_folder()
+def check_large_mail(limit, size):
+    with holding_daemon(), concurrent.futures.ThreadPoolExecutor(7) as threads:
+        list(threads.map(submit_all, ([(source, bytes(size))] * 3 for source in range(7))))
 
-
-def wait_for(daemon, test):
-    deadline = time.monotonic() + 180
-    while True:
-        assert daemon.poll() is None, f"the daemon ended with {daemon.returncode}"
-        assert time.monotonic() < deadline, "gave up waiting"
-        with contextlib.suppress(ConnectionError, FileNotFoundError):
-            if test():
-                return
-        time.sleep(0.2)
-
-
-def total(title):
-    with connect() as stream:
-        rows = [line.split() for line in call(stream, "status").decode().splitlines()]
-    return sum(int(row[rows[0].index(title)]) for row in rows[1:])
-
-
-@contextlib.contextmanager
-def serving(data, **environment):
-    options = f"--data {data} --timeout 10m --parser ./parser".split()
-    daemon = subprocess.Popen([PROGRAM, "serve", *options], env={**os.environ, **environment})
-    try:
-        wait_for(daemon, connect)
-        yield daemon
-        daemon.terminate()
-        assert daemon.wait(30) == 0
-    finally:
-        daemon.kill()
-
-
-# The workers start together on a backlog that doesn't fit in memory.
-def check_backlog(limit, size):
-    def submit_three(source):
-        with connect() as stream:
-            for _ in range(3):
-                assert call(stream, f"submit {source} {size}", bytes(size)).startswith(b"accepted")
-
-    with serving(f"backlog-{limit}"), concurrent.futures.ThreadPoolExecutor(7) as threads:
-        list(threads.map(submit_three, range(7)))
-
-    with serving(f"backlog-{limit}", STET_MEMORY=limit) as daemon:
+    with holding_daemon(limit) as daemon:
         time.sleep(2)
         work_off(daemon, 21)
 
 
-# Has these sources send in turns until memory is full, and returns how many were accepted.
-def fill(sources):
-    def submit_until_refused(source):
-        count = 0
-        with connect() as stream:
-            while (reply := call(stream, f"submit {source:a>255} 0")).startswith(b"accepted"):
-                count += 1
-        assert b"memory is full" in reply, reply
-        return count
-
-    with concurrent.futures.ThreadPoolExecutor(16) as threads:
-        return sum(threads.map(submit_until_refused, sources))
-
-
 # So many complaints wait that no more are accepted, and their results still have to be saved.
+@in_new_folder()
 def check_full(limit):
-    with serving(f"full-{limit}", STET_MEMORY=limit) as daemon:
-        work_off(daemon, fill(range(16)))
+    with holding_daemon(limit) as daemon:
+        work_off(daemon, fill_memory(LONG_NAMES))
 
 
-def shelve(source):
-    with connect() as stream:
-        return call(stream, f"shelve {source:a>255} 1 {1 << 40} all").decode()
+@in_new_folder()
+def check_shelving_only_flood(limit):
+    with holding_daemon(limit):
+        accepted = fill_memory([LONG_NAMES[0]] * 16)
+        assert run("shelve", LONG_NAMES[0]) == f"{accepted} shelved\n"
 
 
-def check_shelving(limit):
-    with serving(f"one-flood-{limit}", STET_MEMORY=limit):
-        accepted = fill([0] * 16)
-        assert shelve(0) == f"{accepted} shelved\n"
-
-    # Shelving one of many floods frees too little to go on, but mustn't bring the daemon to a halt.
-    with serving(f"many-floods-{limit}", STET_MEMORY=limit) as daemon:
-        accepted = fill(range(16))
-        for source in range(16):
-            reply = shelve(source)
-            assert reply.endswith((" shelved\n", "may have been saved\n", "memory is full\n")), reply
+# Shelving one of many floods frees too little to go on, but mustn't bring the daemon to a halt.
+@in_new_folder()
+def check_shelving_many_floods(limit):
+    with holding_daemon(limit) as daemon:
+        accepted = fill_memory(LONG_NAMES)
+        for source in LONG_NAMES:
+            try:
+                with connect() as stream:
+                    assert call(stream, f"shelve {source} 1 {1 << 40} all").endswith(" shelved\n")
+            except Failed as refusal:
+                assert str(refusal).endswith(("may have been saved", "memory is full")), refusal
         work_off(daemon, accepted - total("SHELVED"))
 
 
 # A complaint can be relabeled while a flood keeps memory full, even if a longer name takes more.
+@in_new_folder()
 def check_relabeling(limit):
     names = ["b", "c" * 255]
-    with serving(f"relabel-{limit}", STET_MEMORY=limit):
-        with connect() as stream:
-            for name in names:
-                assert call(stream, f"submit {name} 0").startswith(b"accepted")
+    with holding_daemon(limit):
+        for name in names:
+            submit(name, b"")
         for name in names * 5:
-            fill([0] * 16)
+            fill_memory([LONG_NAMES[0]] * 16)
             with connect() as stream:
-                reply = call(stream, f"relabel 3 {name}")
-            assert reply == b"relabeled\n", reply
+                assert call(stream, f"relabel 3 {name}") == "relabeled\n"
 
-
-def work_off(daemon, count):
-    open("go", "w").close()
-    wait_for(daemon, lambda: total("PARSED") == count)
-    os.remove("go")
-
-
-with open("parser", "w") as file:
-    file.write(PARSER)
-os.chmod("parser", 0o755)
 
 for limit, size in [("48M", 2 << 20), ("128M", 8 << 20), ("256M", 16 << 20)]:
-    check_backlog(limit, size)
+    check_large_mail(limit, size)
 check_full("48M")
-check_shelving("48M")
+check_shelving_only_flood("48M")
+check_shelving_many_floods("48M")
 check_relabeling("48M")
