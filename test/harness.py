@@ -67,6 +67,11 @@ def status():
     return {row[0]: dict(zip(titles, map(value, titles, row))) for row in rows}
 
 
+def status_of(source, *titles):
+    row = status()[source]
+    return [row[title] for title in titles]
+
+
 def total(title):
     return sum(row[title] for row in status().values())
 
