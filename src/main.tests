@@ -67,9 +67,23 @@ fn sit_out_pause(mail: [u8]) -> [u8] {
   rest else panic("`after` wrote a space")
 }
 
+const one_worker = "--workers 1 --per-source 1"
+const two_apart = "--workers 2 --per-source 1"
+const two_shared = "--workers 2 --per-source 2"
+const three_pairs = "--workers 3 --per-source 2"
+const three_shared = "--workers 3 --per-source 3"
+
+// Starts the daemon, or restarts it with other options. `start([])` restarts it with the same ones.
+fn serve(options: Str) { start("serve {options}".words().map(word => copy word)) }
+
+// Runs a scene that begins with no daemon.
+fn with_machine(scene: fn()) {
+  scenarios.run(main, autostart: false, other_programs: _ => fragile_parser(), scene)
+}
+
 fn with_daemon(options: Str, scene: fn()) {
-  scenarios.run(main, autostart: false, other_programs: _ => fragile_parser(), () => {
-    start("serve {options}".words().map(word => copy word))
+  with_machine(() => {
+    serve(options)
     scene()
   })
 }
@@ -89,6 +103,10 @@ fn refusal_of(command: Str, input: Str = "") -> Text {
 }
 
 fn send(source: Str, mail: Str) { _ = output_of("submit {source}", mail) }
+
+fn times_logged(since: scenarios.Checkpoint, text: Str) -> Int {
+  since.log_lines().count(line => line.contains(text))
+}
 
 // Returns one column of `status`, by source.
 fn column(title: Str) -> Map<Text, Text> {
@@ -115,7 +133,7 @@ test "each source gets its own workers, and keeps them through a kill and a powe
 }
 
 test "sources that arrive together get different sets" with scenarios {
-  with_daemon("--workers 3 --per-source 2", () => {
+  with_daemon(three_pairs, () => {
     simulate(only: [], () => tasks.each_index(3, i => send("source-{i}", "mail")))
     expect column("WORKERS").values().sorted() == ["0,1", "0,2", "1,2"]
   })
@@ -138,7 +156,7 @@ test "by default, a source gets 3 of 20 workers" with scenarios {
 }
 
 test "a source over its quota is refused, and others aren't" with scenarios {
-  with_daemon("--workers 2 --per-source 1 --quota 8K", () => {
+  with_daemon("{two_apart} --quota 8K", () => {
     for _ in 0..2 { send("flood", "junk") }
     expect refusal_of("submit flood", "junk").contains("too much unparsed mail")
     expect output_of("submit calm", "junk") == "accepted 3\n"
@@ -146,7 +164,7 @@ test "a source over its quota is refused, and others aren't" with scenarios {
 }
 
 test "a complaint that can't be saved isn't accepted" with scenarios {
-  with_daemon("--workers 2 --per-source 1", () => {
+  with_daemon(two_apart, () => {
     set_disk_fault(:full)
     expect refusal_of("submit a", "mail").contains("nothing was done")
     set_disk_fault(:ok)
@@ -173,7 +191,7 @@ fn counts(source: Str) -> Text {
 }
 
 test "a complaint is parsed, or else set aside after a rejection or two failures" with scenarios {
-  with_daemon("--workers 2 --per-source 2", () => {
+  with_daemon(two_shared, () => {
     since = checkpoint()
     for mail in [arf.sample, "junk"] { send("a", mail) }
     send("b", crash)
@@ -182,13 +200,13 @@ test "a complaint is parsed, or else set aside after a rejection or two failures
     expect counts("a") == "0 1 1" and counts("b") == "0 0 1" and counts("c") == "1 0 0"
     wait(10s)
     expect counts("c") == "0 0 1"
-    expect since.log_lines().count(line => line.contains("parser exited with code 3")) == 2
-    expect since.log_lines().count(line => line.contains("parser timed out")) == 2
+    expect times_logged(since, "parser exited with code 3") == 2
+    expect times_logged(since, "parser timed out") == 2
   })
 }
 
 test "a complaint that's cut off by a stop is run again, and hasn't failed" with scenarios {
-  with_daemon("--workers 1 --per-source 1", () => {
+  with_daemon(one_worker, () => {
     send("a", hang)
     for _ in 0..3 {
       wait(5s)
@@ -200,7 +218,7 @@ test "a complaint that's cut off by a stop is run again, and hasn't failed" with
 }
 
 test "parsed mail doesn't count toward the quota" with scenarios {
-  with_daemon("--workers 1 --per-source 1 --quota 4K", () => {
+  with_daemon("{one_worker} --quota 4K", () => {
     for _ in 0..3 {
       send("a", arf.sample)
       wait(1s)
@@ -208,14 +226,19 @@ test "parsed mail doesn't count toward the quota" with scenarios {
   })
 }
 
-// Returns whether the complaint was accepted. This calls the socket itself, because a simulation
-// may cut the power after a command, and then leaves the daemon stopped.
+// Returns the reply, or none if the request fails. This calls the socket itself, because a
+// simulation may cut the power after a command, and then leaves the daemon stopped.
+fn try_request(request: Request, mail: Str = "") -> Text? {
+  main_host().run_function(() => {
+    reply = client.call("contain.sock", request, mail) catch _ { return none }
+    reply.utf8_lossy()
+  })
+}
+
+// Returns whether the complaint was accepted.
 fn try_to_send(source: SourceName, mail: Str) -> Bool {
   size = MailSize.of(mail.size) else panic("the test's mail is small")
-  main_host().run_function(() => {
-    _ = client.call("contain.sock", :submit(source, size), mail) catch _ { return false }
-    true
-  })
+  try_request(:submit(source, size), mail) is not none
 }
 
 // The daemon only ends badly if the simulation kills it, or if syncs fail as its store opens.
@@ -233,7 +256,7 @@ fn check_exits(since: scenarios.Checkpoint) {
 }
 
 test "whatever fails, each accepted complaint is parsed" with scenarios {
-  with_daemon("--workers 2 --per-source 2", () => {
+  with_daemon(two_shared, () => {
     send("a", arf.sample)
     wait(1s)
     since = checkpoint()
@@ -254,7 +277,7 @@ test "whatever fails, each accepted complaint is parsed" with scenarios {
 
 test "whatever fails, a source that was told of its complaint keeps a set of its own"
     with scenarios {
-  with_daemon("--workers 3 --per-source 2", () => {
+  with_daemon(three_pairs, () => {
     send("old", "junk")
     names: List<SourceName> = ["a", "b"]
     accepted = simulate(() => tasks.map_index(2, i => try_to_send(names[i], "junk")))
@@ -273,7 +296,7 @@ test "whatever fails, a source that was told of its complaint keeps a set of its
 }
 
 test "a submit, a retry and a release at the same time lose and repeat nothing" with scenarios {
-  with_daemon("--workers 2 --per-source 2", () => {
+  with_daemon(two_shared, () => {
     for _ in 0..3 { send("flood", crash) }
     send("calm", "junk")
     wait(1s)
@@ -323,7 +346,7 @@ test "each complaint can be looked up, and results are listed from a position" w
 }
 
 test "results are listed to the end, whatever JSON a report holds" with scenarios {
-  with_daemon("--workers 1 --per-source 1", () => {
+  with_daemon(one_worker, () => {
     report = each(`{"to":"a","to":"b"}`, `{"position":9}`, "[".repeat(200) + "]".repeat(200))
     for _ in 0..2 { send("a", "{echo}{report}") }
     wait(1s)
@@ -333,7 +356,7 @@ test "results are listed to the end, whatever JSON a report holds" with scenario
 }
 
 test "what was set aside can be tried again" with scenarios {
-  with_daemon("--workers 2 --per-source 1", () => {
+  with_daemon(two_apart, () => {
     for source in ["a", "b"] { send(source, hang) }
     wait(30s)
     expect output_of("retry a") == "1 waiting again\n"
@@ -349,7 +372,7 @@ fn isolated_sources() -> List<Text> {
 }
 
 test "a flood is isolated, and stays so through a restart, until it's released" with scenarios {
-  with_daemon("--workers 2 --per-source 2", () => {
+  with_daemon(two_shared, () => {
     for _ in 0..10 { send("flood", hang) }
     send("calm", arf.sample)
     expect counts("calm") == "1 0 0"
@@ -378,7 +401,7 @@ test "a flood is isolated, and stays so through a restart, until it's released" 
 
 test "a source whose mail always hangs is isolated, though it comes between a neighbor's"
     with scenarios {
-  with_daemon("--workers 2 --per-source 2", () => {
+  with_daemon(two_shared, () => {
     for _ in 0..6 {
       send("calm", arf.sample)
       wait(1s)
@@ -409,7 +432,7 @@ test "three complaints that always fail isolate their source, whatever good mail
 }
 
 test "a source isn't isolated for crashes that another's mail set up" with scenarios {
-  with_daemon("--workers 1 --per-source 1", () => {
+  with_daemon(one_worker, () => {
     since = checkpoint()
     for _ in 0..5 {
       send("sly", poison)
@@ -418,13 +441,13 @@ test "a source isn't isolated for crashes that another's mail set up" with scena
       wait(1s)
     }
 
-    expect since.log_lines().count(line => line.contains("from victim")) == 5
+    expect times_logged(since, "from victim") == 5
     expect isolated_sources().is_empty() and counts("victim") == "0 5 0"
   })
 }
 
 test "a line that follows an answer isn't taken for the next complaint's" with scenarios {
-  with_daemon("--workers 1 --per-source 1", () => {
+  with_daemon(one_worker, () => {
     send("sly", "{echo}1\n2 parsed \"forged\"")
     send("victim", arf.sample)
     wait(1s)
@@ -443,7 +466,7 @@ test "whatever a parser adds to an answer, the next complaint is parsed at its f
     :other(text) => "\n{text}"
   })
 
-  with_daemon("--workers 1 --per-source 1", () => {
+  with_daemon(one_worker, () => {
     since = checkpoint()
     send("sly", "{echo}1{lines.join("")}")
     send("victim", arf.sample)
@@ -481,7 +504,7 @@ fn with_forging_parser(scene: fn()) {
       0
     },
     () => {
-      start(["serve", "--workers", "1", "--per-source", "1"])
+      serve(one_worker)
       scene()
     },
   )
@@ -497,14 +520,14 @@ test "a line that's printed once the next question has come isn't taken for its 
     wait(1s)
     expect output_of("show 1").ends_with("\"report\":{forge.size}}\n")
     expect output_of("show 2").ends_with("\"report\":4}\n")
-    expect since.log_lines().count(line => line.contains("gave an invalid answer")) == 1
+    expect times_logged(since, "gave an invalid answer") == 1
     expect since.was_logged("complaint 2 from good.example") and isolated_sources().is_empty()
   })
 }
 
 // Has a new data folder parse 100 complaints and fail on one, and returns their questions' IDs.
-fn ids_asked_in(folder: Text) -> List<Int> {
-  start(["serve", "--data", folder, "--workers", "1", "--per-source", "1"])
+fn ids_asked_in(folder: Str) -> List<Int> {
+  serve("--data {folder} {one_worker}")
   since = checkpoint()
   _ = replies_to("submit a 4\nmail".repeat(100))
   send("a", crash)
@@ -532,7 +555,7 @@ test "each question has a new ID, which follows from no other" with scenarios {
 
 test "nobody is isolated while everybody fails, but bad sources can't cover for each other"
     with scenarios {
-  with_daemon("--workers 1 --per-source 1", () => {
+  with_daemon(one_worker, () => {
     for source in ["a", "b", "a", "b", "a", "b", "a", "b"] { send(source, hang) }
     wait(3m)
     expect isolated_sources().is_empty()
@@ -544,9 +567,9 @@ test "nobody is isolated while everybody fails, but bad sources can't cover for 
 }
 
 test "while the parser is broken, complaints wait and nobody is blamed" with scenarios {
-  with_daemon("--workers 2 --per-source 2", () => {
+  with_daemon(two_shared, () => {
     Exec.register("/opt/parser", exec.Script { code: 1 })
-    start(["serve", "--workers", "2", "--per-source", "2", "--parser", "/opt/parser"])
+    serve("{two_shared} --parser /opt/parser")
     for _ in 0..4 { send("a", arf.sample) }
     wait(1m)
     expect counts("a") == "4 0 0" and isolated_sources().is_empty()
@@ -554,7 +577,7 @@ test "while the parser is broken, complaints wait and nobody is blamed" with sce
 }
 
 test "however long the parser was broken, workers are back within 30 s" with scenarios {
-  with_daemon("--workers 1 --per-source 1", () => {
+  with_daemon(one_worker, () => {
     write_file("broken", "")
     start([])
     send("a", arf.sample)
@@ -575,7 +598,7 @@ test "however long the parser was broken, workers are back within 30 s" with sce
 }
 
 test "an idle worker starts at once on a second try, a retry or a released source" with scenarios {
-  with_daemon("--workers 2 --per-source 2", () => {
+  with_daemon(two_shared, () => {
     // The worker that has the first try can't start another parser.
     wait(1s)
     write_file("broken", "")
@@ -609,7 +632,7 @@ fn slowed_in(report: Str) -> List<Text> {
 }
 
 test "the report names who waited behind the flood, and not who had a free worker" with scenarios {
-  with_daemon("--workers 3 --per-source 2", () => {
+  with_daemon(three_pairs, () => {
     // There are only three sets, so "twin" gets the same one as the flood.
     for source in ["flood", "near", "idle", "twin"] { send(source, arf.sample) }
     expect output_of("report") == "No source is isolated.\n"
@@ -631,18 +654,18 @@ test "the report names who waited behind the flood, and not who had a free worke
 }
 
 test "a report leaves out stalls from long before" with scenarios {
-  with_daemon("--workers 1 --per-source 1", () => {
+  with_daemon(one_worker, () => {
     for (source, mail) in [("flood", hang), ("early", arf.sample)] { send(source, mail) }
     wait(30s)
     for _ in 0..20 { send("flood", arf.sample) }
     for _ in 0..3 { send("flood", crash) }
     wait(1s)
-    expect output_of("report").ends_with("Nobody else was slowed.\n")
+    expect_nobody_slowed()
   })
 }
 
 test "a wait behind a complaint that doesn't fail isn't reported" with scenarios {
-  with_daemon("--workers 1 --per-source 1", () => {
+  with_daemon(one_worker, () => {
     send("flood", crash)
     wait(1s)
     for (source, mail) in [("flood", slow), ("patient", arf.sample)] { send(source, mail) }
@@ -650,12 +673,12 @@ test "a wait behind a complaint that doesn't fail isn't reported" with scenarios
     expect counts("patient") == "1 0 0"
     for _ in 0..2 { send("flood", crash) }
     wait(10s)
-    expect output_of("report").ends_with("Nobody else was slowed.\n")
+    expect_nobody_slowed()
   })
 }
 
 test "isolated sources take turns, and their waits there aren't reported" with scenarios {
-  with_daemon("--workers 2 --per-source 1", () => {
+  with_daemon(two_apart, () => {
     for source in ["a", "a", "a", "b", "b", "b"] { send(source, crash) }
     wait(1s)
     report = output_of("report")
@@ -672,7 +695,7 @@ test "isolated sources take turns, and their waits there aren't reported" with s
 }
 
 test "the report gives the workers that a slowed source shares with the flood" with scenarios {
-  with_daemon("--workers 3 --per-source 2", () => {
+  with_daemon(three_pairs, () => {
     // The flood has workers 0 and 1, and "near" has 0 and 2, which "other" then keeps busy.
     for source in ["flood", "near", "other"] { send(source, arf.sample) }
     for _ in 0..6 { send("flood", hang) }
@@ -695,6 +718,10 @@ fn with_sluggish_parser(pool: Str, scene: fn()) {
   })
 }
 
+fn expect_nobody_slowed() {
+  expect output_of("report").ends_with("Nobody else was slowed.\n")
+}
+
 // Checks what the report says of calm.example, which has to be the only source that was slowed.
 fn expect_slowed(times: Int, longest: Duration) {
   expect slowed_in(output_of("report")) == ["calm.example"]
@@ -709,7 +736,7 @@ fn expect_row(source: Str, times: Int, longest: Duration) {
 }
 
 test "a wait for a new parser belongs to the failure that ended the old one" with scenarios {
-  with_sluggish_parser("--workers 1 --per-source 1", () => {
+  with_sluggish_parser(one_worker, () => {
     since = checkpoint()
     (mail, gap, longest) = each((crash, 300ms, 1.7s), (hang, 1s, 6s))
     for _ in 0..3 {
@@ -721,7 +748,7 @@ test "a wait for a new parser belongs to the failure that ended the old one" wit
 
     expect isolated_sources() == ["bad.example"] and counts("bad.example") == "0 0 3"
     expect_slowed(3, longest)
-    expect since.log_lines().count(line => line.contains("slowed calm.example by up to ")) == 1
+    expect times_logged(since, "slowed calm.example by up to ") == 1
 
     report = output_of("report")
     start([])
@@ -730,7 +757,7 @@ test "a wait for a new parser belongs to the failure that ended the old one" wit
 }
 
 test "a source that only sends while the parser is ready isn't slowed" with scenarios {
-  with_sluggish_parser("--workers 1 --per-source 1", () => {
+  with_sluggish_parser(one_worker, () => {
     for _ in 0..3 {
       send("bad.example", crash)
       wait(10s)
@@ -738,7 +765,7 @@ test "a source that only sends while the parser is ready isn't slowed" with scen
       wait(1s)
     }
 
-    expect output_of("report").ends_with("Nobody else was slowed.\n")
+    expect_nobody_slowed()
   })
 }
 
@@ -778,13 +805,13 @@ test "however a parser fails and whenever a neighbor sends, the report has the w
     if waits.max() is some(longest) {
       expect_slowed(waits.size * workers, longest)
     } else {
-      expect output_of("report").ends_with("Nobody else was slowed.\n")
+      expect_nobody_slowed()
     }
   })
 }
 
 test "a start that follows no failure is nobody's fault" with scenarios {
-  with_sluggish_parser("--workers 1 --per-source 1", () => {
+  with_sluggish_parser(one_worker, () => {
     // The start is the daemon's own, or replaces a parser that has said too much.
     if each(true, false) { start([]) } else { send("wordy.example", "{echo}1\nand more") }
     send("bad.example", crash)
@@ -797,7 +824,7 @@ test "a start that follows no failure is nobody's fault" with scenarios {
 }
 
 test "a restart ends when the new parser first fails the sample" with scenarios {
-  with_sluggish_parser("--workers 1 --per-source 1", () => {
+  with_sluggish_parser(one_worker, () => {
     write_file("broken", "")
     send("bad.example", crash)
     wait(500ms)
@@ -824,7 +851,7 @@ fn reach_last_restart() {
 
 test "an isolation and the try's waits are saved before the restart, and a stop adds the rest"
     with scenarios {
-  with_sluggish_parser("--workers 1 --per-source 1", () => {
+  with_sluggish_parser(one_worker, () => {
     reach_last_restart()
     expect isolated_sources() == ["bad.example"]
     expect_slowed(1, 4s)
@@ -837,7 +864,7 @@ test "an isolation and the try's waits are saved before the restart, and a stop 
 }
 
 test "a release during a restart clears that failure's waits too" with scenarios {
-  with_sluggish_parser("--workers 1 --per-source 1", () => {
+  with_sluggish_parser(one_worker, () => {
     if each(true, false) {
       reach_last_restart()
     } else {
@@ -850,12 +877,12 @@ test "a release during a restart clears that failure's waits too" with scenarios
     wait(20s)
     _ = output_of("retry bad.example")
     wait(1m)
-    expect output_of("report").ends_with("Nobody else was slowed.\n")
+    expect_nobody_slowed()
   })
 }
 
 test "a restart holds up neither a second try nor a source with a free worker" with scenarios {
-  with_sluggish_parser("--workers 3 --per-source 3", () => {
+  with_sluggish_parser(three_shared, () => {
     for round in 0..3 {
       send("bad.example", crash)
       wait(300ms)
@@ -864,12 +891,12 @@ test "a restart holds up neither a second try nor a source with a free worker" w
       wait(10s)
     }
 
-    expect output_of("report").ends_with("Nobody else was slowed.\n")
+    expect_nobody_slowed()
   })
 }
 
 test "a worker that's paused or starting isn't free" with scenarios {
-  with_sluggish_parser("--workers 3 --per-source 3", () => {
+  with_sluggish_parser(three_shared, () => {
     // Two workers fail to restart, and are back while the third is still on the mail that hangs.
     write_file("broken", "")
     send("other.example", crash)
@@ -886,7 +913,7 @@ test "a worker that's paused or starting isn't free" with scenarios {
 
 test "mail reaches a parser and the operator whole, on either side of a piece's end"
     with scenarios {
-  with_daemon("--workers 1 --per-source 1", () => {
+  with_daemon(one_worker, () => {
     size = each(65_535, 65_536, 65_537, 131_072, 140_000)
     report = "1234567".repeat(20_000)[..size - echo.size]
     send("a", "{echo}{report}")
@@ -896,7 +923,7 @@ test "mail reaches a parser and the operator whole, on either side of a piece's 
 }
 
 test "empty mail is kept too" with scenarios {
-  with_daemon("--workers 1 --per-source 1", () => {
+  with_daemon(one_worker, () => {
     send("a", "")
     wait(1s)
     expect counts("a") == "0 0 1" and output_of("mail 1") == ""
@@ -904,7 +931,7 @@ test "empty mail is kept too" with scenarios {
 }
 
 test "the daemon restarts on a full disk, and still reports" with scenarios {
-  with_daemon("--workers 1 --per-source 1", () => {
+  with_daemon(one_worker, () => {
     send("a", arf.sample)
     wait(1s)
     set_disk_fault(:full)
@@ -933,7 +960,7 @@ fn replies_to(requests: Str) -> Text {
 }
 
 test "mail is never read as requests, even after a bad line" with scenarios {
-  with_daemon("--workers 1 --per-source 1", () => {
+  with_daemon(one_worker, () => {
     expect replies_to("submit a 7\nstatus\nmail 1\n") == "ok 11\naccepted 1\nok 7\nstatus\n"
     bad_line = each("submit a/b 11", "submit {"a".repeat(2000)} 11")
     expect replies_to("{bad_line}\nsubmit b 0\n") == "error bad request\n"
@@ -942,7 +969,7 @@ test "mail is never read as requests, even after a bad line" with scenarios {
 }
 
 test "a source that has sent too fast has to wait, and others don't" with scenarios {
-  with_daemon("--workers 1 --per-source 1", () => {
+  with_daemon(one_worker, () => {
     source: SourceName = each("flood", "calm")
     (_, took) = tasks.all(
       // A source is charged as soon as it gives the size, and these use up all that it may send.
@@ -960,7 +987,7 @@ test "a source that has sent too fast has to wait, and others don't" with scenar
 }
 
 test "a sender isn't told that nothing was done if it may have been saved" with scenarios {
-  with_daemon("--workers 1 --per-source 1", () => {
+  with_daemon(one_worker, () => {
     set_disk_fault(:error)
     expect refusal_of("submit a", "mail").contains("may have been saved")
     set_disk_fault(:ok)
@@ -969,7 +996,7 @@ test "a sender isn't told that nothing was done if it may have been saved" with 
 
 test "a source's list and its retry cover all that it has set aside, and nobody else's"
     with scenarios {
-  with_daemon("--workers 2 --per-source 1", () => {
+  with_daemon(two_apart, () => {
     send("b", "junk")
     _ = replies_to("submit a 0\n".repeat(501))
     wait(10s)
@@ -981,20 +1008,20 @@ test "a source's list and its retry cover all that it has set aside, and nobody 
 }
 
 test "a data folder and a socket can be named, and each file is a complaint" with scenarios {
-  scenarios.run(main, autostart: false, other_programs: _ => fragile_parser(), () => {
+  with_machine(() => {
     for name in ["one", "two"] { write_file(name, "mail {name}") }
-    start(["serve", "--socket", "other.sock", "--data", "first", "--workers", "3"])
+    serve("--socket other.sock --data first --workers 3")
     expect output_of("submit --socket other.sock a one two") == "accepted 1\naccepted 2\n"
     expect output_of("mail --socket other.sock 2") == "mail two"
     _ = refusal_of("status")
 
-    start(["serve", "--data", "second", "--workers", "3"])
+    serve("--data second --workers 3")
     expect column("WORKERS").is_empty()
   })
 }
 
 test "a complaint whose outcome can't be saved waits, and is parsed once it can be" with scenarios {
-  with_daemon("--workers 1 --per-source 1", () => {
+  with_daemon(one_worker, () => {
     send("a", slow)
     set_disk_fault(:full)
     wait(1m)
@@ -1021,7 +1048,7 @@ fn refusal_as_disk_fills(command: Str) -> Text {
 }
 
 test "a retry that fails after its first batch doesn't say that nothing was done" with scenarios {
-  with_daemon("--workers 1 --per-source 1", () => {
+  with_daemon(one_worker, () => {
     _ = replies_to("submit a 0\n".repeat(501))
     wait(10s)
 
@@ -1042,7 +1069,7 @@ fn ids_in(command: Str) -> List<Int> {
 
 test "a source's waiting complaints are listed, each with the time that it began to wait"
     with scenarios {
-  with_daemon("--workers 1 --per-source 1", () => {
+  with_daemon(one_worker, () => {
     send("a", "junk")
     wait(1s)
     began = Clock.now()
@@ -1060,12 +1087,9 @@ test "a source's waiting complaints are listed, each with the time that it began
   })
 }
 
-const one_worker = "--workers 1 --per-source 1"
-const two_apart = "--workers 2 --per-source 1"
-
 // Runs a daemon whose parser fails the sample, so that everything stays waiting.
-fn with_broken_parser(scene: fn(), options: Str = "") {
-  with_daemon("{one_worker} {options}", () => {
+fn with_broken_parser(options: Str, scene: fn()) {
+  with_daemon(options, () => {
     write_file("broken", "")
     start([])
     scene()
@@ -1106,7 +1130,7 @@ test "once a flood is shelved, its source's next complaint is parsed" with scena
 }
 
 test "a shelve or an unshelve skips the numbers that don't apply" with scenarios {
-  with_broken_parser(() => {
+  with_broken_parser(one_worker, () => {
     for source in ["a.example", "b.example", "a.example"] { send(source, "mail") }
     for options in ["--from 2 --to 2", "--aside", "--to 0", "--from 4"] {
       expect output_of("shelve a.example {options}") == "0 shelved\n"
@@ -1130,7 +1154,7 @@ test "a shelve or an unshelve skips the numbers that don't apply" with scenarios
 }
 
 test "a shelve leaves what arrives while it runs" with scenarios {
-  with_broken_parser(() => {
+  with_broken_parser(one_worker, () => {
     _ = replies_to("submit a 0\n".repeat(1001))
     set_disk_fault(:slow(100ms))
     (printed, _) = tasks.all(
@@ -1185,7 +1209,7 @@ test "shelving frees a quota, and bringing mail back leaves half of it for new m
 
 test "a shelve or an unshelve that fails after its first batch says so, and can be finished"
     with scenarios {
-  with_broken_parser(() => {
+  with_broken_parser(one_worker, () => {
     _ = replies_to("submit a 0\n".repeat(501))
     for (command, partly, rest) in [
       ("shelve a", "1 0 500 500 0%", "1 shelved\n"),
@@ -1255,13 +1279,13 @@ test "a parser that fails on a shelved complaint is replaced, and nobody's wait 
     _ = output_of("unshelve bad.example")
     for _ in 0..2 { send("bad.example", crash) }
     wait(1m)
-    expect output_of("report").ends_with("Nobody else was slowed.\n")
+    expect_nobody_slowed()
   })
 }
 
 test "a second try is thrown away while its process starts, and two fresh ones follow"
     with scenarios {
-  with_sluggish_parser("--workers 2 --per-source 2", () => {
+  with_sluggish_parser(two_shared, () => {
     for _ in 0..2 { send("a", slow_time) }  // Both processes have now had mail.
     wait(3s)
     since = checkpoint()
@@ -1270,7 +1294,7 @@ test "a second try is thrown away while its process starts, and two fresh ones f
     expect output_of("shelve a") == "1 shelved\n" and is_shelved_as(3, "shelved by the operator")
     _ = output_of("unshelve a")
     wait(20s)
-    expect since.log_lines().count(line => line.contains("complaint 3 from a")) == 4
+    expect times_logged(since, "complaint 3 from a") == 4
     expect totals("a") == "0 2 1 0 0%"
   })
 }
@@ -1286,7 +1310,7 @@ test "shelving leaves a failure that's on record, and the waits for its restart"
 
 test "what's brought back is parsed after the source's other mail, even after a restart"
     with scenarios {
-  with_broken_parser(() => {
+  with_broken_parser(one_worker, () => {
     for _ in 0..5 { send("a.example", arf.sample) }
     expect output_of("shelve a.example --from 2 --to 4") == "3 shelved\n"
     expect ids_in("waiting a.example") == [1, 5]
@@ -1294,21 +1318,13 @@ test "what's brought back is parsed after the source's other mail, even after a 
     send("a.example", arf.sample)
     expect ids_in("waiting a.example") == [1, 2, 3, 4, 5, 6] and counts("a.example") == "6 0 0"
 
-    kill()
-    remove_file("broken")
-    start([])
-    wait(1s)
+    restart_with_working_parser()
     expect ids_in("results") == [1, 5, 6, 2, 3, 4]
   })
 }
 
 // Returns the number that a request's reply begins with, or none if it fails.
-fn count_from(request: Request) -> Int? {
-  main_host().run_function(() => {
-    reply = client.call("contain.sock", request) catch _ { return none }
-    reply.cut(' ').0.to_int()
-  })
-}
+fn count_from(request: Request) -> Int? { (try try_request(request)).cut(' ').0.to_int() }
 
 const every_id = Range { from: 1, to: Int.max_value() }
 
@@ -1339,7 +1355,7 @@ test "whatever fails, what a shelve or an unshelve printed is on disk, and the q
 
 test "shelves, an unshelve, a retry and workers at the same time move each complaint once"
     with scenarios {
-  with_daemon("--workers 2 --per-source 2 --quota 400K", () => {
+  with_daemon("{two_shared} --quota 400K", () => {
     for mail in ["junk", "junk", hang, "junk"] { send("a", mail) }
     requests: List<Request> = [
       :shelve("a", every_id, :all),
@@ -1375,7 +1391,7 @@ fn parsed_labels() -> List<Text> {
 
 test "a relabeled complaint waits among its new source's, with its mail and its share of the quota"
     with scenarios {
-  with_broken_parser(options: "--quota 40K", scene: () => {
+  with_broken_parser("{one_worker} --quota 40K", () => {
     for source in ["a.example", "a.example", "a.example", "b.example"] {
       send(source, arf.sample)
       wait(1s)
@@ -1425,7 +1441,7 @@ test "a set-aside complaint is relabeled with its reason, and a parsed one is re
 
 test "a full quota refuses a relabel, unless the complaint is shelved or is already that source's"
     with scenarios {
-  with_broken_parser(options: "--quota 8K", scene: () => {
+  with_broken_parser("{one_worker} --quota 8K", () => {
     for source in ["a.example", "b.example", "b.example"] { send(source, "mail") }
     status = output_of("status")
     expect refusal_of("relabel 1 b.example").contains("this source has too much unparsed mail")
@@ -1441,7 +1457,7 @@ test "a full quota refuses a relabel, unless the complaint is shelved or is alre
 }
 
 test "a relabel needs a known number, and then a known source" with scenarios {
-  with_broken_parser(() => {
+  with_broken_parser(one_worker, () => {
     send("a.example", "mail")
     for operands in ["2 a.example", "0 a.example", "-1 a.example", "2 nobody.example"] {
       expect refusal_of("relabel {operands}").contains("there's no such complaint")
@@ -1453,7 +1469,7 @@ test "a relabel needs a known number, and then a known source" with scenarios {
 }
 
 test "a complaint that was brought back still goes last once it's relabeled" with scenarios {
-  with_broken_parser(() => {
+  with_broken_parser(one_worker, () => {
     for source in ["a.example", "b.example"] { send(source, arf.sample) }
     for command in ["shelve", "unshelve"] { _ = output_of("{command} a.example") }
     relabel(1, "b.example")
@@ -1575,7 +1591,7 @@ test "mail that's relabeled to or from an isolated source goes to its new source
     since = checkpoint()
     relabel(6, to)
     wait(1s)
-    expect since.log_lines().count(line => line.contains("6 from {to}: {worker}'s parser")) == 2
+    expect times_logged(since, "6 from {to}: {worker}'s parser") == 2
   })
 }
 
@@ -1604,7 +1620,7 @@ test "the waits behind a relabeled complaint leave the report, even during its r
     _ = output_of("unshelve bad.example")
     wait(1m)
     expect isolated_sources() == ["bad.example"]
-    expect output_of("report").ends_with("Nobody else was slowed.\n")
+    expect_nobody_slowed()
   })
 }
 
@@ -1630,15 +1646,7 @@ test "a crash that relabeled mail may have set up doesn't count, though a second
     send("a", crash)
     wait(1s)
     expect evidence_ids() == [2, 2, 3, 3, 7]
-    expect since.log_lines().count(line => line.contains("7 from a: worker")) == pooled_tries
-  })
-}
-
-// Returns whether the daemon said that it had relabeled the complaint.
-fn try_to_relabel(id: Int, source: SourceName) -> Bool {
-  main_host().run_function(() => {
-    _ = client.call("contain.sock", :relabel(id, source)) catch _ { return false }
-    true
+    expect times_logged(since, "7 from a: worker") == pooled_tries
   })
 }
 
@@ -1651,7 +1659,7 @@ test "whatever fails, a relabel that was printed is on disk, and the quotas are 
     send("a", slow)
     since = checkpoint()
     ids = [1, 2, 5]
-    printed = simulate(() => tasks.map(ids, id => try_to_relabel(id, "b")))
+    printed = simulate(() => tasks.map(ids, id => try_request(:relabel(id, "b")) is not none))
     check_exits(since)
     wait(1m)
 
@@ -1665,13 +1673,13 @@ test "whatever fails, a relabel that was printed is on disk, and the quotas are 
 
 test "of two relabels and a submit at the same time, only one gets the last of a quota"
     with scenarios {
-  with_daemon("--workers 2 --per-source 2 --quota 8K", () => {
+  with_daemon("{two_shared} --quota 8K", () => {
     for (source, mail) in [("a", hang), ("a", "junk"), ("b", "junk")] { send(source, mail) }
     fitted = simulate(only: [], () => {
       tasks.map_index(3, at => if at == 0 {
         try_to_send("b", "junk")
       } else {
-        try_to_relabel(at, "b")
+        try_request(:relabel(at, "b")) is not none
       })
     })
 
@@ -1685,14 +1693,15 @@ test "a relabel that races a try is either refused, or has the result under the 
     with scenarios {
   with_daemon(two_apart, () => {
     add_two_sources()
-    is_moved = simulate(only: [], () => try_to_send("a", arf.sample) and try_to_relabel(3, "b"))
+    is_moved = simulate(
+      only: [],
+      () => try_to_send("a", arf.sample) and try_request(:relabel(3, "b")) is not none,
+    )
 
     wait(1m)
     expect parsed_labels()[2..] == [if is_moved { "3 b" } else { "3 a" }]
   })
 }
-
-const two_shared = "--workers 2 --per-source 2"
 
 test "a report covers a try that was still running when its source was isolated" with scenarios {
   with_daemon("{two_shared} --timeout 5s", () => {
@@ -1705,8 +1714,7 @@ test "a report covers a try that was still running when its source was isolated"
     wait(300ms)
     for mail in [after(4.5s, arf.sample), arf.sample] { send("calm.example", mail) }
     wait(20s)
-    expect since.log_lines().count(line => line.contains("bad slowed calm.example by up to 3."))
-      == 1
+    expect times_logged(since, "bad slowed calm.example by up to 3.") == 1
     for _ in 0..2 {
       expect Set.of(evidence_ids()) == Set.of([2, 3, 4])
       expect_slowed(1, 3.9s)
@@ -1717,7 +1725,7 @@ test "a report covers a try that was still running when its source was isolated"
 
 test "a report leaves out an earlier failure, though its complaint has a higher number"
     with scenarios {
-  with_broken_parser(options: "--timeout 1s", scene: () => {
+  with_broken_parser("{one_worker} --timeout 1s", () => {
     for _ in 0..3 { send("a.example", crash) }
     _ = output_of("shelve a.example")
     restart_with_working_parser()
@@ -1732,7 +1740,7 @@ test "a report leaves out an earlier failure, though its complaint has a higher 
     _ = output_of("unshelve a.example")
     wait(1s)
     expect Set.of(evidence_ids()) == Set.of([1, 2, 3])
-    expect output_of("report").ends_with("Nobody else was slowed.\n")
+    expect_nobody_slowed()
     expect not since.was_logged("a.example slowed")
   })
 }
@@ -1746,7 +1754,7 @@ test "in whatever order complaints fail, the report and the log cover the same, 
   spells: [Spell; 5],
   last: OneOfFive,
 ) with scenarios {
-  with_broken_parser(() => {
+  with_broken_parser(one_worker, () => {
     for _ in 0..5 { send("bad", after(1s, crash)) }
     _ = output_of("shelve bad")
     restart_with_working_parser()
@@ -1776,7 +1784,7 @@ test "in whatever order complaints fail, the report and the log cover the same, 
     earlier = failures[..first_listed].filter(((id, _)) => listed.has(id))
     slowed = (earlier + failures[first_listed..]).map(((_, victim)) => copy victim)
     expect Set.of(evidence_ids()) == listed and slowed_in(output_of("report")) == slowed
-    expect since.log_lines().count(line => line.contains("bad slowed ")) == slowed.size
+    expect times_logged(since, "bad slowed ") == slowed.size
     expect slowed.all(victim => since.was_logged("bad slowed {victim} "))
   })
 }
@@ -1834,7 +1842,7 @@ test "a source's time in isolation isn't a wait for the pool" with scenarios {
     _ = output_of("release was")
     wait(10s)
     expect isolated_sources() == ["bad"]
-    expect output_of("report").ends_with("Nobody else was slowed.\n")
+    expect_nobody_slowed()
   })
 }
 
