@@ -95,7 +95,7 @@ Serve is cli.Cli {
   memory as "--memory SIZE"
 }
 
-fn main() {
+pub fn main() {
   system.private_file_modes()
   options = cli.read<Contain>("contain")
   socket: Path = options.socket?.path() else "contain.sock"

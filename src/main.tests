@@ -1,119 +1,30 @@
 // These run the real daemon and its commands on a simulated machine.
 import error
 import exec
+import io
 import json
-import net
 import runtime
 import sim
 import tasks
 import time
 import server/scenarios {
-  CommandResult, checkpoint, current_failure, kill, main_host, power_loss, remove_file, run_command,
-  send_sigterm, set_disk_fault, start, wait, write_file,
+  checkpoint, kill, power_loss, remove_file, run_command, send_sigterm, set_disk_fault, start, wait,
+  write_file,
 }
 import ./arf
-import ./complaints { MailSize }
 import ./parser_protocol
 import ./protocol { Request }
-
-const hang = "please hang"
-const crash = "please crash"
-const poison = "please crash on the next one"
-const slow = "please take a while"
-const echo = "please answer "
-const slow_time = "please take 2 s, and say when you got this"
-const tell_time = "please say when you got this"
-const pause = "please pause for "
-
-// Returns mail that the parser spends this long on, and then treats as `mail`.
-fn after(time: Duration, mail: Str) -> Text { "{pause}{time.ms()} {mail}" }
-
-// This stands in for the built-in parser, and can be made to fail. It doesn't start while there's a
-// file named "broken", or if a failing disk can't say. It takes 2 s if there's one named
-// "sluggish".
-fn fragile_parser() -> u8 {
-  if (io.exists("sluggish") catch _ { false }) { _ = tasks.sleep(2s) }
-  if (io.exists("broken") catch _ { true }) { return 1 }
-  var is_poisoned = false
-  builtin_parser.answer_each(whole => {
-    mail = sit_out_pause(whole)
-    if mail == hang { _ = tasks.sleep(forever) }
-    if mail == slow {
-      _ = tasks.sleep(5s)
-      return :parsed("1")
-    }
-
-    if mail == slow_time {
-      got = Clock.now()
-      _ = tasks.sleep(2s)
-      return :parsed("{got.ms()}")
-    }
-
-    if mail == tell_time { return :parsed("{Clock.now().ms()}") }
-    if mail == crash or is_poisoned { fail error.other("crashed") }
-    is_poisoned = mail == poison
-    if mail.strip_prefix(echo) is some(report) { return :parsed(report.utf8_lossy()) }
-    builtin_parser.answer(mail)
-  }) catch _ {
-    return 3
-  }
-
-  0
+import ./scenes/commands {
+  column, counts, evidence_ids, ids_in, is_shelved_as, isolated_sources, output_of,
+  refusal_as_disk_fills, refusal_of, relabel, replies_to, send, totals, try_request, try_to_send,
 }
-
-fn sit_out_pause(mail: [u8]) -> [u8] {
-  (ms, rest) = (mail.strip_prefix(pause) else return mail).cut(' ')
-  _ = tasks.sleep(Duration.from_ms(ms.to_int() else panic("`after` wrote a number")))
-  rest else panic("`after` wrote a space")
+import ./scenes/fake_parser {
+  after, crash, echo, hang, poison, sample_report, slow, slow_time, tell_time,
 }
-
-const one_worker = "--workers 1 --per-source 1"
-const two_apart = "--workers 2 --per-source 1"
-const two_shared = "--workers 2 --per-source 2"
-const three_pairs = "--workers 3 --per-source 2"
-const three_shared = "--workers 3 --per-source 3"
-
-// Starts the daemon, or restarts it with other options. `start([])` restarts it with the same ones.
-fn serve(options: Str) { start("serve {options}".words().map(word => copy word)) }
-
-// Runs a scene that begins with no daemon.
-fn with_machine(scene: fn()) {
-  scenarios.run(main, autostart: false, other_programs: _ => fragile_parser(), scene)
-}
-
-fn with_daemon(options: Str, scene: fn()) {
-  with_machine(() => {
-    serve(options)
-    scene()
-  })
-}
-
-// Returns what a command prints, which has to succeed.
-fn output_of(command: Str, input: Str = "") -> Text {
-  result = run_command(command, input: input)
-  expect result.stderr == "" and result.exit_code == 0
-  result.stdout
-}
-
-// Returns the message of a command that has to fail.
-fn refusal_of(command: Str, input: Str = "") -> Text {
-  result = run_command(command, input: input)
-  expect result.stdout == "" and result.exit_code == 1
-  result.stderr
-}
-
-fn send(source: Str, mail: Str) { _ = output_of("submit {source}", mail) }
-
-fn times_logged(since: scenarios.Checkpoint, text: Str) -> Int {
-  since.log_lines().count(line => line.contains(text))
-}
-
-// Returns one column of `status`, by source.
-fn column(title: Str) -> Map<Text, Text> {
-  status = output_of("status")
-  rows = status.lines().map(line => line.words().list())
-  at = rows[0].find(title) else panic("status has no such column")
-  Map.of(rows[1..], row => (copy row[0], copy row[at]))
+import ./scenes/machine {
+  check_exits, one_worker, restart_with_working_parser, serve, three_pairs, three_shared,
+  times_logged, two_apart, two_shared, with_broken_parser, with_daemon, with_machine,
+  with_sluggish_parser,
 }
 
 test "each source gets its own workers, and keeps them through a kill and a power cut"
@@ -172,9 +83,6 @@ test "a complaint that can't be saved isn't accepted" with scenarios {
   })
 }
 
-const sample_report = `{"feedback_type":"abuse","user_agent":"contain/1","source_ip":"192.0.2.1",`
-  + `"reported_domains":[],"reported_uris":[]}`
-
 test "the built-in parser answers each question in turn" with scenarios {
   scenarios.run(main, autostart: false, () => {
     questions =
@@ -183,11 +91,6 @@ test "the built-in parser answers each question in turn" with scenarios {
       == "1 rejected the mail has no feedback report\n2 parsed {sample_report}\n"
     expect refusal_of("parse", "1 5\njunk").contains("cut short")
   })
-}
-
-// Returns how many of a source's complaints are waiting, parsed and set aside.
-fn counts(source: Str) -> Text {
-  ["WAITING", "PARSED", "ASIDE"].map(title => copy column(title)[source]).join(" ")
 }
 
 test "a complaint is parsed, or else set aside after a rejection or two failures" with scenarios {
@@ -224,35 +127,6 @@ test "parsed mail doesn't count toward the quota" with scenarios {
       wait(1s)
     }
   })
-}
-
-// Returns the reply, or none if the request fails. This calls the socket itself, because a
-// simulation may cut the power after a command, and then leaves the daemon stopped.
-fn try_request(request: Request, mail: Str = "") -> Text? {
-  main_host().run_function(() => {
-    reply = client.call("contain.sock", request, mail) catch _ { return none }
-    reply.utf8_lossy()
-  })
-}
-
-// Returns whether the complaint was accepted.
-fn try_to_send(source: SourceName, mail: Str) -> Bool {
-  size = MailSize.of(mail.size) else panic("the test's mail is small")
-  try_request(:submit(source, size), mail) is not none
-}
-
-// The daemon only ends badly if the simulation kills it, or if syncs fail as its store opens.
-fn check_exits(since: scenarios.Checkpoint) {
-  store_did_not_open = since.log_lines().any(line => {
-    line.starts_with("error: ")
-      and (line.contains("it can't be saved now") or line.contains("the journal can't be opened"))
-  })
-
-  for code in since.exit_codes() {
-    expect code == 0
-      or (code == 137 and current_failure() is some(:process_crash(_)))
-      or (code == 1 and store_did_not_open)
-  }
 }
 
 test "whatever fails, each accepted complaint is parsed" with scenarios {
@@ -365,10 +239,6 @@ test "what was set aside can be tried again" with scenarios {
     wait(10s)
     expect counts("a") == "0 0 1"
   })
-}
-
-fn isolated_sources() -> List<Text> {
-  column("ISOLATED").filter_map((name, answer) => if answer == "yes" { copy name } else { none })
 }
 
 test "a flood is isolated, and stays so through a restart, until it's released" with scenarios {
@@ -708,16 +578,6 @@ test "the report gives the workers that a slowed source shares with the flood" w
   })
 }
 
-// Runs a daemon whose parsers take 2 s to start, from when they're ready.
-fn with_sluggish_parser(pool: Str, scene: fn()) {
-  with_daemon("{pool} --timeout 5s", () => {
-    write_file("sluggish", "")
-    start([])
-    wait(3s)
-    scene()
-  })
-}
-
 fn expect_nobody_slowed() {
   expect output_of("report").ends_with("Nobody else was slowed.\n")
 }
@@ -948,17 +808,6 @@ test "the daemon restarts on a full disk, and still reports" with scenarios {
   })
 }
 
-// Sends these bytes on one connection, and returns all that comes back within a second.
-fn replies_to(requests: Str) -> Text {
-  main_host().run_function(() => {
-    var replies = List<u8>()
-    connection = net.connect_at("contain.sock") catch _ { panic("the daemon is listening") }
-    connection.add(requests) catch _ { panic("the daemon is reading") }
-    while tasks.limit_waits(1s, () => Net.read(connection, edit replies, 4096)) is :ok(_) {}
-    replies.utf8_lossy()
-  })
-}
-
 test "mail is never read as requests, even after a bad line" with scenarios {
   with_daemon(one_worker, () => {
     expect replies_to("submit a 7\nstatus\nmail 1\n") == "ok 11\naccepted 1\nok 7\nstatus\n"
@@ -1032,21 +881,6 @@ test "a complaint whose outcome can't be saved waits, and is parsed once it can 
   })
 }
 
-// Returns the message of a command whose disk fills as its first batch is synced.
-fn refusal_as_disk_fills(command: Str) -> Text {
-  set_disk_fault(:slow(1s))
-  (refusal, _) = tasks.all(
-    () => refusal_of(command),
-    () => {
-      wait(500ms)
-      set_disk_fault(:full)
-    },
-  )
-
-  set_disk_fault(:ok)
-  refusal
-}
-
 test "a retry that fails after its first batch doesn't say that nothing was done" with scenarios {
   with_daemon(one_worker, () => {
     _ = replies_to("submit a 0\n".repeat(501))
@@ -1057,13 +891,6 @@ test "a retry that fails after its first batch doesn't say that nothing was done
     start([])
     expect refusal_as_disk_fills("retry a").contains("may have been saved")
       and counts("a") == "500 0 1"
-  })
-}
-
-// Returns the ids in the list that a command prints.
-fn ids_in(command: Str) -> List<Int> {
-  output_of(command).lines().map(line => {
-    json.parse(line).at("id").int() catch _ { panic("each line has an id") }
   })
 }
 
@@ -1085,24 +912,6 @@ test "a source's waiting complaints are listed, each with the time that it began
     expect output_of("waiting a").starts_with(first)
     expect ids_in("waiting a") == [2, 4] and ids_in("waiting b") == [3]
   })
-}
-
-// Runs a daemon whose parser fails the sample, so that everything stays waiting.
-fn with_broken_parser(options: Str, scene: fn()) {
-  with_daemon(options, () => {
-    write_file("broken", "")
-    start([])
-    scene()
-  })
-}
-
-// Returns a source's `counts`, how many are shelved, and its share of its quota.
-fn totals(source: Str) -> Text {
-  "{counts(source)} {column("SHELVED")[source]} {column("QUOTA")[source]}"
-}
-
-fn is_shelved_as(id: Int, reason: Str) -> Bool {
-  output_of("show {id}").ends_with("\"set_aside\",\"reason\":\"{reason}\",\"shelved\":true}\n")
 }
 
 test "once a flood is shelved, its source's next complaint is parsed" with scenarios {
@@ -1372,15 +1181,6 @@ test "shelves, an unshelve, a retry and workers at the same time move each compl
   })
 }
 
-fn relabel(id: Int, source: Str) { expect output_of("relabel {id} {source}") == "relabeled\n" }
-
-fn restart_with_working_parser() {
-  kill()
-  remove_file("broken")
-  start([])
-  wait(1s)
-}
-
 // Returns each result's id and source, in order.
 fn parsed_labels() -> List<Text> {
   output_of("results").lines().map(line => {
@@ -1540,11 +1340,6 @@ test "mail that's relabeled while a process starts doesn't reach the old source'
     expect not since.was_logged("worker 0's parser") and since.was_logged("worker 1's parser")
     expect counts("b") == "0 1 1"
   })
-}
-
-// Returns the complaints that the report gives as failed.
-fn evidence_ids() -> List<Int> {
-  output_of("report").lines().filter_map(line => line.words().first()?.to_int())
 }
 
 test "a relabeled complaint's failures count against neither source" with scenarios {
