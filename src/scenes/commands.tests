@@ -59,13 +59,27 @@ pub fn try_to_send(source: SourceName, mail: Str) -> Bool {
 
 // Sends these bytes on one connection, and returns all that comes back within a second.
 pub fn replies_to(requests: Str) -> Text {
-  main_host().run_function(() => {
-    var replies = List<u8>()
-    connection = net.connect_at("contain.sock") catch _ { panic("the daemon is listening") }
-    connection.add(requests) catch _ { panic("the daemon is reading") }
-    while tasks.limit_waits(1s, () => Net.read(connection, edit replies, 4096)) is :ok(_) {}
-    replies.utf8_lossy()
-  })
+  main_host().run_function(() => listen_to(connect_and_send(requests)).text)
+}
+
+// This and `listen_to` are for use inside `main_host().run_function`.
+pub fn connect_and_send(requests: Str) -> net.Conn {
+  connection = net.connect_at("contain.sock") catch _ { panic("the daemon is listening") }
+  connection.add(requests) catch _ { panic("the daemon is reading") }
+  connection
+}
+
+pub data Heard { text: Text, is_closed: Bool }
+
+// Reads until the daemon closes the connection, or says nothing for a second.
+pub fn listen_to(connection: net.Conn) -> Heard {
+  var replies = List<u8>()
+  loop {
+    result = tasks.limit_waits(1s, () => Net.read(connection, edit replies, 4096))
+    if result is not :ok(_) {
+      return Heard { text: replies.utf8_lossy(), is_closed: result is :closed }
+    }
+  }
 }
 
 // ## What `status` says

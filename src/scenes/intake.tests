@@ -1,11 +1,14 @@
 // Taking in complaints: the quota, the mail and the socket.
 import tasks
-import server/scenarios { checkpoint, wait }
+import server/scenarios { checkpoint, main_host, send_sigterm, wait }
 import ../arf
 import ../complaints { SourceName }
-import ./commands { column, counts, output_of, refusal_of, replies_to, send, try_to_send }
+import ./commands {
+  Heard, column, connect_and_send, counts, listen_to, output_of, refusal_of, replies_to, send,
+  totals, try_to_send,
+}
 import ./fake_parser { echo }
-import ./machine { one_worker, two_apart, with_daemon }
+import ./machine { one_worker, serve, two_apart, with_daemon }
 
 with scenarios
 
@@ -23,6 +26,24 @@ test "parsed mail doesn't count toward the quota" {
       send("a", arf.sample)
       wait(1s)
     }
+  })
+}
+
+test "a restart can lower or raise the quota of mail that's already there" {
+  over_quota = "error: this source has too much unparsed mail\n"
+  with_daemon("--quota 8K", () => {
+    for _ in 0..2 { send("a.example", "junk") }
+    wait(1s)
+    expect counts("a.example") == "0 0 2" and refusal_of("submit a.example", "junk") == over_quota
+
+    serve("--quota 4K")
+    expect totals("a.example") == "0 0 2 0 200%"
+    expect refusal_of("submit a.example", "junk") == over_quota
+
+    serve("--quota 12K")
+    expect column("QUOTA")["a.example"] == "66%"
+    expect output_of("submit a.example", "junk") == "accepted 3\n"
+    expect column("QUOTA")["a.example"] == "100%"
   })
 }
 
@@ -50,6 +71,35 @@ test "mail is never read as requests, even after a bad line" {
     bad_line = each("submit a/b 11", "submit {"a".repeat(2000)} 11")
     expect replies_to("{bad_line}\nsubmit b 0\n") == "error bad request\n"
     expect column("WORKERS").keys() == ["a"]
+  })
+}
+
+test "mail that's cut short gets no reply, and leaves no trace" {
+  with_daemon("", () => {
+    heard = main_host().run_function(() => {
+      connection = connect_and_send("submit a.example 10\nmail")
+      Net.shutdown(connection)
+      listen_to(connection)
+    })
+
+    expect heard == Heard { text: "", is_closed: true } and column("WORKERS").is_empty()
+    expect output_of("submit b.example", "mail") == "accepted 1\n"
+  })
+}
+
+test "an idle connection is told that the daemon is stopping" {
+  with_daemon("", () => {
+    (status, since) = (output_of("status"), checkpoint())
+    (heard, _) = tasks.all(
+      () => main_host().run_function(() => listen_to(connect_and_send("status\n"))),
+      () => {
+        wait(500ms)
+        send_sigterm()
+      },
+    )
+
+    expect heard.text == "ok {status.size}\n{status}error the daemon is stopping\n"
+    expect heard.is_closed and since.exit_codes() == [0]
   })
 }
 

@@ -91,3 +91,11 @@ test "nobody is isolated while everybody fails, but bad sources can't cover for 
     expect isolated_sources() == ["a", "b"]
   })
 }
+
+test "only a known source that's isolated can be released" {
+  with_daemon("", () => {
+    send("a.example", arf.sample)
+    expect refusal_of("release nobody.example") == "error: there's no such source\n"
+    expect refusal_of("release A.Example") == "error: that source isn't isolated\n"
+  })
+}

@@ -12,6 +12,8 @@ import ./machine { one_worker, serve, times_logged, two_shared, with_daemon }
 
 with scenarios
 
+const example: Str = embed "../../examples/report.eml"
+
 type StrayLine = report_for_next | rejection_of_next | other(Text)
 
 // This parser logs each question's ID, and answers with the size of the mail. After "forge GUESS",
@@ -61,6 +63,38 @@ fn ids_asked_in(folder: Str) -> List<Int> {
   for at, line in results.lines() { expect line.starts_with("\{\"id\":{at + 1},") }
   expect since.was_logged("complaint 101 from a")
   since.log_lines().filter_map(line => line.strip_prefix("asked ")?.to_int()).filter(id => id != 0)
+}
+
+// ## The built-in parser
+
+test "only the first report and the first of a field count, and the type's case doesn't" {
+  second_report = """
+    Content-Type: message/feedback-report
+
+    Feedback-Type: abuse
+    Source-IP: 192.0.2.2
+    Reported-Domain: second.example
+
+    --part
+    """
+  (found, replacement) = each(
+    ("Source-IP: 192.0.2.1", "Source-IP: 192.0.2.1\nSource-IP: 192.0.2.2"),
+    ("Content-Type: message/rfc822", "{second_report}\nContent-Type: message/rfc822"),
+    ("Feedback-Type: abuse", "Feedback-Type: ABUSE"),
+  )
+
+  report = `{"feedback_type":"abuse","user_agent":"ExampleFBL/1.0","source_ip":"192.0.2.1",`
+    + `"arrival_date":"Thu, 7 Jan 2027 09:00:00 +0000",`
+    + `"reported_domains":["example.org"],"reported_uris":[]}`
+  expect example.count(found) == 1
+  with_daemon("", () => {
+    send("a.example", example)
+    send("a.example", example.replace(found, replacement))
+    wait(1s)
+    for id in [1, 2] {
+      expect output_of("show {id}").ends_with("\"report\":{report}}\n")
+    }
+  })
 }
 
 // ## Tries
