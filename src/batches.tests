@@ -1,21 +1,12 @@
 import ./complaints { SourceName }
-import ./shards { Pool }
-
-const start = Moment.epoch()
-
-fn with_waiting(count: Int) -> State {
-  var saved = State.new()
-  _ = saved.settle_pool(Pool { workers: 1, per_source: 1 })
-  for _ in 0..count { _ = saved.accept("a", [], 1 << 30, start) }
-  saved
-}
+import ./fixtures { no_quota, start, state_with }
 
 fn reject(edit saved: State, id: Int, reason: Str) {
   _ = saved.record(id, :separate, :answered(:rejected(reason)), start)
 }
 
 test "a shelve misses nothing that's retried or set aside between its batches" {
-  var saved = with_waiting(1600)
+  var saved = state_with(List.filled(1600, "a"))
   step = each(2, 3, 700)
   for id in 1..=1600 {
     if id % step == 0 { reject(edit saved, id, "junk") }
@@ -34,26 +25,26 @@ test "a shelve misses nothing that's retried or set aside between its batches" {
 }
 
 test "complaints with long reasons are shelved a few at a time" {
-  var saved = with_waiting(4)
+  var saved = state_with(List.filled(4, "a"))
   for id in 1..=3 { reject(edit saved, id, "x".repeat(200_000)) }
   expect shelve(edit saved, "a", Range { from: 1, to: 4 }, :all, 500) == Batch { count: 2, next: 3 }
 }
 
 test "a shelve only waits for memory if it puts away nearly all of the waiting complaints" {
-  expect patience_to_shelve(with_waiting(0), "a", :all) == 0s
-  var saved = with_waiting(18)
-  _ = saved.accept("ab", [], 1 << 30, start)
+  expect patience_to_shelve(state_with([]), "a", :all) == 0s
+  var saved = state_with(List.filled(18, "a"))
+  _ = saved.accept("ab", [], no_quota, start)
   expect patience_to_shelve(saved, "a", :all) == 5s
   expect patience_to_shelve(saved, "a", :aside) == 0s
   expect patience_to_shelve(saved, "ab", :all) == 0s
 
-  _ = saved.accept("ab", [], 1 << 30, start)
+  _ = saved.accept("ab", [], no_quota, start)
   expect patience_to_shelve(saved, "a", :all) == 0s
 }
 
 test "an unshelve stops at the first complaint that's too large, though the next would fit" {
-  var saved = with_waiting(1)
-  for size in [5000, 0] { _ = saved.accept("a", "x".repeat(size), 1 << 30, start) }
+  var saved = state_with(["a"])
+  for size in [5000, 0] { _ = saved.accept("a", "x".repeat(size), no_quota, start) }
   all = Range { from: 1, to: 3 }
   _ = shelve(edit saved, "a", all, :all, 500)
 
@@ -72,10 +63,10 @@ test "a shelve and an unshelve move just their source's complaints in their rang
   ends: [End; 4],
   size: BatchSize,
 ) {
-  var saved = with_waiting(0), shelved = List<Int>(), count = 0
+  var saved = state_with([]), shelved = List<Int>(), count = 0
   for (is_own, place) in complaints {
     name: SourceName = if is_own { "a" } else { "ab" }
-    id = saved.accept(name, [], 1 << 30, start)
+    id = saved.accept(name, [], no_quota, start)
     match place {
       :waiting => {}
       :parsed => _ = saved.record(id, :separate, :answered(:parsed("1")), start)
@@ -83,7 +74,7 @@ test "a shelve and an unshelve move just their source's complaints in their rang
       :shelved | :brought_back => saved.shelve(id)
     }
 
-    if place is :brought_back { expect saved.unshelve(id, 1 << 30, start) }
+    if place is :brought_back { expect saved.unshelve(id, no_quota, start) }
     applies = place is :set_aside or (scope is :all and place is :waiting | :brought_back)
     moves = is_own and ends[0] <= id <= ends[1] and applies
     if moves { count += 1 }
@@ -97,7 +88,7 @@ test "a shelve and an unshelve move just their source's complaints in their rang
   left = shelved.filter(id => not (complaints[id - 1].0 and ends[2] <= id <= ends[3]))
   back = finish(
     ends[2],
-    from => unshelve(edit saved, "a", Range { from, to: ends[3] }, 1 << 30, start, size),
+    from => unshelve(edit saved, "a", Range { from, to: ends[3] }, no_quota, start, size),
   )
   expect back == shelved.size - left.size and shelved_ids(saved) == left
 }
@@ -118,7 +109,7 @@ test "whatever the reasons, a batch holds little more than one, and the batches 
   sizes: [ReasonSize; 6],
 ) {
   command = each(Command.all)
-  var saved = with_waiting(sizes.size)
+  var saved = state_with(List.filled(sizes.size, "a"))
   for at, size in sizes {
     reject(edit saved, at + 1, "x".repeat(size))
     if command is :unshelve { saved.shelve(at + 1) }
@@ -130,7 +121,7 @@ test "whatever the reasons, a batch holds little more than one, and the batches 
       :retry => retry(edit saved, "a", from, start, 500)
       :shelve => shelve(edit saved, "a", range, :all, 500)
       :shelve_aside => shelve(edit saved, "a", range, :aside, 500)
-      :unshelve => unshelve(edit saved, "a", range, 1 << 30, start, 500)
+      :unshelve => unshelve(edit saved, "a", range, no_quota, start, 500)
     }
 
     expect sizes[from - 1..][..batch.count].sum(size => Int(size)) <= 1_400_000

@@ -1,22 +1,11 @@
-import ./complaints { SourceName }
-import ./shards { Pool }
+import ./fixtures { no_quota, start, state_with }
 import ./state { OpenStall }
-
-const start = Moment.epoch()
-
-// Returns a state in which these sources have sent one complaint each, and share the only worker.
-fn with_sources(names: [SourceName]) -> State {
-  var saved = State.new()
-  _ = saved.settle_pool(Pool { workers: 1, per_source: 1 })
-  for name in names { _ = saved.accept(name, [], 1 << 30, start) }
-  saved
-}
 
 // Has three new complaints of the flood's fail, and returns the first one's id.
 fn isolate_flood(edit saved: State) -> Int {
   first = saved.accepted + 1
   for _ in 0..3 {
-    id = saved.accept("flood", [], 1 << 30, start)
+    id = saved.accept("flood", [], no_quota, start)
     _ = saved.record(id, :pooled(0), :failed(:timed_out, is_own: true), start)
   }
 
@@ -29,7 +18,7 @@ fn stall(edit saved: State, id: Int, victim: Text, delay: Duration) {
 }
 
 test "a report covers the culprit's last 40 stalls" {
-  var saved = with_sources(["early", "late"])
+  var saved = state_with(["early", "late"])
   id = isolate_flood(edit saved)
   stall(edit saved, id, "early", 1s)
   for n in 0..39 {
@@ -46,7 +35,7 @@ test "a report covers the culprit's last 40 stalls" {
 }
 
 test "the stalls that an older build saved are covered from the lowest complaint that's listed" {
-  var saved = with_sources(["early", "late", "flood"])
+  var saved = state_with(["early", "late", "flood"])
   id = isolate_flood(edit saved)
   saved.record_stall("flood", Stall { id: id - 1, delays: Map.of_pairs([("early", 1s)]) })
   saved.record_stall("flood", Stall { id, delays: Map.of_pairs([("late", 2s)]) })
@@ -64,7 +53,7 @@ test "the stalls that an older build saved are covered from the lowest complaint
 }
 
 test "a source that's isolated again has a new report" {
-  var saved = with_sources(["early"])
+  var saved = state_with(["early"])
   id = isolate_flood(edit saved)
   stall(edit saved, id, "early", 1s)
   saved.release("flood", start)
@@ -81,7 +70,7 @@ test "a source that's isolated again has a new report" {
 }
 
 test "a long list comes in pages, which leave nothing out" {
-  var saved = with_sources(["a", "a", "a", "a", "a", "a"])
+  var saved = state_with(["a", "a", "a", "a", "a", "a"])
   long = "1".repeat(200_000)
   for id in 1..=3 {
     _ = saved.record(id, :separate, :answered(:parsed(long)), start)
@@ -95,7 +84,7 @@ test "a long list comes in pages, which leave nothing out" {
 }
 
 test "a restart's waits go to its own failure, and not to the complaint's other try" {
-  var saved = with_sources(["a", "b"])
+  var saved = state_with(["a", "b"])
   id = isolate_flood(edit saved)
   first = Stall { id, delays: Map.of_pairs([("a", 1s)]) }
   saved.record_stall("flood", first)
@@ -110,8 +99,8 @@ test "a restart's waits go to its own failure, and not to the complaint's other 
 }
 
 test "a long list of waiting complaints comes in pages too" {
-  var saved = with_sources([])
-  for _ in 0..4000 { _ = saved.accept("a", [], 1 << 30, start) }
+  var saved = state_with([])
+  for _ in 0..4000 { _ = saved.accept("a", [], no_quota, start) }
   first = waiting(saved, "a", 0).lines().size
   rest = waiting(saved, "a", first)
   expect rest.starts_with("\{\"id\":{first + 1},") and rest.lines().size == 4000 - first
@@ -120,15 +109,15 @@ test "a long list of waiting complaints comes in pages too" {
 
 test "a source's share of its quota is rounded down, even if the quota has been lowered" {
   (quota, share) = each((4096, 100), (4097, 99), (11_000, 37), (1 << 30, 0), (2048, 200), (0, 100))
-  expect status(with_sources(["a"]), quota).ends_with(" {share}%\n")
+  expect status(state_with(["a"]), quota).ends_with(" {share}%\n")
 }
 
 expect percent_used(0, 0) == 0
 
-expect waiting(with_sources(["a"]), "a", Int.max_value()) == ""
+expect waiting(state_with(["a"]), "a", Int.max_value()) == ""
 
 test "a report begins at the first failure that it lists, even for a restart that ends later" {
-  var saved = with_sources(["early", "late", "flood"])
+  var saved = state_with(["early", "late", "flood"])
   before = OpenStall {
     source: "flood",
     releases: 0,

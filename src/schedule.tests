@@ -1,18 +1,11 @@
 import ./complaints { SourceName }
+import ./fixtures { no_quota, start, state_with }
 import ./shards { Pool }
 
-fn at(time: Duration) -> Moment { Moment.epoch() + time }
-
-// Returns a state with a waiting complaint from each of these sources, in order.
-fn with_complaints(pool: Pool, sources: [SourceName]) -> State {
-  var saved = State.new()
-  _ = saved.settle_pool(pool)
-  for source in sources { _ = saved.accept(source, [], 1 << 30, at(0s)) }
-  saved
-}
+fn at(time: Duration) -> Moment { start + time }
 
 test "a worker's sources take turns, each with its oldest complaint" {
-  var saved = with_complaints(Pool { workers: 1, per_source: 1 }, ["b", "b", "b", "a", "c", "a"])
+  var saved = state_with(["b", "b", "b", "a", "c", "a"])
   var schedule = Schedule.new(), order = List<Int>()
   while schedule.start_next(saved, :pooled(0), at(0s)) is some(job) {
     order.push(job.id)
@@ -24,7 +17,7 @@ test "a worker's sources take turns, each with its oldest complaint" {
 }
 
 test "a complaint runs on one worker at a time, and only on its source's" {
-  saved = with_complaints(Pool { workers: 3, per_source: 2 }, ["a"])
+  saved = state_with(["a"], Pool { workers: 3, per_source: 2 })
   var schedule = Schedule.new()
   expect schedule.start_next(saved, each(:pooled(2), :separate), at(0s)) is none
   expect schedule.start_next(saved, :pooled(1), at(0s))?.id == 1
@@ -35,17 +28,17 @@ test "a complaint runs on one worker at a time, and only on its source's" {
 
 test "a source is delayed only while none of its workers is free" {
   // The flood has workers 0 and 1, "far" has 2 and 3, and "near" has 0 and 2.
-  var saved = with_complaints(Pool { workers: 4, per_source: 2 }, ["flood", "flood", "far"])
+  var saved = state_with(["flood", "flood", "far"], Pool { workers: 4, per_source: 2 })
   var schedule = Schedule.new()
   _ = schedule.start_next(saved, :pooled(0), at(0s))
   _ = schedule.start_next(saved, :pooled(3), at(0s))
   schedule.finish(:pooled(2), at(1s))
 
-  first = saved.accept("near", [], 1 << 30, at(2s))
+  first = saved.accept("near", [], no_quota, at(2s))
   expect schedule.start_next(saved, :pooled(2), at(2.1s))?.id == first
   expect schedule.delays(saved, :pooled(0), at(3s)).is_empty()
 
-  second = saved.accept("near", [], 1 << 30, at(3s))
+  second = saved.accept("near", [], no_quota, at(3s))
   expect schedule.delays(saved, :pooled(0), at(4s)) == Map.of_pairs([("near", 1s)])
 
   _ = saved.record(first, :pooled(2), :answered(:parsed("1")), at(5s))
@@ -56,10 +49,10 @@ test "a source is delayed only while none of its workers is free" {
 }
 
 test "each source's longest wait counts, but only from the start of the run" {
-  var saved = with_complaints(Pool { workers: 2, per_source: 2 }, ["a", "ab"])
+  var saved = state_with(["a", "ab"], Pool { workers: 2, per_source: 2 })
   var schedule = Schedule.new()
   expect schedule.start_next(saved, :pooled(0), at(10s))?.source == "a"
-  for name in ["b", "b.example"] { _ = saved.accept(name, [], 1 << 30, at(11s)) }
+  for name in ["b", "b.example"] { _ = saved.accept(name, [], no_quota, at(11s)) }
   expect schedule.delays(saved, :pooled(0), at(11s)) == Map.of_pairs([("ab", 1s)])
   expect schedule.delays(saved, :pooled(0), at(13s))
     == Map.of_pairs([("ab", 3s), ("b", 2s), ("b.example", 2s)])
@@ -67,17 +60,17 @@ test "each source's longest wait counts, but only from the start of the run" {
   // The other worker takes the complaint from "ab", whose next one waits for less time.
   schedule.finish(:pooled(1), at(14s))
   expect schedule.start_next(saved, :pooled(1), at(14s))?.source == "ab"
-  _ = saved.accept("ab", [], 1 << 30, at(14s))
+  _ = saved.accept("ab", [], no_quota, at(14s))
   expect schedule.delays(saved, :pooled(0), at(15s))["ab"] == 4s
 }
 
 fn bring_back(edit saved: State, id: Int, time: Duration) {
   saved.shelve(id)
-  expect saved.unshelve(id, 1 << 30, at(time))
+  expect saved.unshelve(id, no_quota, at(time))
 }
 
 test "a complaint that's brought back goes last, even after a failure, until it's set aside" {
-  var saved = with_complaints(Pool { workers: 1, per_source: 1 }, ["a", "a"])
+  var saved = state_with(["a", "a"])
   bring_back(edit saved, 1, 0s)
   failures = each(0, 1, 2)
   for _ in 0..failures {
@@ -91,7 +84,7 @@ test "a complaint that's brought back goes last, even after a failure, until it'
 }
 
 test "a source with only old mail has its turn, and a free worker doesn't wait for a busy one" {
-  var saved = with_complaints(Pool { workers: 3, per_source: 3 }, ["b", "b", "a"])
+  var saved = state_with(["b", "b", "a"], Pool { workers: 3, per_source: 3 })
   for id in [1, 3] { bring_back(edit saved, id, 0s) }
   var schedule = Schedule.new()
   for number in 0..3 {
@@ -100,16 +93,16 @@ test "a source with only old mail has its turn, and a free worker doesn't wait f
 }
 
 test "the wait of a complaint that was brought back counts, though newer mail is ahead of it" {
-  var saved = with_complaints(Pool { workers: 1, per_source: 1 }, ["a", "b"])
+  var saved = state_with(["a", "b"])
   var schedule = Schedule.new()
   _ = schedule.start_next(saved, :pooled(0), at(0s))
   bring_back(edit saved, 2, 1s)
-  _ = saved.accept("b", [], 1 << 30, at(4s))
+  _ = saved.accept("b", [], no_quota, at(4s))
   expect schedule.delays(saved, :pooled(0), at(5s)) == Map.of_pairs([("b", 4s)])
 }
 
 test "a wait for a try that's thrown away isn't a neighbor's fault, if a worker was free" {
-  var saved = with_complaints(Pool { workers: 3, per_source: 3 }, ["flood", "victim"])
+  var saved = state_with(["flood", "victim"], Pool { workers: 3, per_source: 3 })
   var schedule = Schedule.new()
   for number in 0..3 {
     schedule.finish(:pooled(number), at(0s))
@@ -124,43 +117,43 @@ test "a wait for a try that's thrown away isn't a neighbor's fault, if a worker 
 }
 
 test "a source has waited for a relabeled complaint only since then, and as long as ever for its own" {
-  var saved = with_complaints(Pool { workers: 1, per_source: 1 }, ["a", "a", "a", "b"])
+  var saved = state_with(["a", "a", "a", "b"])
   _ = saved.record(4, :pooled(0), :answered(:parsed("1")), at(0s))
   var schedule = Schedule.new()
   _ = schedule.start_next(saved, :pooled(0), at(0s))
   has_own = each(true, false)
-  if has_own { _ = saved.accept("b", [], 1 << 30, at(1s)) }
-  _ = saved.relabel(3, "b", 1 << 30, at(3s))
-  _ = saved.relabel(2, "b", 1 << 30, at(4s))
+  if has_own { _ = saved.accept("b", [], no_quota, at(1s)) }
+  _ = saved.relabel(3, "b", no_quota, at(3s))
+  _ = saved.relabel(2, "b", no_quota, at(4s))
   expect schedule.delays(saved, :pooled(0), at(5s))
     == Map.of_pairs([("b", if has_own { 4s } else { 2s })])
 }
 
 test "a relabeled complaint that a free worker takes at once wasn't held up" {
-  var saved = with_complaints(Pool { workers: 2, per_source: 2 }, ["a", "a", "b"])
+  var saved = state_with(["a", "a", "b"], Pool { workers: 2, per_source: 2 })
   var schedule = Schedule.new()
   _ = schedule.start_next(saved, :pooled(0), at(0s))
   _ = saved.record(3, :pooled(1), :answered(:parsed("1")), at(2s))
   schedule.finish(:pooled(1), at(3s))
-  _ = saved.relabel(2, "b", 1 << 30, at(3s))
+  _ = saved.relabel(2, "b", no_quota, at(3s))
   expect schedule.start_next(saved, :pooled(1), at(3s))?.source == "b"
   expect schedule.delays(saved, :pooled(0), at(5s)).is_empty()
 }
 
 test "a complaint isn't waiting while one of its workers is free, and has yet to be woken" {
-  var saved = with_complaints(Pool { workers: 2, per_source: 2 }, ["a"])
+  var saved = state_with(["a"], Pool { workers: 2, per_source: 2 })
   var schedule = Schedule.new()
   for number in 0..2 {
     schedule.finish(:pooled(number), at(0s))
     _ = schedule.start_next(saved, :pooled(number), at(0s))
   }
 
-  _ = saved.accept("b", [], 1 << 30, at(1s))
+  _ = saved.accept("b", [], no_quota, at(1s))
   expect schedule.delays(saved, :pooled(0), at(5s)).is_empty()
 }
 
 test "complaints that are passed over come back together, 5 s after the last" {
-  var saved = with_complaints(Pool { workers: 1, per_source: 1 }, ["a", "a", "a"])
+  var saved = state_with(["a", "a", "a"])
   var schedule = Schedule.new()
   for id in 1..=2 {
     expect schedule.start_next(saved, :pooled(0), at(1s * id))?.id == id
@@ -213,13 +206,12 @@ type Model {
 }
 
 fn Model.new() -> Model {
-  var saved =
-    with_complaints(Pool { workers: 3, per_source: 2 }, ["isolated", "isolated", "isolated"])
+  var saved = state_with(["isolated", "isolated", "isolated"], Pool { workers: 3, per_source: 2 })
   for id in 1..=3 {
     _ = saved.record(id, :pooled(0), :failed(:garbled, is_own: true), at(0s))
   }
 
-  for name in names { _ = saved.accept(name, [], 1 << 30, at(0s)) }
+  for name in names { _ = saved.accept(name, [], no_quota, at(0s)) }
   var model = Model { saved }
   for worker in workers { model.finish(worker) }
   model
@@ -241,7 +233,7 @@ fn Model.end_try(edit self, worker: Worker, outcome: state.Outcome) {
 
 fn Model.apply(edit self, step: Step) {
   match step {
-    :send(source) => _ = @saved.accept(names[source], [], 1 << 30, @now)
+    :send(source) => _ = @saved.accept(names[source], [], no_quota, @now)
     :answer(worker) => @end_try(workers[worker], :answered(:parsed("1")))
     :reject(worker) => @end_try(workers[worker], :answered(:rejected("junk")))
     :crash(worker) => @end_try(workers[worker], :failed(:garbled, is_own: true))
@@ -252,9 +244,9 @@ fn Model.apply(edit self, step: Step) {
       @finish(workers[worker])
     }
     :shelve(id) => @saved.shelve(id)
-    :unshelve(id) => _ = @saved.unshelve(id, 1 << 30, @now)
+    :unshelve(id) => _ = @saved.unshelve(id, no_quota, @now)
     :retry(id) => @saved.retry(id, @now)
-    :relabel(id, source) => _ = @saved.relabel(id, names[source], 1 << 30, @now) catch _ { "" }
+    :relabel(id, source) => _ = @saved.relabel(id, names[source], no_quota, @now) catch _ { "" }
     :release(source) => @saved.release(names[source], @now) catch _ {}
   }
 }

@@ -1,12 +1,4 @@
-const one_worker = Pool { workers: 1, per_source: 1 }
-const no_quota = 1 << 40
-const start = Moment.epoch()
-
-fn with_pool(pool: Pool) -> State {
-  var saved = State.new()
-  _ = saved.settle_pool(pool)
-  saved
-}
+import ./fixtures { no_quota, start, state_with }
 
 fn mail_of_size(size: MailSize) -> List<u8> { List.filled_by(size, at => u8(at % 251)) }
 
@@ -15,7 +7,7 @@ fn State.answer(edit self, id: Int, answer: Answer) {
 }
 
 test "a complaint uses its source's quota until it's parsed, even if it's set aside and retried" {
-  var saved = with_pool(one_worker)
+  var saved = state_with([])
   id = saved.accept("a", mail_of_size(5000), 9096, start)
   saved.answer(id, :rejected("junk"))
   expect saved.accept("a", mail_of_size(4097), 9096, start) fails :over_quota
@@ -28,7 +20,7 @@ test "a complaint uses its source's quota until it's parsed, even if it's set as
 }
 
 test "there may be 5,000 sources, and those can still send" {
-  var saved = with_pool(one_worker)
+  var saved = state_with([])
   for n in 1..5000 {
     saved.sources.put("source-{n}", Source { workers: WorkerSet { bits: 1 } })
   }
@@ -39,7 +31,7 @@ test "there may be 5,000 sources, and those can still send" {
 }
 
 test "mail is read back as it was sent, on either side of a piece's end" {
-  var saved = with_pool(one_worker)
+  var saved = state_with([])
   sizes: List<MailSize> = [0, 1, 65_535, 65_536, 65_537, 131_072, 140_000]
   for size in sizes { _ = saved.accept("a", mail_of_size(size), no_quota, start) }
   for at, size in sizes {
@@ -49,14 +41,14 @@ test "mail is read back as it was sent, on either side of a piece's end" {
 }
 
 test "a complaint whose mail is damaged still uses its source's quota" {
-  var saved = with_pool(one_worker)
+  var saved = state_with([])
   id = saved.accept("a", [], 4096, start)
   for _ in 0..2 { saved.put_aside_damaged(id) }
   expect saved.set_aside.has(id) and saved.accept("a", [], 4096, start) fails :over_quota
 }
 
 test "a relabel may fill a quota exactly, and a shelved complaint fits one that's overfull" {
-  var saved = with_pool(one_worker)
+  var saved = state_with([])
   id = saved.accept("a", mail_of_size(5000), no_quota, start)
   for name in ["b", "c"] { _ = saved.accept(name, [], no_quota, start) }
   expect saved.relabel(id, "b", 9095, start) fails :over_quota
@@ -72,7 +64,7 @@ fn State.time_out(edit self, name: SourceName) -> Bool {
 
 test "an isolated source can lose a failed complaint for as long as three of its own remain" {
   // While its neighbor fails too, it takes a fourth complaint to isolate it.
-  var saved = with_pool(one_worker)
+  var saved = state_with([])
   for name in ["a", "b", "a", "a"] { expect not saved.time_out(name) }
   for _ in 0..2 {
     saved.answer(saved.accept("b", [], no_quota, start), :parsed("1"))
