@@ -30,18 +30,6 @@ test "complaints with long reasons are shelved a few at a time" {
   expect shelve(edit saved, "a", Range { from: 1, to: 4 }, :all, 500) == Batch { count: 2, next: 3 }
 }
 
-test "a shelve only waits for memory if it puts away nearly all of the waiting complaints" {
-  expect patience_to_shelve(state_with([]), "a", :all) == 0s
-  var saved = state_with(List.filled(18, "a"))
-  _ = saved.accept("ab", [], no_quota, start)
-  expect patience_to_shelve(saved, "a", :all) == 5s
-  expect patience_to_shelve(saved, "a", :aside) == 0s
-  expect patience_to_shelve(saved, "ab", :all) == 0s
-
-  _ = saved.accept("ab", [], no_quota, start)
-  expect patience_to_shelve(saved, "a", :all) == 0s
-}
-
 test "an unshelve stops at the first complaint that's too large, though the next would fit" {
   var saved = state_with(["a"])
   for size in [5000, 0] { _ = saved.accept("a", "x".repeat(size), no_quota, start) }

@@ -16,7 +16,7 @@ pub fn status(saved: State, quota: Int) -> Text {
     ["SOURCE", "WORKERS", "ISOLATED", "WAITING", "PARSED", "ASIDE", "SHELVED", "QUOTA"],
   ]
   for (name, source) in saved.sources.all().to_list() {
-    waiting = saved.waiting.all_by(it => it.kind).under(name).count()
+    waiting = saved.count_waiting(name)
     parsed = saved.parsed.count_by(it => it.source, name)
     aside = saved.set_aside.count_by(it => it.source, name)
     shelved = saved.set_aside.count_by(it => it.kind, (name, true))

@@ -8,7 +8,7 @@ import server/rules
 import server/store
 import ./batches { Batch }
 import ./complaints { MailSize, Range, Scope, SourceName }
-import ./memory
+import ./memory { Policy }
 import ./protocol { Reply, Request }
 import ./reports
 import ./state { Refusal, State, database }
@@ -85,9 +85,7 @@ fn answer(request: Request, mail: [u8], quota: Int) -> List<u8> {
 }
 
 fn submit(source: SourceName, mail: [u8], quota: Int) -> Text {
-  // The store may still hold the last large mail, and lets go of it once memory has run short.
-  tries = if mail.size > 1 << 20 { 2 } else { 1 }
-  id = memory.change_with_room(tries, patience: 0s, change: () => {
+  id = memory.policy_to_submit(mail.size).run(() => {
     database.change(rules.no_caller(), (saved, tx) => saved.accept(source, mail, quota, tx.now))
   })
 
@@ -98,8 +96,7 @@ fn submit(source: SourceName, mail: [u8], quota: Int) -> Text {
 fn retry(source: Str) -> Text {
   check_source(source)
   count = in_batches(1, from => {
-    memory.change_with_room(tries: 10, patience: 5s, change: () => {
-      size = batches.size_that_fits()
+    Policy.retry.run_batch(size => {
       database.change(
         rules.no_caller(),
         (saved, tx) => batches.retry(edit saved, source, from, tx.now, size),
@@ -114,12 +111,13 @@ fn shelve(source: Str, range: Range, scope: Scope) -> Text {
   check_source(source)
   check_range(range)
   to = min(range.to, database.state().accepted)  // So it ends even during a flood.
-  patience = batches.patience_to_shelve(database.state(), source, scope)
+  later = memory.policy_to_keep_shelving(database.state(), source, scope)
   count = in_batches(range.from, from => {
-    // The earlier batches may have outrun the store, which frees their rows as it writes them out.
-    size = batches.size_that_fits(patience: if from == range.from { 0s } else { patience })
-    database.change(rules.no_caller(), (saved, _) => {
-      batches.shelve(edit saved, source, Range { from, to }, scope, size)
+    policy = if from == range.from { Policy.shelve } else { later }
+    policy.run_batch(size => {
+      database.change(rules.no_caller(), (saved, _) => {
+        batches.shelve(edit saved, source, Range { from, to }, scope, size)
+      })
     })
   })
 
@@ -132,11 +130,11 @@ fn unshelve(source: Str, range: Range, quota: Int) -> Text {
   check_range(range)
   var left = 0
   count = in_batches(range.from, from => {
-    memory.check_room()
-    size = batches.size_that_fits()
-    (batch, shelved) = database.change(rules.no_caller(), (saved, tx) => {
-      moved = batches.unshelve(edit saved, source, Range { ..range, from }, quota, tx.now, size)
-      (moved, saved.count_shelved(source, range))
+    (batch, shelved) = Policy.unshelve.run_batch(size => {
+      database.change(rules.no_caller(), (saved, tx) => {
+        moved = batches.unshelve(edit saved, source, Range { ..range, from }, quota, tx.now, size)
+        (moved, saved.count_shelved(source, range))
+      })
     })
 
     left = shelved

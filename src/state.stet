@@ -287,6 +287,10 @@ pub fn State.next_waiting_source(self, name: Str) -> Text? {
   @waiting.all_by(it => it.kind).after(name).limit(1).values().first()?.source
 }
 
+pub fn State.count_waiting(self, name: Str) -> Int {
+  @waiting.all_by(it => it.kind).under(name).count()
+}
+
 // Returns the lowest `count` ids of a source's waiting complaints in a range, of either kind.
 pub fn State.first_waiting(self, name: Str, range: Range, count: Size) -> List<Int> {
   ids = [false, true].flat_map(is_brought_back => {
