@@ -75,7 +75,7 @@ This one hangs on demand, to show a flood. Stop the first daemon before you try 
     sleep 6; contain report
 
 ## What's proved
-**Of every change to the saved data,** including any that's added later (src/state_rules.stet):
+**Of every change to the saved data,** including any that's added later (src/state/rules.stet):
 - A new source gets one of the pool's sets. It's one that nobody else has, while any such set remains, and no set would have had a smaller worst overlap with the earlier sources.
 - The pool and each source's set never change.
 - Every accepted complaint is parsed, waiting or set aside, and only one of those.

@@ -1,5 +1,5 @@
-// All that the daemon saves, and every way that it changes.
-part state_rules
+// All that the daemon saves. The parts have every way that it changes, by subject.
+part state/intake, state/mail, state/quota, state/rules
 
 import error
 import server/saved_state
@@ -9,14 +9,6 @@ import ./complaints { Id, MailSize, Range, SourceName }
 import ./parser { Failure }
 import ./parser_protocol { Answer }
 import ./shards { Pool, Worker, WorkerNumber, WorkerSet }
-
-pub const max_sources = 5000
-
-// Each complaint counts for at least this much of a quota, which then limits their number too.
-const min_charge = 4096
-
-// Mail is saved in pieces, since a large row holds up everything else while it's written or merged.
-const piece_bytes = 64 << 10
 
 // A complaint is set aside once it has made this many parsers fail.
 const max_failures = 2
@@ -136,87 +128,6 @@ pub table Refusal   | message: Str {
   damaged_mail      | "the saved mail is damaged"
 }
 
-// Returns the pool that the sources' sets come from, which is `wanted` only at the first start.
-pub fn State.settle_pool(edit self, wanted: Pool) -> Pool {
-  claim @keeps_sources_of(old self)
-
-  pool = @pool else wanted
-  @pool = pool
-  pool
-}
-
-// Takes in a complaint, and assigns its source some workers if it's new. `quota` limits each
-// source's unparsed mail, so that one flood can't fill the disk for everyone.
-pub fn State.accept(edit self, name: SourceName, mail: [u8], quota: Int, now: Moment) -> Id {
-  require mail.size <= complaints.max_mail_bytes
-
-  // A complaint is refused only for one of these two reasons, and a refusal changes nothing.
-  claim if not (old self).has_room_for_source(name) {
-    fails :too_many_sources
-  } else if (old self).quota_used(name) + charge_for(mail) > quota {
-    fails :over_quota
-  } else {
-    succeeds
-  }
-
-  claim if fails { identical(self, old self) }
-
-  // It waits under the next id, and is charged to its source.
-  claim if succeeds {
-    result == old @accepted + 1
-      and result == @accepted
-      and @waiting.row(result) is some(row)
-      and row.source == name
-      and row.charge == charge_for(mail)
-      and row.failures == 0
-      and row.since == now
-  }
-
-  claim @keeps_sources_of(old self)
-  claim if succeeds and (old self).has_no_stray_mail() { @holds_mail(result, mail) }
-
-  claim if succeeds and (old @sources).row(name) is none {
-    @sources.row(name) is some(added)
-      and (old self).is_fair_to_give(added.workers)
-      and (old self).overlaps_least(added.workers)
-  }
-
-  // `State.rules` asks this of every change, but its proof is only quick here.
-  claim if (old self).is_valid() { @is_valid() }
-
-  var source = @sources.get(name) else @new_source()
-  charge = max(mail.size, min_charge)
-  if source.unparsed_bytes + charge > quota { fail Refusal.over_quota }
-
-  id = @accepted + 1
-  source.unparsed_bytes += charge
-  @accepted = id
-  @sources.put(name, source)
-  for number in 0..mail.size.ceil_div(piece_bytes) {
-    invariant if (old self).has_no_stray_mail() { @holds_pieces(id, mail, number) }
-
-    at = number * piece_bytes
-    @mail.put((id, at), mail[at..].first_items(piece_bytes))
-  }
-
-  @waiting.insert(id, Waiting { source: name, since: now, charge })
-  id
-}
-
-fn State.new_source(self) -> Source {
-  claim if succeeds {
-    result.isolation is none
-      and @is_fair_to_give(result.workers)
-      and @overlaps_least(result.workers)
-  }
-
-  if @sources.size() >= max_sources { fail Refusal.too_many_sources }
-  pool = @pool else panic("the pool is settled before any complaint is accepted")
-  taken = @sources.all().values().map(source => source.workers)
-  prove every set: WorkerSet { taken.has(set) == @has_given_out(set) }
-  Source { workers: pool.choose(taken) }
-}
-
 pub fn State.source(self, name: Str) -> Source {
   @sources.get(name) else panic("a complaint's source is never removed")
 }
@@ -225,54 +136,6 @@ pub fn State.find_source(self, id: Int) -> Text? {
   claim result == @source_of(id)
 
   @waiting.get(id)?.source else @set_aside.get(id)?.source else @parsed.get(id)?.source
-}
-
-// Returns the piece of a complaint's mail that begins at the offset `at`, which is empty at the
-// end.
-pub fn State.piece_of(self, id: Int, at: Int) -> List<u8> {
-  claim every sent: List<u8> {
-    if @holds_mail(id, sent) { is_piece_of(result, sent, at) }
-  }
-
-  @mail.get((id, at)) else []
-}
-
-// Reads a complaint's mail outside a change. Any failure but `damaged_mail` may pass by itself.
-// What a read returns is copied, so this reads by pieces, and holds a waiting one's mail only once.
-pub fn read_mail(id: Int) -> List<u8>? {
-  // What `accept` saved is read back byte for byte.
-  claim before read_piece(of, _) { of == id }
-  claim every sent: List<u8> {
-    if succeeds
-        and result is some(joined)
-        and (every read_piece(_, at) returned piece { is_piece_of(piece, sent, at) }) {
-      joined == sent
-    }
-  }
-
-  if not (1 <= id <= database.state().accepted) { return none }
-  var mail = List<u8>()
-  mail.reserve(database.state().waiting.get(id)?.charge else 0)
-  loop {
-    invariant every sent: List<u8> {
-      if (every read_piece(_, at) returned piece { is_piece_of(piece, sent, at) }) {
-        mail.is_prefix_of(sent) and mail.size % piece_bytes == 0
-      }
-    }
-
-    next = read_piece(id, mail.size)
-    mail.extend(next)
-    if next.size < piece_bytes { return mail }
-  }
-}
-
-fn read_piece(id: Int, at: Int) -> List<u8> {
-  store.read_state(
-    database.state(),
-    saved => saved.piece_of(id, at),
-  ) catch error.Error { cause: :damaged, .. } {
-    fail Refusal.damaged_mail
-  }
 }
 
 // Returns the first source after `name` that has a complaint waiting.
@@ -373,12 +236,6 @@ fn State.advance(edit self, id: Int, waiting: Waiting, outcome: Outcome) {
   }
 }
 
-fn State.charge(edit self, name: Str, amount: Int) {
-  var source = @source(name)
-  source.unparsed_bytes += amount
-  @sources.put(name, source)
-}
-
 fn State.put_aside(edit self, id: Int, waiting: Waiting, reason: Str) {
   @waiting.remove(id)
   @set_aside.insert(id, SetAside {
@@ -387,22 +244,6 @@ fn State.put_aside(edit self, id: Int, waiting: Waiting, reason: Str) {
     reason,
     shelvings: waiting.shelvings,
   })
-}
-
-// Sets aside a complaint whose mail can't be read back.
-pub fn State.put_aside_damaged(edit self, id: Int) {
-  claim if (old @waiting).row(id) is none {
-    identical(self, old self)
-  } else {
-    @set_aside.row(id)?.reason == "the saved mail is damaged"
-  }
-
-  // It's no try, so it leaves no trace in any source's history, isolation, report or quota.
-  claim identical(self, State { ..old self, waiting: @waiting, set_aside: @set_aside })
-  claim @moves_only(old self, id) and @keeps_sources_of(old self)
-
-  waiting = @waiting.get(id) else return
-  @put_aside(id, waiting, Refusal.damaged_mail.message)
 }
 
 // Adds an attempt to its source's history. Returns true if that isolates the source.
