@@ -1,5 +1,5 @@
 // All that the daemon saves. The parts have every way that it changes, by subject.
-part state/intake, state/mail, state/quota, state/rules
+part state/intake, state/judging, state/mail, state/quota, state/rules, state/waits
 
 import error
 import server/saved_state
@@ -9,9 +9,6 @@ import ./complaints { Id, MailSize, Range, SourceName }
 import ./parser { Failure }
 import ./parser_protocol { Answer }
 import ./shards { Pool, Worker, WorkerNumber, WorkerSet }
-
-// A complaint is set aside once it has made this many parsers fail.
-const max_failures = 2
 
 pub data Source {
   workers: WorkerSet,
@@ -31,17 +28,6 @@ pub fn Source.uses(self, worker: Worker) -> Bool {
     :separate => @isolation is not none
   }
 }
-
-// The longest that each of some sources had to wait.
-pub type Delays = Map<Text, Duration>
-
-// A failure that held up other sources on a pooled worker, during the try or the parser's restart.
-// `follows` is the order of the last attempt before it, of any source. Older builds didn't save
-// that.
-pub data Stall { id: Int, delays: Delays, follows: Int? = none }
-
-// This many of each source's latest stalls are kept: two tries at each complaint in its history.
-const stalls_kept = 40
 
 pub data Waiting {
   source: Text,
@@ -164,78 +150,6 @@ pub fn State.first_waiting(self, name: Str, range: Range, count: Size) -> List<I
   ids.sorted().first_items(count)
 }
 
-// A failure is the source's own if its process had seen no other source's mail.
-pub type Outcome = answered(Answer) | failed(Failure, is_own: Bool)
-
-// Saves what came of giving a complaint to a parser. Returns true if that isolates its source.
-pub fn State.record(edit self, id: Int, worker: Worker, outcome: Outcome, now: Moment) -> Bool {
-  // Only a complaint's own source can be isolated, and only if the failure was its own.
-  claim every name: Text {
-    if @is_isolated(name) and not (old self).is_isolated(name) {
-      outcome is :failed(_, true) and (old @waiting).row(id)?.source == name
-    }
-  }
-
-  // No outcome ends an isolation.
-  claim every name: Text { @is_isolated(name) or not (old self).is_isolated(name) }
-
-  // The complaint moves on as its outcome says, and no other does.
-  claim if (old @waiting).row(id) is some(was) {
-    @has_outcome(id, was, outcome)
-  } else {
-    identical(self, old self)
-  }
-
-  claim @moves_only(old self, id) and @keeps_sources_of(old self)
-
-  // Each try that counts is judged, and no other leaves a trace in any source's history.
-  claim if (old @waiting).row(id) is some(was)
-      and not (old self).is_isolated(was.source)
-      and counts(worker, outcome) {
-    any attempt: Attempt {
-      attempt.order == @attempts
-        and attempt.order > old @attempts
-        and describes(attempt, id, worker, outcome)
-        and @has_judged(old self, was.source, attempt)
-        and result == @is_isolated(was.source)
-    }
-  } else {
-    not result and identical(@histories, old @histories)
-  }
-
-  // `State.rules` asks this of every change, but its proof is only quick here.
-  claim if (old self).is_valid() { @is_valid() }
-
-  // A complaint is run again if saving its outcome seemed to fail, but that may have been saved.
-  waiting = @waiting.get(id) else return false
-  @advance(id, waiting, outcome)
-
-  :pooled(number) = worker else return false
-  failure: Failure? = match outcome {
-    :answered(_) => none
-    :failed(failure, true) => failure
-    :failed(_, false) => return false  // It says nothing about any one source.
-  }
-
-  @attempts += 1
-  @judge(waiting.source, Attempt { order: @attempts, id, worker: number, failure }, now)
-}
-
-fn State.advance(edit self, id: Int, waiting: Waiting, outcome: Outcome) {
-  match outcome {
-    :answered(:parsed(report)) => {
-      @waiting.remove(id)
-      @parsed.insert(id, Parsed { source: waiting.source, position: @parsed.size() + 1, report })
-      @charge(waiting.source, -waiting.charge)
-    }
-    :answered(:rejected(reason)) => @put_aside(id, waiting, reason)
-    :failed(..) if waiting.failures + 1 < max_failures => {
-      @waiting.put(id, Waiting { ..waiting, failures: waiting.failures + 1 })
-    }
-    :failed(failure, _) => @put_aside(id, waiting, "the parser {failure.describe()}")
-  }
-}
-
 fn State.put_aside(edit self, id: Int, waiting: Waiting, reason: Str) {
   @waiting.remove(id)
   @set_aside.insert(id, SetAside {
@@ -244,105 +158,6 @@ fn State.put_aside(edit self, id: Int, waiting: Waiting, reason: Str) {
     reason,
     shelvings: waiting.shelvings,
   })
-}
-
-// Adds an attempt to its source's history. Returns true if that isolates the source.
-fn State.judge(edit self, name: Str, attempt: Attempt, now: Moment) -> Bool {
-  claim if not (old self).is_isolated(name) {
-    @has_judged(old self, name, attempt) and result == @is_isolated(name)
-  }
-
-  source = @source(name)
-  if source.isolation is not none { return false }
-
-  history = blame.extended(@histories.get(name) else [], attempt)
-  @histories.put(name, history)
-  if attempt.failure is none { return false }
-
-  evidence = blame.suspicious_failures(history) else return false
-  if @are_neighbors_failing(name, evidence) { return false }
-
-  @histories.remove(name)  // It starts afresh when it's released.
-  @sources.put(name, Source { ..source, isolation: Isolation { since: now, evidence } })
-  true
-}
-
-fn State.are_neighbors_failing(self, name: Str, failures: [Attempt]) -> Bool {
-  claim result == (@has_neighbor(name, failures) and not @has_healthy_neighbor(name, failures))
-
-  blame.is_widespread(failures, @histories_except(name))
-}
-
-fn State.histories_except(self, name: Str) -> List<List<Attempt>> {
-  claim every history: List<Attempt> {
-    result.has(history) == any other: Text { other != name and @histories.row(other) == history }
-  }
-
-  @histories.all().before(name).values() + @histories.all().after(name).values()
-}
-
-pub fn State.record_stall(edit self, name: Str, stall: Stall) {
-  // The report covers a source's last 40.
-  spec all = ((old @stalls).row(name) else []) + [stall]
-  claim @stalls.row(name) is some(kept) and identical(kept, all[max(all.size - 40, 0)..])
-  claim @stalls.differs_only_at(old @stalls, name) and @keeps_sources_of(old self)
-
-  earlier = @stalls.get(name) else []
-  @stalls.put(name, earlier.last_items(stalls_kept - 1) + [stall])
-}
-
-// What was known of a failure as it was saved, before its parser's restart. If nobody had waited by
-// then, `stall` has no delays, and wasn't recorded. `releases` is the source's at that time.
-pub data OpenStall { source: Text, releases: Int, stall: Stall }
-
-// Gives a failure all the delays that it had caused by the end of its parser's restart.
-pub fn State.close_stall(edit self, open: OpenStall, delays: Delays) {
-  // A release has cleared the earlier failures, and a relabel its complaint's. Otherwise this one
-  // is added, or else is updated where it stands, and the others are kept.
-  spec was = (old @stalls).row(open.source) else []
-  spec all = was + [Stall { ..open.stall, delays }]
-  claim if (old @sources).row(open.source)?.releases != open.releases
-      or (old self).source_of(open.stall.id) != open.source {
-    identical(self, old self)
-  } else if open.stall.delays.is_empty() {
-    @stalls.row(open.source) is some(kept) and identical(kept, all[max(all.size - 40, 0)..])
-  } else {
-    kept = @stalls.row(open.source) else []
-    kept.size == was.size and every at in 0..was.size {
-      kept[at] == was[at] or (was[at] == open.stall and kept[at] == all[was.size])
-    }
-  }
-
-  claim @stalls.differs_only_at(old @stalls, open.source)
-  claim identical(self, State { ..old self, stalls: @stalls }) and @keeps_sources_of(old self)
-
-  if @source(open.source).releases != open.releases { return }
-  if @find_source(open.stall.id) != open.source { return }
-  closed = Stall { ..open.stall, delays }
-  if open.stall.delays.is_empty() { return @record_stall(open.source, closed) }
-
-  var stalls = @stalls.get(open.source) else []
-  at = stalls.find(open.stall) else return  // Later ones have pushed it out.
-  stalls[at] = closed
-  @stalls.put(open.source, stalls)
-}
-
-// Moves an isolated source back to its own workers.
-pub fn State.release(edit self, name: Str, now: Moment) {
-  claim succeeds == (old self).is_isolated(name)
-  claim not @is_isolated(name) and @keeps_sources_of(old self)
-  claim @sources.differs_only_at(old @sources, name) and @stalls.differs_only_at(old @stalls, name)
-
-  source = @sources.get(name) else fail Refusal.unknown_source
-  if source.isolation is none { fail Refusal.not_isolated }
-  @sources.put(name, Source {
-    ..source,
-    isolation: none,
-    releases: source.releases + 1,
-    released_at: now,
-  })
-
-  @stalls.remove(name)
 }
 
 // Has a complaint that was set aside wait again, as if it had just arrived, unless it's shelved.
