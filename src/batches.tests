@@ -21,7 +21,7 @@ test "a shelve misses nothing that's retried or set aside between its batches" {
     }
   }
 
-  expect count == 1600 and saved.source("a").unparsed_bytes == 0
+  expect count == 1600 and saved.source("a").quota_used == 0
 }
 
 test "complaints with long reasons are shelved a few at a time" {
@@ -38,7 +38,7 @@ test "an unshelve stops at the first complaint that's too large, though the next
 
   (quota, count, used) = each((8191, 0, 0), (8192, 1, 4096), (18_191, 1, 4096), (18_192, 2, 9096))
   expect unshelve(edit saved, "a", all, quota, start, 500) == Batch { count, next: none }
-  expect saved.source("a").unparsed_bytes == used and saved.count_shelved("a", all) == 3 - count
+  expect saved.source("a").quota_used == used and saved.count_shelved("a", all) == 3 - count
 }
 
 type Place = waiting | parsed | set_aside | shelved | brought_back

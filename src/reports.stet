@@ -21,7 +21,7 @@ pub fn status(saved: State, quota: Int) -> Text {
     aside = saved.set_aside.count_by(it => it.source, name)
     shelved = saved.set_aside.count_by(it => it.kind, (name, true))
     isolated = if source.isolation is none { "no" } else { "yes" }
-    used = percent_used(source.unparsed_bytes, quota)
+    used = percent_used(source.quota_used, quota)
     rows.push([
       name,
       worker_list(source.workers),

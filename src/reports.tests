@@ -107,7 +107,7 @@ test "a long list of waiting complaints comes in pages too" {
   expect waiting(saved, "a", 4000) == ""
 }
 
-test "a source's share of its quota is rounded down, even if the quota has been lowered" {
+test "a source's use of its quota is rounded down, even if the quota has been lowered" {
   (quota, share) = each((4096, 100), (4097, 99), (11_000, 37), (1 << 30, 0), (2048, 200), (0, 100))
   expect status(state_with(["a"]), quota).ends_with(" {share}%\n")
 }

@@ -20,12 +20,15 @@ import ./shards { Pool, Worker, WorkerNumber, WorkerSet }
 
 pub data Source {
   workers: WorkerSet,
-  unparsed_bytes: Int = 0,  // what its unparsed complaints use of its quota
+  quota_used: Int = 0,  // the charges of its waiting and set-aside complaints, but no shelved ones
   isolation: Isolation? = none,
   releases: Int = 0,  // how often it has been released
   losses: Int = 0,    // how often a complaint has been relabeled away from it
   released_at: Moment? = none,
 }
+
+// Data folders have this field under its older name.
+pub Source is store.Row { quota_used as "unparsed_bytes" }
 
 // `evidence` is the failures that a source was isolated for.
 pub data Isolation { since: Moment, evidence: List<Attempt> }

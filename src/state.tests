@@ -55,7 +55,7 @@ test "a relabel may fill a quota exactly, and a shelved complaint fits one that'
   expect saved.relabel(id, "b", 9096, start) == "a"
   saved.shelve(id)
   expect saved.relabel(id, "c", 0, start) == "b"
-  expect ["a", "b", "c"].map(name => saved.source(name).unparsed_bytes) == [0, 4096, 4096]
+  expect ["a", "b", "c"].map(name => saved.source(name).quota_used) == [0, 4096, 4096]
 }
 
 fn State.time_out(edit self, name: SourceName) -> Bool {

@@ -97,7 +97,7 @@ pub fn counts(source: Str) -> Text {
   ["WAITING", "PARSED", "ASIDE"].map(title => copy column(title)[source]).join(" ")
 }
 
-// Returns a source's `counts`, how many are shelved, and its share of its quota.
+// Returns a source's `counts`, how many are shelved, and how much of its quota is used.
 pub fn totals(source: Str) -> Text {
   "{counts(source)} {column("SHELVED")[source]} {column("QUOTA")[source]}"
 }

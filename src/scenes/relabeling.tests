@@ -31,7 +31,7 @@ fn add_two_sources() {
 
 // ## What is moved, and what is refused
 
-test "a relabeled complaint waits among its new source's, with its mail and its share of the quota" {
+test "a relabeled complaint waits among its new source's, with its mail and its charge" {
   with_broken_parser("{one_worker} --quota 40K", () => {
     for source in ["a.example", "a.example", "a.example", "b.example"] {
       send(source, arf.sample)

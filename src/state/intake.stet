@@ -52,11 +52,11 @@ pub fn State.accept(edit self, name: SourceName, mail: [u8], quota: Int, now: Mo
   claim if (old self).is_valid() { @is_valid() }
 
   var source = @sources.get(name) else @new_source()
-  charge = max(mail.size, min_charge)
-  if source.unparsed_bytes + charge > quota { fail Refusal.over_quota }
+  charge = new_charge(mail.size)
+  if not source.can_take(charge, quota) { fail Refusal.over_quota }
 
   id = @accepted + 1
-  source.unparsed_bytes += charge
+  source.quota_used += charge
   @accepted = id
   @sources.put(name, source)
   for number in 0..mail.size.ceil_div(piece_bytes) {

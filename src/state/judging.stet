@@ -66,7 +66,7 @@ fn State.advance(edit self, id: Int, waiting: Waiting, outcome: Outcome) {
     :answered(:parsed(report)) => {
       @waiting.remove(id)
       @parsed.insert(id, Parsed { source: waiting.source, position: @parsed.size() + 1, report })
-      @charge(waiting.source, -waiting.charge)
+      @add_charge(waiting.source, -waiting.charge)
     }
     :answered(:rejected(reason)) => @put_aside(id, waiting, reason)
     :failed(..) if waiting.failures + 1 < max_failures => {

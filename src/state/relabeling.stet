@@ -42,14 +42,17 @@ pub fn State.relabel(edit self, id: Int, name: SourceName, quota: Int, now: Mome
 
   if not (1 <= id <= @accepted) { fail Refusal.unknown_complaint }
   source = @sources.get(name) else fail Refusal.unknown_source
-  (former, share) = @share_of(id) else fail Refusal.already_parsed
+  complaint = @find_unparsed(id) else fail Refusal.already_parsed
+  former = complaint.source
   if former == name { return former }
-  if share is some(bytes) and source.unparsed_bytes + bytes > quota { fail Refusal.over_quota }
+  if not complaint.is_shelved and not source.can_take(complaint.charge, quota) {
+    fail Refusal.over_quota
+  }
 
   @disown(former, id)
-  if share is some(bytes) {
-    @charge(former, -bytes)
-    @charge(name, bytes)
+  if not complaint.is_shelved {
+    @add_charge(former, -complaint.charge)
+    @add_charge(name, complaint.charge)
   }
 
   if @waiting.get(id) is some(row) {
@@ -90,9 +93,14 @@ fn State.disown(edit self, name: Str, id: Int) {
   if @stalls.get(name) is some(stalls) { @stalls.put(name, stalls.filter(stall => stall.id != id)) }
 }
 
-// Returns an unparsed complaint's source, and how much of its quota that uses unless it's shelved.
-fn State.share_of(self, id: Int) -> (Text, Int?)? {
-  if @waiting.get(id) is some(row) { return (row.source, row.charge) }
+// What a waiting and a set-aside complaint have in common.
+data Unparsed { source: Text, charge: Int, is_shelved: Bool }
+
+fn State.find_unparsed(self, id: Int) -> Unparsed? {
+  if @waiting.get(id) is some(row) {
+    return Unparsed { source: row.source, charge: row.charge, is_shelved: false }
+  }
+
   row = try @set_aside.get(id)
-  (row.source, if row.is_shelved { none } else { row.charge })
+  Unparsed { source: row.source, charge: row.charge, is_shelved: row.is_shelved }
 }

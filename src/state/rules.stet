@@ -231,7 +231,7 @@ spec fn State.charges_add_up(self) -> Bool {
   every name: Text { @quota_used(name) == @charged_to(name) }
 }
 
-spec fn State.quota_used(self, name: Text) -> Int { @sources.row(name)?.unparsed_bytes else 0 }
+spec fn State.quota_used(self, name: Text) -> Int { @sources.row(name)?.quota_used else 0 }
 
 spec fn State.charged_to(self, name: Text) -> Int {
   @waiting.sum(row => if row.source == name { row.charge } else { 0 })

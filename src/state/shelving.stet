@@ -17,7 +17,7 @@ pub fn State.shelve(edit self, id: Int) {
   if @waiting.get(id) is some(waiting) { @put_aside(id, waiting, "shelved by the operator") }
   row = @set_aside.get(id) else return
   if row.is_shelved { return }
-  @charge(row.source, -row.charge)
+  @add_charge(row.source, -row.charge)
   @set_aside.put(id, SetAside { ..row, is_shelved: true, shelvings: row.shelvings + 1 })
 }
 
@@ -34,7 +34,7 @@ pub fn State.shelve_each(edit self, ids: [Int]) {
 }
 
 // Has a shelved complaint wait again. Returns false if there's no such complaint, or if it would
-// take its source past half of `quota`, since the rest is for new mail.
+// take its source past half of `quota`.
 pub fn State.unshelve(edit self, id: Int, quota: Int, now: Moment) -> Bool {
   claim result
     == ((old @set_aside).row(id) is some(was)
@@ -59,11 +59,9 @@ pub fn State.unshelve(edit self, id: Int, quota: Int, now: Moment) -> Bool {
   claim @keeps_blame_of(old self)
 
   row = @set_aside.get(id) else return false
-  if not row.is_shelved or 2 * (@source(row.source).unparsed_bytes + row.charge) > quota {
-    return false
-  }
+  if not row.is_shelved or not @source(row.source).can_take_back(row.charge, quota) { return false }
 
-  @charge(row.source, row.charge)
+  @add_charge(row.source, row.charge)
   @wait_again(id, row, now)
   true
 }
