@@ -3,7 +3,7 @@ import json
 import unicode
 import ./complaints { Range }
 import ./shards { WorkerSet }
-import ./state { Isolation, Parsed, Refusal, SetAside, Stall, State, Waiting }
+import ./state { Isolation, Parsed, Refusal, SetAside, State, Waiting }
 
 // A list ends once it's this long, and the client asks for the rest.
 const page_bytes = 256 << 10
@@ -96,35 +96,6 @@ fn set_aside_line(id: Int, row: SetAside) -> Text {
   (if row.is_shelved { with_reason.put("shelved", true) } else { with_reason }).finish() + "\n"
 }
 
-// `stalls` is how many failures a source waited behind, and `longest` the most that one cost it.
-pub data Slowdown { stalls: Int = 0, longest: Duration = 0s }
-
-// Returns the sources that an isolated one slowed, by the failures that its report covers.
-pub fn slowed_by(saved: State, name: Str) -> Map<Text, Slowdown> {
-  var slowed = Map<Text, Slowdown>()
-  isolation = saved.source(name).isolation else return slowed
-  for stall in saved.stalls.get(name) else [] {
-    if not is_covered(stall, isolation) { continue }
-    for victim, delay in stall.delays {
-      edit slowdown = slowed.get_or_insert(victim, Slowdown {})
-      slowdown.stalls += 1
-      slowdown.longest = max(slowdown.longest, delay)
-    }
-  }
-
-  slowed
-}
-
-// A report covers the failures of the complaints that it lists, and any that came after the first
-// one that it lists. A stall that an older build saved can only be placed by its complaint's
-// number.
-fn is_covered(stall: Stall, isolation: Isolation) -> Bool {
-  isolation.evidence.any(listed => match stall.follows {
-    some(order) => stall.id == listed.id or order >= listed.order
-    none => stall.id >= listed.id
-  })
-}
-
 // Says why each isolated source was isolated, and who else it slowed.
 pub fn isolations(saved: State) -> Text {
   var sections = List<Text>()
@@ -149,13 +120,13 @@ fn evidence_table(isolation: Isolation) -> Text {
 }
 
 fn slowed_table(saved: State, name: Str) -> Text {
-  slowed = slowed_by(saved, name)
+  slowed = saved.slowed_by(name)
   if slowed.is_empty() { return "Nobody else was slowed.\n" }
 
   var rows: List<List<Text>> = [["  SOURCE", "SHARED WORKERS", "TIMES", "LONGEST WAIT"]]
   for victim in slowed.keys().sorted() {
     shared = worker_list(saved.source(victim).workers.shared_with(saved.source(name).workers))
-    rows.push(["  {victim}", shared, "{slowed[victim].stalls}", "{slowed[victim].longest}"])
+    rows.push(["  {victim}", shared, "{slowed[victim].times}", "{slowed[victim].longest}"])
   }
 
   "It slowed:\n{unicode.format_table(rows, [])}"

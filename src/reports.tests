@@ -1,5 +1,5 @@
 import ./fixtures { no_quota, start, state_with }
-import ./state { OpenStall }
+import ./state { CausedWaits, OpenWaits, WaitSummary }
 
 // Has three new complaints of the flood's fail, and returns the first one's id.
 fn isolate_flood(edit saved: State) -> Int {
@@ -12,33 +12,34 @@ fn isolate_flood(edit saved: State) -> Int {
   first
 }
 
-fn stall(edit saved: State, id: Int, victim: Text, delay: Duration) {
-  delays = Map.of_pairs([(victim, delay)])
-  saved.record_stall("flood", Stall { id, delays, follows: saved.attempts })
+fn hold_up(edit saved: State, id: Int, victim: Text, wait: Duration) {
+  waits = Map.of_pairs([(victim, wait)])
+  saved.record_waits("flood", CausedWaits { id, waits, follows: saved.attempts })
 }
 
-test "a report covers the culprit's last 40 stalls" {
+test "a report covers the culprit's last 40 failures that caused waits" {
   var saved = state_with(["early", "late"])
   id = isolate_flood(edit saved)
-  stall(edit saved, id, "early", 1s)
+  hold_up(edit saved, id, "early", 1s)
   for n in 0..39 {
-    stall(edit saved, id, "late", if n == 20 { 7s } else { 2s })
+    hold_up(edit saved, id, "late", if n == 20 { 7s } else { 2s })
   }
 
-  expect slowed_by(saved, "flood") == Map.of_pairs([
-    ("early", Slowdown { stalls: 1, longest: 1s }),
-    ("late", Slowdown { stalls: 39, longest: 7s }),
+  expect saved.slowed_by("flood") == Map.of_pairs([
+    ("early", WaitSummary { times: 1, longest: 1s }),
+    ("late", WaitSummary { times: 39, longest: 7s }),
   ])
 
-  stall(edit saved, id, "late", 2s)
-  expect slowed_by(saved, "flood") == Map.of_pairs([("late", Slowdown { stalls: 40, longest: 7s })])
+  hold_up(edit saved, id, "late", 2s)
+  expect saved.slowed_by("flood")
+    == Map.of_pairs([("late", WaitSummary { times: 40, longest: 7s })])
 }
 
-test "the stalls that an older build saved are covered from the lowest complaint that's listed" {
+test "the waits that an older build saved are covered from the lowest complaint that's listed" {
   var saved = state_with(["early", "late", "flood"])
   id = isolate_flood(edit saved)
-  saved.record_stall("flood", Stall { id: id - 1, delays: Map.of_pairs([("early", 1s)]) })
-  saved.record_stall("flood", Stall { id, delays: Map.of_pairs([("late", 2s)]) })
+  saved.record_waits("flood", CausedWaits { id: id - 1, waits: Map.of_pairs([("early", 1s)]) })
+  saved.record_waits("flood", CausedWaits { id, waits: Map.of_pairs([("late", 2s)]) })
   expect isolations(saved) == """
     flood was isolated at 1970-01-01T00:00:00.000Z, from workers 0.
       COMPLAINT  WORKER  THE PARSER
@@ -55,7 +56,7 @@ test "the stalls that an older build saved are covered from the lowest complaint
 test "a source that's isolated again has a new report" {
   var saved = state_with(["early"])
   id = isolate_flood(edit saved)
-  stall(edit saved, id, "early", 1s)
+  hold_up(edit saved, id, "early", 1s)
   saved.release("flood", start)
   expect isolations(saved) == "No source is isolated.\n"
 
@@ -86,15 +87,15 @@ test "a long list comes in pages, which leave nothing out" {
 test "a restart's waits go to its own failure, and not to the complaint's other try" {
   var saved = state_with(["a", "b"])
   id = isolate_flood(edit saved)
-  first = Stall { id, delays: Map.of_pairs([("a", 1s)]) }
-  saved.record_stall("flood", first)
-  stall(edit saved, id, "b", 2s)
+  first = CausedWaits { id, waits: Map.of_pairs([("a", 1s)]) }
+  saved.record_waits("flood", first)
+  hold_up(edit saved, id, "b", 2s)
 
-  open = OpenStall { source: "flood", releases: 0, stall: first }
-  saved.close_stall(open, Map.of_pairs([("a", 3s)]))
-  expect slowed_by(saved, "flood") == Map.of_pairs([
-    ("a", Slowdown { stalls: 1, longest: 3s }),
-    ("b", Slowdown { stalls: 1, longest: 2s }),
+  open = OpenWaits { source: "flood", releases: 0, caused: first }
+  saved.close_waits(open, Map.of_pairs([("a", 3s)]))
+  expect saved.slowed_by("flood") == Map.of_pairs([
+    ("a", WaitSummary { times: 1, longest: 3s }),
+    ("b", WaitSummary { times: 1, longest: 2s }),
   ])
 }
 
@@ -118,14 +119,19 @@ expect waiting(state_with(["a"]), "a", Int.max_value()) == ""
 
 test "a report begins at the first failure that it lists, even for a restart that ends later" {
   var saved = state_with(["early", "late", "flood"])
-  before = OpenStall {
+  before = OpenWaits {
     source: "flood",
     releases: 0,
-    stall: Stall { id: 3, delays: Map(), follows: 0 },
+    caused: CausedWaits { id: 3, waits: Map(), follows: 0 },
   }
 
   _ = isolate_flood(edit saved)
-  saved.close_stall(before, Map.of_pairs([("early", 1s)]))
-  saved.record_stall("flood", Stall { id: 3, delays: Map.of_pairs([("late", 2s)]), follows: 1 })
-  expect slowed_by(saved, "flood").keys() == ["late"]
+  saved.close_waits(before, Map.of_pairs([("early", 1s)]))
+  saved.record_waits("flood", CausedWaits {
+    id: 3,
+    waits: Map.of_pairs([("late", 2s)]),
+    follows: 1,
+  })
+
+  expect saved.slowed_by("flood").keys() == ["late"]
 }

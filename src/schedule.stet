@@ -2,7 +2,7 @@
 // is saved: a complaint stays waiting in the saved state until it has an outcome, so a restart just
 // runs it again.
 import ./shards { Worker }
-import ./state { Delays, Source, State }
+import ./state { Waits, Source, State }
 
 // Complaints that are passed over come back together, once the worker that added the last has had
 // this long for others. So however many there are, the rest get their turn between the rounds.
@@ -24,8 +24,8 @@ pub fn Job.is_current(self, saved: State) -> Bool {
 }
 
 // The time that a worker spends on a source's complaint and, if that fails, on replacing its
-// parser. `delays` has the waits that have been noticed so far.
-data Run { source: Text, started: Moment, delays: Delays = Map() }
+// parser. `waits` has the waits that have been noticed so far.
+data Run { source: Text, started: Moment, waits: Waits = Map() }
 
 pub type Schedule {
   running: Map<Worker, Job> = Map(),
@@ -157,7 +157,7 @@ pub fn Schedule.end_passing_over(edit self, worker: Worker, now: Moment) -> Bool
 }
 
 // Returns the other sources that have had to wait during a worker's run.
-pub fn Schedule.delays(edit self, saved: State, worker: Worker, now: Moment) -> Delays {
+pub fn Schedule.update_waits(edit self, saved: State, worker: Worker, now: Moment) -> Waits {
   var run = @runs.get(worker) else panic("the worker's run hasn't finished")
   var name = ""
   while @first_job_after(saved, worker, name) is some(job) {
@@ -178,7 +178,7 @@ pub fn Schedule.delays(edit self, saved: State, worker: Worker, now: Moment) -> 
   }
 
   @runs[worker] = run
-  run.delays
+  run.waits
 }
 
 // Only the part of a wait that fell within this run counts against it, and none of it from while
@@ -187,7 +187,7 @@ fn Run.start_for(self, waiter: Source) -> Moment { max(@started, waiter.released
 
 fn Run.note_wait(edit self, waiter: Str, since: Moment, until: Moment) {
   wait = until - since
-  if waiter != @source and wait > (@delays.get(waiter) else 0s) { @delays[waiter] = wait }
+  if waiter != @source and wait > (@waits.get(waiter) else 0s) { @waits[waiter] = wait }
 }
 
 fn Schedule.withholds(self, id: Int) -> Bool {

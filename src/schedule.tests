@@ -26,7 +26,7 @@ test "a complaint runs on one worker at a time, and only on its source's" {
   expect schedule.start_next(saved, :pooled(0), at(0s))?.id == 1
 }
 
-test "a source is delayed only while none of its workers is free" {
+test "a source waits only while none of its workers is free" {
   // The flood has workers 0 and 1, "far" has 2 and 3, and "near" has 0 and 2.
   var saved = state_with(["flood", "flood", "far"], Pool { workers: 4, per_source: 2 })
   var schedule = Schedule.new()
@@ -36,16 +36,16 @@ test "a source is delayed only while none of its workers is free" {
 
   first = saved.accept("near", [], no_quota, at(2s))
   expect schedule.start_next(saved, :pooled(2), at(2.1s))?.id == first
-  expect schedule.delays(saved, :pooled(0), at(3s)).is_empty()
+  expect schedule.update_waits(saved, :pooled(0), at(3s)).is_empty()
 
   second = saved.accept("near", [], no_quota, at(3s))
-  expect schedule.delays(saved, :pooled(0), at(4s)) == Map.of_pairs([("near", 1s)])
+  expect schedule.update_waits(saved, :pooled(0), at(4s)) == Map.of_pairs([("near", 1s)])
 
   _ = saved.record(first, :pooled(2), :answered(:parsed("1")), at(5s))
   schedule.finish(:pooled(2), at(5s))
   expect schedule.start_next(saved, :pooled(2), at(5s))?.id == second
-  expect schedule.delays(saved, :pooled(0), at(9s)) == Map.of_pairs([("near", 2s)])
-  expect schedule.delays(saved, :pooled(3), at(9s)).is_empty()
+  expect schedule.update_waits(saved, :pooled(0), at(9s)) == Map.of_pairs([("near", 2s)])
+  expect schedule.update_waits(saved, :pooled(3), at(9s)).is_empty()
 }
 
 test "each source's longest wait counts, but only from the start of the run" {
@@ -53,15 +53,15 @@ test "each source's longest wait counts, but only from the start of the run" {
   var schedule = Schedule.new()
   expect schedule.start_next(saved, :pooled(0), at(10s))?.source == "a"
   for name in ["b", "b.example"] { _ = saved.accept(name, [], no_quota, at(11s)) }
-  expect schedule.delays(saved, :pooled(0), at(11s)) == Map.of_pairs([("ab", 1s)])
-  expect schedule.delays(saved, :pooled(0), at(13s))
+  expect schedule.update_waits(saved, :pooled(0), at(11s)) == Map.of_pairs([("ab", 1s)])
+  expect schedule.update_waits(saved, :pooled(0), at(13s))
     == Map.of_pairs([("ab", 3s), ("b", 2s), ("b.example", 2s)])
 
   // The other worker takes the complaint from "ab", whose next one waits for less time.
   schedule.finish(:pooled(1), at(14s))
   expect schedule.start_next(saved, :pooled(1), at(14s))?.source == "ab"
   _ = saved.accept("ab", [], no_quota, at(14s))
-  expect schedule.delays(saved, :pooled(0), at(15s))["ab"] == 4s
+  expect schedule.update_waits(saved, :pooled(0), at(15s))["ab"] == 4s
 }
 
 fn bring_back(edit saved: State, id: Int, time: Duration) {
@@ -98,7 +98,7 @@ test "the wait of a complaint that was brought back counts, though newer mail is
   _ = schedule.start_next(saved, :pooled(0), at(0s))
   bring_back(edit saved, 2, 1s)
   _ = saved.accept("b", [], no_quota, at(4s))
-  expect schedule.delays(saved, :pooled(0), at(5s)) == Map.of_pairs([("b", 4s)])
+  expect schedule.update_waits(saved, :pooled(0), at(5s)) == Map.of_pairs([("b", 4s)])
 }
 
 test "a wait for a try that's thrown away isn't a neighbor's fault, if a worker was free" {
@@ -113,7 +113,7 @@ test "a wait for a try that's thrown away isn't a neighbor's fault, if a worker 
   expect schedule.start_next(saved, :pooled(2), at(1s)) is none
   schedule.finish(:pooled(1), at(3s))
   expect schedule.start_next(saved, :pooled(1), at(3s))?.id == 2
-  expect schedule.delays(saved, :pooled(0), at(5s)).is_empty()
+  expect schedule.update_waits(saved, :pooled(0), at(5s)).is_empty()
 }
 
 test "a source has waited for a relabeled complaint only since then, and as long as ever for its own" {
@@ -125,7 +125,7 @@ test "a source has waited for a relabeled complaint only since then, and as long
   if has_own { _ = saved.accept("b", [], no_quota, at(1s)) }
   _ = saved.relabel(3, "b", no_quota, at(3s))
   _ = saved.relabel(2, "b", no_quota, at(4s))
-  expect schedule.delays(saved, :pooled(0), at(5s))
+  expect schedule.update_waits(saved, :pooled(0), at(5s))
     == Map.of_pairs([("b", if has_own { 4s } else { 2s })])
 }
 
@@ -137,7 +137,7 @@ test "a relabeled complaint that a free worker takes at once wasn't held up" {
   schedule.finish(:pooled(1), at(3s))
   _ = saved.relabel(2, "b", no_quota, at(3s))
   expect schedule.start_next(saved, :pooled(1), at(3s))?.source == "b"
-  expect schedule.delays(saved, :pooled(0), at(5s)).is_empty()
+  expect schedule.update_waits(saved, :pooled(0), at(5s)).is_empty()
 }
 
 test "a complaint isn't waiting while one of its workers is free, and has yet to be woken" {
@@ -149,7 +149,7 @@ test "a complaint isn't waiting while one of its workers is free, and has yet to
   }
 
   _ = saved.accept("b", [], no_quota, at(1s))
-  expect schedule.delays(saved, :pooled(0), at(5s)).is_empty()
+  expect schedule.update_waits(saved, :pooled(0), at(5s)).is_empty()
 }
 
 test "complaints that are passed over come back together, 5 s after the last" {
@@ -294,9 +294,9 @@ test "whatever happens to a complaint, a wait is never longer than it really was
     for worker, _ in model.busy_with {
       if worker is :separate { continue }
       var schedule = copy model.schedule
-      delays = schedule.delays(model.saved, worker, model.now)
+      waits = schedule.update_waits(model.saved, worker, model.now)
       for name in names {
-        (noticed, real) = (delays.get(name) else 0s, model.longest.get((worker, name)) else 0s)
+        (noticed, real) = (waits.get(name) else 0s, model.longest.get((worker, name)) else 0s)
         expect noticed <= real
 
         // Nor is it shorter, unless its complaint has left the pool's line.

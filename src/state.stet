@@ -101,7 +101,7 @@ pub type State {
   pub readonly attempts: Size = 0,
   pub readonly sources: store.Table<Text, Source> = store.Table(),
   pub readonly histories: store.Table<Text, List<Attempt>> = store.Table(),  // of pooled sources
-  pub readonly stalls: store.Table<Text, List<Stall>, store.OnDisk> = store.Table(),
+  pub readonly caused_waits: store.Table<Text, List<CausedWaits>, store.OnDisk> = store.Table(),
   pub readonly mail: store.Table<(Int, Int), List<u8>, store.OnDisk> = store.Table(),
   pub readonly waiting: store.Table<Int, Waiting, store.InMemory, WaitingIndexes> = store.Table(),
   pub readonly parsed: store.Table<Int, Parsed, store.OnDisk, ParsedIndexes> = store.Table(),
@@ -110,7 +110,9 @@ pub type State {
 
 pub fn State.new() -> State { State {} }
 
-pub State is store.Tables
+// Data folders have this table under its older name.
+pub State is store.Tables { caused_waits as "stalls" }
+
 pub const database = saved_state.Database<State>.new()
 
 pub table Refusal   | message: Str {

@@ -7,10 +7,9 @@ import server/rules
 import server/store
 import ./memory
 import ./parser { Parser }
-import ./reports
 import ./schedule { Job, Schedule }
 import ./shards { Pool, Worker }
-import ./state { Delays, OpenStall, Outcome, Refusal, Stall, State, database }
+import ./state { OpenWaits, Outcome, Refusal, State, WaitSummary, Waits, database }
 
 shared port Jobs = Schedule {
   start_next,
@@ -19,7 +18,7 @@ shared port Jobs = Schedule {
   finish,
   pass_over,
   end_passing_over,
-  delays,
+  update_waits,
 }
 
 const work_added = tasks.Notify.new()
@@ -248,7 +247,7 @@ fn save_damage(job: Job) {
   Log.line("complaint {job.id} from {job.source} is set aside: {reason}")
 }
 
-data Recorded { open: OpenStall, has_isolated: Bool }
+data Recorded { open: OpenWaits, has_isolated: Bool }
 
 // Returns none if the try is thrown away.
 fn save(job: Job, worker: Worker, outcome: Outcome) -> Recorded? {
@@ -259,17 +258,17 @@ fn save(job: Job, worker: Worker, outcome: Outcome) -> Recorded? {
   // A try leaves no trace if its complaint was shelved or relabeled meanwhile, and otherwise it's
   // recorded.
   claim before State.record(saved, _, _, _, _) { waits_as_taken(saved, job) }
-  claim before State.record_stall(saved, _, _) { waits_as_taken(saved, job) }
+  claim before State.record_waits(saved, _, _) { waits_as_taken(saved, job) }
   claim if succeeds and result is none { Job.is_current returned false }
   claim if succeeds and result is not none { State.record called }
 
-  delays: Delays = if outcome is :failed(..) { delays_on(worker) } else { Map() }
+  waits: Waits = if outcome is :failed(..) { measure_waits(worker) } else { Map() }
   recorded: Recorded? = database.change(rules.no_caller(), (saved, tx) => {
     if not job.is_current(saved) { return none }
     tx.allow_when_full()  // Finishing complaints is what frees the memory that waiting ones take.
-    stall = Stall { id: job.id, delays, follows: saved.attempts }
-    if not delays.is_empty() { saved.record_stall(job.source, stall) }
-    open = OpenStall { source: job.source, releases: saved.source(job.source).releases, stall }
+
+    // This comes first, since it notes which attempt was the last before this try.
+    open = saved.open_waits(job.source, job.id, waits)
     Recorded { open, has_isolated: saved.record(job.id, worker, outcome, tx.now) }
   })
 
@@ -286,32 +285,36 @@ spec fn waits_as_taken(saved: State, job: Job) -> Bool {
 }
 
 fn save_restart(worker: Worker, recorded: Recorded?) {
-  claim if recorded is none { State.close_stall never called }
+  claim if recorded is none { State.close_waits never called }
 
   failure = recorded else return
-  delays = delays_on(worker)
-  if delays != failure.open.stall.delays {
+  waits = measure_waits(worker)
+  if waits != failure.open.caused.waits {
     database.change(rules.no_caller(), (saved, tx) => {
       tx.allow_when_full()
-      saved.close_stall(failure.open, delays)
+      saved.close_waits(failure.open, waits)
     })
   }
 
   // A failure that ends after the isolation adds to what the log has said.
   name = failure.open.source
   if database.state().source(name).isolation is none { return }
-  for victim, slowdown in slowed_by(name) {
-    if failure.has_isolated or delays.has(victim) {
-      Log.line("source {name} slowed {victim} by up to {slowdown.longest}")
+  for victim, summary in slowed_by(name) {
+    if failure.has_isolated or waits.has(victim) {
+      Log.line("source {name} slowed {victim} by up to {summary.longest}")
     }
   }
 }
 
 // Waits for the separate worker aren't reported.
-fn delays_on(worker: Worker) -> Delays {
-  if worker is :pooled(_) { Jobs.delays(database.state(), worker, Clock.now()) } else { Map() }
+fn measure_waits(worker: Worker) -> Waits {
+  if worker is :pooled(_) {
+    Jobs.update_waits(database.state(), worker, Clock.now())
+  } else {
+    Map()
+  }
 }
 
-fn slowed_by(name: Str) -> Map<Text, reports.Slowdown> {
-  store.read_state(database.state(), saved => reports.slowed_by(saved, name))
+fn slowed_by(name: Str) -> Map<Text, WaitSummary> {
+  store.read_state(database.state(), saved => saved.slowed_by(name))
 }

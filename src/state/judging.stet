@@ -115,7 +115,8 @@ fn State.histories_except(self, name: Str) -> List<List<Attempt>> {
 pub fn State.release(edit self, name: Str, now: Moment) {
   claim succeeds == (old self).is_isolated(name)
   claim not @is_isolated(name) and @keeps_sources_of(old self)
-  claim @sources.differs_only_at(old @sources, name) and @stalls.differs_only_at(old @stalls, name)
+  claim @sources.differs_only_at(old @sources, name)
+    and @caused_waits.differs_only_at(old @caused_waits, name)
 
   source = @sources.get(name) else fail Refusal.unknown_source
   if source.isolation is none { fail Refusal.not_isolated }
@@ -126,5 +127,5 @@ pub fn State.release(edit self, name: Str, now: Moment) {
     released_at: now,
   })
 
-  @stalls.remove(name)
+  @caused_waits.remove(name)
 }

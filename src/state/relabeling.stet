@@ -78,7 +78,7 @@ fn State.disown(edit self, name: Str, id: Int) {
     ..old self,
     sources: @sources,
     histories: @histories,
-    stalls: @stalls,
+    caused_waits: @caused_waits,
   })
 
   var source = @source(name)
@@ -90,7 +90,9 @@ fn State.disown(edit self, name: Str, id: Int) {
   source.losses += 1
   @sources.put(name, source)
   if @histories.get(name) is some(history) { @histories.put(name, blame.without(history, id)) }
-  if @stalls.get(name) is some(stalls) { @stalls.put(name, stalls.filter(stall => stall.id != id)) }
+  if @caused_waits.get(name) is some(kept) {
+    @caused_waits.put(name, kept.filter(caused => caused.id != id))
+  }
 }
 
 // What a waiting and a set-aside complaint have in common.

@@ -267,7 +267,7 @@ spec fn State.keeps_no_history_of_isolated(self) -> Bool {
 spec fn State.clears_released_since(self, before: State) -> Bool {
   every name: Text {
     if before.is_isolated(name) and not @is_isolated(name) {
-      @histories.row(name) is none and @stalls.row(name) is none
+      @histories.row(name) is none and @caused_waits.row(name) is none
     }
   }
 }
@@ -333,11 +333,11 @@ spec fn State.has_disowned(self, before: State, name: Text, id: Int) -> Bool {
   (@histories.row(name) else [])
       == (before.histories.row(name) else []).filter(attempt => attempt.id != id)
     and identical(
-      @stalls.row(name) else [],
-      (before.stalls.row(name) else []).filter(stall => stall.id != id),
+      @caused_waits.row(name) else [],
+      (before.caused_waits.row(name) else []).filter(caused => caused.id != id),
     )
     and @histories.differs_only_at(before.histories, name)
-    and @stalls.differs_only_at(before.stalls, name)
+    and @caused_waits.differs_only_at(before.caused_waits, name)
     and every other: Text {
       @evidence_against(other)
         == if other == name {
@@ -355,7 +355,7 @@ spec fn State.evidence_against(self, name: Text) -> [Attempt] {
 // Nobody is isolated or released, and the failures on record stay as they are.
 spec fn State.keeps_blame_of(self, before: State) -> Bool {
   identical(@histories, before.histories)
-    and identical(@stalls, before.stalls)
+    and identical(@caused_waits, before.caused_waits)
     and every name: Text {
       identical(@sources.row(name)?.isolation, before.sources.row(name)?.isolation)
     }
