@@ -1,15 +1,15 @@
-// Decides which complaint each worker takes next, and notices who has to wait for it. None of this
-// is saved: a complaint stays waiting in the saved state until it has an outcome, so a restart just
-// runs it again.
+// Decides which complaint each worker takes next. None of this is saved: a complaint stays waiting
+// in the saved state until it has an outcome, so a restart just runs it again.
 import ./shards { Worker }
-import ./state { Waits, Source, State }
+import ./state { State, Waits }
+import ./wait_timer { WaitTimer }
 
 // Complaints that are passed over come back together, once the worker that added the last has had
 // this long for others. So however many there are, the rest get their turn between the rounds.
 pub const pass_over_time = 5s
 
-// `since` is when the complaint began to wait for this source's workers.
-pub data Job { id: Int, source: Text, since: Moment, failures: Size, shelvings: Int }
+// A waiting complaint, as it was when a worker took it. `joined_at` is its `Waiting.joined_at`.
+pub data Job { id: Int, source: Text, joined_at: Moment, failures: Size, shelvings: Int }
 
 // Returns false if the complaint is now another source's, or once it has been shelved, even if it
 // has since been brought back. Whatever comes of the job is then thrown away.
@@ -23,28 +23,22 @@ pub fn Job.is_current(self, saved: State) -> Bool {
   waiting.source == @source and waiting.shelvings == @shelvings
 }
 
-// The time that a worker spends on a source's complaint and, if that fails, on replacing its
-// parser. `waits` has the waits that have been noticed so far.
-data Run { source: Text, started: Moment, waits: Waits = Map() }
-
 pub type Schedule {
   running: Map<Worker, Job> = Map(),
-  runs: Map<Worker, Run> = Map(),
   last_served: Map<Worker, Text> = Map(),
-  last_finished: Map<Worker, Moment> = Map(),
-  idle: Set<Worker> = Set(),  // those that have asked for a job, and are still without one
-  back_in_line: Map<Int, Moment> = Map(),  // when each was last let go of, while it's waiting
-  passed_over: Set<Int> = Set(),  // those that no worker takes for now, for lack of memory
+  passed_over: Set<Int> = Set(),        // those that no worker takes for now, for lack of memory
   last_pass: (Worker, Moment)? = none,  // who added the last of those, and when
+  timer: WaitTimer = WaitTimer.new(),   // It's told what happens, but has no say in it.
 }
 
 pub fn Schedule.new() -> Schedule { Schedule {} }
 
 // A worker's sources take turns, in the order of their names, so a long backlog doesn't put one
 // ahead of the rest. Each source's lowest number goes first, but those that were brought back go
-// after all of its others.
+// after all of its others. A waiting complaint is *in line* unless it's passed over, or a worker
+// has it.
 pub fn Schedule.start_next(edit self, saved: State, worker: Worker, now: Moment) -> Job? {
-  // A worker only gets mail from a source that's in its care, and the first that no worker has.
+  // A worker only gets mail from a source that's in its care, and the first of it that's in line.
   claim if result is some(job) {
     is_in_care(saved, job.source, worker) and (old self).is_first_in_line(saved, job)
   }
@@ -52,7 +46,7 @@ pub fn Schedule.start_next(edit self, saved: State, worker: Worker, now: Moment)
   // It's never left idle while it could take a complaint.
   claim if result is none { not (old self).has_work_between(saved, worker, "", none) }
 
-  // No source is passed over.
+  // No source misses its turn, if it has a complaint in line.
   claim if result is some(job) {
     (old self).is_turn_of(saved, worker, job.source) and @last_served.get(worker) == job.source
   }
@@ -61,39 +55,13 @@ pub fn Schedule.start_next(edit self, saved: State, worker: Worker, now: Moment)
   claim if result is some(job) { @running.get(worker) == job }
   claim @keeps_other_jobs(old self, worker) and identical(@passed_over, old @passed_over)
 
-  last = @last_served.get(worker) else ""
-  @idle.add(worker)
-  @back_in_line.retain((id, _) => saved.waiting.has(id))
-  job = try (@first_job_after(saved, worker, last) else @first_job_after(saved, worker, ""))
-
-  // Until one of its source's workers was free, the job was waiting for any of the others too.
-  source = saved.source(job.source)
-  if @first_free_at(source) is some(free_at) {
-    since = @in_line_since(job.id, job.since)
-    for other, edit run in @runs {
-      if source.uses(other) {
-        run.note_wait(job.source, max(since, run.start_for(source)), free_at)
-      }
-    }
-  }
-
-  @idle.swap_remove(worker)
+  @timer.note_idle(worker)
+  @timer.forget_all_but_waiting(saved)
+  job = try @next_in_turn(saved, worker)
+  @timer.note_taken(saved, worker, job, now)
   @last_served[worker] = job.source
   @running[worker] = job
-  @begin_run(worker, now)
   job
-}
-
-// The time that a complaint has spent on a worker or passed over is no wait, so a new one begins
-// after that.
-fn Schedule.in_line_since(self, id: Int, joined_at: Moment) -> Moment {
-  max(joined_at, @back_in_line.get(id) else joined_at)
-}
-
-fn Schedule.first_free_at(self, source: Source) -> Moment? {
-  @idle
-    .filter_map(worker => if source.uses(worker) { copy @last_finished.get(worker) } else { none })
-    .min()
 }
 
 // Has only the waits from now on count against the job that a worker has.
@@ -102,7 +70,7 @@ pub fn Schedule.begin_run(edit self, worker: Worker, now: Moment) {
   claim identical(@passed_over, old @passed_over)
 
   job = @running.get(worker) else panic("the worker has a job")
-  @runs[worker] = Run { source: job.source, started: now }
+  @timer.begin_run(worker, job.source, now)
 }
 
 // Lets others take a worker's job, though its run goes on.
@@ -110,7 +78,7 @@ pub fn Schedule.give_back(edit self, worker: Worker, now: Moment) {
   claim not @running.has(worker) and @keeps_other_jobs(old self, worker)
   claim identical(@passed_over, old @passed_over)
 
-  if @running.swap_remove(worker) is some(job) { @back_in_line[job.id] = now }
+  if @running.swap_remove(worker) is some(job) { @timer.note_back_in_line(job.id, now) }
 }
 
 // A worker is free from now on.
@@ -119,8 +87,7 @@ pub fn Schedule.finish(edit self, worker: Worker, now: Moment) {
   claim identical(@passed_over, old @passed_over)
 
   @give_back(worker, now)
-  @runs.swap_remove(worker)
-  @last_finished[worker] = now
+  @timer.end_run(worker, now)
 }
 
 // Keeps the job that a worker has, if any, from all workers for a while. Returns the job if it's
@@ -151,47 +118,25 @@ pub fn Schedule.end_passing_over(edit self, worker: Worker, now: Moment) -> Bool
   (passer, passed_at) = @last_pass else return false
   if passer != worker or 0s <= now - passed_at < pass_over_time { return false }
   @last_pass = none
-  for id in @passed_over { @back_in_line[id] = now }
+  for id in @passed_over { @timer.note_back_in_line(id, now) }
   @passed_over.clear()
   true
 }
 
-// Returns the other sources that have had to wait during a worker's run.
+// Brings the waits behind a worker's run up to date, and returns them.
 pub fn Schedule.update_waits(edit self, saved: State, worker: Worker, now: Moment) -> Waits {
-  var run = @runs.get(worker) else panic("the worker's run hasn't finished")
-  var name = ""
-  while @first_job_after(saved, worker, name) is some(job) {
-    source = saved.source(job.source)
-    (start, until) = (run.start_for(source), @first_free_at(source) else now)
-
-    // The first in line needn't have waited longest, so look on until one has waited throughout.
-    for is_brought_back in [false, true] {
-      for row in saved.waiting.all_with_key(it => it.kind, (job.source, is_brought_back)) {
-        if @withholds(row.key()) { continue }
-        since = @in_line_since(row.key(), row.value().joined_at())
-        run.note_wait(job.source, max(since, start), until)
-        if since <= start { break }
-      }
-    }
-
-    name = job.source
-  }
-
-  @runs[worker] = run
-  run.waits
-}
-
-// Only the part of a wait that fell within this run counts against it, and none of it from while
-// the waiter was isolated.
-fn Run.start_for(self, waiter: Source) -> Moment { max(@started, waiter.released_at else @started) }
-
-fn Run.note_wait(edit self, waiter: Str, since: Moment, until: Moment) {
-  wait = until - since
-  if waiter != @source and wait > (@waits.get(waiter) else 0s) { @waits[waiter] = wait }
+  waits = @timer.waits_so_far(saved, worker, now, id => @withholds(id))
+  @timer.keep_waits(worker, waits)
+  waits
 }
 
 fn Schedule.withholds(self, id: Int) -> Bool {
   @passed_over.has(id) or @running.any((_, job) => job.id == id)
+}
+
+fn Schedule.next_in_turn(self, saved: State, worker: Worker) -> Job? {
+  last = @last_served.get(worker) else ""
+  @first_job_after(saved, worker, last) else @first_job_after(saved, worker, "")
 }
 
 fn Schedule.first_job_after(self, saved: State, worker: Worker, start: Str) -> Job? {
@@ -249,7 +194,7 @@ fn Schedule.first_of_kind(self, saved: State, name: Str, is_brought_back: Bool) 
       return Job {
         id,
         source: name,
-        since: waiting.joined_at(),
+        joined_at: waiting.joined_at(),
         failures: waiting.failures,
         shelvings: waiting.shelvings,
       }
@@ -317,11 +262,11 @@ spec fn is_of_kind(saved: State, id: Int, name: Str, is_brought_back: Bool) -> B
     and row.is_brought_back == is_brought_back
 }
 
-// Whether a job is a waiting complaint that no worker has.
+// Whether a job's complaint is in line: it's waiting, isn't passed over, and no worker has it.
 spec fn Schedule.can_start(self, saved: State, job: Job) -> Bool {
   saved.waiting.row(job.id) is some(waiting)
     and waiting.source == job.source
-    and (waiting.relabeled_at else waiting.since) == job.since
+    and (waiting.relabeled_at else waiting.since) == job.joined_at
     and waiting.failures == job.failures
     and waiting.shelvings == job.shelvings
     and not @is_withheld(job.id)

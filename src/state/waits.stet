@@ -1,4 +1,5 @@
 // Keeps the waits that each source's failures have caused, and adds them up into who it slowed.
+// wait_timer.stet says what a wait is, and measures it.
 //
 // A failure's waits are saved twice: with the try, so that a kill doesn't lose them, and again once
 // its parser has been replaced. In between they're *open*.
