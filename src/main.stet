@@ -25,7 +25,7 @@ claim never uses State.unshelve except [sessions.unshelve]
 claim never uses State.relabel except [sessions.relabel]
 
 // Whatever reads mail is told if it's damaged, and only a worker sets it aside for that.
-claim never uses State.piece_of except [state.read_mail]
+claim never uses State.piece_of except [state.load_mail]
 claim never uses State.put_aside_damaged except [workers.save_damage]
 
 // Parses abuse reports, and keeps one source's broken mail from stalling the others.

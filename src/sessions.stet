@@ -36,7 +36,7 @@ pub fn handle_connection(edit connection: listener.Connection, quota: Int) {
     // What follows a bad line may be mail, which mustn't be read as requests.
     request = Request.parse(line) else return connection.send(Reply.error("bad request").bytes())
     mail = if request is :submit(source, size) {
-      read_mail(edit connection, source, size)
+      receive_mail(edit connection, source, size)
     } else {
       List<u8>()
     }
@@ -52,7 +52,7 @@ pub fn handle_connection(edit connection: listener.Connection, quota: Int) {
   }
 }
 
-fn read_mail(edit connection: listener.Connection, source: Str, size: MailSize) -> List<u8> {
+fn receive_mail(edit connection: listener.Connection, source: Str, size: MailSize) -> List<u8> {
   connection.flush()
   while not rate.spend(intake, source, size) {
     if tasks.sleep(100ms) is not :woke { fail listener.EndReason.draining }
@@ -68,7 +68,7 @@ fn answer(request: Request, mail: [u8], quota: Int) -> List<u8> {
     :status => store.read_state(database.state(), saved => reports.status(saved, quota))
     :report => store.read_state(database.state(), saved => reports.isolations(saved))
     :show(id) => store.read_state(database.state(), saved => reports.complaint(saved, id))
-    :mail(id) => return state.read_mail(id) else fail Refusal.unknown_complaint
+    :mail(id) => return state.load_mail(id)
     :results(after) => store.read_state(database.state(), saved => reports.results(saved, after))
     :waiting(source, after) =>
       store.read_state(database.state(), saved => reports.waiting(saved, source, after))

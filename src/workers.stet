@@ -80,7 +80,7 @@ fn work(worker: Worker, settings: parser.Settings, edit retries: backoff.Backoff
 
   // It only gets that job's mail, and only if that was read whole.
   claim before try_job(_, tried, sent, _) {
-    last mail_of(id) returned some(saved) and id == tried.id and saved == sent
+    last mail_of(id) returned :intact(saved) and id == tried.id and saved == sent
   }
 
   // The complaint was still that source's when the worker last looked.
@@ -89,7 +89,7 @@ fn work(worker: Worker, settings: parser.Settings, edit retries: backoff.Backoff
   }
 
   // A job is set aside as damaged only if that's what reading its mail has just found.
-  claim before save_damage(damaged) { last mail_of(id) returned none and id == damaged.id }
+  claim before save_damage(damaged) { last mail_of(id) returned :damaged and id == damaged.id }
 
   // What's saved is what came of that try.
   claim before save(saved_job, saved_worker, saved_outcome) {
@@ -111,7 +111,7 @@ fn work(worker: Worker, settings: parser.Settings, edit retries: backoff.Backoff
     }
 
     // This comes first, so that nobody waits for a new process that gets nothing to parse.
-    mail = mail_of(job.id) else {
+    :intact(mail) = mail_of(job.id) else {
       save_damage(job)
       continue
     }
@@ -218,14 +218,19 @@ fn next_job(worker: Worker) -> Job? {
   none
 }
 
-// Returns none if the mail is damaged.
-fn mail_of(id: Int) -> List<u8>? {
+type SavedMail = intact(List<u8>) | damaged
+
+fn mail_of(id: Int) -> SavedMail {
   claim if succeeds {
-    (result is none) == (state.read_mail(id) failed Refusal.damaged_mail)
+    (result is :damaged) == (state.load_mail(id) failed Refusal.damaged_mail)
   }
 
-  mail = state.read_mail(id) catch Refusal(_) { return none }
-  some(mail else panic("mail is never removed"))
+  mail = state.load_mail(id) catch Refusal(refusal) {
+    if refusal is not :damaged_mail { panic("mail is never removed") }
+    return :damaged
+  }
+
+  :intact(mail)
 }
 
 fn current_source(id: Int) -> Text? {

@@ -49,7 +49,7 @@ fn read_from_slow_disk() {
       })
     }
 
-    Console.print((if mail_of(1) is none { "damaged" } else { "read" }) catch _ { "failed" })
+    Console.print((if mail_of(1) is :damaged { "damaged" } else { "read" }) catch _ { "failed" })
   }
 }
 

@@ -14,20 +14,18 @@ pub fn State.piece_of(self, id: Int, at: Int) -> List<u8> {
   @mail.get((id, at)) else []
 }
 
-// Reads a complaint's mail outside a change. Any failure but `damaged_mail` may pass by itself.
+// Reads a complaint's mail outside a change. Any failure but a `Refusal` may pass by itself.
 // What a read returns is copied, so this reads by pieces, and holds a waiting one's mail only once.
-pub fn read_mail(id: Int) -> List<u8>? {
+pub fn load_mail(id: Int) -> List<u8> {
   // What `accept` saved is read back byte for byte.
   claim before read_piece(of, _) { of == id }
   claim every sent: List<u8> {
-    if succeeds
-        and result is some(joined)
-        and (every read_piece(_, at) returned piece { is_piece_of(piece, sent, at) }) {
-      joined == sent
+    if succeeds and (every read_piece(_, at) returned piece { is_piece_of(piece, sent, at) }) {
+      result == sent
     }
   }
 
-  if not (1 <= id <= database.state().accepted) { return none }
+  if not (1 <= id <= database.state().accepted) { fail Refusal.unknown_complaint }
   var mail = List<u8>()
   mail.reserve(database.state().waiting.get(id)?.charge else 0)
   loop {
