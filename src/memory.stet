@@ -182,6 +182,9 @@ fn batch_size() -> Size {
   min(task_allowance((ceiling - used) / task_share_divisor) / bytes_per_move, batches.max_size)
 }
 
+// A worker that's stopped for lack of memory pauses for this long.
+pub const worker_pause = 1s
+
 // Returns false if a worker would be stopped for holding this much mail, even if no other held any.
 pub fn has_room_for_mail(size: Int) -> Bool {
   limit = runtime.read(:memory_limit) else return true

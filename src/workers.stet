@@ -40,17 +40,18 @@ pub fn run(pool: Pool, settings: parser.Settings) {
 }
 
 // A task is stopped if it needs more memory than is left, which mustn't end the other workers. The
-// worker keeps its job until it's back, and then passes it over.
+// worker keeps its job during the pause, and `begin_work` then passes it over.
 fn supervise(worker: Worker, settings: parser.Settings) {
   while not is_stopping() {
     tasks.isolated(() => keep_working(worker, settings)) catch stop {
       if is_stopping() { return }
       Log.line("{worker} is paused: {stop}")
-      _ = tasks.sleep(1s)
+      _ = tasks.sleep(memory.worker_pause)
     }
   }
 }
 
+// After any other trouble, the worker lets go of its job, and pauses for longer each time.
 fn keep_working(worker: Worker, settings: parser.Settings) {
   var retries = backoff.Backoff.new(max_attempts: Int.max_value(), first_delay: 1s, max_delay: 30s)
   while not is_stopping() {
@@ -73,18 +74,18 @@ fn is_stopping() -> Bool { tasks.is_canceled() or listener.is_stopping() }
 fn work(worker: Worker, settings: parser.Settings, edit retries: backoff.Backoff) {
   // Its parser only gets the job that the scheduler has just given this worker. A second try is the
   // first that its process sees.
-  claim before try_job(asked, tried, _, _) {
+  claim before try_job(asked, tried, _) {
     (last next_job(taker) returned some(given) and taker == worker and given == tried)
-      and (tried.failures == 0 or asked.sources_seen.is_empty())
+      and (tried.failures == 0 or asked.parser.sources_seen.is_empty())
   }
 
   // It only gets that job's mail, and only if that was read whole.
-  claim before try_job(_, tried, sent, _) {
+  claim before try_job(_, tried, sent) {
     last mail_of(id) returned :intact(saved) and id == tried.id and saved == sent
   }
 
   // The complaint was still that source's when the worker last looked.
-  claim before try_job(_, tried, _, _) {
+  claim before try_job(_, tried, _) {
     last current_source(id) returned some(name) and id == tried.id and name == tried.source
   }
 
@@ -101,93 +102,32 @@ fn work(worker: Worker, settings: parser.Settings, edit retries: backoff.Backoff
 
   claim never uses Parser.ask except [try_job]
 
-  var process = Parser.start(settings), first_losses = 0
-  pass_over(worker)  // It only has a job here if it ran out of memory on that.
+  var process = begin_work(worker, settings)
   while next_job(worker) is some(job) {
-    if not memory.has_room_for_mail(database.state().waiting.get(job.id)?.charge else 0) {
-      pass_over(worker)
-      _ = tasks.yield_now()  // There may be thousands like it.
-      continue
-    }
-
     // This comes first, so that nobody waits for a new process that gets nothing to parse.
-    :intact(mail) = mail_of(job.id) else {
-      save_damage(job)
-      continue
-    }
-
-    // A second try gets a new process, so that nothing but this complaint can make it fail.
-    if job.failures > 0 and process.sources_seen.size > 0 {
-      process = Parser.start(settings)
-    } else if not process.is_ready() {
-      process = Parser.start(settings)
-      Jobs.begin_run(worker, Clock.now())  // That start was nobody's fault.
-    }
-
-    if process.sources_seen.is_empty() { first_losses = losses_of(job.source) }
+    mail = mail_to_try(worker, job) else continue
+    process.prepare_for(job, worker, settings)
 
     // The complaint may have been relabeled while its mail was read, or the process started.
     if current_source(job.id) != job.source { continue }
 
-    outcome = try_job(edit process, job, mail, first_losses)
-    if outcome is :failed(failure, _) {
-      if is_stopping() { return }
-      Log.line("complaint {job.id} from {job.source}: {worker}'s parser {failure.describe()}")
-    }
-
+    outcome = try_job(edit process, job, mail)
+    if outcome is :failed(..) and is_stopping() { return }
     recorded = save(job, worker, outcome)
     retries.reset()
-    if outcome is :failed(..) {
-      drop(process)
-      process = restart(worker, settings, recorded)
-    }
+    if outcome is :failed(..) { process = restart(process, worker, settings, recorded) }
   }
 }
 
-// Starts a parser in place of one that failed. Whoever waits for that is held up by the failure,
-// unless that was thrown away.
-fn restart(worker: Worker, settings: parser.Settings, failure: Recorded?) -> Parser {
-  // Another worker needn't wait to give the complaint its second try.
-  Jobs.give_back(worker, Clock.now())
-  wake()
-
-  process = Parser.start(settings) catch e {
-    as_cleanup(() => save_restart(worker, failure))  // A stop ends up here too.
-    fail e
-  }
-
-  save_restart(worker, failure)
+// A worker that's back from a pause for lack of memory still has the job that it ran out on, and
+// would probably do so again. At any other start it has no job to pass over.
+fn begin_work(worker: Worker, settings: parser.Settings) -> Process {
+  process = Process.start(settings)
+  pass_over(worker)
   process
 }
 
-// `first_losses` is how many complaints the process's first source had lost before it got any.
-fn try_job(edit process: Parser, job: Job, take mail: List<u8>, first_losses: Int) -> Outcome {
-  claim before Parser.ask(_, source, sent) { source == job.source and sent == mail }
-
-  // A failure is the source's own just when the process had seen nobody else's mail. If the
-  // source has lost a complaint meanwhile, that's only certain of a process that had seen none.
-  claim if succeeds and result is :failed(_, is_own) {
-    Parser.ask failed _
-      and is_own
-        == ((old process).sources_seen.is_empty()
-          or ((every name in (old process).sources_seen { name == job.source })
-            and last losses_of(of) returned count
-            and of == job.source
-            and count == first_losses))
-  }
-
-  claim if succeeds and result is :answered(answer) {
-    last Parser.ask returned given and given == answer
-  }
-
-  is_new = process.sources_seen.is_empty()
-  (:answered(process.ask(job.source, mail))) catch failure {
-    has_one_source = process.sources_seen.size == 1 and losses_of(job.source) == first_losses
-    :failed(failure, is_own: is_new or has_one_source)
-  }
-}
-
-fn losses_of(source: Str) -> Int { database.state().source(source).losses }
+// ## Getting a job and its mail
 
 fn pass_over(worker: Worker) {
   job = Jobs.pass_over(worker, Clock.now()) else return
@@ -218,6 +158,23 @@ fn next_job(worker: Worker) -> Job? {
   none
 }
 
+// Returns a job's mail. If there's no memory for it, or it's damaged, this deals with the job
+// instead, and returns none.
+fn mail_to_try(worker: Worker, job: Job) -> List<u8>? {
+  if not memory.has_room_for_mail(database.state().waiting.get(job.id)?.charge else 0) {
+    pass_over(worker)
+    _ = tasks.yield_now()  // There may be thousands like it.
+    return none
+  }
+
+  :intact(mail) = mail_of(job.id) else {
+    save_damage(job)
+    return none
+  }
+
+  mail
+}
+
 type SavedMail = intact(List<u8>) | damaged
 
 fn mail_of(id: Int) -> SavedMail {
@@ -237,6 +194,83 @@ fn current_source(id: Int) -> Text? {
   store.read_state(database.state(), saved => saved.find_source(id))
 }
 
+// ## The parser process
+
+// `first_losses` is how many complaints the parser's first source had lost, by `relabel`, before
+// the parser got any of its mail.
+type Process { parser: Parser, first_losses: Int = 0 }
+
+fn Process.start(settings: parser.Settings) -> Process {
+  Process { parser: Parser.start(settings) }
+}
+
+// Replaces the parser if it can't be given this job.
+fn Process.prepare_for(edit self, job: Job, worker: Worker, settings: parser.Settings) {
+  // A second try gets a new process, so that nothing but this complaint can make it fail.
+  if job.failures > 0 and @parser.sources_seen.size > 0 {
+    self = Process.start(settings)
+  } else if not @parser.is_ready() {
+    self = Process.start(settings)
+    Jobs.begin_run(worker, Clock.now())  // That start was nobody's fault.
+  }
+
+  if @parser.sources_seen.is_empty() { @first_losses = losses_of(job.source) }
+}
+
+fn try_job(edit process: Process, job: Job, take mail: List<u8>) -> Outcome {
+  claim before Parser.ask(_, source, sent) { source == job.source and sent == mail }
+
+  // A failure is the source's own just when the process had seen nobody else's mail. If the
+  // source has lost a complaint meanwhile, that's only certain of a process that had seen none.
+  claim if succeeds and result is :failed(_, is_own) {
+    Parser.ask failed _
+      and is_own
+        == ((old process).parser.sources_seen.is_empty()
+          or ((every name in (old process).parser.sources_seen { name == job.source })
+            and last losses_of(of) returned count
+            and of == job.source
+            and count == (old process).first_losses))
+  }
+
+  claim if succeeds and result is :answered(answer) {
+    last Parser.ask returned given and given == answer
+  }
+
+  is_new = process.parser.sources_seen.is_empty()
+  (:answered(process.parser.ask(job.source, mail))) catch failure {
+    has_one_source =
+      process.parser.sources_seen.size == 1 and losses_of(job.source) == process.first_losses
+    :failed(failure, is_own: is_new or has_one_source)
+  }
+}
+
+fn losses_of(source: Str) -> Int { database.state().source(source).losses }
+
+// Starts a parser in place of one that failed. Whoever waits for that is held up by the failure,
+// unless that was thrown away.
+fn restart(
+  take failed: Process,
+  worker: Worker,
+  settings: parser.Settings,
+  recorded: Recorded?,
+) -> Process {
+  drop(failed)
+
+  // Another worker needn't wait to give the complaint its second try.
+  Jobs.give_back(worker, Clock.now())
+  wake()
+
+  process = Process.start(settings) catch e {
+    as_cleanup(() => save_restart(worker, recorded))  // A stop ends up here too.
+    fail e
+  }
+
+  save_restart(worker, recorded)
+  process
+}
+
+// ## Saving what came of a job
+
 fn save_damage(job: Job) {
   claim before State.put_aside_damaged(saved, id) { id == job.id and waits_as_taken(saved, job) }
 
@@ -252,9 +286,10 @@ fn save_damage(job: Job) {
   Log.line("complaint {job.id} from {job.source} is set aside: {reason}")
 }
 
+// What's needed after a try to finish its report, if a restart follows.
 data Recorded { open: OpenWaits, has_isolated: Bool }
 
-// Returns none if the try is thrown away.
+// Saves what came of a try, and logs a failure. Returns none if the try is thrown away.
 fn save(job: Job, worker: Worker, outcome: Outcome) -> Recorded? {
   claim before State.record(_, id, on, came, _) {
     id == job.id and on == worker and came == outcome
@@ -266,6 +301,10 @@ fn save(job: Job, worker: Worker, outcome: Outcome) -> Recorded? {
   claim before State.record_waits(saved, _, _) { waits_as_taken(saved, job) }
   claim if succeeds and result is none { Job.is_current returned false }
   claim if succeeds and result is not none { State.record called }
+
+  if outcome is :failed(failure, _) {
+    Log.line("complaint {job.id} from {job.source}: {worker}'s parser {failure.describe()}")
+  }
 
   waits: Waits = if outcome is :failed(..) { measure_waits(worker) } else { Map() }
   recorded: Recorded? = database.change(rules.no_caller(), (saved, tx) => {
@@ -289,23 +328,24 @@ spec fn waits_as_taken(saved: State, job: Job) -> Bool {
     and row.shelvings == job.shelvings
 }
 
+// Adds the waits during a restart to its failure's, and logs who an isolated source has slowed.
 fn save_restart(worker: Worker, recorded: Recorded?) {
   claim if recorded is none { State.close_waits never called }
 
-  failure = recorded else return
+  some(Recorded { open, has_isolated }) = recorded else return
   waits = measure_waits(worker)
-  if waits != failure.open.caused.waits {
+  if waits != open.caused.waits {
     database.change(rules.no_caller(), (saved, tx) => {
       tx.allow_when_full()
-      saved.close_waits(failure.open, waits)
+      saved.close_waits(open, waits)
     })
   }
 
   // A failure that ends after the isolation adds to what the log has said.
-  name = failure.open.source
+  name = open.source
   if database.state().source(name).isolation is none { return }
   for victim, summary in slowed_by(name) {
-    if failure.has_isolated or waits.has(victim) {
+    if has_isolated or waits.has(victim) {
       Log.line("source {name} slowed {victim} by up to {summary.longest}")
     }
   }
