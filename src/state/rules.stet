@@ -278,7 +278,7 @@ spec fn State.is_isolated(self, name: Text) -> Bool {
 
 // ## The terms that State's methods use in their claims
 
-// These limits are NOTES.md's, written out so that a slip in the code's constants is noticed.
+// These limits are README.md's, written out so that a slip in the code's constants is noticed.
 spec fn charge_for(mail: [u8]) -> Int { max(mail.size, 4096) }
 
 spec fn State.has_room_for_source(self, name: Text) -> Bool {
