@@ -32,7 +32,7 @@ None.
 - A worker whose parser fails the sample takes no complaints, and tries again within 30 s.
 - If a parser writes more after its answer, the answer stands, and the rest is dropped. After a sample, that fails the sample.
 - A try is under way from when a worker takes the complaint, so it includes starting the new process that a second try needs. No other worker takes the complaint until it ends.
-- A try is thrown away if a stop, a restart or a lack of memory cuts it off, if its complaint is shelved meanwhile, even if it's back by the end, or if the complaint has another source by the end. In the last two cases it may run on, though relabeled mail that hasn't yet reached the parser isn't sent. A parser that fails on it is replaced, but neither the try nor that restart counts toward the complaint's two tries, in isolation or in `report`.
+- A try is thrown away if the daemon stops or the worker runs out of memory during it, if its complaint is shelved meanwhile, even if it's back by the end, or if the complaint has another source by the end. In the last two cases it may run on, though relabeled mail that hasn't yet reached the parser isn't sent. A parser that fails on it is replaced, but neither the try nor that restart counts toward the complaint's two tries, in isolation or in `report`.
 
 **A full disk or memory**
 - Memory counts as full once what the daemon keeps there passes 66% of its limit, or 75% if the waiting complaints take under 45% of it. While it or the disk is full, new complaints are refused, and so are `retry` and `unshelve`. Before each batch, `retry` first waits up to 5 s for memory.
@@ -45,8 +45,9 @@ None.
 - What `shelve`, `unshelve` or `relabel` prints is already on disk. The log then gives the source and the count, or the number and both sources.
 - A range includes its ends, and numbers that don't apply are skipped, even 0 or negative ones. An unknown source, or `--from` above `--to`, is refused.
 - `shelve` covers only complaints accepted before it began, and doesn't count those that were already shelved. One that was waiting gets the reason `shelved by the operator`, and one that was set aside keeps its own.
+- Mail that's parsed while an `unshelve` runs makes room for it to bring back more.
 - A complaint counts as brought back, through restarts, until it's parsed or set aside. So after a `retry` it's an ordinary one.
-- A relabeled complaint takes its place by number among the new source's. It may fill that source's whole quota, even if it was brought back. A shelved one always fits, even if that source is past its quota.
+- A relabeled complaint takes its place by number among the new source's. It may fill that source's whole quota, even if it was brought back. A shelved one always fits, even if that source is past its quota. The old source stays in `status`, even with no complaints left.
 - A `relabel` to the source that a complaint already has is only refused if the complaint is parsed.
 
 **Isolation**

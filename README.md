@@ -86,7 +86,7 @@ All take `--socket PATH` (contain.sock). Whoever can write to the socket can giv
 ### Shelving a flood
 A source's good mail can be stuck behind its own flood, or locked out by a full quota. `shelve` puts the flood away: it's kept as set aside, uses no quota, and has `"shelved":true` in `show` and `aside`.
 
-Once the parser is fixed, run `unshelve`. What it brings back goes after the source's other mail. It stops before the first complaint that would take the source past half of its quota, even if a later one would fit. So run it again whenever the source has nothing waiting, and stop once it prints `0 waiting again`. If some are still shelved then, the lowest of them doesn't fit. Skip it with `--from`, free the quota with `shelve --aside`, or restart with a higher `--quota`.
+Once the parser is fixed, run `unshelve`. What it brings back goes after the source's other mail. It stops before the first complaint that would take the source past half of its quota, even if a later one would fit. So run it again whenever the source has nothing waiting, and stop once it prints `0 waiting again`. If some are still shelved then, the lowest of them doesn't fit in what the source's set-aside mail leaves of that half. Skip it with `--from`, or restart with a higher `--quota`.
 
 ### Correcting a label
 `relabel` gives a complaint to another source that the daemon already knows. The complaint's charge goes with it, and it keeps its number, its mail and where it stands. Its earlier failures no longer count against the old source.
@@ -146,7 +146,7 @@ These are proved of every change to the saved data, including any that's added l
 
 - **No two sources get the same full set of workers while unused sets remain.** A new source gets one of the pool's sets, and no set would have had a smaller worst overlap with the earlier sources.
 - **Assignments survive restarts.** The pool and each source's set are in the saved data, and never change. That the saved data outlasts a kill or a power cut is only tested.
-- **A source is isolated only for failures on its own messages.** An isolated source has three different complaints of its own on record as failures.
+- **A source is isolated only for failures on its own messages.** An isolated source has three different complaints of its own on record as failures. "Isolating", below, says which failures get there. Telling that a parser has failed is only tested.
 - **Every accepted complaint is parsed, waiting or set aside,** and only one of those.
 
 ### Also of every change
